@@ -1,0 +1,53 @@
+// Instruments, and how a phrase is fitted to one.
+import ./phrase { Note, Phrase }
+import ./pitch { Pitch }
+
+// The sounding pitch minus the written one, in semitones. A B-flat clarinet's is -2.
+pub type Transposition = Int where -48 <= it <= 48
+
+// The range is in sounding pitches, and includes both ends.
+pub data Instrument { lowest: Pitch, highest: Pitch, transposition: Transposition = 0 }
+  where lowest <= highest
+
+pub fn Instrument.can_play(self, sounding: Int) -> Bool { @lowest <= sounding <= @highest }
+
+// `moved` holds a number of octaves, which is negative for a move down.
+pub type Fit = as_entered | moved(Int) | unplayable
+
+pub fn Fit.octaves(self) -> Int {
+  if self is :moved(octaves) { octaves } else { 0 }
+}
+
+// Whether every note is in range once the phrase has been moved by so many octaves.
+pub spec fn is_playable(phrase: Phrase, home: Int, octaves: Int, instrument: Instrument) -> Bool {
+  every note in phrase.notes {
+    if note.offset is some(offset) {
+      instrument.lowest <= home + offset + 12 * octaves <= instrument.highest
+    }
+  }
+}
+
+pub fn Instrument.fit(self, phrase: Phrase, home: Pitch) -> Fit {
+  // A phrase that can be played where it is, is never moved.
+  claim (result is :as_entered) == is_playable(phrase, home, 0, self)
+
+  // A move makes all of the phrase playable, and no smaller move would.
+  claim if result is :moved(octaves) {
+    is_playable(phrase, home, octaves, self) and every other: Int {
+      if is_playable(phrase, home, other, self) { other.abs() >= octaves.abs() }
+    }
+  }
+
+  // Nobody is told that a phrase is unplayable when some octave would do.
+  claim if result is :unplayable {
+    every octaves: Int { not is_playable(phrase, home, octaves, self) }
+  }
+
+  span = phrase.span else return :as_entered
+  least = (@lowest - (home + span.lowest)).ceil_div(12)
+  most = (@highest - (home + span.highest)).floor_div(12)
+  if least > most { return :unplayable }
+  if least > 0 { return :moved(least) }
+  if most < 0 { return :moved(most) }
+  :as_entered
+}
