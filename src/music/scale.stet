@@ -1,0 +1,65 @@
+// Scales, which are made of the sixteen Carnatic note positions.
+import ./pitch
+
+// Which of a notation's seven names a note goes by. The first is the home note's, or C.
+pub type Degree = Int where 0 <= it < 7
+
+pub table Swara | label: Str | degree: Degree | semitones: Int {
+  s             | "S"        | 0              | 0
+  r1            | "R1"       | 1              | 1
+  r2            | "R2"       | 1              | 2
+  r3            | "R3"       | 1              | 3
+  g1            | "G1"       | 2              | 2
+  g2            | "G2"       | 2              | 3
+  g3            | "G3"       | 2              | 4
+  m1            | "M1"       | 3              | 5
+  m2            | "M2"       | 3              | 6
+  p             | "P"        | 4              | 7
+  d1            | "D1"       | 5              | 8
+  d2            | "D2"       | 5              | 9
+  d3            | "D3"       | 5              | 10
+  n1            | "N1"       | 6              | 9
+  n2            | "N2"       | 6              | 10
+  n3            | "N3"       | 6              | 11
+}
+
+pub data Scale { swaras: List<Swara> }
+
+pub type ScaleText = Text
+  where parse(it) is not none,
+    "must be notes such as S R2 G3 P D2, starting with S, and with no two at the same pitch"
+
+pub fn parse(text: Str) -> Scale? {
+  var swaras = List<Swara>()
+  for word in text.words() {
+    swara = try Swara.all.first_where(known => known.label == word)
+    if swaras.any(earlier => earlier.semitones == swara.semitones) { return none }
+    swaras.push(swara)
+  }
+
+  if swaras.first() is some(:s) { Scale { swaras } } else { none }
+}
+
+pub fn of(text: ScaleText) -> Scale { parse(text) else panic("a ScaleText always parses") }
+
+pub fn Scale.text(self) -> Text { @swaras.map(swara => swara.label).join(" ") }
+
+// Whether the note that's so many semitones above the home note, in any octave, is in the scale.
+pub fn Scale.has(self, offset: Int) -> Bool {
+  claim result == any swara in @swaras { (offset - swara.semitones) % 12 == 0 }
+
+  @swaras.any(swara => swara.semitones == offset.floor_mod(12))
+}
+
+// What a degree's syllable means with no sharp or flat. A degree that the scale leaves out still
+// has a meaning, so that a copyist can enter it and see it flagged.
+pub fn Scale.natural(self, degree: Degree) -> Int {
+  @swaras.first_where(swara => swara.degree == degree)?.semitones else pitch.major_scale[degree]
+}
+
+const usual_degrees: [Degree; 12] = [0, 1, 1, 2, 2, 3, 3, 4, 5, 5, 6, 6]
+
+pub fn Scale.degree_of(self, offset: Int) -> Degree {
+  semitones = offset.floor_mod(12)
+  @swaras.first_where(swara => swara.semitones == semitones)?.degree else usual_degrees[semitones]
+}
