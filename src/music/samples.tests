@@ -1,0 +1,54 @@
+// Styles that several modules' tests share.
+import ./beats
+import ./style { DurationMark, OctaveMarks, Sign, Signs, Style }
+
+pub fn mark(sign: Sign, length: beats.LengthText) -> DurationMark {
+  DurationMark { sign, length: beats.length_of(length) }
+}
+
+pub fn sargam() -> Style {
+  Signs {
+    kind: :syllables,
+    names: ["S", "R", "G", "M", "P", "D", "N"],
+    sharp: "#",
+    flat: "b",
+    rest: "z",
+    hold: ",",
+    octaves: OctaveMarks { up: "'", down: "." },
+    durations: [mark("/", "1/2"), mark("//", "1/4")],
+  }
+}
+
+// Its octave marks are a combining dot above and below, and it halves a note by underlining it.
+pub fn tamil() -> Style {
+  Signs {
+    ..sargam(),
+    names: ["ச", "ரி", "க", "ம", "ப", "த", "நி"],
+    octaves: OctaveMarks { up: "\u{307}", down: "\u{323}" },
+    durations: [mark("\u{332}", "1/2")],
+  }
+}
+
+pub fn letters() -> Style {
+  Signs {
+    kind: :western,
+    names: ["C", "D", "E", "F", "G", "A", "B"],
+    sharp: "#",
+    flat: "b",
+    rest: "r",
+    hold: "~",
+    octaves: none,
+    durations: [mark(":w", "4"), mark(":h", "2"), mark(":q.", "3/2"), mark(":e", "1/2")],
+  }
+}
+
+pub fn solfege() -> Style {
+  Signs {
+    ..letters(),
+    names: ["do", "re", "mi", "fa", "sol", "la", "si"],
+    rest: "_",
+    octaves: OctaveMarks { up: "'", down: "," },
+  }
+}
+
+pub fn styles() -> List<Style> { [sargam(), tamil(), letters(), solfege()] }

@@ -1,0 +1,113 @@
+// Notation styles: the signs that a player reads.
+//
+// A word is a name, any sharps or flats, an octave and a duration mark, with nothing between them.
+// A rest or a hold has only the duration mark. `flaw` refuses signs that would let two different
+// words look the same.
+import json { Json }
+import unicode
+import ./beats { Length, ticks_per_beat }
+
+pub type Sign = Text where is_sign(it), "must be 1 to 16 bytes, without spaces or | ( ) [ ] ? !"
+
+fn is_sign(text: Str) -> Bool {
+  1 <= text.size <= 16 and text.char_list().all(c => {
+    unicode.is_printable(c)
+      and not unicode.is_default_ignorable(c)
+      and c is not ' ' | '|' | '(' | ')' | '[' | ']' | '?' | '!'
+  })
+}
+
+// Syllables count from the home note, and Western names count from C.
+pub type Kind = syllables | western
+pub Kind is Json
+
+// Each is repeated once for every octave away from the home note's, or from middle C's.
+pub data OctaveMarks is Json { up: Sign, down: Sign }
+
+pub data DurationMark { sign: Sign, length: Length }
+
+pub const max_duration_marks = 24
+
+pub data Signs {
+  kind: Kind,
+  names: [Sign; 7],
+  sharp: Sign,
+  flat: Sign,
+  rest: Sign,
+  hold: Sign,                     // This lengthens the note or rest before it.
+  octaves: OctaveMarks?,          // With none, octaves are numbered, as in C4.
+  durations: List<DurationMark>,  // A word with no mark lasts one beat.
+}
+
+pub type Style = Signs where it.flaw() is none
+
+pub table Flaw                | reason: Literal {
+  names_overlap               | "no name, rest or hold may be the start of another"
+  marks_overlap               | "no sharp, flat or octave mark may be the start of another, or of a duration mark"
+  durations_repeat            | "duration marks must differ in sign and in length, and one beat has no mark"
+  too_many_durations          | "a style has at most 24 duration marks"
+  syllables_need_octave_marks | "syllables need octave marks"
+  mark_looks_like_octave      | "with numbered octaves, no mark may start with a digit, nor a sharp or flat with -"
+}
+
+pub fn Signs.flaw(self) -> Flaw? {
+  if @durations.size > max_duration_marks { return :too_many_durations }
+
+  var heads: List<Text> = [@rest, @hold]
+  for name in @names { heads.push(name) }
+  if has_overlap(heads) { return :names_overlap }
+
+  var marks: List<Text> = [@sharp, @flat]
+  if @octaves is some(octaves) { marks += [octaves.up, octaves.down] }
+  if has_overlap(marks) { return :marks_overlap }
+
+  for at, duration in @durations {
+    if marks.any(mark => duration.sign.starts_with(mark)) { return :marks_overlap }
+    is_repeat =
+      @durations[..at].any(other => other.sign == duration.sign or other.length == duration.length)
+    if is_repeat or duration.length == ticks_per_beat { return :durations_repeat }
+  }
+
+  if @octaves is not none { return none }
+  if @kind is :syllables { return :syllables_need_octave_marks }
+  is_confusable = marks.any(mark => starts_with_digit(mark) or mark.starts_with("-"))
+    or @durations.any(duration => starts_with_digit(duration.sign))
+  if is_confusable { :mark_looks_like_octave } else { none }
+}
+
+fn has_overlap(signs: [Text]) -> Bool {
+  signs.any(start => signs.count(sign => sign.starts_with(start)) > 1)
+}
+
+fn starts_with_digit(sign: Str) -> Bool { sign.get(0) is some(first) and first.is_digit() }
+
+// A length that the style has no mark for is written in beats, as in S(1/3), so that every style
+// can write every melody.
+pub fn Signs.duration_text(self, length: Length) -> Text {
+  if length == ticks_per_beat { return "" }
+  mark = @durations.first_where(mark => mark.length == length) else return "({beats.text(length)})"
+  mark.sign
+}
+
+pub fn Signs.read_duration(self, text: Str) -> Length? {
+  if text.is_empty() { return ticks_per_beat }
+  if text.strip_prefix("(") is some(inner) { return beats.parse(try inner.strip_suffix(")")) }
+  @durations.first_where(mark => mark.sign == text)?.length
+}
+
+fn Signs.has_mark(self, length: Int) -> Bool {
+  length == ticks_per_beat or @durations.any(mark => mark.length == length)
+}
+
+// How much of a length to write in its first word. Holds make up the remainder.
+pub fn Signs.first_piece(self, length: Length) -> Length {
+  claim result <= length
+
+  if @has_mark(length) { return length }
+  shorter = @durations.map(mark => mark.length).filter(piece => piece < length)
+  if length > ticks_per_beat {
+    return shorter.filter(piece => piece % ticks_per_beat == 0).max() else ticks_per_beat
+  }
+
+  shorter.filter(piece => @has_mark(length - piece)).max() else length
+}

@@ -1,0 +1,41 @@
+import ./samples { letters, mark, sargam, styles }
+
+expect Sign.of(each("", "a b", "|", "(", "]", "?", "!", "\n", "\u{a0}", "\u{200b}")) is none
+
+test "signs that would make two words look alike are refused" {
+  expect Signs { ..sargam(), rest: each("S", "Sa", ",") }.flaw() == :names_overlap
+  expect Signs { ..sargam(), flat: each("#", "##", "'", "/") }.flaw() == :marks_overlap
+  expect Signs { ..sargam(), durations: [mark(".", "3/2")] }.flaw() == :marks_overlap
+  expect Signs { ..sargam(), octaves: none }.flaw() == :syllables_need_octave_marks
+  expect Signs { ..letters(), flat: each("-", "1") }.flaw() == :mark_looks_like_octave
+  expect Signs { ..letters(), durations: [mark("2", "2")] }.flaw() == :mark_looks_like_octave
+}
+
+test "each duration has one mark" {
+  second = each(mark("/", "1/3"), mark(":", "2/4"), mark(":", "1"))
+  expect Signs { ..sargam(), durations: [mark("/", "1/2"), second] }.flaw() == :durations_repeat
+}
+
+test "a style has at most 24 duration marks" {
+  durations = List.filled_by(25, at => mark(":{at}", "{at + 2}"))
+  expect Signs { ..sargam(), durations: durations[..24] }.flaw() is none
+  expect Signs { ..sargam(), durations }.flaw() == :too_many_durations
+}
+
+test "every duration reads back" (length: Length) {
+  for style in styles() {
+    expect style.read_duration(style.duration_text(length)) == length
+  }
+}
+
+fn first_piece(style: Style, length: beats.LengthText) -> Text {
+  beats.text(style.first_piece(beats.length_of(length)))
+}
+
+test "a long note starts with whole beats, and a short one is split only into known marks" {
+  expect first_piece(letters(), "3/2") == "3/2"
+  expect first_piece(letters(), "7/2") == "2"
+  expect first_piece(sargam(), "7/2") == "1"
+  expect first_piece(sargam(), "3/4") == "1/2"
+  expect first_piece(sargam(), "2/3") == "2/3"
+}
