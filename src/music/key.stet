@@ -1,0 +1,61 @@
+// Spelling: which name, accidental and octave stand for a sounding pitch.
+import ./instrument { Transposition }
+import ./pitch { Pitch, major_scale, middle_c }
+import ./scale { Degree, Scale }
+import ./style { Kind }
+
+// `sharps` is negative for flats. Octave 0 starts at the home note, or at the written middle C.
+pub data Spelling { name: Degree, sharps: Int, octave: Int }
+
+pub data Key { kind: Kind, scale: Scale, home: Pitch, transposition: Transposition }
+
+// Syllables count from the sounding home note, so a transposition doesn't change them.
+pub fn Key.sounding(self, spelling: Spelling) -> Int {
+  natural = match @kind {
+    :syllables => @home + @scale.natural(spelling.name)
+    :western => middle_c + major_scale[spelling.name] + @transposition
+  }
+
+  natural + spelling.sharps + 12 * spelling.octave
+}
+
+pub fn Key.spell(self, sounding: Int) -> Spelling {
+  claim @sounding(result) == sounding
+
+  name = @name_for(sounding)
+  gap = sounding - @sounding(Spelling { name, sharps: 0, octave: 0 })
+  sharps = within_half_octave(gap)
+  Spelling { name, sharps, octave: (gap - sharps) / 12 }
+}
+
+fn within_half_octave(semitones: Int) -> Int { (semitones + 6).floor_mod(12) - 6 }
+
+// This choice only decides how easy a part is to read. Any name would give the right pitch.
+fn Key.name_for(self, sounding: Int) -> Degree {
+  degree = @scale.degree_of(sounding - @home)
+  if @kind is :syllables { return degree }
+
+  // Letters go up with the scale's degrees, so the third of D is F# and the fourth of F is Bb.
+  written = sounding - @transposition
+  letter = (@home_letter() + degree) % 7
+  if accidentals(letter, written) <= 1 { return letter }
+  all_letters.min_by(other => accidentals(other, written)) else panic("there are seven letters")
+}
+
+const all_letters: List<Degree> = [0, 1, 2, 3, 4, 5, 6]
+
+fn accidentals(letter: Degree, written: Int) -> Int {
+  within_half_octave(written - major_scale[letter]).abs()
+}
+
+// The letter for the written home note that gives the scale the fewest sharps and flats.
+fn Key.home_letter(self) -> Degree {
+  written_home = @home - @transposition
+  best = all_letters.filter(letter => accidentals(letter, written_home) <= 1).min_by(letter => {
+    @scale.swaras.sum(swara => {
+      accidentals((letter + swara.degree) % 7, written_home + swara.semitones)
+    })
+  })
+
+  best else panic("every pitch is within a semitone of a letter")
+}
