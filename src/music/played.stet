@@ -1,0 +1,84 @@
+// Music as one player plays it: in sounding pitches, at one home note, on one instrument.
+import ./beats { Length }
+import ./instrument { Instrument, is_playable }
+import ./phrase { Note, Phrase }
+import ./pitch { Pitch }
+import ./scale { Scale }
+
+// A note with no pitch is a rest.
+pub data PlayedNote {
+  sounding: Int?,
+  length: Length,
+  is_outside_scale: Bool = false,
+  is_unplayable: Bool = false,
+}
+
+// `octaves` is how far the phrase was moved. Its notes' pitches already include that.
+pub data PlayedPhrase { octaves: Int = 0, notes: List<PlayedNote> }
+
+// Whether `played` is `note` and nothing else, moved by exactly so many octaves.
+spec fn is_same_music(played: PlayedNote, note: Note, home: Int, octaves: Int) -> Bool {
+  played.length == note.length and match (played.sounding, note.offset) {
+    (some(sounding), some(offset)) => sounding == home + offset + 12 * octaves
+    (none, none) => true
+    _ => false
+  }
+}
+
+pub fn arrange(phrase: Phrase, home: Pitch, scale: Scale, instrument: Instrument) -> PlayedPhrase {
+  // No note is added, dropped or corrected, and they all move by the octaves that are marked.
+  claim result.notes.size == phrase.notes.size
+  claim every at in 0..phrase.notes.size {
+    is_same_music(result.notes[at], phrase.notes[at], home, result.octaves)
+  }
+
+  // A phrase is only moved if it has to be, and it always is if that makes it playable.
+  claim if result.octaves != 0 {
+    not is_playable(phrase, home, 0, instrument)
+      and is_playable(phrase, home, result.octaves, instrument)
+  }
+
+  claim every octaves: Int {
+    if is_playable(phrase, home, octaves, instrument) {
+      is_playable(phrase, home, result.octaves, instrument)
+        and result.octaves.abs() <= octaves.abs()
+    }
+  }
+
+  // Exactly the notes that are out of range, or outside the scale, are flagged.
+  claim every note in result.notes {
+    note.is_unplayable
+      == (note.sounding is some(sounding)
+        and (sounding < instrument.lowest or sounding > instrument.highest))
+  }
+
+  claim every note in result.notes {
+    note.is_outside_scale == (note.sounding is some(sounding) and not scale.has(sounding - home))
+  }
+
+  octaves = instrument.fit(phrase, home).octaves()
+  PlayedPhrase {
+    octaves,
+    notes: phrase.notes.map(note => play(note, home, octaves, scale, instrument)),
+  }
+}
+
+fn play(note: Note, home: Pitch, octaves: Int, scale: Scale, instrument: Instrument) -> PlayedNote {
+  offset = note.offset else return PlayedNote { sounding: none, length: note.length }
+  sounding = home + offset + 12 * octaves
+  PlayedNote {
+    sounding,
+    length: note.length,
+    is_outside_scale: not scale.has(sounding - home),
+    is_unplayable: not instrument.can_play(sounding),
+  }
+}
+
+// The phrase as the copyist entered it, for no instrument in particular.
+pub fn at_home(phrase: Phrase, home: Pitch, scale: Scale) -> List<PlayedNote> {
+  phrase.notes.map(note => PlayedNote {
+    sounding: note.offset.map(offset => home + offset),
+    length: note.length,
+    is_outside_scale: note.offset is some(offset) and not scale.has(offset),
+  })
+}
