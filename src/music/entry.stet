@@ -1,0 +1,48 @@
+// A melody as a copyist types it: one text for each phrase.
+import ./cycle { Cycle }
+import ./key { Key }
+import ./phrase { Note, Phrase }
+import ./pitch { Offset, Pitch }
+import ./played { PlayedNote }
+import ./reader { Misread, Reader }
+import ./scale { Scale }
+import ./style { Style }
+
+// What the copyist's text is read against. Western names are at concert pitch.
+pub data Entry { style: Style, scale: Scale, home: Pitch, cycle: Cycle }
+
+fn Entry.key(self) -> Key {
+  Key { kind: @style.kind, scale: @scale, home: @home, transposition: 0 }
+}
+
+pub fn Entry.read(self, texts: [Text]) -> List<Phrase> {
+  var words = Reader(@style, @key(), @cycle)
+  for text in texts {
+    words.begin_phrase()
+    words.read(text)
+  }
+
+  var phrases = List<Phrase>()
+  for at, played in words.finish() {
+    notes = from_home(played, @home) else fail Misread { phrase: at + 1, problem: :too_far }
+    phrases.push(Phrase(notes))
+  }
+
+  phrases
+}
+
+// This isn't given the scale, so it has nothing to correct a note to.
+fn from_home(played: [PlayedNote], home: Pitch) -> List<Note>? {
+  var notes = List<Note>()
+  for note in played {
+    offset: Offset? = if note.sounding is some(sounding) {
+      try Offset.of(sounding - home)
+    } else {
+      none
+    }
+
+    notes.push(Note { offset, length: note.length })
+  }
+
+  notes
+}

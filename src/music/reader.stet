@@ -1,0 +1,107 @@
+// Reads words and bar lines into notes. A copyist's entry and a printed part both come through
+// here.
+import ./beats { Length, max_ticks }
+import ./cycle { Bar, Cycle }
+import ./key { Key }
+import ./played { PlayedNote }
+import ./style { Style }
+import ./word
+
+pub const max_phrases = 100
+pub const max_notes = 2_000
+
+pub table Problem | reason: Literal {
+  unknown_word    | "this isn't a note, a rest or a hold in this style"
+  nothing_to_hold | "a phrase can't start with a hold"
+  misplaced_bar   | "this bar line isn't where the cycle has one"
+  outside_phrase  | "this comes before the first phrase's mark"
+  empty_phrase    | "the phrase has no notes"
+  no_phrases      | "a melody needs a phrase"
+  too_far         | "a note is more than 127 semitones from the home note"
+  too_long        | "a melody has at most 100 phrases, 2,000 notes and 10,000 beats"
+}
+
+// Phrases and words are counted from 1. Word 0 stands for the whole phrase.
+pub data Misread { phrase: Int, word: Int = 0, problem: Problem }
+
+pub type Reader {
+  style: Style,
+  key: Key,
+  cycle: Cycle,
+  pub readonly at: Size = 0,  // in ticks
+  phrases: List<List<PlayedNote>> = [],
+  note_count: Int = 0,
+  words_in_phrase: Int = 0,
+}
+
+pub fn Reader.new(style: Style, key: Key, cycle: Cycle) -> Reader { Reader { style, key, cycle } }
+
+pub fn Reader.begin_phrase(edit self) {
+  @phrases.push([])
+  @words_in_phrase = 0
+  if @phrases.size > max_phrases { fail @misread(:too_long) }
+}
+
+pub fn Reader.read(edit self, text: Str) {
+  for token in text.words() {
+    @words_in_phrase += 1
+    match Bar.all.first_where(bar => bar.sign == token) {
+      some(bar) => @check_bar(bar)
+      none => @read_word(token)
+    }
+  }
+}
+
+pub fn Reader.finish(self) -> List<List<PlayedNote>> {
+  if @phrases.is_empty() { fail Misread { phrase: 1, problem: :no_phrases } }
+  if @phrases.find_where(notes => notes.is_empty()) is some(at) {
+    fail Misread { phrase: at + 1, problem: :empty_phrase }
+  }
+
+  @phrases
+}
+
+// Bar lines are optional, but one in the wrong place means that a duration before it is wrong. A
+// single bar may end a cycle too, as it does in Western music.
+fn Reader.check_bar(self, bar: Bar) {
+  expected = @cycle.bar_at(@at) else fail @misread(:misplaced_bar)
+  if bar is :cycle_end and expected is not :cycle_end { fail @misread(:misplaced_bar) }
+}
+
+fn Reader.read_word(edit self, token: Str) {
+  if @phrases.is_empty() { fail @misread(:outside_phrase) }
+  playable = token.trim_suffix("!")
+  plain = playable.trim_suffix("?")
+  found = word.read(plain, @style, @key) else fail @misread(:unknown_word)
+  if found.length > max_ticks - @at { fail @misread(:too_long) }
+  if found.sound is not :pitch(_) and plain != token { fail @misread(:unknown_word) }
+
+  match found.sound {
+    :hold => @lengthen(found.length)
+    :rest => @add(PlayedNote { sounding: none, length: found.length })
+    :pitch(sounding) => @add(PlayedNote {
+      sounding,
+      length: found.length,
+      is_outside_scale: plain != playable,
+      is_unplayable: playable != token,
+    })
+  }
+
+  @at += found.length
+}
+
+fn Reader.add(edit self, note: PlayedNote) {
+  if @note_count == max_notes { fail @misread(:too_long) }
+  @note_count += 1
+  @phrases[@phrases.size - 1].push(note)
+}
+
+fn Reader.lengthen(edit self, length: Length) {
+  current = @phrases.size - 1
+  last = Size.of(@phrases[current].size - 1) else fail @misread(:nothing_to_hold)
+  @phrases[current][last].length += length
+}
+
+fn Reader.misread(self, problem: Problem) -> Misread {
+  Misread { phrase: @phrases.size, word: @words_in_phrase, problem }
+}
