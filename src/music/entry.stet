@@ -7,6 +7,7 @@ import ./played { PlayedNote }
 import ./reader { Misread, Reader }
 import ./scale { Scale }
 import ./style { Style }
+import ./writer { Writer }
 
 // What the copyist's text is read against. Western names are at concert pitch.
 pub data Entry { style: Style, scale: Scale, home: Pitch, cycle: Cycle }
@@ -23,8 +24,8 @@ pub fn Entry.read(self, texts: [Text]) -> List<Phrase> {
   }
 
   var phrases = List<Phrase>()
-  for at, played in words.finish() {
-    notes = from_home(played, @home) else fail Misread { phrase: at + 1, problem: :too_far }
+  for at, sounded in words.finish() {
+    notes = from_home(sounded, @home) else fail Misread { phrase: at + 1, problem: :too_far }
     phrases.push(Phrase(notes))
   }
 
@@ -32,9 +33,9 @@ pub fn Entry.read(self, texts: [Text]) -> List<Phrase> {
 }
 
 // This isn't given the scale, so it has nothing to correct a note to.
-fn from_home(played: [PlayedNote], home: Pitch) -> List<Note>? {
+fn from_home(sounded: [PlayedNote], home: Pitch) -> List<Note>? {
   var notes = List<Note>()
-  for note in played {
+  for note in sounded {
     offset: Offset? = if note.sounding is some(sounding) {
       try Offset.of(sounding - home)
     } else {
@@ -45,4 +46,16 @@ fn from_home(played: [PlayedNote], home: Pitch) -> List<Note>? {
   }
 
   notes
+}
+
+// Writes phrases so that `read` gives them back, for a copyist who has to correct one.
+pub fn Entry.write(self, phrases: [Phrase]) -> List<Text> {
+  var words = Writer(@style, @key(), @cycle), texts = List<Text>()
+  for phrase in phrases {
+    var tokens = List<Text>()
+    for note in played.at_home(phrase, @home, @scale) { tokens.append(words.write(note)) }
+    texts.push(tokens.join(" "))
+  }
+
+  texts
 }

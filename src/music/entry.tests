@@ -70,3 +70,26 @@ test "no text makes the reader panic" (texts: List<Text>) {
     _ = in_adi(style).read(texts) catch _ { continue }
   }
 }
+
+fn rewritten(style: Style, texts: [Text]) -> List<Text> {
+  in_adi(style).write(in_adi(sargam()).read(texts))
+}
+
+test "a note is held over each bar line that it crosses" {
+  expect rewritten(sargam(), ["S(3) R(2)", "M(7/2)"]) == ["S , , R | ,", "M? | , , || ,/"]
+  expect rewritten(letters(), ["S(3) R(2)", "M(7/2)"]) == ["D4:h ~ E4 | ~", "G4? | ~:h || ~:e"]
+}
+
+test "a duration that the style has no mark for is written in beats" {
+  expect rewritten(sargam(), ["S(1/3) R(2/3) z(3/4)"]) == ["S(1/3) R(2/3) z/ ,//"]
+}
+
+test "an entry reads back in every style" (steps: List<samples.Step>, home: Pitch) {
+  phrases = samples.phrases_of(steps)
+  for style in samples.styles() {
+    for cycle in samples.cycles() {
+      entry = Entry { ..in_adi(style), home, cycle }
+      expect entry.read(entry.write(phrases)) == phrases
+    }
+  }
+}

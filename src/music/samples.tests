@@ -1,5 +1,8 @@
-// Styles that several modules' tests share.
+// Styles and melodies that several modules' tests share.
 import ./beats
+import ./cycle { Cycle }
+import ./phrase { Note, Phrase }
+import ./pitch { Offset }
 import ./style { DurationMark, OctaveMarks, Sign, Signs, Style }
 
 pub fn mark(sign: Sign, length: beats.LengthText) -> DurationMark {
@@ -52,3 +55,22 @@ pub fn solfege() -> Style {
 }
 
 pub fn styles() -> List<Style> { [sargam(), tamil(), letters(), solfege()] }
+
+// Generated music is made from these, so that it stays within a melody's limits and its notes often
+// end on a bar line or have a duration mark.
+type Count = Int where 1 <= it <= 12
+type Division = Int where 1 <= it <= 10
+pub data Step { offset: Offset?, count: Count, division: Division, starts_phrase: Bool }
+
+pub fn phrases_of(steps: [Step]) -> List<Phrase> {
+  var groups: List<List<Note>> = [[Note { offset: 0, length: beats.ticks_per_beat }]]
+  for step in steps.first_items(99) {
+    if step.starts_phrase { groups.push([]) }
+    length = step.count * beats.ticks_per_beat / step.division
+    groups[groups.size - 1].push(Note { offset: step.offset, length })
+  }
+
+  groups.map(notes => Phrase(notes))
+}
+
+pub fn cycles() -> List<Cycle> { [cycle.of("4+2+2"), cycle.of("1"), cycle.of("3+2+2")] }

@@ -1,0 +1,51 @@
+// Writes notes as words and bar lines.
+import ./beats { Length }
+import ./cycle { Cycle }
+import ./key { Key }
+import ./played { PlayedNote }
+import ./style { Style }
+import ./word { Sound, Word }
+
+pub type Writer { style: Style, key: Key, cycle: Cycle, pub readonly at: Size = 0 }
+
+pub fn Writer.new(style: Style, key: Key, cycle: Cycle) -> Writer { Writer { style, key, cycle } }
+
+// Returns the note's words, and any bar lines that fall during it or at its end.
+pub fn Writer.write(edit self, note: PlayedNote) -> List<Text> {
+  var tokens = List<Text>()
+  for index, length in pieces(note.length, @at, @style, @cycle) {
+    tokens.push(if index == 0 { @first_word(note, length) } else { @word(:hold, length) })
+    @at += length
+    if @cycle.bar_at(@at) is some(bar) { tokens.push(bar.sign) }
+  }
+
+  tokens
+}
+
+fn Writer.first_word(self, note: PlayedNote, length: Length) -> Text {
+  sounding = note.sounding else return @word(:rest, length)
+  var text = @word(:pitch(sounding), length)
+  if note.is_outside_scale { text.add("?") }
+  if note.is_unplayable { text.add("!") }
+  text
+}
+
+fn Writer.word(self, sound: Sound, length: Length) -> Text {
+  word.write(Word { sound, length }, @style, @key)
+}
+
+// Splits a note at each bar line, and then into lengths that the style has marks for.
+fn pieces(length: Length, start: Size, style: Style, cycle: Cycle) -> List<Length> {
+  claim result.sum() == length
+
+  var found = List<Length>(), done = 0
+  while done < length {
+    invariant found.sum() == done and done <= length
+
+    piece = style.first_piece(min(length - done, cycle.left_in_section(start + done)))
+    found.push(piece)
+    done += piece
+  }
+
+  found
+}
