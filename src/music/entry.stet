@@ -1,6 +1,7 @@
 // A melody as a copyist types it: one text for each phrase.
 import ./cycle { Cycle }
 import ./key { Key }
+import ./legend { Legend }
 import ./phrase { Note, Phrase }
 import ./pitch { Offset, Pitch }
 import ./played { PlayedNote }
@@ -12,12 +13,13 @@ import ./writer { Writer }
 // What the copyist's text is read against. Western names are at concert pitch.
 pub data Entry { style: Style, scale: Scale, home: Pitch, cycle: Cycle }
 
-fn Entry.key(self) -> Key {
-  Key { kind: @style.kind, scale: @scale, home: @home, transposition: 0 }
+fn Entry.legend(self) -> Legend {
+  key = Key { kind: @style.kind, scale: @scale, home: @home, transposition: 0 }
+  Legend { style: @style, key, cycle: @cycle }
 }
 
 pub fn Entry.read(self, texts: [Text]) -> List<Phrase> {
-  var words = Reader(@style, @key(), @cycle)
+  var words = Reader(@legend())
   for text in texts {
     words.begin_phrase()
     words.read(text)
@@ -50,7 +52,7 @@ fn from_home(sounded: [PlayedNote], home: Pitch) -> List<Note>? {
 
 // Writes phrases so that `read` gives them back, for a copyist who has to correct one.
 pub fn Entry.write(self, phrases: [Phrase]) -> List<Text> {
-  var words = Writer(@style, @key(), @cycle), texts = List<Text>()
+  var words = Writer(@legend()), texts = List<Text>()
   for phrase in phrases {
     var tokens = List<Text>()
     for note in played.at_home(phrase, @home, @scale) { tokens.append(words.write(note)) }

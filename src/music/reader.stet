@@ -1,10 +1,9 @@
 // Reads words and bar lines into notes. A copyist's entry and a printed part both come through
 // here.
 import ./beats { Length, max_ticks }
-import ./cycle { Bar, Cycle }
-import ./key { Key }
+import ./cycle { Bar }
+import ./legend { Legend }
 import ./played { PlayedNote }
-import ./style { Style }
 import ./word
 
 pub const max_phrases = 100
@@ -25,16 +24,14 @@ pub table Problem | reason: Literal {
 pub data Misread { phrase: Int, word: Int = 0, problem: Problem }
 
 pub type Reader {
-  style: Style,
-  key: Key,
-  cycle: Cycle,
+  legend: Legend,
   pub readonly at: Size = 0,  // in ticks
   phrases: List<List<PlayedNote>> = [],
   note_count: Int = 0,
   words_in_phrase: Int = 0,
 }
 
-pub fn Reader.new(style: Style, key: Key, cycle: Cycle) -> Reader { Reader { style, key, cycle } }
+pub fn Reader.new(legend: Legend) -> Reader { Reader { legend } }
 
 pub fn Reader.begin_phrase(edit self) {
   @phrases.push([])
@@ -64,7 +61,7 @@ pub fn Reader.finish(self) -> List<List<PlayedNote>> {
 // Bar lines are optional, but one in the wrong place means that a duration before it is wrong. A
 // single bar may end a cycle too, as it does in Western music.
 fn Reader.check_bar(self, bar: Bar) {
-  expected = @cycle.bar_at(@at) else fail @misread(:misplaced_bar)
+  expected = @legend.cycle.bar_at(@at) else fail @misread(:misplaced_bar)
   if bar is :cycle_end and expected is not :cycle_end { fail @misread(:misplaced_bar) }
 }
 
@@ -72,7 +69,7 @@ fn Reader.read_word(edit self, token: Str) {
   if @phrases.is_empty() { fail @misread(:outside_phrase) }
   playable = token.trim_suffix("!")
   plain = playable.trim_suffix("?")
-  found = word.read(plain, @style, @key) else fail @misread(:unknown_word)
+  found = word.read(plain, @legend.style, @legend.key) else fail @misread(:unknown_word)
   if found.length > max_ticks - @at { fail @misread(:too_long) }
   if found.sound is not :pitch(_) and plain != token { fail @misread(:unknown_word) }
 

@@ -1,22 +1,22 @@
 // Writes notes as words and bar lines.
 import ./beats { Length }
 import ./cycle { Cycle }
-import ./key { Key }
+import ./legend { Legend }
 import ./played { PlayedNote }
 import ./style { Style }
 import ./word { Sound, Word }
 
-pub type Writer { style: Style, key: Key, cycle: Cycle, pub readonly at: Size = 0 }
+pub type Writer { legend: Legend, pub readonly at: Size = 0 }
 
-pub fn Writer.new(style: Style, key: Key, cycle: Cycle) -> Writer { Writer { style, key, cycle } }
+pub fn Writer.new(legend: Legend) -> Writer { Writer { legend } }
 
 // Returns the note's words, and any bar lines that fall during it or at its end.
 pub fn Writer.write(edit self, note: PlayedNote) -> List<Text> {
   var tokens = List<Text>()
-  for index, length in pieces(note.length, @at, @style, @cycle) {
+  for index, length in pieces(note.length, @at, @legend.style, @legend.cycle) {
     tokens.push(if index == 0 { @first_word(note, length) } else { @word(:hold, length) })
     @at += length
-    if @cycle.bar_at(@at) is some(bar) { tokens.push(bar.sign) }
+    if @legend.cycle.bar_at(@at) is some(bar) { tokens.push(bar.sign) }
   }
 
   tokens
@@ -31,7 +31,7 @@ fn Writer.first_word(self, note: PlayedNote, length: Length) -> Text {
 }
 
 fn Writer.word(self, sound: Sound, length: Length) -> Text {
-  word.write(Word { sound, length }, @style, @key)
+  word.write(Word { sound, length }, @legend.style, @legend.key)
 }
 
 // Splits a note at each bar line, and then into lengths that the style has marks for.
