@@ -1,0 +1,48 @@
+import ./beats { ticks_per_beat }
+
+// This was written by hand, so that the reader isn't only tried on what the writer makes.
+const by_hand = """
+  Home: C4 (your written D4)
+  Transposition: -2
+  Scale: S R2 G3 P D2
+  Cycle: 2+1
+  Notation: western
+  Names: C D E F G A B
+  Signs: # = sharp   b = flat   r = rest   ~ = hold
+  Beats: h = 2
+
+  1  [1] D4h | G4? ||
+  2  ~ [2: moved down 2 octaves] r | F#3! ||
+  3  [3: moved up 1 octave] A5(1/3)
+
+  """
+
+test "a part reads as sounding pitches, with its flags and its moves" {
+  phrases = read(by_hand).phrases
+  expect phrases.map(phrase => phrase.octaves) == [0, -2, 1]
+
+  notes = phrases.flat_map(phrase => phrase.notes)
+  expect notes.map(note => note.sounding) == [60, 65, none, 52, 79]
+  expect notes.map(note => 3 * note.length / ticks_per_beat) == [6, 6, 3, 3, 1]
+  expect notes.map(note => note.is_outside_scale) == [false, true, false, false, false]
+  expect notes.map(note => note.is_unplayable) == [false, false, false, true, false]
+}
+
+expect read(by_hand).text([], []) == by_hand
+expect read(by_hand.replace("\n", "\r\n")) == read(by_hand)
+
+test "a damaged part is refused" {
+  expect read(by_hand.replace("Cycle", "Tala")) fails BadSheet.legend
+  expect read(by_hand.replace("3  [", "4  [")) fails BadSheet.cycle_number(line: 12)
+  expect read(by_hand.replace("F#3! ||", "")) fails BadSheet.cycle_number(line: 12)
+  expect read(by_hand.replace("[1]", each("[2]", "[1", "[1: 8va]"))) fails BadSheet.phrase_mark(
+    line: 10
+  )
+  expect read(by_hand.replace("[1]", "")) fails Misread { problem: :outside_phrase, .. }
+  expect read(by_hand.replace("D4h", "D4")) fails Misread { problem: :misplaced_bar, .. }
+}
+
+test "no damage makes the reader panic" (at: u16, cut: u8, inserted: Text) {
+  start = Int(at) % by_hand.size
+  _ = try_read("{by_hand[..start]}{inserted}{by_hand[min(start + cut % 4, by_hand.size)..]}")
+}
