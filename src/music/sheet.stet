@@ -88,7 +88,7 @@ pub fn read(text: Str) -> Sheet fails BadSheet | Misread {
   Sheet { legend: found, phrases }
 }
 
-fn try_read(text: Str) -> Sheet? {
+pub fn try_read(text: Str) -> Sheet? {
   read(text) catch _ { return none }
 }
 

@@ -1,0 +1,84 @@
+import ./entry { Entry }
+import ./instrument { Transposition }
+import ./samples { Step, letters, sargam }
+
+fn part_for(instrument: Instrument, style: Style) -> Part {
+  entry = Entry {
+    style: sargam(),
+    scale: scale.of("S R2 G3 P D2"),
+    home: 60,
+    cycle: cycle.of("4+2+2"),
+  }
+
+  phrases = entry.read(["G , G/ R/ S | M P", "D. S || , , z", "P. | G' S'(1/3) D(2/3) | P ,"])
+  Part { phrases, cycle: entry.cycle, scale: entry.scale, home: 60, instrument, style }
+}
+
+test "a clarinet's part is written a tone higher" {
+  clarinet = Instrument { lowest: 50, highest: 94, transposition: -2 }
+  expect part_for(clarinet, letters()).text(["Melody: Opening"]) == """
+    Melody: Opening
+    Range: D3 to Bb6, sounding
+    Home: C4 (your written D4)
+    Transposition: -2
+    Scale: S R2 G3 P D2
+    Cycle: 4+2+2
+    Notation: western
+    Names: C D E F G A B
+    Signs: # = sharp   b = flat   r = rest   ~ = hold
+    Beats: :w = 4   :h = 2   :q. = 3/2   :e = 1/2
+
+    1  [1] F#4:h F#4:e E4:e D4 | G4? A4 | [2] B3 D4 ||
+    2  ~:h r [3] A3 | F#5 D5(1/3) B4(2/3) | A4:h ||
+
+    ? Phrase 1, cycle 1, beat 5: G4 is outside the scale.
+
+    """
+}
+
+test "a narrow instrument's part has one phrase moved, and one that's reported" {
+  expect part_for(Instrument { lowest: 60, highest: 74 }, sargam()).text([]).ends_with("""
+    1  [1] G , G/ R/ S | M? P | [2: moved up 1 octave] D S' ||
+    2  , , z [3] P.! | G'! S'(1/3) D(2/3) | P , ||
+
+    ? Phrase 1, cycle 1, beat 5: M is outside the scale.
+    ! Phrase 3, cycle 2, beat 4: P. is too low to play (it sounds G3).
+    ! Phrase 3, cycle 2, beat 5: G' is too high to play (it sounds E5).
+
+    """)
+}
+
+// This works out what's expected from the spec's words, and not by `arrange`.
+test "every part reads back to the music that was entered" (
+  steps: List<Step>,
+  home: Pitch,
+  ends: (Pitch, Pitch),
+  transposition: Transposition,
+) {
+  (lowest, highest) = (min(ends.0, ends.1), max(ends.0, ends.1))
+  phrases = samples.phrases_of(steps)
+  for style in samples.styles() {
+    for cycle in samples.cycles() {
+      instrument = Instrument { lowest, highest, transposition }
+      text = Part { ..part_for(instrument, style), phrases, cycle, home }.text([])
+      found = sheet.read(text).phrases
+      expect found.size == phrases.size
+
+      var unplayable = 0, outside = 0
+      for at, phrase in phrases {
+        expect found[at].notes.map(note => note.length) == phrase.notes.map(note => note.length)
+        heard = phrase.notes.map(note => note.offset.map(up => home + up + 12 * found[at].octaves))
+        expect found[at].notes.map(note => note.sounding) == heard
+        unplayable += heard.count(
+          note => note is some(sounding) and not lowest <= sounding <= highest
+        )
+        outside += heard.count(note => {
+          note is some(sounding) and (sounding - home).floor_mod(12) is not 0 | 2 | 4 | 7 | 9
+        })
+      }
+
+      expect text.count("\n! ") == unplayable and text.count("!") == 2 * unplayable
+      expect text.count("\n? ") == outside and text.count("?") == 2 * outside
+    }
+  }
+}
