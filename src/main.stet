@@ -8,10 +8,17 @@ import server/auth
 import server/config
 import server/http
 import server/members
+import server/private_rows
 import server/saved_state
+import ./access
 import ./accounts
+import ./rules
 import ./sessions
 import ./state { database }
+
+// A stored row can only be read for a member of its session's crew, or by the rules, which show
+// nothing. That takes this claim and the two in access.stet.
+claim never uses private_rows.read_as except [access.viewer_for, access.writer_for, rules.enforce]
 
 fn add_routes(edit router: http.Router<Text>) {
   accounts.add_routes(edit router)

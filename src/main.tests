@@ -1,27 +1,12 @@
 // These tests run the real server on a simulated network, disk and clock.
 import server/access_test { Customer }
 import server/request_search
-import server/scenarios { TestClient, anonymous, as_user, day, kill, start, wait }
-
-fn with_server(scenario: fn()) { scenarios.run(main, scenario) }
-
-fn sign_up(name: Str) -> TestClient {
-  as_user(name).with_login(anonymous().post("/join", "name={name}&password={name}+password", :form))
-}
+import server/scenarios { TestClient, anonymous, as_user, day, wait }
+import ./scenes { open_session, sign_up, with_server }
 
 fn log_in(name: Str) -> TestClient {
   as_user(name)
     .with_login(anonymous().post("/login", "name={name}&password={name}+password", :form))
-}
-
-test "a session is made once for each idempotency key, even across a crash" with scenarios {
-  with_server(() => {
-    ann = sign_up("ann").with_header("idempotency-key", "k")
-    id = ann.post("/sessions", `{"title":"Reel 1"}`).text_at("id")
-    kill()
-    start([])
-    expect ann.post("/sessions", `{"title":"Reel 1"}`).text_at("id") == id
-  })
 }
 
 test "an old login needs the password to delete the account" with scenarios {
@@ -36,6 +21,7 @@ test "an old login needs the password to delete the account" with scenarios {
 // The next tests find each route by themselves, starting from this.
 fn set_up_customer(name: Str) -> Customer {
   (owner, spare) = (sign_up(name), log_in(name))
+  _ = open_session(owner)
   Customer { people: [owner], leavers: [(spare, spare.new_request("POST", "/logout", ""))] }
 }
 

@@ -1,33 +1,57 @@
-// The stored data, and the rules that every change to it follows.
+// The stored data. Each row belongs to one session, and can only be read through access.stet.
+import json { Json }
 import server/private_rows { Private }
 import server/saved_state { Tx }
 import server/store
+import ./music/pitch { Pitch }
 import ./names { Title }
+import ./rules
 
 // One recording session. It isn't a login, which the server library calls a session too.
-pub data Session { title: Title }
+pub data Session { title: Title, home: Pitch }
+
+pub type Role = arranger | copyist | player
+pub Role is Json
+
+// One member's place in a session's crew.
+pub data Seat { role: Role }
+
+pub data SeatIndexes { member: store.Index<Text>, arranger: store.Index<Text> }
+
+pub SeatIndexes is store.Indexes<Key, Private<Seat>> {
+  fn add_keys(edit self, key: Key, stored: Private<Seat>) {
+    @member.add(key.1)
+    if stored.read_for_index(@arranger).role is :arranger { @arranger.add(key.1) }
+  }
+}
+
+// A session's id, and then the row's own id or name.
+pub type Key = (Text, Text)
 
 pub type State {
-  // By arranger and id.
-  pub sessions: store.Table<(Text, Text), Private<Session>> = store.Table(),
+  pub sessions: store.Table<Text, Private<Session>> = store.Table(),
+  pub seats: store.Table<Key, Private<Seat>, store.InMemory, SeatIndexes> = store.Table(),
 }
 
 pub State is store.Tables
 
 pub const database = saved_state.Database<State>.new()
 
-// Deletes a removed member's sessions. The library calls it as that member.
+pub fn State.remove_session(edit self, id: Str) {
+  State { sessions: _, seats: _ } = self  // A new table won't compile until it's listed here.
+  @sessions.remove(id)
+  _ = @seats.remove_range(:under(id))
+}
+
+// Deletes the sessions that a removed member arranged, and takes them out of the others. The
+// library calls it as that member.
 pub fn State.remove_member(edit self, edit tx: Tx, _member_id: Str) {
-  State { sessions: _ } = self  // A new table won't compile until it's listed here.
-  _ = @sessions.remove_range(:under(tx.user_id))
+  for (id, _) in @seats.all_with_key(it => it.arranger, tx.user_id).keys() { @remove_session(id) }
+  for key in @seats.all_with_key(it => it.member, tx.user_id).keys() { @seats.remove(key) }
 }
 
 pub State is saved_state.Stored {
   keeps_members = true
 
-  fn rules(before: State, after: State, edit tx: Tx) {
-    State { sessions } = after  // A new table won't compile until it's listed here.
-    only_own = sessions.all_changes(before.sessions, ((owner, _), _, _) => owner == tx.user_id)
-    tx.guard_rule("only its arranger changes a session", only_own)
-  }
+  fn rules(before: State, after: State, edit tx: Tx) { rules.enforce(before, after, edit tx) }
 }

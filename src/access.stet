@@ -1,0 +1,62 @@
+// Who may do what. Handlers look inside rows only through a Viewer, and don't test roles
+// themselves.
+import error
+import server/http
+import server/private_rows { Private, Reader }
+import server/saved_state { Tx }
+import ./state { Key, Role, Seat, Session, State }
+
+pub type Action = look | arrange
+
+table may(role: Role, action: Action) -> Bool {
+  :arranger | _     => true
+  _         | :look => true
+  _         | _     => false
+}
+
+// Someone in a session's crew. The fields are private, so a handler can't read another session.
+pub check Viewer { reader: Reader, pub readonly member_id: Text, pub readonly seat: Seat }
+
+// Someone outside the crew gets 404, as if the session didn't exist.
+pub fn viewer_for(
+  state: State,
+  caller: http.SignedIn<Text>,
+  session: Str,
+  action: Action,
+) -> Viewer {
+  claim if succeeds { state.seats.has((result.reader.owner, caller.id)) }
+
+  admit(state, caller.id, session, action)
+}
+
+// The same inside a change, for the member that it's made for.
+pub fn writer_for(state: State, tx: Tx, session: Str, action: Action) -> Viewer {
+  claim if succeeds { state.seats.has((result.reader.owner, tx.user_id)) }
+
+  admit(state, tx.user_id, session, action)
+}
+
+fn admit(state: State, member_id: Str, session: Str, action: Action) -> Viewer {
+  reader = private_rows.read_as(session)
+  stored = error.found(state.seats.get((session, member_id)))
+  seat: Seat = error.found(stored.read(reader))
+  if not may(seat.role, action) {
+    fail error.forbidden("Your role in this session doesn't allow that.", code: "not_allowed")
+  }
+
+  Viewer { reader, member_id, seat }
+}
+
+pub fn Viewer.session_id(self) -> Str { @reader.owner }
+
+pub fn Viewer.key(self, name: Str) -> Key { (@session_id(), name) }
+
+pub fn Viewer.open<T: Copy>(self, stored: Private<T>) -> T {
+  stored.read(@reader) else panic("a row was looked up under another session's id")
+}
+
+pub fn Viewer.own<T>(self, take row: T) -> Private<T> { Private(@session_id(), row) }
+
+pub fn Viewer.session(self, state: State) -> Session {
+  @open(state.sessions.get(@session_id()) else panic("a seat's session exists"))
+}

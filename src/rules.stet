@@ -1,0 +1,72 @@
+// The rules that every change to the stored data has to pass, whichever route made it. Routes
+// refuse for themselves, except where a rule has a message, which the client gets with a 409.
+import server/private_rows { Private }
+import server/saved_state { Tx }
+import ./state { Role, State }
+
+pub fn enforce(before: State, after: State, edit tx: Tx) {
+  State { sessions: _, seats: _ } = after  // A new table won't compile until it's listed here.
+  enforce_roles(before, after, edit tx)
+  enforce_ownership(before, after, edit tx)
+  enforce_quotas(after, edit tx)
+}
+
+fn enforce_roles(before: State, after: State, edit tx: Tx) {
+  user = copy tx.user_id
+  by_arranger =
+    after.sessions.all_changes(before.sessions, (id, _, _) => arranges(before, after, id, user))
+  tx.guard_rule("only its arranger changes a session", by_arranger)
+
+  crew_by_arranger = after.seats.all_changes(before.seats, ((id, member), _, seat) => {
+    arranges(before, after, id, user) or (member == user and seat is none)
+  })
+
+  tx.guard_rule("only the arranger changes the crew, though anyone may leave", crew_by_arranger)
+
+  arranger_stays = after.seats.all_changes(before.seats, ((id, member), _, _) => {
+    if not after.sessions.has(id) { return true }
+    is_arranger = if before.sessions.has(id) {
+      role_of(before, id, member) == :arranger
+    } else {
+      member == user
+    }
+
+    is_arranger == (role_of(after, id, member) == :arranger)
+  })
+
+  tx.guard_rule("a session's one arranger is whoever opened it", arranger_stays)
+}
+
+// Whether the user arranged the session before this change, or opens it in this change.
+fn arranges(before: State, after: State, id: Str, user: Str) -> Bool {
+  if before.sessions.has(id) { return role_of(before, id, user) == :arranger }
+  after.sessions.has(id) and role_of(after, id, user) == :arranger
+}
+
+fn role_of(state: State, id: Str, member: Str) -> Role? {
+  stored = try state.seats.get((id, member))
+  stored.read(private_rows.read_as(id))?.role
+}
+
+// A row's owner decides who can read it.
+fn enforce_ownership(before: State, after: State, edit tx: Tx) {
+  is_owned = after.sessions.all_changes(before.sessions, (id, _, row) => is_owned_by(row, id))
+    and after.seats.all_changes(before.seats, ((id, _), _, row) => is_owned_by(row, id))
+  tx.guard_rule("a row belongs to the session that it's kept under", is_owned)
+
+  nothing_left = after.sessions.all_changes(before.sessions, (id, _, row) => {
+    row is not none or after.seats.count_under(id) == 0
+  })
+
+  tx.guard_rule("a deleted session leaves nothing behind", nothing_left)
+}
+
+fn is_owned_by<T>(row: Private<T>?, id: Str) -> Bool { row is none or row?.owner == id }
+
+fn enforce_quotas(after: State, edit tx: Tx) {
+  tx.guard_rule(
+    "an arranger has at most 50 sessions",
+    after.seats.count_by(it => it.arranger, tx.user_id) <= 50,
+    message: "You can arrange at most 50 sessions.",
+  )
+}

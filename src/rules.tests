@@ -1,0 +1,70 @@
+// These tests break each rule on purpose, which the routes never do.
+import ./state { Seat, Session }
+
+fn open_session(edit state: State, id: Str, arranger: Str) {
+  state.sessions.put(id, Private(id, Session { title: "Reel 1", home: 60 }))
+  state.seats.put((id, arranger), Private(id, Seat { role: :arranger }))
+}
+
+fn seat(edit state: State, member: Str, role: Role) {
+  state.seats.put(("s", member), Private("s", Seat { role }))
+}
+
+// Ann arranges session "s", Cy copies for it, and Pia plays in it.
+fn studio() -> State {
+  var state = State {}
+  open_session(edit state, "s", "ann")
+  seat(edit state, "cy", :copyist)
+  seat(edit state, "pia", :player)
+  state
+}
+
+fn is_allowed(user_id: Str, make_edit: fn(edit State)) -> Bool {
+  var after = studio(), tx = saved_state.fake_tx(user_id, Moment.epoch())
+  make_edit(edit after)
+  saved_state.run_rules(studio(), after, edit tx)
+  tx.broken_rule is none
+}
+
+fn who_may(make_edit: fn(edit State)) -> Text {
+  ["ann", "cy", "pia", "stranger", ""].filter(user => is_allowed(user, make_edit)).join(" ")
+}
+
+test "only its arranger changes or deletes a session" {
+  moved = Private("s", Session { title: "Reel 1", home: 62 })
+  expect who_may(state => state.sessions.put("s", moved)) == "ann"
+  expect who_may(state => state.remove_session("s")) == "ann"
+}
+
+test "only the arranger changes the crew, though anyone may leave" {
+  expect who_may(state => seat(edit state, "stranger", :player)) == "ann"
+  expect who_may(state => seat(edit state, "pia", :copyist)) == "ann"
+  expect who_may(state => state.seats.remove(("s", "pia"))) == "ann pia"
+}
+
+test "a session's one arranger is whoever opened it" {
+  expect who_may(state => open_session(edit state, "t", "cy")) == "cy"
+  expect who_may(state => seat(edit state, "cy", :arranger)) == ""
+  expect who_may(state => seat(edit state, "ann", :player)) == ""
+  expect who_may(state => state.seats.remove(("s", "ann"))) == ""
+}
+
+test "a row belongs to its session, and doesn't outlast it" {
+  expect who_may(state => state.seats.put(("s", "bo"), Private("t", Seat { role: :player }))) == ""
+  expect who_may(state => state.sessions.remove("s")) == ""
+}
+
+test "an arranger has at most 50 sessions" {
+  expect is_allowed("ann", state => for id in 1..50 { open_session(edit state, "{id}", "ann") })
+  expect not is_allowed("ann", state => for id in 1..51 { open_session(edit state, "{id}", "ann") })
+}
+
+test "a removed member leaves every crew, and their own sessions go with them" {
+  (member, sessions, seats) = each(("ann", 0, 0), ("cy", 1, 2))
+  var state = studio(), tx = saved_state.fake_tx(member, Moment.epoch())
+  state.remove_member(edit tx, member)
+  saved_state.run_rules(studio(), state, edit tx)
+  expect tx.broken_rule is none
+    and state.sessions.size() == sessions
+    and state.seats.size() == seats
+}
