@@ -40,11 +40,19 @@ fn admit(state: State, member_id: Str, session: Str, action: Action) -> Viewer {
   reader = private_rows.read_as(session)
   stored = error.found(state.seats.get((session, member_id)))
   seat: Seat = error.found(stored.read(reader))
-  if not may(seat.role, action) {
+  permit(seat.role, action)
+  Viewer { reader, member_id, seat }
+}
+
+fn permit(role: Role, action: Action) {
+  if not may(role, action) {
     fail error.forbidden("Your role in this session doesn't allow that.", code: "not_allowed")
   }
+}
 
-  Viewer { reader, member_id, seat }
+// Anyone may leave a crew.
+pub fn Viewer.permit_removal(self, member_id: Str) {
+  if member_id != @member_id { permit(@seat.role, :arrange) }
 }
 
 pub fn Viewer.session_id(self) -> Str { @reader.owner }

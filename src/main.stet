@@ -12,6 +12,7 @@ import server/private_rows
 import server/saved_state
 import ./access
 import ./accounts
+import ./crew
 import ./rules
 import ./sessions
 import ./state { database }
@@ -23,6 +24,7 @@ claim never uses private_rows.read_as except [access.viewer_for, access.writer_f
 fn add_routes(edit router: http.Router<Text>) {
   accounts.add_routes(edit router)
   sessions.add_routes(edit router)
+  crew.add_routes(edit router)
   router.health("/healthz", () => true)
 }
 

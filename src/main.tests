@@ -2,12 +2,7 @@
 import server/access_test { Customer }
 import server/request_search
 import server/scenarios { TestClient, anonymous, as_user, day, wait }
-import ./scenes { open_session, sign_up, with_server }
-
-fn log_in(name: Str) -> TestClient {
-  as_user(name)
-    .with_login(anonymous().post("/login", "name={name}&password={name}+password", :form))
-}
+import ./scenes { hire, open_session, sign_up, with_server }
 
 test "an old login needs the password to delete the account" with scenarios {
   with_server(() => {
@@ -20,14 +15,24 @@ test "an old login needs the password to delete the account" with scenarios {
 
 // The next tests find each route by themselves, starting from this.
 fn set_up_customer(name: Str) -> Customer {
-  (owner, spare) = (sign_up(name), log_in(name))
-  _ = open_session(owner)
-  Customer { people: [owner], leavers: [(spare, spare.new_request("POST", "/logout", ""))] }
+  arranger = sign_up(name)
+  session = open_session(arranger)
+  copyist = hire(arranger, session, "{name}-copyist", `{"role":"copyist"}`)
+  player = hire(arranger, session, "{name}-player", `{"role":"player"}`)
+  spare = hire(arranger, session, "{name}-spare", `{"role":"copyist"}`)
+  Customer {
+    people: [arranger, copyist, player],
+    leavers: [(spare, arranger.new_request("DELETE", "{session}/crew/{name}-spare", ""))],
+  }
 }
 
 test "each route keeps sessions apart" with scenarios {
   set_time_limit(5m)
-  access_test.run(with_server, set_up_customer)
+
+  // Musicians work for many arrangers, so any arranger may hire any account by its name.
+  access_test.run(with_server, set_up_customer, [
+    :shared_input("PUT /sessions/:session/crew/:name*", "name"),
+  ])
 }
 
 test "no sequence of requests breaks a rule" (seed: request_search.Seed) with scenarios {

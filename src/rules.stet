@@ -8,7 +8,7 @@ pub fn enforce(before: State, after: State, edit tx: Tx) {
   State { sessions: _, seats: _ } = after  // A new table won't compile until it's listed here.
   enforce_roles(before, after, edit tx)
   enforce_ownership(before, after, edit tx)
-  enforce_quotas(after, edit tx)
+  enforce_quotas(before, after, edit tx)
 }
 
 fn enforce_roles(before: State, after: State, edit tx: Tx) {
@@ -63,10 +63,15 @@ fn enforce_ownership(before: State, after: State, edit tx: Tx) {
 
 fn is_owned_by<T>(row: Private<T>?, id: Str) -> Bool { row is none or row?.owner == id }
 
-fn enforce_quotas(after: State, edit tx: Tx) {
+fn enforce_quotas(before: State, after: State, edit tx: Tx) {
   tx.guard_rule(
     "an arranger has at most 50 sessions",
     after.seats.count_by(it => it.arranger, tx.user_id) <= 50,
     message: "You can arrange at most 50 sessions.",
+  )
+  tx.guard_rule(
+    "a crew has at most 200 people",
+    after.seats.all_changes(before.seats, ((id, _), _, _) => after.seats.count_under(id) <= 200),
+    message: "A crew has at most 200 people.",
   )
 }

@@ -59,6 +59,11 @@ test "an arranger has at most 50 sessions" {
   expect not is_allowed("ann", state => for id in 1..51 { open_session(edit state, "{id}", "ann") })
 }
 
+test "a crew has at most 200 people" {
+  expect is_allowed("ann", state => for id in 3..200 { seat(edit state, "{id}", :player) })
+  expect not is_allowed("ann", state => for id in 3..201 { seat(edit state, "{id}", :player) })
+}
+
 test "a removed member leaves every crew, and their own sessions go with them" {
   (member, sessions, seats) = each(("ann", 0, 0), ("cy", 1, 2))
   var state = studio(), tx = saved_state.fake_tx(member, Moment.epoch())

@@ -18,3 +18,10 @@ pub fn open_session(arranger: TestClient) -> Text {
   body = `{"title":"NAME's reel","home":"C4"}`.replace("NAME", arranger.name)
   "/sessions/{ok(arranger.post("/sessions", body)).text_at("id")}"
 }
+
+// Signs someone up, and puts them in the crew.
+pub fn hire(arranger: TestClient, session: Str, name: Str, seat: Str) -> TestClient {
+  hired = sign_up(name)
+  _ = ok(arranger.put("{session}/crew/{name}", seat))
+  hired
+}
