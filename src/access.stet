@@ -4,7 +4,7 @@ import error
 import server/http
 import server/private_rows { Private, Reader }
 import server/saved_state { Tx }
-import ./state { Key, Role, Seat, Session, State }
+import ./state { Key, Role, Rows, Seat, Session, State }
 
 pub type Action = look | arrange
 
@@ -67,4 +67,15 @@ pub fn Viewer.own<T>(self, take row: T) -> Private<T> { Private(@session_id(), r
 
 pub fn Viewer.session(self, state: State) -> Session {
   @open(state.sessions.get(@session_id()) else panic("a seat's session exists"))
+}
+
+pub fn Viewer.find<T: Copy + Owned>(self, rows: Rows<T>, name: Str) -> T? {
+  @open(try rows.get(@key(name)))
+}
+
+// The session's rows in that table, by name.
+pub fn Viewer.all<T: Copy + Owned>(self, rows: Rows<T>) -> Map<Text, T> {
+  var found = Map<Text, T>()
+  for row in rows.all().under(@session_id()) { found[row.key().1] = @open(row.value()) }
+  found
 }

@@ -13,6 +13,7 @@ import server/saved_state
 import ./access
 import ./accounts
 import ./crew
+import ./definitions
 import ./rules
 import ./sessions
 import ./state { database }
@@ -25,6 +26,7 @@ fn add_routes(edit router: http.Router<Text>) {
   accounts.add_routes(edit router)
   sessions.add_routes(edit router)
   crew.add_routes(edit router)
+  definitions.add_routes(edit router)
   router.health("/healthz", () => true)
 }
 

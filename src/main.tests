@@ -2,7 +2,7 @@
 import server/access_test { Customer }
 import server/request_search
 import server/scenarios { TestClient, anonymous, as_user, day, wait }
-import ./scenes { hire, open_session, sign_up, with_server }
+import ./scenes { furnished_session, hire, ok, sign_up, with_server }
 
 test "an old login needs the password to delete the account" with scenarios {
   with_server(() => {
@@ -16,7 +16,8 @@ test "an old login needs the password to delete the account" with scenarios {
 // The next tests find each route by themselves, starting from this.
 fn set_up_customer(name: Str) -> Customer {
   arranger = sign_up(name)
-  session = open_session(arranger)
+  session = furnished_session(arranger)
+  _ = ok(arranger.put("{session}/scales/{name}-raga", `{"notes":"S R1 G3 P"}`))
   copyist = hire(arranger, session, "{name}-copyist", `{"role":"copyist"}`)
   player = hire(arranger, session, "{name}-player", `{"role":"player"}`)
   spare = hire(arranger, session, "{name}-spare", `{"role":"copyist"}`)

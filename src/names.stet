@@ -1,6 +1,13 @@
 // What people call things.
 import unicode
 
+// The name of a scale, a style or an instrument, as it's written in a path.
+pub type Name = Text where is_name(it), "must be 1 to 40 lower-case letters, digits or hyphens"
+
+fn is_name(text: Str) -> Bool {
+  1 <= text.size <= 40 and text.bytes.all(byte => byte is 'a'..='z' | '0'..='9' | '-')
+}
+
 // A title is printed on one line of a part, so it can't hold a line break.
 pub type Title = Text where is_title(it), "must be 1 to 100 characters, on one line"
 
@@ -12,3 +19,4 @@ fn is_title(text: Str) -> Bool {
 
 expect Title.of("இளைய நிலா") is not none
 expect Title.of(each("", " ", "two\nlines", "two\u{2028}lines", "a".repeat(101))) is none
+expect Name.of("clarinet-2") is not none and Name.of(each("", "Flute", "a b", "..")) is none

@@ -2,13 +2,44 @@
 // refuse for themselves, except where a rule has a message, which the client gets with a 409.
 import server/private_rows { Private }
 import server/saved_state { Tx }
-import ./state { Role, State }
+import ./state { Role, Rows, State }
 
 pub fn enforce(before: State, after: State, edit tx: Tx) {
-  State { sessions: _, seats: _ } = after  // A new table won't compile until it's listed here.
+  // A new table won't compile until it's listed here.
+  State { sessions: _, seats: _, scales: _, styles: _, instruments: _ } = after
   enforce_roles(before, after, edit tx)
   enforce_ownership(before, after, edit tx)
   enforce_quotas(before, after, edit tx)
+
+  user = copy tx.user_id
+  enforce_rows(before.scales, after.scales, id => arranges(before, after, id, user), edit tx)
+  enforce_rows(before.styles, after.styles, id => arranges(before, after, id, user), edit tx)
+  enforce_rows(
+    before.instruments,
+    after.instruments,
+    id => arranges(before, after, id, user),
+    edit tx,
+  )
+}
+
+// The rules for each table of things that a session has. `may_change` is given the session's id.
+fn enforce_rows<T: Copy + Owned + Equal>(
+  earlier: Rows<T>,
+  rows: Rows<T>,
+  may_change: fn(Str) -> Bool,
+  edit tx: Tx,
+) {
+  by_role = rows.all_changes(earlier, ((id, _), _, _) => may_change(id))
+  tx.guard_rule("a session's rows are changed only by a role that may", by_role)
+
+  is_owned = rows.all_changes(earlier, ((id, _), _, row) => is_owned_by(row, id))
+  tx.guard_rule("a row belongs to the session that it's kept under", is_owned)
+
+  tx.guard_rule(
+    "a session has at most 100 of each thing",
+    rows.all_changes(earlier, ((id, _), _, _) => rows.count_under(id) <= 100),
+    message: "A session has at most 100 of those.",
+  )
 }
 
 fn enforce_roles(before: State, after: State, edit tx: Tx) {
@@ -55,7 +86,7 @@ fn enforce_ownership(before: State, after: State, edit tx: Tx) {
   tx.guard_rule("a row belongs to the session that it's kept under", is_owned)
 
   nothing_left = after.sessions.all_changes(before.sessions, (id, _, row) => {
-    row is not none or after.seats.count_under(id) == 0
+    row is not none or after.rows_in(id) == 0
   })
 
   tx.guard_rule("a deleted session leaves nothing behind", nothing_left)

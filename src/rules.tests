@@ -1,4 +1,7 @@
 // These tests break each rule on purpose, which the routes never do.
+import ./music/instrument { Instrument }
+import ./music/samples
+import ./music/scale
 import ./state { Seat, Session }
 
 fn open_session(edit state: State, id: Str, arranger: Str) {
@@ -47,6 +50,22 @@ test "a session's one arranger is whoever opened it" {
   expect who_may(state => seat(edit state, "cy", :arranger)) == ""
   expect who_may(state => seat(edit state, "ann", :player)) == ""
   expect who_may(state => state.seats.remove(("s", "ann"))) == ""
+}
+
+const flute = Instrument { lowest: 60, highest: 96 }
+
+test "only the arranger defines things" {
+  expect who_may(state => state.scales.put(("s", "x"), Private("s", scale.of("S P")))) == "ann"
+  expect who_may(state => state.styles.put(("s", "x"), Private("s", samples.sargam()))) == "ann"
+  expect who_may(state => state.instruments.put(("s", "x"), Private("s", flute))) == "ann"
+  expect who_may(state => state.instruments.put(("s", "x"), Private("t", flute))) == ""
+}
+
+test "a session has at most 100 of each thing" {
+  count = each(100, 101)
+  expect (count == 100) == is_allowed("ann", state => {
+    for id in 0..count { state.instruments.put(("s", "{id}"), Private("s", flute)) }
+  })
 }
 
 test "a row belongs to its session, and doesn't outlast it" {

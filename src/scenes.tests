@@ -25,3 +25,22 @@ pub fn hire(arranger: TestClient, session: Str, name: Str, seat: Str) -> TestCli
   _ = ok(arranger.put("{session}/crew/{name}", seat))
   hired
 }
+
+pub const sargam =
+  `{"kind":"syllables","names":["S","R","G","M","P","D","N"],"sharp":"#","flat":"b",`
+    + `"rest":"z","hold":",","octaves":{"up":"'","down":"."},"durations":[{"sign":"/","beats":"1/2"}]}`
+
+const letters = `{"kind":"western","names":["C","D","E","F","G","A","B"],"sharp":"#","flat":"b",`
+  + `"rest":"r","hold":"~","durations":[{"sign":":h","beats":"2"},{"sign":":e","beats":"1/2"}]}`
+
+// Opens a session in C4, with a scale, two styles and two instruments.
+pub fn furnished_session(arranger: TestClient) -> Text {
+  session = open_session(arranger)
+  clarinet = `{"lowest":"D3","highest":"Bb6","transposition":-2}`
+  _ = ok(arranger.put("{session}/scales/mohanam", `{"notes":"S R2 G3 P D2"}`))
+  _ = ok(arranger.put("{session}/styles/sargam", sargam))
+  _ = ok(arranger.put("{session}/styles/letters", letters))
+  _ = ok(arranger.put("{session}/instruments/clarinet", clarinet))
+  _ = ok(arranger.put("{session}/instruments/voice", `{"lowest":"G3","highest":"E5"}`))
+  session
+}

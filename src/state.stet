@@ -3,7 +3,10 @@ import json { Json }
 import server/private_rows { Private }
 import server/saved_state { Tx }
 import server/store
+import ./music/instrument { Instrument }
 import ./music/pitch { Pitch }
+import ./music/scale { Scale }
+import ./music/style { Style }
 import ./names { Title }
 import ./rules
 
@@ -28,9 +31,14 @@ pub SeatIndexes is store.Indexes<Key, Private<Seat>> {
 // A session's id, and then the row's own id or name.
 pub type Key = (Text, Text)
 
+pub type Rows<T: Copy + Owned> = store.Table<Key, Private<T>>
+
 pub type State {
   pub sessions: store.Table<Text, Private<Session>> = store.Table(),
   pub seats: store.Table<Key, Private<Seat>, store.InMemory, SeatIndexes> = store.Table(),
+  pub scales: Rows<Scale> = store.Table(),
+  pub styles: Rows<Style> = store.Table(),
+  pub instruments: Rows<Instrument> = store.Table(),
 }
 
 pub State is store.Tables
@@ -38,9 +46,21 @@ pub State is store.Tables
 pub const database = saved_state.Database<State>.new()
 
 pub fn State.remove_session(edit self, id: Str) {
-  State { sessions: _, seats: _ } = self  // A new table won't compile until it's listed here.
+  // A new table won't compile until it's listed here.
+  State { sessions: _, seats: _, scales: _, styles: _, instruments: _ } = self
   @sessions.remove(id)
   _ = @seats.remove_range(:under(id))
+  _ = @scales.remove_range(:under(id))
+  _ = @styles.remove_range(:under(id))
+  _ = @instruments.remove_range(:under(id))
+}
+
+pub fn State.rows_in(self, id: Str) -> Int {
+  State { sessions: _, seats, scales, styles, instruments } = self
+  seats.count_under(id)
+    + scales.count_under(id)
+    + styles.count_under(id)
+    + instruments.count_under(id)
 }
 
 // Deletes the sessions that a removed member arranged, and takes them out of the others. The

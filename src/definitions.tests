@@ -1,0 +1,36 @@
+import server/scenarios
+import ./scenes { furnished_session, hire, sargam, sign_up, with_server }
+
+with scenarios
+
+test "the crew sees what the arranger defines, and can't change it" {
+  with_server(() => {
+    ann = sign_up("ann")
+    session = furnished_session(ann)
+    cy = hire(ann, session, "cy", `{"role":"copyist"}`)
+    defined = cy.get("{session}/definitions")
+    expect defined.text_at("scales.mohanam.notes") == "S R2 G3 P D2"
+    expect defined.json_at("styles.sargam") == sargam
+    expect defined.json_at("instruments.voice")
+      == `{"lowest":"G3","highest":"E5","transposition":0}`
+
+    expect cy.put("{session}/scales/mohanam", `{"notes":"S P"}`).status() == 403
+    for path in ["scales/mohanam", "styles/sargam", "instruments/voice"] {
+      expect [cy, ann, ann].map(who => who.delete("{session}/{path}").status()) == [403, 204, 404]
+    }
+  })
+}
+
+test "a definition that makes no sense is refused, with the reason" {
+  with_server(() => {
+    ann = sign_up("ann")
+    session = furnished_session(ann)
+    expect ann.put("{session}/scales/x", `{"notes":"S R2 G1"}`).text_at("field") == "notes"
+    expect ann.put("{session}/scales/Big", `{"notes":"S P"}`).text_at("field") == "name"
+
+    upside_down = `{"lowest":"C5","highest":"C4"}`
+    expect ann.put("{session}/instruments/x", upside_down).text_at("error") == "bad_range"
+    ambiguous = sargam.replace(`"rest":"z"`, `"rest":"R"`)
+    expect ann.put("{session}/styles/x", ambiguous).text_at("error") == "names_overlap"
+  })
+}
