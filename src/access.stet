@@ -4,14 +4,16 @@ import error
 import server/http
 import server/private_rows { Private, Reader }
 import server/saved_state { Tx }
-import ./state { Key, Role, Rows, Seat, Session, State }
+import ./music/scale { Scale }
+import ./state { Key, Melody, Role, Rows, Seat, Session, State }
 
-pub type Action = look | arrange
+pub type Action = look | transcribe | arrange
 
 table may(role: Role, action: Action) -> Bool {
-  :arranger | _     => true
-  _         | :look => true
-  _         | _     => false
+  :arranger | _           => true
+  :copyist  | :transcribe => true
+  _         | :look       => true
+  _         | _           => false
 }
 
 // Someone in a session's crew. The fields are private, so a handler can't read another session.
@@ -78,4 +80,12 @@ pub fn Viewer.all<T: Copy + Owned>(self, rows: Rows<T>) -> Map<Text, T> {
   var found = Map<Text, T>()
   for row in rows.all().under(@session_id()) { found[row.key().1] = @open(row.value()) }
   found
+}
+
+pub fn Viewer.melody(self, state: State, id: Str) -> Melody {
+  error.found(@find(state.melodies, id))
+}
+
+pub fn Viewer.scale_of(self, state: State, melody: Melody) -> Scale {
+  @find(state.scales, melody.scale) else panic("a melody's scale exists")
 }

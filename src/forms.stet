@@ -4,6 +4,7 @@ import json { Json }
 import ./music/beats { LengthText }
 import ./music/instrument { Instrument, Transposition }
 import ./music/pitch { PitchName }
+import ./music/reader { Misread }
 import ./music/scale { Scale, ScaleText }
 import ./music/style { DurationMark, Kind, OctaveMarks, Sign, Signs, Style }
 
@@ -59,4 +60,14 @@ pub fn StyleForm.style(self) -> Style {
   }
 
   signs
+}
+
+// The reply to music that can't be read.
+pub fn misread_error(misread: Misread) -> error.Error {
+  Misread { phrase, word, problem } = misread
+  if word == 0 {
+    return error.bad_request("Phrase {phrase}: {problem.reason}.", code: "{problem}")
+  }
+
+  error.bad_request("Phrase {phrase}, word {word}: {problem.reason}.", code: "{problem}")
 }

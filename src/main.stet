@@ -14,6 +14,7 @@ import ./access
 import ./accounts
 import ./crew
 import ./definitions
+import ./melodies
 import ./rules
 import ./sessions
 import ./state { database }
@@ -27,6 +28,7 @@ fn add_routes(edit router: http.Router<Text>) {
   sessions.add_routes(edit router)
   crew.add_routes(edit router)
   definitions.add_routes(edit router)
+  melodies.add_routes(edit router)
   router.health("/healthz", () => true)
 }
 
@@ -40,7 +42,7 @@ fn main() {
   host = settings.host("HOST") else "127.0.0.1"
   port = settings.port("PORT") else 8080
 
-  http_config = http.Config { max_body: 65_536, logged_params: ["session"] }
+  http_config = http.Config { max_body: 65_536, logged_params: ["session", "melody"] }
 
   // Check the settings first, since opening the data may upgrade it, and that can't be undone.
   http_config.validate(host)

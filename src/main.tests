@@ -2,7 +2,7 @@
 import server/access_test { Customer }
 import server/request_search
 import server/scenarios { TestClient, anonymous, as_user, day, wait }
-import ./scenes { furnished_session, hire, ok, sign_up, with_server }
+import ./scenes { enter, furnished_session, hire, ok, sign_up, with_server }
 
 test "an old login needs the password to delete the account" with scenarios {
   with_server(() => {
@@ -21,6 +21,7 @@ fn set_up_customer(name: Str) -> Customer {
   copyist = hire(arranger, session, "{name}-copyist", `{"role":"copyist"}`)
   player = hire(arranger, session, "{name}-player", `{"role":"player"}`)
   spare = hire(arranger, session, "{name}-spare", `{"role":"copyist"}`)
+  _ = enter(copyist, session, "{name}'s theme", ["S R G P", "P. M S'"])
   Customer {
     people: [arranger, copyist, player],
     leavers: [(spare, arranger.new_request("DELETE", "{session}/crew/{name}-spare", ""))],

@@ -6,7 +6,7 @@ import ./state { Role, Rows, State }
 
 pub fn enforce(before: State, after: State, edit tx: Tx) {
   // A new table won't compile until it's listed here.
-  State { sessions: _, seats: _, scales: _, styles: _, instruments: _ } = after
+  State { sessions: _, seats: _, scales: _, styles: _, instruments: _, melodies: _ } = after
   enforce_roles(before, after, edit tx)
   enforce_ownership(before, after, edit tx)
   enforce_quotas(before, after, edit tx)
@@ -20,6 +20,47 @@ pub fn enforce(before: State, after: State, edit tx: Tx) {
     id => arranges(before, after, id, user),
     edit tx,
   )
+
+  enforce_rows(
+    before.melodies,
+    after.melodies,
+    id => role_of(before, id, user) is some(:arranger | :copyist),
+    edit tx,
+  )
+  enforce_melodies(before, after, edit tx)
+}
+
+fn enforce_melodies(before: State, after: State, edit tx: Tx) {
+  has_scale = after.melodies.all_changes(before.melodies, ((id, _), _, row) => {
+    melody = opened(row) else return true
+    after.scales.has((id, melody.scale))
+  })
+
+  tx.guard_rule("a melody's scale exists", has_scale)
+
+  keeps_scale = after.scales.all_changes(before.scales, ((id, name), _, row) => {
+    row is not none
+      or not after.melodies.all().under(id).values().any(it => opened(it)?.scale == name)
+  })
+
+  tx.guard_rule("a scale that's in use stays", keeps_scale, message: "A melody uses that scale.")
+
+  // So nothing that the arranger redefines can rewrite a note on the way.
+  is_only_change = after.sessions.all_changes(before.sessions, (_, _, _) => false)
+    and after.scales.all_changes(before.scales, (_, _, _) => false)
+    and after.styles.all_changes(before.styles, (_, _, _) => false)
+    and after.instruments.all_changes(before.instruments, (_, _, _) => false)
+  is_correction = after.melodies.all_changes(before.melodies, (_, earlier, row) => {
+    (some(was), some(now)) = (opened(earlier), opened(row)) else return true
+    is_only_change and now.revision == was.revision + 1
+  })
+
+  tx.guard_rule("a melody changes only by a correction, which is its next revision", is_correction)
+}
+
+fn opened<T: Copy>(row: Private<T>?) -> T? {
+  stored = try row
+  try stored.read(private_rows.read_as(stored.owner))
 }
 
 // The rules for each table of things that a session has. `may_change` is given the session's id.
@@ -75,8 +116,7 @@ fn arranges(before: State, after: State, id: Str, user: Str) -> Bool {
 }
 
 fn role_of(state: State, id: Str, member: Str) -> Role? {
-  stored = try state.seats.get((id, member))
-  stored.read(private_rows.read_as(id))?.role
+  opened(state.seats.get((id, member)))?.role
 }
 
 // A row's owner decides who can read it.

@@ -1,8 +1,10 @@
 // These tests break each rule on purpose, which the routes never do.
+import ./music/cycle
 import ./music/instrument { Instrument }
 import ./music/samples
 import ./music/scale
-import ./state { Seat, Session }
+import ./state { Melody, Seat, Session }
+import ./names
 
 fn open_session(edit state: State, id: Str, arranger: Str) {
   state.sessions.put(id, Private(id, Session { title: "Reel 1", home: 60 }))
@@ -19,7 +21,21 @@ fn studio() -> State {
   open_session(edit state, "s", "ann")
   seat(edit state, "cy", :copyist)
   seat(edit state, "pia", :player)
+  state.scales.put(("s", "raga"), Private("s", scale.of("S P")))
+  put_melody(edit state, "m", 1)
   state
+}
+
+fn put_melody(edit state: State, id: Str, revision: Int, scale: names.Name = "raga") {
+  melody = Melody {
+    title: "Take {revision}",
+    scale,
+    cycle: cycle.of("4"),
+    phrases: samples.phrases_of([]),
+    revision,
+  }
+
+  state.melodies.put(("s", id), Private("s", melody))
 }
 
 fn is_allowed(user_id: Str, make_edit: fn(edit State)) -> Bool {
@@ -59,6 +75,25 @@ test "only the arranger defines things" {
   expect who_may(state => state.styles.put(("s", "x"), Private("s", samples.sargam()))) == "ann"
   expect who_may(state => state.instruments.put(("s", "x"), Private("s", flute))) == "ann"
   expect who_may(state => state.instruments.put(("s", "x"), Private("t", flute))) == ""
+}
+
+test "only the arranger and copyists enter, correct and delete melodies" {
+  expect who_may(state => put_melody(edit state, "new", 1)) == "ann cy"
+  expect who_may(state => put_melody(edit state, "m", 2)) == "ann cy"
+  expect who_may(state => state.melodies.remove(("s", "m"))) == "ann cy"
+}
+
+test "a melody's scale exists" {
+  expect who_may(state => put_melody(edit state, "new", 1, "nowhere")) == ""
+  expect who_may(state => state.scales.remove(("s", "raga"))) == ""
+}
+
+test "a melody changes only by a correction, which is its next revision" {
+  expect who_may(state => put_melody(edit state, "m", 3)) == ""
+  expect "" == who_may(state => {
+    state.scales.put(("s", "raga"), Private("s", scale.of("S M1")))
+    put_melody(edit state, "m", 2)
+  })
 }
 
 test "a session has at most 100 of each thing" {

@@ -1,4 +1,5 @@
 // Steps that the scenario tests share. They run the real server on a simulated network and disk.
+import json
 import server/scenarios { Reply, TestClient, anonymous, as_user }
 import ./main
 
@@ -43,4 +44,20 @@ pub fn furnished_session(arranger: TestClient) -> Text {
   _ = ok(arranger.put("{session}/instruments/clarinet", clarinet))
   _ = ok(arranger.put("{session}/instruments/voice", `{"lowest":"G3","highest":"E5"}`))
   session
+}
+
+pub fn entry_body(title: Str, phrases: List<Text>, style: Str = "sargam") -> Text {
+  json.object()
+    .put("title", title)
+    .put("scale", "mohanam")
+    .put("style", style)
+    .put("cycle", "4+2+2")
+    .put("phrases", phrases)
+    .finish()
+}
+
+// Returns the melody's path.
+pub fn enter(copyist: TestClient, session: Str, title: Str, phrases: List<Text>) -> Text {
+  id = ok(copyist.post("{session}/melodies", entry_body(title, phrases))).text_at("id")
+  "{session}/melodies/{id}"
 }

@@ -3,15 +3,21 @@ import json { Json }
 import server/private_rows { Private }
 import server/saved_state { Tx }
 import server/store
+import ./music/cycle { Cycle }
 import ./music/instrument { Instrument }
+import ./music/phrase { Phrase }
 import ./music/pitch { Pitch }
 import ./music/scale { Scale }
 import ./music/style { Style }
-import ./names { Title }
+import ./names { Name, Title }
 import ./rules
 
 // One recording session. It isn't a login, which the server library calls a session too.
 pub data Session { title: Title, home: Pitch }
+
+// The scale decides which notes are flagged and how they're spelled. It has no say in their
+// pitches.
+pub data Melody { title: Title, scale: Name, cycle: Cycle, phrases: List<Phrase>, revision: Int }
 
 pub type Role = arranger | copyist | player
 pub Role is Json
@@ -39,6 +45,7 @@ pub type State {
   pub scales: Rows<Scale> = store.Table(),
   pub styles: Rows<Style> = store.Table(),
   pub instruments: Rows<Instrument> = store.Table(),
+  pub melodies: Rows<Melody> = store.Table(),
 }
 
 pub State is store.Tables
@@ -47,20 +54,22 @@ pub const database = saved_state.Database<State>.new()
 
 pub fn State.remove_session(edit self, id: Str) {
   // A new table won't compile until it's listed here.
-  State { sessions: _, seats: _, scales: _, styles: _, instruments: _ } = self
+  State { sessions: _, seats: _, scales: _, styles: _, instruments: _, melodies: _ } = self
   @sessions.remove(id)
   _ = @seats.remove_range(:under(id))
   _ = @scales.remove_range(:under(id))
   _ = @styles.remove_range(:under(id))
   _ = @instruments.remove_range(:under(id))
+  _ = @melodies.remove_range(:under(id))
 }
 
 pub fn State.rows_in(self, id: Str) -> Int {
-  State { sessions: _, seats, scales, styles, instruments } = self
+  State { sessions: _, seats, scales, styles, instruments, melodies } = self
   seats.count_under(id)
     + scales.count_under(id)
     + styles.count_under(id)
     + instruments.count_under(id)
+    + melodies.count_under(id)
 }
 
 // Deletes the sessions that a removed member arranged, and takes them out of the others. The

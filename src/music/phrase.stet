@@ -2,9 +2,14 @@
 import server/store
 import ./beats { Length }
 import ./pitch { Offset }
+import ./scale { Scale }
 
 // A note with no offset is a rest.
 pub data Note { offset: Offset?, length: Length }
+
+pub fn Note.is_outside(self, scale: Scale) -> Bool {
+  @offset is some(offset) and not scale.has(offset)
+}
 
 pub data Span { lowest: Offset, highest: Offset }
 

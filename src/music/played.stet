@@ -79,6 +79,6 @@ pub fn at_home(phrase: Phrase, home: Pitch, scale: Scale) -> List<PlayedNote> {
   phrase.notes.map(note => PlayedNote {
     sounding: note.offset.map(offset => home + offset),
     length: note.length,
-    is_outside_scale: note.offset is some(offset) and not scale.has(offset),
+    is_outside_scale: note.is_outside(scale),
   })
 }

@@ -1,0 +1,120 @@
+// The routes by which copyists enter melodies.
+import error
+import json { Json }
+import unicode
+import server/http { Created, Reply, Request, Response, SignedIn }
+import server/verbs { Verbs }
+import ./access { Viewer }
+import ./forms
+import ./music/cycle { CycleText }
+import ./music/entry { Entry }
+import ./music/pitch { PitchName }
+import ./music/scale { Scale }
+import ./names { Name, Title }
+import ./state { database, Melody, State }
+
+pub fn add_routes(edit router: http.Router<Text>) {
+  router.read("GET /sessions/:session/melodies", list)
+  router.write("DELETE /sessions/:session/melodies/:melody", delete)
+  router.with(http.Options { max_body: 2_000_000 }, group => {
+    group.write("POST /sessions/:session/melodies", create)
+  })
+}
+
+// `home` is the home note that Western names were written for. Syllables don't need it.
+data EntryForm is Json {
+  title: Title,
+  scale: Name,
+  style: Name,
+  cycle: CycleText,
+  home: PitchName?,
+  phrases: List<Text>,
+}
+
+data Flag { phrase: Int, place: Text }
+
+data MelodyView is Json {
+  id: Text,
+  title: Text,
+  scale: Text,
+  cycle: Text,
+  revision: Int,
+  outside_scale: List<Flag>,
+}
+
+fn view(id: Str, melody: Melody, its_scale: Scale) -> MelodyView {
+  var outside_scale = List<Flag>(), at = 0
+  for index, phrase in melody.phrases {
+    for note in phrase.notes {
+      if note.is_outside(its_scale) {
+        outside_scale.push(Flag { phrase: index + 1, place: melody.cycle.place(at) })
+      }
+
+      at += note.length
+    }
+  }
+
+  Melody { title, scale, revision, .. } = melody
+  MelodyView { id, title, scale, cycle: melody.cycle.text(), revision, outside_scale }
+}
+
+fn create(caller: SignedIn<Text>, request: Request, session: Str, form: EntryForm) -> Response {
+  database.write(request, caller, (state, tx) => {
+    viewer = access.writer_for(state, tx, session, :transcribe)
+    Created(save(edit state, viewer, tx.new_id(), form, revision: 1)).respond()
+  })
+}
+
+fn save(edit state: State, viewer: Viewer, id: Str, form: EntryForm, revision: Int) -> MelodyView {
+  entry = entry_for(state, viewer, form)
+  phrases = entry.read(form.phrases) catch misread { fail forms.misread_error(misread) }
+
+  title_key = unicode.name_key(form.title)
+  for other_id, other in viewer.all(state.melodies) {
+    if other_id != id and unicode.name_key(other.title) == title_key {
+      fail error.conflict("A melody with that title has already been entered.", code: "title_taken")
+    }
+  }
+
+  melody = Melody { title: form.title, scale: form.scale, cycle: entry.cycle, phrases, revision }
+  state.melodies.put(viewer.key(id), viewer.own(melody))
+  view(id, melody, entry.scale)
+}
+
+fn entry_for(state: State, viewer: Viewer, form: EntryForm) -> Entry {
+  scale = error.check_field("scale", viewer.find(state.scales, form.scale), "isn't defined")
+  style = error.check_field("style", viewer.find(state.styles, form.style), "isn't defined")
+
+  // The session's home note may have changed while the copyist was typing, so it isn't assumed.
+  home = match style.kind {
+    :western => pitch.named(error.check_field("home", form.home, "is needed with Western names"))
+    :syllables => viewer.session(state).home
+  }
+
+  Entry { style, scale, home, cycle: cycle.of(form.cycle) }
+}
+
+data Listed { id: Text, title: Text, revision: Int, notes_outside_scale: Int }
+data Melodies is Json { melodies: List<Listed> }
+
+fn list(caller: SignedIn<Text>, request: Request, session: Str) -> Melodies {
+  database.read(request, state => {
+    viewer = access.viewer_for(state, caller, session, :look)
+    melodies = viewer.all(state.melodies).map((id, melody) => {
+      scale = viewer.scale_of(state, melody)
+      outside = melody.phrases.sum(phrase => phrase.notes.count(note => note.is_outside(scale)))
+      Listed { id, title: melody.title, revision: melody.revision, notes_outside_scale: outside }
+    })
+
+    Melodies { melodies }
+  })
+}
+
+fn delete(caller: SignedIn<Text>, request: Request, session: Str, melody: Str) -> Response {
+  database.write(request, caller, (state, tx) => {
+    viewer = access.writer_for(state, tx, session, :transcribe)
+    _ = viewer.melody(state, melody)
+    state.melodies.remove(viewer.key(melody))
+    http.empty(204)
+  })
+}

@@ -1,0 +1,74 @@
+import tasks
+import server/scenarios
+import ./scenes { enter, entry_body, furnished_session, hire, ok, sign_up, with_server }
+
+with scenarios
+
+test "a copyist enters a melody, and is told of each note outside the scale" {
+  with_server(() => {
+    ann = sign_up("ann")
+    session = furnished_session(ann)
+    cy = hire(ann, session, "cy", `{"role":"copyist"}`)
+    pia = hire(ann, session, "pia", `{"role":"player"}`)
+    body = entry_body("Opening", ["S R G P |", "D/ N/ S'"])
+    expect pia.post("{session}/melodies", body).status() == 403
+
+    entered = cy.post("{session}/melodies", body)
+    expect entered.status() == 201
+    expect entered.json_at("outside_scale") == `[{"phrase":2,"place":"cycle 1, beat 5 + 1/2"}]`
+    expect pia.get("{session}/melodies").int_at("melodies.0.notes_outside_scale") == 1
+
+    melody = "{session}/melodies/{entered.text_at("id")}"
+    expect ann.delete("{session}/scales/mohanam").status() == 409
+    expect [pia, cy, cy].map(who => who.delete(melody).status()) == [403, 204, 404]
+    expect ann.delete("{session}/scales/mohanam").status() == 204
+  })
+}
+
+test "an entry that can't be read is refused, saying where" {
+  with_server(() => {
+    ann = sign_up("ann")
+    melodies = "{furnished_session(ann)}/melodies"
+    expect ann.post(melodies, entry_body("A", ["S", "R G | P"])).text_at("message")
+      == "Phrase 2, word 3: this bar line isn't where the cycle has one."
+    expect ann.post(melodies, entry_body("A", ["S"], "nowhere")).text_at("field") == "style"
+    expect ann.post(melodies, entry_body("A", ["C4"], "letters")).text_at("field") == "home"
+    expect ann.get(melodies).int_at("melodies.size") == 0
+  })
+}
+
+test "when two copyists enter the same title at once, it's entered once" {
+  with_server(() => {
+    ann = sign_up("ann")
+    session = furnished_session(ann)
+    copyists = [ann, hire(ann, session, "cy", `{"role":"copyist"}`)]
+    bodies = [entry_body("Opening", ["S"]), entry_body("opening ", ["R"])]
+    statuses = simulate(only: [], () => {
+      tasks.map_index(2, at => copyists[at].post("{session}/melodies", bodies[at]).status())
+    })
+
+    expect statuses.sorted() == [201, 409]
+  })
+}
+
+test "whatever fails, a melody that was acknowledged is kept, and a retry doesn't enter it twice" {
+  with_server(() => {
+    ann = sign_up("ann")
+    session = furnished_session(ann)
+    replies =
+      simulate(() => tasks.map_index(2, take_number => send_take(ann, session, take_number)))
+
+    saved = ann.get("{session}/melodies")
+    for reply in replies {
+      if reply.end is :status(201) { expect saved.contains(reply.text_at("id")) }
+    }
+
+    for take_number in 0..2 { expect send_take(ann, session, take_number).status() == 201 }
+    expect ann.get("{session}/melodies").int_at("melodies.size") == 2
+  })
+}
+
+fn send_take(copyist: scenarios.TestClient, session: Str, number: Int) -> scenarios.Reply {
+  copyist.with_header("idempotency-key", "take-{number}")
+    .post("{session}/melodies", entry_body("Take {number}", ["S R G"]))
+}
