@@ -21,7 +21,8 @@ fn set_up_customer(name: Str) -> Customer {
   copyist = hire(arranger, session, "{name}-copyist", `{"role":"copyist"}`)
   player = hire(arranger, session, "{name}-player", `{"role":"player"}`)
   spare = hire(arranger, session, "{name}-spare", `{"role":"copyist"}`)
-  _ = enter(copyist, session, "{name}'s theme", ["S R G P", "P. M S'"])
+  melody = enter(copyist, session, "{name}'s theme", ["S R G P", "P. M S'"])
+  _ = ok(copyist.put(melody, ok(copyist.get("{melody}?style=sargam")).body))
   Customer {
     people: [arranger, copyist, player],
     leavers: [(spare, arranger.new_request("DELETE", "{session}/crew/{name}-spare", ""))],

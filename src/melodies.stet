@@ -1,23 +1,28 @@
 // The routes by which copyists enter melodies.
+import codec
 import error
 import json { Json }
+import sha256
 import unicode
 import server/http { Created, Reply, Request, Response, SignedIn }
 import server/verbs { Verbs }
 import ./access { Viewer }
-import ./forms
+import ./forms { ScaleForm, StyleForm }
 import ./music/cycle { CycleText }
 import ./music/entry { Entry }
 import ./music/pitch { PitchName }
 import ./music/scale { Scale }
+import ./music/style { Style }
 import ./names { Name, Title }
 import ./state { database, Melody, State }
 
 pub fn add_routes(edit router: http.Router<Text>) {
   router.read("GET /sessions/:session/melodies", list)
+  router.read("GET /sessions/:session/melodies/:melody", show)
   router.write("DELETE /sessions/:session/melodies/:melody", delete)
   router.with(http.Options { max_body: 2_000_000 }, group => {
     group.write("POST /sessions/:session/melodies", create)
+    group.write("PUT /sessions/:session/melodies/:melody", correct)
   })
 }
 
@@ -65,6 +70,70 @@ fn create(caller: SignedIn<Text>, request: Request, session: Str, form: EntryFor
   })
 }
 
+// A copyist fetches this, edits the entry, and sends it back.
+data Correction is Json { version: Text, entry: EntryForm }
+
+data InStyle is http.Query { style: Name }
+
+fn show(
+  caller: SignedIn<Text>,
+  request: Request,
+  session: Str,
+  melody: Str,
+  wanted: InStyle,
+) -> Correction {
+  database.read(request, state => {
+    viewer = access.viewer_for(state, caller, session, :transcribe)
+    found = viewer.melody(state, melody)
+    entry = Entry {
+      style: style_named(state, viewer, wanted.style),
+      scale: viewer.scale_of(state, found),
+      home: viewer.session(state).home,
+      cycle: found.cycle,
+    }
+
+    form = EntryForm {
+      title: found.title,
+      scale: found.scale,
+      style: wanted.style,
+      cycle: found.cycle.text(),
+      home: pitch.name(entry.home),
+      phrases: entry.write(found.phrases),
+    }
+
+    Correction { version: version_of(found, entry.scale, entry.style), entry: form }
+  })
+}
+
+// This covers the scale and the style too. If either were redefined while a copyist had the text,
+// then sending it back would change notes that they never touched.
+fn version_of(melody: Melody, its_scale: Scale, style: Style) -> Text {
+  meanings = json.encode(ScaleForm.of(its_scale)) + json.encode(StyleForm.of(style))
+  "{melody.revision}-{codec.hex(sha256.sha256(meanings)[..8])}"
+}
+
+fn correct(
+  caller: SignedIn<Text>,
+  request: Request,
+  session: Str,
+  melody: Str,
+  sent: Correction,
+) -> Response {
+  database.write(request, caller, (state, tx) => {
+    viewer = access.writer_for(state, tx, session, :transcribe)
+    found = viewer.melody(state, melody)
+    style = style_named(state, viewer, sent.entry.style)
+    if sent.version != version_of(found, viewer.scale_of(state, found), style) {
+      fail error.conflict(
+        "The melody, its scale or the style has changed. Fetch it again.",
+        code: "stale",
+      )
+    }
+
+    http.json_of(200, save(edit state, viewer, melody, sent.entry, revision: found.revision + 1))
+  })
+}
+
 fn save(edit state: State, viewer: Viewer, id: Str, form: EntryForm, revision: Int) -> MelodyView {
   entry = entry_for(state, viewer, form)
   phrases = entry.read(form.phrases) catch misread { fail forms.misread_error(misread) }
@@ -83,7 +152,7 @@ fn save(edit state: State, viewer: Viewer, id: Str, form: EntryForm, revision: I
 
 fn entry_for(state: State, viewer: Viewer, form: EntryForm) -> Entry {
   scale = error.check_field("scale", viewer.find(state.scales, form.scale), "isn't defined")
-  style = error.check_field("style", viewer.find(state.styles, form.style), "isn't defined")
+  style = style_named(state, viewer, form.style)
 
   // The session's home note may have changed while the copyist was typing, so it isn't assumed.
   home = match style.kind {
@@ -92,6 +161,10 @@ fn entry_for(state: State, viewer: Viewer, form: EntryForm) -> Entry {
   }
 
   Entry { style, scale, home, cycle: cycle.of(form.cycle) }
+}
+
+fn style_named(state: State, viewer: Viewer, name: Str) -> Style {
+  error.check_field("style", viewer.find(state.styles, name), "isn't defined")
 }
 
 data Listed { id: Text, title: Text, revision: Int, notes_outside_scale: Int }

@@ -1,6 +1,6 @@
 import tasks
 import server/scenarios
-import ./scenes { enter, entry_body, furnished_session, hire, ok, sign_up, with_server }
+import ./scenes { enter, entry_body, furnished_session, hire, ok, sargam, sign_up, with_server }
 
 with scenarios
 
@@ -34,6 +34,68 @@ test "an entry that can't be read is refused, saying where" {
     expect ann.post(melodies, entry_body("A", ["S"], "nowhere")).text_at("field") == "style"
     expect ann.post(melodies, entry_body("A", ["C4"], "letters")).text_at("field") == "home"
     expect ann.get(melodies).int_at("melodies.size") == 0
+  })
+}
+
+test "a melody entered in syllables is corrected in Western names" {
+  with_server(() => {
+    ann = sign_up("ann")
+    melody = enter(ann, furnished_session(ann), "Opening", ["S R M , P"])
+    fetched = ann.get("{melody}?style=letters")
+    expect fetched.json_at("entry.phrases") == `["C4 D4 F4:h? | G4"]`
+
+    corrected = ann.put(melody, fetched.body.replace("F4:h?", "E4:h"))
+    expect corrected.int_at("revision") == 2 and corrected.int_at("outside_scale.size") == 0
+    expect ann.get("{melody}?style=sargam").json_at("entry.phrases") == `["S R G , | P"]`
+  })
+}
+
+test "redefining a scale flags notes, and doesn't change them" {
+  with_server(() => {
+    ann = sign_up("ann")
+    session = furnished_session(ann)
+    melody = enter(ann, session, "Opening", ["S R G"])
+    _ = ok(ann.put("{session}/scales/mohanam", `{"notes":"S R2 G2 P D2"}`))
+    expect ann.get("{melody}?style=letters").json_at("entry.phrases") == `["C4 D4 E4?"]`
+    expect ann.get("{melody}?style=sargam").json_at("entry.phrases") == `["S R G#?"]`
+    expect ann.get("{session}/melodies").int_at("melodies.0.notes_outside_scale") == 1
+  })
+}
+
+test "a correction is refused if its signs have changed their meaning" {
+  with_server(() => {
+    ann = sign_up("ann")
+    session = furnished_session(ann)
+    melody = enter(ann, session, "Opening", ["S R/ G"])
+    for (path, redefined) in [
+      ("scales/mohanam", Text(`{"notes":"S R2 G2 P D2"}`)),
+      ("styles/sargam", sargam.replace("1/2", "1/3")),
+    ] {
+      fetched = ann.get("{melody}?style=sargam").body
+      _ = ok(ann.put("{session}/{path}", redefined))
+      expect ann.put(melody, fetched).text_at("error") == "stale"
+    }
+  })
+}
+
+test "when two copyists correct a melody at once, the later one is told" {
+  with_server(() => {
+    ann = sign_up("ann")
+    session = furnished_session(ann)
+    copyists = [ann, hire(ann, session, "cy", `{"role":"copyist"}`)]
+    melody = enter(ann, session, "Opening", ["S R G"])
+    fetched = ann.get("{melody}?style=sargam").body
+    notes = ["S R P", "S R D"]
+    statuses = simulate(only: [], () => {
+      tasks.map_index(
+        2,
+        at => copyists[at].put(melody, fetched.replace("S R G", notes[at])).status(),
+      )
+    })
+
+    expect statuses.sorted() == [200, 409]
+    kept = ann.get("{melody}?style=sargam").text_at("entry.phrases.0")
+    expect kept == if statuses[0] == 200 { notes[0] } else { notes[1] }
   })
 }
 
