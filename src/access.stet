@@ -75,6 +75,11 @@ pub fn Viewer.find<T: Copy + Owned>(self, rows: Rows<T>, name: Str) -> T? {
   @open(try rows.get(@key(name)))
 }
 
+// Finds a row that one of the request's fields names, or else fails with 400.
+pub fn Viewer.defined<T: Copy + Owned>(self, rows: Rows<T>, name: Str, field: Str) -> T {
+  error.check_field(field, @find(rows, name), "isn't defined")
+}
+
 // The session's rows in that table, by name.
 pub fn Viewer.all<T: Copy + Owned>(self, rows: Rows<T>) -> Map<Text, T> {
   var found = Map<Text, T>()

@@ -5,7 +5,7 @@ import server/http { Request, Response, SignedIn, WithSlashes }
 import server/members { Members }
 import server/verbs { Verbs }
 import ./access
-import ./state { database, Role, Seat }
+import ./state { Chair, database, Role, Seat }
 
 pub fn add_routes(edit router: http.Router<Text>) {
   router.read("GET /sessions/:session/crew", list)
@@ -13,11 +13,11 @@ pub fn add_routes(edit router: http.Router<Text>) {
   router.write("DELETE /sessions/:session/crew/:name*", remove)
 }
 
-data NewSeat is Json { role: Role }
-data SeatView is Json { name: Text, role: Role }
+data NewSeat is Json { role: Role, plays: Chair? }
+data SeatView is Json { name: Text, role: Role, plays: Chair? }
 data Crew is Json { crew: List<SeatView> }
 
-fn view(name: Str, seat: Seat) -> SeatView { SeatView { name, role: seat.role } }
+fn view(name: Str, seat: Seat) -> SeatView { SeatView { name, role: seat.role, plays: seat.plays } }
 
 fn list(caller: SignedIn<Text>, request: Request, session: Str) -> Crew {
   accounts = database.members()
@@ -46,7 +46,12 @@ fn put(
     member = account_named(tx.members, name.text)
     if (new.role is :arranger) != (member.id == viewer.member_id) { fail one_arranger() }
 
-    seat = Seat { role: new.role }
+    if new.plays is some(chair) {
+      _ = viewer.defined(state.instruments, chair.instrument, field: "plays.instrument")
+      _ = viewer.defined(state.styles, chair.style, field: "plays.style")
+    }
+
+    seat = Seat { role: new.role, plays: new.plays }
     state.seats.put(viewer.key(member.id), viewer.own(seat))
     http.json_of(200, view(member.name, seat))
   })

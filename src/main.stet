@@ -15,6 +15,7 @@ import ./accounts
 import ./crew
 import ./definitions
 import ./melodies
+import ./parts
 import ./rules
 import ./sessions
 import ./state { database }
@@ -29,6 +30,7 @@ fn add_routes(edit router: http.Router<Text>) {
   crew.add_routes(edit router)
   definitions.add_routes(edit router)
   melodies.add_routes(edit router)
+  parts.add_routes(edit router)
   router.health("/healthz", () => true)
 }
 

@@ -2,7 +2,7 @@
 import server/access_test { Customer }
 import server/request_search
 import server/scenarios { TestClient, anonymous, as_user, day, wait }
-import ./scenes { enter, furnished_session, hire, ok, sign_up, with_server }
+import ./scenes { enter, furnished_session, hire, ok, sargam, sign_up, singer, with_server }
 
 test "an old login needs the password to delete the account" with scenarios {
   with_server(() => {
@@ -18,11 +18,14 @@ fn set_up_customer(name: Str) -> Customer {
   arranger = sign_up(name)
   session = furnished_session(arranger)
   _ = ok(arranger.put("{session}/scales/{name}-raga", `{"notes":"S R1 G3 P"}`))
+  _ = ok(arranger.put("{session}/styles/{name}-style", sargam))
   copyist = hire(arranger, session, "{name}-copyist", `{"role":"copyist"}`)
-  player = hire(arranger, session, "{name}-player", `{"role":"player"}`)
+  player = hire(arranger, session, "{name}-player", singer)
   spare = hire(arranger, session, "{name}-spare", `{"role":"copyist"}`)
   melody = enter(copyist, session, "{name}'s theme", ["S R G P", "P. M S'"])
   _ = ok(copyist.put(melody, ok(copyist.get("{melody}?style=sargam")).body))
+  _ = ok(player.get("{melody}/part"))
+  _ = ok(copyist.get("{melody}/parts/clarinet/letters"))
   Customer {
     people: [arranger, copyist, player],
     leavers: [(spare, arranger.new_request("DELETE", "{session}/crew/{name}-spare", ""))],
@@ -39,5 +42,6 @@ test "each route keeps sessions apart" with scenarios {
 }
 
 test "no sequence of requests breaks a rule" (seed: request_search.Seed) with scenarios {
+  set_time_limit(5m)
   request_search.run(with_server, seed, set_up_customer)
 }

@@ -86,7 +86,7 @@ fn show(
     viewer = access.viewer_for(state, caller, session, :transcribe)
     found = viewer.melody(state, melody)
     entry = Entry {
-      style: style_named(state, viewer, wanted.style),
+      style: viewer.defined(state.styles, wanted.style, field: "style"),
       scale: viewer.scale_of(state, found),
       home: viewer.session(state).home,
       cycle: found.cycle,
@@ -122,7 +122,7 @@ fn correct(
   database.write(request, caller, (state, tx) => {
     viewer = access.writer_for(state, tx, session, :transcribe)
     found = viewer.melody(state, melody)
-    style = style_named(state, viewer, sent.entry.style)
+    style = viewer.defined(state.styles, sent.entry.style, field: "style")
     if sent.version != version_of(found, viewer.scale_of(state, found), style) {
       fail error.conflict(
         "The melody, its scale or the style has changed. Fetch it again.",
@@ -151,8 +151,8 @@ fn save(edit state: State, viewer: Viewer, id: Str, form: EntryForm, revision: I
 }
 
 fn entry_for(state: State, viewer: Viewer, form: EntryForm) -> Entry {
-  scale = error.check_field("scale", viewer.find(state.scales, form.scale), "isn't defined")
-  style = style_named(state, viewer, form.style)
+  scale = viewer.defined(state.scales, form.scale, field: "scale")
+  style = viewer.defined(state.styles, form.style, field: "style")
 
   // The session's home note may have changed while the copyist was typing, so it isn't assumed.
   home = match style.kind {
@@ -161,10 +161,6 @@ fn entry_for(state: State, viewer: Viewer, form: EntryForm) -> Entry {
   }
 
   Entry { style, scale, home, cycle: cycle.of(form.cycle) }
-}
-
-fn style_named(state: State, viewer: Viewer, name: Str) -> Style {
-  error.check_field("style", viewer.find(state.styles, name), "isn't defined")
 }
 
 data Listed { id: Text, title: Text, revision: Int, notes_outside_scale: Int }

@@ -2,7 +2,7 @@
 // refuse for themselves, except where a rule has a message, which the client gets with a 409.
 import server/private_rows { Private }
 import server/saved_state { Tx }
-import ./state { Role, Rows, State }
+import ./state { Chair, Role, Rows, State }
 
 pub fn enforce(before: State, after: State, edit tx: Tx) {
   // A new table won't compile until it's listed here.
@@ -28,6 +28,7 @@ pub fn enforce(before: State, after: State, edit tx: Tx) {
     edit tx,
   )
   enforce_melodies(before, after, edit tx)
+  enforce_chairs(before, after, edit tx)
 }
 
 fn enforce_melodies(before: State, after: State, edit tx: Tx) {
@@ -56,6 +57,35 @@ fn enforce_melodies(before: State, after: State, edit tx: Tx) {
   })
 
   tx.guard_rule("a melody changes only by a correction, which is its next revision", is_correction)
+}
+
+fn enforce_chairs(before: State, after: State, edit tx: Tx) {
+  is_defined = after.seats.all_changes(before.seats, ((id, _), _, row) => {
+    chair = opened(row)?.plays else return true
+    after.instruments.has((id, chair.instrument)) and after.styles.has((id, chair.style))
+  })
+
+  tx.guard_rule("a player's instrument and style exist", is_defined)
+
+  keeps_instrument = after.instruments.all_changes(before.instruments, ((id, name), _, row) => {
+    row is not none or not chairs(after, id).any(chair => chair.instrument == name)
+  })
+
+  tx.guard_rule(
+    "an instrument that's in use stays",
+    keeps_instrument,
+    message: "Someone plays that instrument.",
+  )
+
+  keeps_style = after.styles.all_changes(before.styles, ((id, name), _, row) => {
+    row is not none or not chairs(after, id).any(chair => chair.style == name)
+  })
+
+  tx.guard_rule("a style that's in use stays", keeps_style, message: "Someone reads that style.")
+}
+
+fn chairs(state: State, id: Str) -> List<Chair> {
+  state.seats.all().under(id).values().filter_map(row => opened(row)?.plays)
 }
 
 fn opened<T: Copy>(row: Private<T>?) -> T? {

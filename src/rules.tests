@@ -3,7 +3,7 @@ import ./music/cycle
 import ./music/instrument { Instrument }
 import ./music/samples
 import ./music/scale
-import ./state { Melody, Seat, Session }
+import ./state { Chair, Melody, Seat, Session }
 import ./names
 
 fn open_session(edit state: State, id: Str, arranger: Str) {
@@ -86,6 +86,11 @@ test "only the arranger and copyists enter, correct and delete melodies" {
 test "a melody's scale exists" {
   expect who_may(state => put_melody(edit state, "new", 1, "nowhere")) == ""
   expect who_may(state => state.scales.remove(("s", "raga"))) == ""
+}
+
+test "a player's instrument exists" {
+  lost = Private("s", Seat { role: :player, plays: Chair { instrument: "x", style: "x" } })
+  expect who_may(state => state.seats.put(("s", "pia"), lost)) == ""
 }
 
 test "a melody changes only by a correction, which is its next revision" {

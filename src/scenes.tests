@@ -61,3 +61,6 @@ pub fn enter(copyist: TestClient, session: Str, title: Str, phrases: List<Text>)
   id = ok(copyist.post("{session}/melodies", entry_body(title, phrases))).text_at("id")
   "{session}/melodies/{id}"
 }
+
+pub const clarinetist = `{"role":"player","plays":{"instrument":"clarinet","style":"letters"}}`
+pub const singer = `{"role":"player","plays":{"instrument":"voice","style":"sargam"}}`

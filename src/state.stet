@@ -22,8 +22,11 @@ pub data Melody { title: Title, scale: Name, cycle: Cycle, phrases: List<Phrase>
 pub type Role = arranger | copyist | player
 pub Role is Json
 
+// What someone plays, and the style that they read it in.
+pub data Chair is Json { instrument: Name, style: Name }
+
 // One member's place in a session's crew.
-pub data Seat { role: Role }
+pub data Seat { role: Role, plays: Chair? = none }
 
 pub data SeatIndexes { member: store.Index<Text>, arranger: store.Index<Text> }
 

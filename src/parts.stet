@@ -1,0 +1,57 @@
+// The routes that give out parts.
+import error
+import server/http { Request, Response, SignedIn }
+import server/verbs { Verbs }
+import ./access { Viewer }
+import ./music/part { Part }
+import ./state { database, State }
+
+pub fn add_routes(edit router: http.Router<Text>) {
+  router.read("GET /sessions/:session/melodies/:melody/part", own_part)
+  router.read("GET /sessions/:session/melodies/:melody/parts/:instrument/:style", any_part)
+}
+
+fn own_part(caller: SignedIn<Text>, request: Request, session: Str, melody: Str) -> Response {
+  http.text(200, database.read(request, state => {
+    viewer = access.viewer_for(state, caller, session, :look)
+    chair = viewer.seat.plays else fail error.conflict(
+      "The arranger hasn't given you an instrument.",
+      code: "no_instrument",
+    )
+
+    part_text(state, viewer, melody, chair.instrument, chair.style)
+  }))
+}
+
+// For proofreading, and for printing the part of a player who has no account.
+fn any_part(
+  caller: SignedIn<Text>,
+  request: Request,
+  session: Str,
+  melody: Str,
+  instrument: Str,
+  style: Str,
+) -> Response {
+  http.text(200, database.read(request, state => {
+    viewer = access.viewer_for(state, caller, session, :transcribe)
+    part_text(state, viewer, melody, instrument, style)
+  }))
+}
+
+fn part_text(state: State, viewer: Viewer, melody_id: Str, instrument: Str, style: Str) -> Text {
+  (session, melody) = (viewer.session(state), viewer.melody(state, melody_id))
+  wanted = Part {
+    phrases: melody.phrases,
+    cycle: melody.cycle,
+    scale: viewer.scale_of(state, melody),
+    home: session.home,
+    instrument: error.found(viewer.find(state.instruments, instrument)),
+    style: error.found(viewer.find(state.styles, style)),
+  }
+
+  wanted.text([
+    "Session: {session.title}",
+    "Melody: {melody.title} (revision {melody.revision})",
+    "Instrument: {instrument}",
+  ])
+}
