@@ -14,6 +14,7 @@ import ./access
 import ./accounts
 import ./crew
 import ./definitions
+import ./home
 import ./melodies
 import ./parts
 import ./rules
@@ -31,6 +32,7 @@ fn add_routes(edit router: http.Router<Text>) {
   definitions.add_routes(edit router)
   melodies.add_routes(edit router)
   parts.add_routes(edit router)
+  home.add_routes(edit router)
   router.health("/healthz", () => true)
 }
 

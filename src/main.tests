@@ -22,10 +22,11 @@ fn set_up_customer(name: Str) -> Customer {
   copyist = hire(arranger, session, "{name}-copyist", `{"role":"copyist"}`)
   player = hire(arranger, session, "{name}-player", singer)
   spare = hire(arranger, session, "{name}-spare", `{"role":"copyist"}`)
-  melody = enter(copyist, session, "{name}'s theme", ["S R G P", "P. M S'"])
+  melody = enter(copyist, session, "{name}'s theme", ["S R G P", "P. M S''"])
   _ = ok(copyist.put(melody, ok(copyist.get("{melody}?style=sargam")).body))
   _ = ok(player.get("{melody}/part"))
   _ = ok(copyist.get("{melody}/parts/clarinet/letters"))
+  _ = ok(arranger.put("{session}/home", `{"home":"D4"}`))
   Customer {
     people: [arranger, copyist, player],
     leavers: [(spare, arranger.new_request("DELETE", "{session}/crew/{name}-spare", ""))],

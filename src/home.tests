@@ -1,0 +1,56 @@
+import tasks
+import server/scenarios
+import ./scenes { clarinetist, enter, furnished_session, hire, sign_up, with_server }
+
+with scenarios
+
+test "a new home note shows which phrases no longer fit, and moves every part" {
+  with_server(() => {
+    ann = sign_up("ann")
+    session = furnished_session(ann)
+    joe = hire(ann, session, "joe", clarinetist)
+    melody = enter(ann, session, "Opening", ["S R G P", "S' G'", "P. G'"])
+    _ = enter(ann, session, "Drone", ["S"])
+    expect joe.get("{session}/fit").int_at("melodies.size") == 0
+
+    tried = joe.get("{session}/fit?home=D4")
+    expect tried.int_at("melodies.size") == 1 and tried.text_at("melodies.0.title") == "Opening"
+    expect tried.json_at("melodies.0.instruments")
+      == `{"voice":{"newly_unplayable":[3],"still_unplayable":[],"newly_moved":[2],"fits_again":[]}}`
+    expect joe.put("{session}/home", `{"home":"D4"}`).status() == 403
+    expect ann.get(session).text_at("home") == "C4"
+
+    expect ann.put("{session}/home", `{"home":"D4"}`).body == tried.body
+    expect joe.get("{melody}/part").body
+      .contains("1  [1] E4 F#4 G#4 B4 | [2] E5 G#5 | [3] B3 G#5 ||")
+    expect ann.get("{melody}/parts/voice/sargam").body.contains("[3] P. G'! ||")
+
+    back = ann.put("{session}/home", `{"home":"C4"}`)
+    expect back.json_at("melodies.0.instruments.voice.fits_again") == "[2,3]"
+  })
+}
+
+test "Western names are read against the home note that the copyist had" {
+  with_server(() => {
+    ann = sign_up("ann")
+    session = furnished_session(ann)
+    melody = enter(ann, session, "Opening", ["S R G"])
+    fetched = ann.get("{melody}?style=letters").body
+    expect ann.put("{session}/home", `{"home":"F3"}`).status() == 200
+    expect ann.put(melody, fetched).status() == 200
+    expect ann.get("{melody}?style=letters").json_at("entry.phrases") == `["F3 G3 A3"]`
+  })
+}
+
+test "when the home note is changed twice at once, one report starts where the other ends" {
+  with_server(() => {
+    ann = sign_up("ann")
+    session = furnished_session(ann)
+    bodies = [`{"home":"D4"}`, `{"home":"E4"}`]
+    replies =
+      simulate(only: [], () => tasks.map_index(2, at => ann.put("{session}/home", bodies[at])))
+    steps = replies.map(reply => "{reply.text_at("from")}-{reply.text_at("to")}").sorted().join(" ")
+    expect (steps, ann.get(session).text_at("home")) is ("C4-D4 D4-E4", "E4")
+      | ("C4-E4 E4-D4", "D4")
+  })
+}
