@@ -17,6 +17,7 @@ import ./definitions
 import ./home
 import ./melodies
 import ./parts
+import ./readings
 import ./rules
 import ./sessions
 import ./state { database }
@@ -33,6 +34,7 @@ fn add_routes(edit router: http.Router<Text>) {
   melodies.add_routes(edit router)
   parts.add_routes(edit router)
   home.add_routes(edit router)
+  readings.add_routes(edit router)
   router.health("/healthz", () => true)
 }
 

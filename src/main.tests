@@ -24,7 +24,7 @@ fn set_up_customer(name: Str) -> Customer {
   spare = hire(arranger, session, "{name}-spare", `{"role":"copyist"}`)
   melody = enter(copyist, session, "{name}'s theme", ["S R G P", "P. M S''"])
   _ = ok(copyist.put(melody, ok(copyist.get("{melody}?style=sargam")).body))
-  _ = ok(player.get("{melody}/part"))
+  _ = ok(player.post("/readings", ok(player.get("{melody}/part")).body, :text))
   _ = ok(copyist.get("{melody}/parts/clarinet/letters"))
   _ = ok(arranger.put("{session}/home", `{"home":"D4"}`))
   Customer {

@@ -1,0 +1,45 @@
+import server/scenarios
+import ./scenes { enter, furnished_session, ok, sargam, sign_up, with_server }
+
+with scenarios
+
+test "every part reads back to the same music, even after the session has changed" {
+  with_server(() => {
+    ann = sign_up("ann")
+    session = furnished_session(ann)
+    melody = enter(ann, session, "Opening", ["M/ z(7/3)", "S''"])
+    parts = ["clarinet/letters", "clarinet/sargam", "voice/letters", "voice/sargam"].map(
+      path => ann.get("{melody}/parts/{path}").body
+    )
+
+    _ = ok(ann.put("{session}/home", `{"home":"A3"}`))
+    _ = ok(ann.put("{session}/scales/mohanam", `{"notes":"S M2"}`))
+    _ = ok(ann.put("{session}/styles/sargam", sargam.replace("1/2", "1/3")))
+    for at, text in parts {
+      reading = ann.post("/readings", text, :text)
+      expect reading.json_at("phrases.0.notes")
+        == `[{"sounds":"F4","beats":"1/2","outside_scale":true,"unplayable":false},`
+          + `{"sounds":"rest","beats":"7/3","outside_scale":false,"unplayable":false}]`
+
+      is_clarinet = at < 2
+      expect reading.int_at("phrases.1.octaves_moved") == if is_clarinet { 0 } else { -1 }
+      expect reading.text_at("phrases.1.notes.0.sounds") == if is_clarinet { "C6" } else { "C5" }
+    }
+  })
+}
+
+test "a damaged part is refused, saying where" {
+  with_server(() => {
+    ann = sign_up("ann")
+    melody = enter(ann, furnished_session(ann), "Opening", ["S R"])
+    text = ann.get("{melody}/parts/voice/sargam").body
+    for (good, bad, code) in [
+      ("Names:", "Notes:", "bad_legend"),
+      ("1  [1]", "2  [1]", "bad_cycle_number"),
+      ("[1]", "[2]", "bad_phrase_mark"),
+      ("[1] S", "[1] X", "unknown_word"),
+    ] {
+      expect ann.post("/readings", text.replace(good, bad), :text).text_at("error") == code
+    }
+  })
+}
