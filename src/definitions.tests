@@ -21,6 +21,17 @@ test "the crew sees what the arranger defines, and can't change it" {
   })
 }
 
+// The access test can't make this route work, since the signs that it makes up overlap.
+test "only the arranger defines a style" {
+  with_server(() => {
+    (ann, stranger) = (sign_up("ann"), sign_up("bo"))
+    session = furnished_session(ann)
+    cy = hire(ann, session, "cy", `{"role":"copyist"}`)
+    statuses = [stranger, cy, ann].map(who => who.put("{session}/styles/new", sargam).status())
+    expect statuses == [404, 403, 204]
+  })
+}
+
 test "a definition that makes no sense is refused, with the reason" {
   with_server(() => {
     ann = sign_up("ann")
