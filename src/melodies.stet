@@ -20,7 +20,9 @@ pub fn add_routes(edit router: http.Router<Text>) {
   router.read("GET /sessions/:session/melodies", list)
   router.read("GET /sessions/:session/melodies/:melody", show)
   router.write("DELETE /sessions/:session/melodies/:melody", delete)
-  router.with(http.Options { max_body: 2_000_000 }, group => {
+
+  // This has room for the longest entry that `show` can write.
+  router.with(http.Options { max_body: 4_000_000 }, group => {
     group.write("POST /sessions/:session/melodies", create)
     group.write("PUT /sessions/:session/melodies/:melody", correct)
   })
