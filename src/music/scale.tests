@@ -18,3 +18,14 @@ test "where a scale has two forms of a degree, the plain syllable is the first" 
 }
 
 expect of("S R2 G3 P D2").natural(3) == 5
+
+// The proofs of flagging take the table's word for these.
+test "the sixteen notes fall on twelve pitches" {
+  by_pitch = "S R1 R2=G1 R3=G2 G3 M1 M2 P D1 D2=N1 D3=N2 N3"
+  for semitones, labels in by_pitch.words().list() {
+    found = Swara.all.filter(swara => swara.semitones == semitones)
+    expect found.map(swara => swara.label).join("=") == labels
+  }
+
+  expect Swara.all.all(swara => swara.label[0] == "SRGMPDN"[swara.degree])
+}
