@@ -23,3 +23,31 @@
 5. When I change the home note, I'm shown every phrase that no longer fits.
 6. Nobody outside my session sees its music, and nobody in it changes more than their role allows.
 7. What I was told is saved stays saved, and another copyist doesn't overwrite it unseen.
+
+## Other rules
+
+- A melody keeps its pitches when its scale is redefined. Only its flags and spelling change.
+- A plain syllable is the scale's first form of that degree. For a degree that the scale leaves out,
+  it's the major scale's. Any other pitch takes a sharp or a flat.
+- Syllables are the same on a transposing instrument. The part says which written note is home.
+- Western names are entered at concert pitch, and are spelled by the scale's degrees, in the key with
+  the fewest sharps and flats. A sharp or a flat applies only to its own word.
+- Phrases follow each other from the first beat of the cycle, so a late start is entered as a rest. A
+  phrase can't start with a hold, and the last cycle isn't padded.
+- An entry with a bar line where the cycle has none is refused. `|` may end a cycle too.
+- Flags in a copyist's entry are ignored, and worked out afresh.
+- Signs are matched byte for byte, so a letter with a built-in dot isn't a letter and a combining dot.
+- A duration is a whole number of 10,080ths of a beat. Any other is refused, and never rounded.
+- Two melodies in a session can't have the same title, ignoring case and outer spaces.
+- A correction is refused if the melody, its scale or the style has changed since it was fetched.
+- A scale, a style or an instrument can't be deleted while a melody or a player uses it.
+- A part reads back by its own top lines, whatever has changed in the session since.
+- Anyone may sign up, and an arranger may add any account to a crew without asking. An account whose
+  name is an email address can't be added, since nothing confirms the address.
+- A session's arranger can't leave or be replaced. Deleting their account deletes their sessions.
+- An arranger has at most 50 sessions. A session has at most 200 people, and 100 each of scales,
+  styles, instruments and melodies.
+- A melody has at most 100 phrases, 2,000 notes and rests, and 10,000 beats. Its notes are within 127
+  semitones of the home note, and its cycle has at most 16 sections of up to 32 beats.
+- A style has at most 24 duration marks, and a sign has at most 16 bytes. A transposition is at most
+  four octaves, and a home note or the end of a range is from C-1 to G9.

@@ -1,3 +1,132 @@
 # Session Part Templates
 
-An HTTP service that gives each player in a film session the same music, in a form they can read.
+An HTTP service for a recording session in which some players read syllables and others read Western
+note names. The arranger defines scales, notation styles and instruments, and copyists enter each
+melody once. Each musician then fetches their own part as text, with a line for each rhythmic cycle.
+Changing the singer's home note shows which phrases no longer fit.
+
+## Running it
+
+    stet build
+    tmp/main
+
+It listens on `HOST` (127.0.0.1) and `PORT` (8080), and keeps its data in the folder `DATA` (data).
+
+```sh
+url=http://127.0.0.1:8080
+field() { python3 -c "import json, sys; print(json.load(sys.stdin)['$1'])"; }
+join() { curl -s $url/join --json '{"name":"'$1'","password":"a long password"}' | field token; }
+ann=$(join ann) joe=$(join joe)
+as() { token=$1; shift; curl -s -H "Authorization: Bearer $token" "$@"; }
+
+session=$url/sessions/$(as $ann $url/sessions --json '{"title":"Reel 1","home":"C4"}' | field id)
+as $ann -X PUT $session/scales/mohanam --json '{"notes":"S R2 G3 P D2"}'
+as $ann -X PUT $session/styles/sargam --json '{"kind":"syllables",
+  "names":["S","R","G","M","P","D","N"], "sharp":"#", "flat":"b", "rest":"z", "hold":",",
+  "octaves":{"up":"^","down":"."}, "durations":[{"sign":"/","beats":"1/2"}]}'
+as $ann -X PUT $session/styles/letters --json '{"kind":"western",
+  "names":["C","D","E","F","G","A","B"], "sharp":"#", "flat":"b", "rest":"r", "hold":"~",
+  "durations":[{"sign":":h","beats":"2"},{"sign":":e","beats":"1/2"}]}'
+as $ann -X PUT $session/instruments/clarinet --json '{"lowest":"D3","highest":"Bb6","transposition":-2}'
+as $ann -X PUT $session/crew/joe --json '{"role":"player","plays":{"instrument":"clarinet","style":"letters"}}'
+
+melody=$session/melodies/$(as $ann $session/melodies --json '{"title":"Opening",
+  "scale":"mohanam", "style":"sargam", "cycle":"4+2+2",
+  "phrases":["G , G/ R/ S | M P | D S^ ||", "S. R. G. P. | D. , | S , ||"]}' | field id)
+
+as $joe $melody/part                                   # the part below
+as $joe $melody/part | as $joe $url/readings --data-binary @-
+as $ann -X PUT $session/home --json '{"home":"D4"}'    # phrase 2 fits again
+```
+
+```text
+Session: Reel 1
+Melody: Opening (revision 1)
+Instrument: clarinet
+Range: D3 to Bb6, sounding
+Home: C4 (your written D4)
+Transposition: -2
+Scale: S R2 G3 P D2
+Cycle: 4+2+2
+Notation: western
+Names: C D E F G A B
+Signs: # = sharp   b = flat   r = rest   ~ = hold
+Beats: :h = 2   :e = 1/2
+
+1  [1] F#4:h F#4:e E4:e D4 | G4? A4 | B4 D5 ||
+2  [2: moved up 1 octave] D4 E4 F#4 A4 | B4:h | D5:h ||
+
+? Phrase 1, cycle 1, beat 5: G4 is outside the scale.
+```
+
+## The notation
+
+- A **scale** lists its notes from S, R1 to R3, G1 to G3, M1, M2, P, D1 to D3 and N1 to N3.
+- An **instrument** has a range in sounding pitches, where middle C is C4. Its `transposition` is
+  the sounding pitch minus the written one, in semitones.
+- A **style** has seven names, in any script. `syllables` count from the home note and follow the
+  scale, and `western` names count from C. Octave marks repeat. A Western style without them numbers
+  its octaves. A style in which two words could look the same is refused.
+- A **word** is a name, any sharps or flats, an octave and a duration mark, in that order. It lasts
+  one beat if it has no mark, and any duration can be written in beats, as in `S(1/3)`. A rest or a
+  hold takes a duration too, and a hold lengthens what's before it.
+- `|` ends a section of the cycle, and `||` ends the cycle. A copyist may leave them out.
+- In a part, `[2]` starts a phrase, `?` flags a note outside the scale, and `!` flags one that the
+  instrument can't play. A moved phrase is already written where it's to be played.
+
+## Routes
+
+`POST /join` and `POST /login` take `name` and `password`, and return a bearer `token`, which the
+other routes need. There are also `POST /logout`, `DELETE /me` and a public `GET /healthz`. An error
+has an `error` code and a `message`.
+
+| Route | Who | What it does |
+|-|-|-|
+| `POST /sessions` | anyone | Opens a session with `title` and `home`. The caller is its arranger |
+| `GET /sessions` | anyone | Lists the caller's sessions. Pass `next` as `?from=` for more |
+| `POST /readings` | anyone | Reads a part's text back to sounding pitches and durations |
+| Under `/sessions/:session` | | |
+| `GET` | crew | Shows the session |
+| `DELETE` | arranger | Deletes it, with all that's in it |
+| `GET /crew`, `/definitions`, `/melodies` | crew | Lists those |
+| `PUT`, `DELETE /crew/:name` | arranger | Sets an account's `role` (`copyist` or `player`) and what it `plays`. Anyone may remove themselves |
+| `PUT`, `DELETE /scales/:name`, `/styles/:name`, `/instruments/:name` | arranger | Defines or deletes one |
+| `POST /melodies` | copyist | Enters a melody, and lists its notes outside the scale. Western names need `home` too |
+| `GET /melodies/:id?style=NAME` | copyist | Returns its `entry` in that style, with a `version` |
+| `PUT /melodies/:id` | copyist | Corrects it. Send back what `GET` returned, edited |
+| `DELETE /melodies/:id` | copyist | Deletes it |
+| `GET /melodies/:id/part` | crew | The caller's own part |
+| `GET /melodies/:id/parts/:instrument/:style` | copyist | Any part |
+| `GET /fit?home=D4` | crew | Reports what a home note would do. Write # as %23 |
+| `PUT /home` | arranger | Changes the `home` note, and returns the same report |
+
+The arranger may do all that a copyist may. For each melody and instrument, a report lists the
+phrases that are `newly_unplayable`, `still_unplayable` or `newly_moved`, and each that `fits_again`.
+
+## How sure it is
+
+**Proved**, for every input:
+- Arranging a phrase for an instrument adds, drops and corrects no note, and keeps every duration.
+  All of its notes move by the same number of octaves, which is the number that's marked.
+- A phrase is moved only if it can't be played where it is, and then by the fewest octaves that make
+  all of it playable. It always is moved if some octave would do.
+- Arranging flags exactly the notes that are out of range, and exactly those outside the scale.
+- For a melody and an instrument, a phrase that fitted as entered is listed as newly moved or
+  newly unplayable exactly if it doesn't fit at the new home note. A phrase is listed as unplayable
+  exactly if no octave fits it.
+- A stored session's rows are opened only for its crew, or by the rules that check a change.
+
+**Checked on every call:** a part's text is read back before it's sent, and isn't sent unless it
+gives exactly the arranged pitches, durations, octave shifts and flags. Every change to the stored
+data is checked too: for the caller's role, and that a melody changes only as its next revision, and
+never along with the home note or a definition.
+
+**Only tested:**
+- That this reading back always succeeds, and that signs mean what a musician takes them to, such as
+  the direction of a transposition, since the writer and the reader share that.
+- Reading a copyist's entry, and the flags that a copyist is shown.
+- The layout by cycles, and the notices under a part.
+- That routes give the proved code the right melody, instrument and home note, that a report covers
+  every melody and instrument, and the rest of what it lists.
+- Which role may read what, simultaneous edits, and surviving crashes and disk faults.
+- The largest session that the limits allow, in test/largest.py.
