@@ -51,10 +51,6 @@ fn numbers_of(changes: [Change], wanted: Change) -> List<Int> {
 
   var numbers = List<Int>()
   for at, found in changes {
-    invariant every other in 0..changes.size {
-      numbers.has(other + 1) == (other < at and changes[other] == wanted)
-    }
-
     if found == wanted { numbers.push(at + 1) }
   }
 

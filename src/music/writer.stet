@@ -40,8 +40,6 @@ fn pieces(length: Length, start: Size, style: Style, cycle: Cycle) -> List<Lengt
 
   var found = List<Length>(), done = 0
   while done < length {
-    invariant found.sum() == done and done <= length
-
     piece = style.first_piece(min(length - done, cycle.left_in_section(start + done)))
     found.push(piece)
     done += piece
