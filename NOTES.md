@@ -41,7 +41,8 @@
 - Two melodies in a session can't have the same title, ignoring case and outer spaces.
 - A correction is refused if the melody, its scale or the style has changed since it was fetched.
 - A scale, a style or an instrument can't be deleted while a melody or a player uses it.
-- A part reads back by its own top lines, whatever has changed in the session since.
+- A part reads back by its own top lines, whatever has changed in the session since. It's refused
+  if its music isn't the `Length` that they give. One with no such line is read without that check.
 - Anyone may sign up, and an arranger may add any account to a crew without asking. An account whose
   name is an email address can't be added, since nothing confirms the address.
 - A session's arranger can't leave or be replaced. Deleting their account deletes their sessions.

@@ -27,6 +27,7 @@ test "each player gets the same music in their own form, even after a crash" {
       Names: S R G M P D N
       Signs: # = sharp   b = flat   z = rest   , = hold   ' = up   . = down
       Beats: / = 1/2
+      Length: 10 beats
 
       1  [1] S R G , | P M? | [2: moved down 1 octave] G P ||
       2  S ,

@@ -63,5 +63,7 @@ fn bad_sheet_error(bad: BadSheet) -> error.Error {
       "Line {line} has a mark that isn't the next phrase's.",
       code: "bad_phrase_mark",
     )
+    :length =>
+      error.bad_request("The music isn't the length that's given at the top.", code: "bad_length")
   }
 }

@@ -38,6 +38,7 @@ test "a damaged part is refused, saying where" {
       ("1  [1]", "2  [1]", "bad_cycle_number"),
       ("[1]", "[2]", "bad_phrase_mark"),
       ("[1] S", "[1] X", "unknown_word"),
+      ("[1] S R", "[1] S", "bad_length"),
     ] {
       expect ann.post("/readings", text.replace(good, bad), :text).text_at("error") == code
     }

@@ -27,6 +27,7 @@ test "a clarinet's part is written a tone higher" {
     Names: C D E F G A B
     Signs: # = sharp   b = flat   r = rest   ~ = hold
     Beats: :w = 4   :h = 2   :q. = 3/2   :e = 1/2
+    Length: 16 beats
 
     1  [1] F#4:h F#4:e E4:e D4 | G4? A4 | [2] B3 D4 ||
     2  ~:h r [3] A3 | F#5 D5(1/3) B4(2/3) | A4:h ||
@@ -46,6 +47,30 @@ test "a narrow instrument's part has one phrase moved, and one that's reported" 
     ! Phrase 3, cycle 2, beat 5: G' is too high to play (it sounds E5).
 
     """)
+}
+
+test "a part isn't read without its last line, even if that only holds a note" {
+  whole = Part {
+    ..part_for(Instrument { lowest: 0, highest: 127 }, sargam()),
+    cycle: cycle.of("4"),
+  }
+
+  entry = Entry { style: whole.style, scale: whole.scale, home: whole.home, cycle: whole.cycle }
+  text = Part { ..whole, phrases: entry.read(["S R G P(5)"]) }.text([])
+  expect text.ends_with("\n1  [1] S R G P ||\n2  , , , , ||\n")
+  expect sheet.read(text.trim_suffix("2  , , , , ||\n")) fails sheet.BadSheet.length
+}
+
+test "losing or repeating a line of music is always noticed" (steps: List<Step>) {
+  whole = part_for(Instrument { lowest: 48, highest: 84 }, letters())
+  text = Part { ..whole, phrases: samples.phrases_of(steps) }.text([])
+  lines = text.lines()
+  for at, line in lines {
+    if line.trim().cut(' ').0.to_int() is none { continue }
+    expect try_read((lines[..at] + lines[at + 1..]).join("\n")) is none
+    expect try_read((lines[..at + 1] + lines[at..]).join("\n")) is none
+    expect try_read(lines[..at].join("\n")) is none
+  }
 }
 
 // This works out what's expected from the spec's words, and not by `arrange`.

@@ -1,6 +1,7 @@
 // The text of a part, with a line for each cycle, and how that text is read back.
 //
-//     1  [1] S R G , | P D | [2: 1 octave lower] S , ||
+//     1  [1] S R G , | P D | [2: moved down 1 octave] S , ||
+import ./beats
 import ./cycle { Bar }
 import ./legend { Legend }
 import ./played { PlayedPhrase }
@@ -15,11 +16,20 @@ pub fn Sheet.text(self, about: [Text], notices: [Text]) -> Text {
   // This holds because the text is read back on every call. A wrong part is worse than none.
   claim try_read(result) == some(self)
 
-  var blocks: List<Text> = [(about + @legend.lines()).join("\n"), @cycle_lines().join("\n")]
+  ticks = @phrases.sum(phrase => phrase.notes.sum(note => note.length))
+  top = about + @legend.lines() + [length_line(ticks)]
+  var blocks: List<Text> = [top.join("\n"), @cycle_lines().join("\n")]
   if not notices.is_empty() { blocks.push(notices.join("\n")) }
   text = blocks.join("\n\n") + "\n"
   if try_read(text) != some(self) { panic("a part didn't read back") }
   text
+}
+
+const length_label = "Length:"
+
+// Without this, a part that had lost its last line would look like a shorter melody's.
+fn length_line(ticks: Size) -> Text {
+  "{length_label} {beats.text(ticks)} {if ticks > beats.ticks_per_beat { "beats" } else { "beat" }}"
 }
 
 fn Sheet.cycle_lines(self) -> List<Text> {
@@ -48,7 +58,7 @@ fn phrase_mark(number: Int, octaves: Int) -> Text {
   "{number}: moved {direction} {octaves.abs().with_noun("octave", "octaves")}"
 }
 
-pub type BadSheet = legend | cycle_number(line: Int) | phrase_mark(line: Int)
+pub type BadSheet = legend | cycle_number(line: Int) | phrase_mark(line: Int) | length
 
 pub fn read(text: Str) -> Sheet fails BadSheet | Misread {
   lines = text.lines()
@@ -60,7 +70,7 @@ pub fn read(text: Str) -> Sheet fails BadSheet | Misread {
     line = lines[at].trim()
     if line.is_empty() or line.starts_with("!") or line.starts_with("?") { continue }
 
-    // This notices a line that was lost, repeated or cut short.
+    // This notices that a line above was lost or repeated, or has lost a word.
     (number, music) = line.cut(' ')
     starts_cycle = words.at % found.cycle.ticks() == 0
     if not starts_cycle or number.to_int() != some(found.cycle.number_at(words.at)) {
@@ -84,6 +94,11 @@ pub fn read(text: Str) -> Sheet fails BadSheet | Misread {
   }
 
   notes = words.finish()
+
+  // This notices the same of the last line. Parts that were printed without a length still read.
+  stated = lines[..legend_end].first_where(line => line.starts_with(length_label))
+  if stated is some(line) and line.trim() != length_line(words.at) { fail BadSheet.length }
+
   phrases = List.filled_by(notes.size, at => PlayedPhrase { octaves: moves[at], notes: notes[at] })
   Sheet { legend: found, phrases }
 }

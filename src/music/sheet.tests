@@ -10,6 +10,7 @@ const by_hand = """
   Names: C D E F G A B
   Signs: # = sharp   b = flat   r = rest   ~ = hold
   Beats: h = 2
+  Length: 19/3 beats
 
   1  [1] D4h | G4? ||
   2  ~ [2: moved down 2 octaves] r | F#3! ||
@@ -31,12 +32,17 @@ test "a part reads as sounding pitches, with its flags and its moves" {
 expect read(by_hand).text([], []) == by_hand
 expect read(by_hand.replace("\n", "\r\n")) == read(by_hand)
 
+test "a part that was printed without a length still reads" {
+  expect read(by_hand.replace("Length: 19/3 beats\n", "")) == read(by_hand)
+}
+
 test "a damaged part is refused" {
   expect read(by_hand.replace("Cycle", "Tala")) fails BadSheet.legend
-  expect read(by_hand.replace("3  [", "4  [")) fails BadSheet.cycle_number(line: 12)
-  expect read(by_hand.replace("F#3! ||", "")) fails BadSheet.cycle_number(line: 12)
+  expect read(by_hand.replace("3  [", "4  [")) fails BadSheet.cycle_number(line: 13)
+  expect read(by_hand.replace("F#3! ||", "")) fails BadSheet.cycle_number(line: 13)
+  expect read(by_hand.replace("A5(1/3)", each("A5", "A5(1/3) r"))) fails BadSheet.length
   expect read(by_hand.replace("[1]", each("[2]", "[1", "[1: 8va]"))) fails BadSheet.phrase_mark(
-    line: 10
+    line: 11
   )
   expect read(by_hand.replace("[1]", "")) fails Misread { problem: :outside_phrase, .. }
   expect read(by_hand.replace("D4h", "D4")) fails Misread { problem: :misplaced_bar, .. }
