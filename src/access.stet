@@ -82,8 +82,22 @@ pub fn Viewer.defined<T: Copy + Owned>(self, rows: Rows<T>, name: Str, field: St
 
 // The session's rows in that table, by name.
 pub fn Viewer.all<T: Copy + Owned>(self, rows: Rows<T>) -> Map<Text, T> {
+  // None is left out, and none comes from another session.
+  claim every name: Text { identical(result.get(name), @find(rows, name)) }
+
   var found = Map<Text, T>()
-  for row in rows.all().under(@session_id()) { found[row.key().1] = @open(row.value()) }
+  for row in rows.all().under(@session_id()) {
+    invariant every name: Text {
+      if found.has(name) {
+        identical(found.get(name), @find(rows, name))
+      } else {
+        rows.has(@key(name)) == _rest.rows_left().has(@key(name))
+      }
+    }
+
+    found[row.key().1] = @open(row.value())
+  }
+
   found
 }
 

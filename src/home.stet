@@ -5,7 +5,7 @@ import server/verbs { Verbs }
 import ./access { Viewer }
 import ./music/pitch { Pitch, PitchName }
 import ./music/refit { Refit }
-import ./state { database, Session, State }
+import ./state { database, Melody, Session, State }
 
 pub fn add_routes(edit router: http.Router<Text>) {
   router.read("GET /sessions/:session/fit", preview)
@@ -17,21 +17,40 @@ data Report is Json { from: Text, to: Text, melodies: List<MelodyReport> }
 data MelodyReport { id: Text, title: Text, instruments: Map<Text, Refit> }
 
 fn report(state: State, viewer: Viewer, from: Pitch, to: Pitch) -> Report {
-  defined = viewer.all(state.instruments)
+  // Every stored melody is tried on every stored instrument, and whatever that finds is listed.
+  claim every id, melody in viewer.all(state.melodies) {
+    if refit.compare_all(melody.phrases, viewer.all(state.instruments), from, to) returns found {
+      found.is_empty() or is_listed(result.melodies, id, melody, found)
+    }
+  }
+
+  (stored, defined) = (viewer.all(state.melodies), viewer.all(state.instruments))
   var melodies = List<MelodyReport>()
-  for id, melody in viewer.all(state.melodies) {
-    var instruments = Map<Text, Refit>()
-    for name, instrument in defined {
-      found = refit.compare(melody.phrases, instrument, from, to)
-      if found != (Refit {}) { instruments[name] = found }
+  for id, melody in stored {
+    invariant every done, earlier in stored {
+      if refit.compare_all(earlier.phrases, defined, from, to) returns found {
+        _rest.has(done) or found.is_empty() or is_listed(melodies, done, earlier, found)
+      }
     }
 
+    instruments = refit.compare_all(melody.phrases, defined, from, to)
     if not instruments.is_empty() {
       melodies.push(MelodyReport { id, title: melody.title, instruments })
     }
   }
 
   Report { from: pitch.name(from), to: pitch.name(to), melodies }
+}
+
+spec fn is_listed(
+  reports: [MelodyReport],
+  id: Str,
+  melody: Melody,
+  found: Map<Text, Refit>,
+) -> Bool {
+  any listed in reports {
+    listed.id == id and listed.title == melody.title and identical(listed.instruments, found)
+  }
 }
 
 data Trial is http.Query { home: PitchName? }

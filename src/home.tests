@@ -30,6 +30,22 @@ test "a new home note shows which phrases no longer fit, and moves every part" {
   })
 }
 
+test "a report covers each melody on each instrument, in the order that they were entered" {
+  with_server(() => {
+    ann = sign_up("ann")
+    session = furnished_session(ann)
+    _ = enter(ann, session, "Low", ["S", "P."])
+    _ = enter(ann, session, "Silent", ["z"])
+    _ = enter(ann, session, "High", ["P'"])
+    report = ann.put("{session}/home", `{"home":"F#3"}`)
+    expect report.int_at("melodies.size") == 2
+    expect report.json_at("melodies.0.instruments.voice.newly_moved") == "[1,2]"
+    expect report.json_at("melodies.0.instruments.clarinet.newly_moved") == "[2]"
+    expect report.json_at("melodies.1.instruments")
+      == `{"voice":{"newly_unplayable":[],"still_unplayable":[],"newly_moved":[],"fits_again":[1]}}`
+  })
+}
+
 test "Western names are read against the home note that the copyist had" {
   with_server(() => {
     ann = sign_up("ann")

@@ -22,6 +22,10 @@ fn change(was: Fit, now: Fit) -> Change {
   }
 }
 
+spec fn Refit.numbers(self) -> [Int] {
+  @newly_unplayable + @still_unplayable + @newly_moved + @fits_again
+}
+
 pub fn compare(phrases: [Phrase], instrument: Instrument, from: Pitch, to: Pitch) -> Refit {
   // A phrase that fitted as it was entered is listed exactly if it no longer does.
   claim every at in 0..phrases.size {
@@ -37,6 +41,30 @@ pub fn compare(phrases: [Phrase], instrument: Instrument, from: Pitch, to: Pitch
       == (instrument.fit(phrases[at], to) is :unplayable)
   }
 
+  // Which list takes a phrase, however it fitted before.
+  claim every at in 0..phrases.size {
+    (was, now) = (instrument.fit(phrases[at], from), instrument.fit(phrases[at], to))
+    result.newly_unplayable.has(at + 1) == (now is :unplayable and was is not :unplayable)
+      and result.still_unplayable.has(at + 1) == (now is :unplayable and was is :unplayable)
+      and result.newly_moved.has(at + 1) == (now.octaves() != 0 and now.octaves() != was.octaves())
+  }
+
+  // A phrase fits again exactly if it can now be played as it was entered, and couldn't before.
+  claim every at in 0..phrases.size {
+    result.fits_again.has(at + 1)
+      == (is_playable(phrases[at], to, 0, instrument)
+        and not is_playable(phrases[at], from, 0, instrument))
+  }
+
+  // A player who keeps an unlisted phrase in the octave that they had never goes out of range.
+  claim every at in 0..phrases.size {
+    result.numbers().has(at + 1)
+      or is_playable(phrases[at], to, instrument.fit(phrases[at], from).octaves(), instrument)
+  }
+
+  // Nothing is listed but the melody's own phrases.
+  claim every number in result.numbers() { 1 <= number <= phrases.size }
+
   changes = phrases.map(phrase => change(instrument.fit(phrase, from), instrument.fit(phrase, to)))
   Refit {
     newly_unplayable: numbers_of(changes, :newly_unplayable),
@@ -46,8 +74,31 @@ pub fn compare(phrases: [Phrase], instrument: Instrument, from: Pitch, to: Pitch
   }
 }
 
+pub fn compare_all(
+  phrases: [Phrase],
+  instruments: Map<Text, Instrument>,
+  from: Pitch,
+  to: Pitch,
+) -> Map<Text, Refit> {
+  // Exactly the instruments that have something to report are listed, each with its own answer.
+  claim every name, _ in result { instruments.has(name) }
+  claim every name, instrument in instruments {
+    found = compare(phrases, instrument, from, to)
+    if found == (Refit {}) { not result.has(name) } else { result.get(name) == found }
+  }
+
+  var listed = Map<Text, Refit>()
+  for name, instrument in instruments {
+    found = compare(phrases, instrument, from, to)
+    if found != (Refit {}) { listed[name] = found }
+  }
+
+  listed
+}
+
 fn numbers_of(changes: [Change], wanted: Change) -> List<Int> {
   claim every at in 0..changes.size { result.has(at + 1) == (changes[at] == wanted) }
+  claim every number in result { 1 <= number <= changes.size }
 
   var numbers = List<Int>()
   for at, found in changes {
