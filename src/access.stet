@@ -42,6 +42,7 @@ fn admit(state: State, member_id: Str, session: Str, action: Action) -> Viewer {
   reader = private_rows.read_as(session)
   stored = error.found(state.seats.get((session, member_id)))
   seat: Seat = error.found(stored.read(reader))
+  if not state.sessions.has(session) { panic("a seat's session exists") }
   permit(seat.role, action)
   Viewer { reader, member_id, seat }
 }

@@ -44,7 +44,9 @@ fn put(
   database.write(request, caller, (state, tx) => {
     viewer = access.writer_for(state, tx, session, :arrange)
     member = account_named(tx.members, name.text)
-    if (new.role is :arranger) != (member.id == viewer.member_id) { fail one_arranger() }
+    is_arranger =
+      state.seats.get(viewer.key(member.id)) is some(row) and viewer.open(row).role is :arranger
+    if (new.role is :arranger) != is_arranger { fail one_arranger() }
 
     if new.plays is some(chair) {
       _ = viewer.defined(state.instruments, chair.instrument, field: "plays.instrument")

@@ -18,13 +18,16 @@ import ./home
 import ./melodies
 import ./parts
 import ./readings
-import ./rules
 import ./sessions
 import ./state { database }
 
 // A stored row can only be read for a member of its session's crew, or by the rules, which show
 // nothing. That takes this claim and the two in access.stet.
-claim never uses private_rows.read_as except [access.viewer_for, access.writer_for, rules.enforce]
+claim never uses private_rows.read_as except [
+  access.viewer_for,
+  access.writer_for,
+  state.State.rules,
+]
 
 fn add_routes(edit router: http.Router<Text>) {
   accounts.add_routes(edit router)

@@ -68,7 +68,9 @@ fn view(id: Str, melody: Melody, its_scale: Scale) -> MelodyView {
 fn create(caller: SignedIn<Text>, request: Request, session: Str, form: EntryForm) -> Response {
   database.write(request, caller, (state, tx) => {
     viewer = access.writer_for(state, tx, session, :transcribe)
-    Created(save(edit state, viewer, tx.new_id(), form, revision: 1)).respond()
+    id = tx.new_id()
+    if state.melodies.has(viewer.key(id)) { panic("a new id isn't in use") }
+    Created(save(edit state, viewer, id, form, revision: 1)).respond()
   })
 }
 

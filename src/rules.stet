@@ -1,34 +1,40 @@
 // The rules that every change to the stored data has to pass, whichever route made it. Routes
 // refuse for themselves, except where a rule has a message, which the client gets with a 409.
-import server/private_rows { Private }
-import server/saved_state { Tx }
-import ./state { Chair, Role, Rows, State }
+// Each rule without a message is also proved, for every route and job.
+part of state
 
-pub fn enforce(before: State, after: State, edit tx: Tx) {
-  // A new table won't compile until it's listed here.
-  State { sessions: _, seats: _, scales: _, styles: _, instruments: _, melodies: _ } = after
-  enforce_roles(before, after, edit tx)
-  enforce_ownership(before, after, edit tx)
-  enforce_quotas(before, after, edit tx)
+pub State is saved_state.Stored {
+  keeps_members = true
 
-  user = copy tx.user_id
-  enforce_rows(before.scales, after.scales, id => arranges(before, after, id, user), edit tx)
-  enforce_rows(before.styles, after.styles, id => arranges(before, after, id, user), edit tx)
-  enforce_rows(
-    before.instruments,
-    after.instruments,
-    id => arranges(before, after, id, user),
-    edit tx,
-  )
+  // A helper's `proved require` only reaches the routes if this function has one of its own.
+  fn rules(before: State, after: State, edit tx: Tx) {
+    // A new table won't compile until it's listed here.
+    State { sessions, seats: _, scales, styles, instruments, melodies } = after
+    enforce_roles(before, after, edit tx)
+    enforce_ownership(before, after, edit tx)
 
-  enforce_rows(
-    before.melodies,
-    after.melodies,
-    id => role_of(before, id, user) is some(:arranger | :copyist),
-    edit tx,
-  )
-  enforce_melodies(before, after, edit tx)
-  enforce_chairs(before, after, edit tx)
+    nothing_left = sessions.all_changes(before.sessions, (id, _, row) => {
+      row is not none or after.rows_in(id) == 0
+    })
+
+    kept_nothing_left = tx.keeps_rule("a deleted session leaves nothing behind", nothing_left)
+    proved require kept_nothing_left
+    enforce_quotas(before, after, edit tx)
+
+    user = copy tx.user_id
+    enforce_rows(before.scales, scales, id => arranges(before, after, id, user), edit tx)
+    enforce_rows(before.styles, styles, id => arranges(before, after, id, user), edit tx)
+    enforce_rows(before.instruments, instruments, id => arranges(before, after, id, user), edit tx)
+    enforce_rows(
+      before.melodies,
+      melodies,
+      id => role_of(before, id, user) is some(:arranger | :copyist),
+      edit tx,
+    )
+
+    enforce_melodies(before, after, edit tx)
+    enforce_chairs(before, after, edit tx)
+  }
 }
 
 fn enforce_melodies(before: State, after: State, edit tx: Tx) {
@@ -37,7 +43,8 @@ fn enforce_melodies(before: State, after: State, edit tx: Tx) {
     after.scales.has((id, melody.scale))
   })
 
-  tx.guard_rule("a melody's scale exists", has_scale)
+  kept_has_scale = tx.keeps_rule("a melody's scale exists", has_scale)
+  proved require kept_has_scale
 
   keeps_scale = after.scales.all_changes(before.scales, ((id, name), _, row) => {
     row is not none
@@ -56,7 +63,11 @@ fn enforce_melodies(before: State, after: State, edit tx: Tx) {
     is_only_change and now.revision == was.revision + 1
   })
 
-  tx.guard_rule("a melody changes only by a correction, which is its next revision", is_correction)
+  kept_is_correction = tx.keeps_rule(
+    "a melody changes only by a correction, which is its next revision",
+    is_correction,
+  )
+  proved require kept_is_correction
 }
 
 fn enforce_chairs(before: State, after: State, edit tx: Tx) {
@@ -65,7 +76,8 @@ fn enforce_chairs(before: State, after: State, edit tx: Tx) {
     after.instruments.has((id, chair.instrument)) and after.styles.has((id, chair.style))
   })
 
-  tx.guard_rule("a player's instrument and style exist", is_defined)
+  kept_is_defined = tx.keeps_rule("a player's instrument and style exist", is_defined)
+  proved require kept_is_defined
 
   keeps_instrument = after.instruments.all_changes(before.instruments, ((id, name), _, row) => {
     row is not none or not chairs(after, id).any(chair => chair.instrument == name)
@@ -101,10 +113,12 @@ fn enforce_rows<T: Copy + Owned + Equal>(
   edit tx: Tx,
 ) {
   by_role = rows.all_changes(earlier, ((id, _), _, _) => may_change(id))
-  tx.guard_rule("a session's rows are changed only by a role that may", by_role)
+  kept_by_role = tx.keeps_rule("a session's rows are changed only by a role that may", by_role)
+  proved require kept_by_role
 
   is_owned = rows.all_changes(earlier, ((id, _), _, row) => is_owned_by(row, id))
-  tx.guard_rule("a row belongs to the session that it's kept under", is_owned)
+  kept_is_owned = tx.keeps_rule("a row belongs to the session that it's kept under", is_owned)
+  proved require kept_is_owned
 
   tx.guard_rule(
     "a session has at most 100 of each thing",
@@ -117,13 +131,16 @@ fn enforce_roles(before: State, after: State, edit tx: Tx) {
   user = copy tx.user_id
   by_arranger =
     after.sessions.all_changes(before.sessions, (id, _, _) => arranges(before, after, id, user))
-  tx.guard_rule("only its arranger changes a session", by_arranger)
+  kept_by_arranger = tx.keeps_rule("only its arranger changes a session", by_arranger)
+  proved require kept_by_arranger
 
   crew_by_arranger = after.seats.all_changes(before.seats, ((id, member), _, seat) => {
     arranges(before, after, id, user) or (member == user and seat is none)
   })
 
-  tx.guard_rule("only the arranger changes the crew, though anyone may leave", crew_by_arranger)
+  kept_crew_by_arranger =
+    tx.keeps_rule("only the arranger changes the crew, though anyone may leave", crew_by_arranger)
+  proved require kept_crew_by_arranger
 
   arranger_stays = after.seats.all_changes(before.seats, ((id, member), _, _) => {
     if not after.sessions.has(id) { return true }
@@ -136,7 +153,9 @@ fn enforce_roles(before: State, after: State, edit tx: Tx) {
     is_arranger == (role_of(after, id, member) == :arranger)
   })
 
-  tx.guard_rule("a session's one arranger is whoever opened it", arranger_stays)
+  kept_arranger_stays =
+    tx.keeps_rule("a session's one arranger is whoever opened it", arranger_stays)
+  proved require kept_arranger_stays
 }
 
 // Whether the user arranged the session before this change, or opens it in this change.
@@ -153,13 +172,8 @@ fn role_of(state: State, id: Str, member: Str) -> Role? {
 fn enforce_ownership(before: State, after: State, edit tx: Tx) {
   is_owned = after.sessions.all_changes(before.sessions, (id, _, row) => is_owned_by(row, id))
     and after.seats.all_changes(before.seats, ((id, _), _, row) => is_owned_by(row, id))
-  tx.guard_rule("a row belongs to the session that it's kept under", is_owned)
-
-  nothing_left = after.sessions.all_changes(before.sessions, (id, _, row) => {
-    row is not none or after.rows_in(id) == 0
-  })
-
-  tx.guard_rule("a deleted session leaves nothing behind", nothing_left)
+  kept_is_owned = tx.keeps_rule("a row belongs to the session that it's kept under", is_owned)
+  proved require kept_is_owned
 }
 
 fn is_owned_by<T>(row: Private<T>?, id: Str) -> Bool { row is none or row?.owner == id }

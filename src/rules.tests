@@ -96,6 +96,11 @@ test "a player's instrument exists" {
 test "a melody changes only by a correction, which is its next revision" {
   expect who_may(state => put_melody(edit state, "m", 3)) == ""
   expect "" == who_may(state => {
+    state.sessions.put("s", Private("s", Session { title: "Reel 1", home: 62 }))
+    put_melody(edit state, "m", 2)
+  })
+
+  expect "" == who_may(state => {
     state.scales.put(("s", "raga"), Private("s", scale.of("S M1")))
     put_melody(edit state, "m", 2)
   })

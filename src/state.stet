@@ -1,4 +1,6 @@
 // The stored data. Each row belongs to one session, and can only be read through access.stet.
+part rules
+
 import json { Json }
 import server/private_rows { Private }
 import server/saved_state { Tx }
@@ -10,7 +12,6 @@ import ./music/pitch { Pitch }
 import ./music/scale { Scale }
 import ./music/style { Style }
 import ./names { Name, Title }
-import ./rules
 
 // One recording session. It isn't a login, which the server library calls a session too.
 pub data Session { title: Title, home: Pitch }
@@ -56,6 +57,8 @@ pub State is store.Tables
 pub const database = saved_state.Database<State>.new()
 
 pub fn State.remove_session(edit self, id: Str) {
+  require @sessions.has(id)
+
   // A new table won't compile until it's listed here.
   State { sessions: _, seats: _, scales: _, styles: _, instruments: _, melodies: _ } = self
   @sessions.remove(id)
@@ -78,12 +81,63 @@ pub fn State.rows_in(self, id: Str) -> Int {
 // Deletes the sessions that a removed member arranged, and takes them out of the others. The
 // library calls it as that member.
 pub fn State.remove_member(edit self, edit tx: Tx, _member_id: Str) {
-  for (id, _) in @seats.all_with_key(it => it.arranger, tx.user_id).keys() { @remove_session(id) }
-  for key in @seats.all_with_key(it => it.member, tx.user_id).keys() { @seats.remove(key) }
+  spec user = (old tx).user_id
+  claim @only_lost_sessions_of(user, old self)
+  claim every id: Text {
+    if role_of(old self, id, user) == :arranger { @sessions.row(id) is none }
+  }
+
+  arranged = @seats.all_with_key(it => it.arranger, tx.user_id).keys()
+  prove every key in arranged { key.1 == user and role_of(self, key.0, user) == :arranger }
+  prove every id: Text {
+    if role_of(self, id, user) == :arranger { arranged.has((id, user)) }
+  }
+
+  for done, key in arranged {
+    invariant @only_lost_sessions_of(user, old self)
+    invariant every at in 0..done { @sessions.row(arranged[at].0) is none }
+
+    @remove_session(key.0)
+  }
+
+  seated = @seats.all_with_key(it => it.member, tx.user_id).keys()
+  prove every key in seated { key.1 == user }
+  for key in seated {
+    invariant @only_lost_sessions_of(user, old self)
+
+    @seats.remove(key)
+  }
 }
 
-pub State is saved_state.Stored {
-  keeps_members = true
+// Nothing has changed, except that the user's seats and the sessions that they arranged may be
+// gone.
+spec fn State.only_lost_sessions_of(self, user: Str, before: State) -> Bool {
+  (every id: Text {
+    identical(@sessions.row(id), before.sessions.row(id))
+      or (@sessions.row(id) is none and before.is_arranged_by(user, id))
+  })
+    and (every key: Key {
+      identical(@seats.row(key), before.seats.row(key))
+        or (@seats.row(key) is none and (key.1 == user or before.is_arranged_by(user, key.0)))
+    })
+    and only_lost_rows_of(@scales, before.scales, user, before)
+    and only_lost_rows_of(@styles, before.styles, user, before)
+    and only_lost_rows_of(@instruments, before.instruments, user, before)
+    and only_lost_rows_of(@melodies, before.melodies, user, before)
+}
 
-  fn rules(before: State, after: State, edit tx: Tx) { rules.enforce(before, after, edit tx) }
+spec fn only_lost_rows_of<T: Copy + Owned>(
+  rows: Rows<T>,
+  earlier: Rows<T>,
+  user: Str,
+  before: State,
+) -> Bool {
+  every key: Key {
+    identical(rows.row(key), earlier.row(key))
+      or (rows.row(key) is none and before.is_arranged_by(user, key.0))
+  }
+}
+
+spec fn State.is_arranged_by(self, user: Str, id: Str) -> Bool {
+  @sessions.row(id) is not none and role_of(self, id, user) == :arranger
 }
