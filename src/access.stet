@@ -28,17 +28,34 @@ pub fn viewer_for(
 ) -> Viewer {
   claim if succeeds { state.seats.has((result.reader.owner, caller.id)) }
 
+  // An outsider's refusal is the same whatever is stored, and whatever they asked to do.
+  claim if not state.seats.has((session, caller.id)) {
+    fails refusal and identical(refusal, error.not_found())
+  }
+
   admit(state, caller.id, session, action)
 }
 
 // The same inside a change, for the member that it's made for.
 pub fn writer_for(state: State, tx: Tx, session: Str, action: Action) -> Viewer {
   claim if succeeds { state.seats.has((result.reader.owner, tx.user_id)) }
+  claim if not state.seats.has((session, tx.user_id)) {
+    fails refusal and identical(refusal, error.not_found())
+  }
 
   admit(state, tx.user_id, session, action)
 }
 
 fn admit(state: State, member_id: Str, session: Str, action: Action) -> Viewer {
+  // The Viewer is for the session that was asked for, and their role is enough for the action.
+  claim if succeeds {
+    result.reader.owner == session and match action {
+      :look => true
+      :transcribe => result.seat.role is not :player
+      :arrange => result.seat.role is :arranger
+    }
+  }
+
   reader = private_rows.read_as(session)
   stored = error.found(state.seats.get((session, member_id)))
   seat: Seat = error.found(stored.read(reader))

@@ -22,7 +22,7 @@ import ./sessions
 import ./state { database }
 
 // A stored row can only be read for a member of its session's crew, or by the rules, which show
-// nothing. That takes this claim and the two in access.stet.
+// nothing. That takes this claim and those in access.stet.
 claim never uses private_rows.read_as except [
   access.viewer_for,
   access.writer_for,

@@ -37,13 +37,17 @@ const letters = `{"kind":"western","names":["C","D","E","F","G","A","B"],"sharp"
 // Opens a session in C4, with a scale, two styles and two instruments.
 pub fn furnished_session(arranger: TestClient) -> Text {
   session = open_session(arranger)
+  furnish(arranger, session)
+  session
+}
+
+pub fn furnish(arranger: TestClient, session: Str) {
   clarinet = `{"lowest":"D3","highest":"Bb6","transposition":-2}`
   _ = ok(arranger.put("{session}/scales/mohanam", `{"notes":"S R2 G3 P D2"}`))
   _ = ok(arranger.put("{session}/styles/sargam", sargam))
   _ = ok(arranger.put("{session}/styles/letters", letters))
   _ = ok(arranger.put("{session}/instruments/clarinet", clarinet))
   _ = ok(arranger.put("{session}/instruments/voice", `{"lowest":"G3","highest":"E5"}`))
-  session
 }
 
 pub fn entry_body(title: Str, phrases: List<Text>, style: Str = "sargam") -> Text {
