@@ -10,6 +10,7 @@ import ./access { Viewer }
 import ./forms { ScaleForm, StyleForm }
 import ./music/cycle { CycleText }
 import ./music/entry { Entry }
+import ./music/outside
 import ./music/pitch { PitchName }
 import ./music/scale { Scale }
 import ./music/style { Style }
@@ -50,16 +51,8 @@ data MelodyView is Json {
 }
 
 fn view(id: Str, melody: Melody, its_scale: Scale) -> MelodyView {
-  var outside_scale = List<Flag>(), at = 0
-  for index, phrase in melody.phrases {
-    for note in phrase.notes {
-      if note.is_outside(its_scale) {
-        outside_scale.push(Flag { phrase: index + 1, place: melody.cycle.place(at) })
-      }
-
-      at += note.length
-    }
-  }
+  outside_scale = outside.places(melody.phrases, its_scale)
+    .map(found => Flag { phrase: found.phrase + 1, place: melody.cycle.place(found.at) })
 
   Melody { title, scale, revision, .. } = melody
   MelodyView { id, title, scale, cycle: melody.cycle.text(), revision, outside_scale }
@@ -175,8 +168,8 @@ fn list(caller: SignedIn<Text>, request: Request, session: Str) -> Melodies {
     viewer = access.viewer_for(state, caller, session, :look)
     melodies = viewer.all(state.melodies).map((id, melody) => {
       scale = viewer.scale_of(state, melody)
-      outside = melody.phrases.sum(phrase => phrase.notes.count(note => note.is_outside(scale)))
-      Listed { id, title: melody.title, revision: melody.revision, notes_outside_scale: outside }
+      flagged = melody.phrases.sum(phrase => phrase.notes.count(note => note.is_outside(scale)))
+      Listed { id, title: melody.title, revision: melody.revision, notes_outside_scale: flagged }
     })
 
     Melodies { melodies }

@@ -1,5 +1,6 @@
 import tasks
 import server/scenarios
+import ./music/samples
 import ./scenes { enter, entry_body, furnished_session, hire, ok, sargam, sign_up, with_server }
 
 with scenarios
@@ -23,6 +24,29 @@ test "a copyist enters a melody, and is told of each note outside the scale" {
     expect [pia, cy, cy].map(who => who.delete(melody).status()) == [403, 204, 404]
     expect ann.delete("{session}/scales/mohanam").status() == 204
   })
+}
+
+test "a copyist is shown the phrase and place of each note outside the scale" (
+  steps: List<samples.Step>,
+  its_scale: Scale,
+  its_cycle: cycle.Cycle,
+) {
+  phrases = samples.phrases_of(steps)
+  var expected = List<Flag>(), at = 0
+  for index, phrase in phrases {
+    for note in phrase.notes {
+      if note.offset is some(up)
+          and its_scale.swaras.all(swara => (up - swara.semitones) % 12 != 0) {
+        place = samples.counted_place(at, its_cycle.sections.sum())
+        expected.push(Flag { phrase: index + 1, place })
+      }
+
+      at += note.length
+    }
+  }
+
+  melody = Melody { title: "Opening", scale: "raga", cycle: its_cycle, phrases, revision: 1 }
+  expect view("m", melody, its_scale).outside_scale == expected
 }
 
 test "an entry that can't be read is refused, saying where" {

@@ -1,6 +1,7 @@
 import ./entry { Entry }
 import ./instrument { Transposition }
 import ./samples { Step, letters, sargam }
+import ./word
 
 fn part_for(instrument: Instrument, style: Style) -> Part {
   entry = Entry {
@@ -106,4 +107,51 @@ test "every part reads back to the music that was entered" (
       expect text.count("\n? ") == outside and text.count("?") == 2 * outside
     }
   }
+}
+
+test "each notice gives its note's phrase, place, name and fault" (
+  steps: List<Step>,
+  home: Pitch,
+  instrument: Instrument,
+  cycle: Cycle,
+) {
+  for style in samples.styles() {
+    check_notices(Part {
+      ..part_for(instrument, style),
+      phrases: samples.phrases_of(steps),
+      cycle,
+      home,
+    })
+  }
+}
+
+// A notice has to name its note in the player's own notation, so the name is read and not compared.
+fn check_notices(wanted: Part) {
+  Part { phrases, cycle, scale, home, instrument, style } = wanted
+  text = wanted.text([])
+  found = sheet.read(text)
+  var notices = text.lines().filter(line => line.get(0) is some('!' | '?')).reversed(), at = 0
+  for index, phrase in phrases {
+    for note in phrase.notes {
+      place = "Phrase {index + 1}, {samples.counted_place(at, cycle.sections.sum())}"
+      at += note.length
+      sounding = home + (note.offset else continue) + 12 * found.phrases[index].octaves
+      sounds = "(it sounds {pitch.name(sounding)})"
+      is_outside = scale.swaras.all(swara => (sounding - home - swara.semitones) % 12 != 0)
+      for (is_due, flag, fault) in [
+        (sounding > instrument.highest, "!", "is too high to play {sounds}."),
+        (sounding < instrument.lowest, "!", "is too low to play {sounds}."),
+        (is_outside, "?", Text("is outside the scale.")),
+      ] {
+        if not is_due { continue }
+        line = notices.pop() else "no notice"
+        (subject, rest) = line.cut_text(": ")
+        (name, said) = (rest else "").cut(' ')
+        expect subject == "{flag} {place}" and said == fault
+        expect word.read(name, style, found.legend.key)?.sound == :pitch(sounding)
+      }
+    }
+  }
+
+  expect notices == []
 }

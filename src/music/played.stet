@@ -16,6 +16,10 @@ pub data PlayedNote {
 // `octaves` is how far the phrase was moved. Its notes' pitches already include that.
 pub data PlayedPhrase { octaves: Int = 0, notes: List<PlayedNote> }
 
+pub spec fn ticks_in(phrases: [PlayedPhrase]) -> Int {
+  phrases.sum(phrase => phrase.notes.sum(note => note.length))
+}
+
 // Whether `played` is `note` and nothing else, moved by exactly so many octaves.
 spec fn is_same_music(played: PlayedNote, note: Note, home: Int, octaves: Int) -> Bool {
   played.length == note.length and match (played.sounding, note.offset) {

@@ -74,3 +74,14 @@ pub fn phrases_of(steps: [Step]) -> List<Phrase> {
 }
 
 pub fn cycles() -> List<Cycle> { [cycle.of("4+2+2"), cycle.of("1"), cycle.of("3+2+2")] }
+
+// Finds a place by counting beats one at a time, and not as `Cycle.place` does.
+pub fn counted_place(ticks: Size, beats_per_cycle: Int) -> Text {
+  var number = 1, beat = 1, left = ticks
+  while left >= 10_080 {
+    left -= 10_080
+    (number, beat) = if beat == beats_per_cycle { (number + 1, 1) } else { (number, beat + 1) }
+  }
+
+  "cycle {number}, beat {beat}" + if left == 0 { "" } else { " + {beats.text(left)}" }
+}

@@ -15,6 +15,7 @@ pub data Sheet { legend: Legend, phrases: List<PlayedPhrase> }
 pub fn Sheet.text(self, about: [Text], notices: [Text]) -> Text {
   // This holds because the text is read back on every call. A wrong part is worse than none.
   claim try_read(result) == some(self)
+  claim result.ends_with(notices.join("\n") + "\n")
 
   ticks = @phrases.sum(phrase => phrase.notes.sum(note => note.length))
   top = about + @legend.lines() + [length_line(ticks)]
