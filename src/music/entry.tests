@@ -93,3 +93,23 @@ test "an entry reads back in every style" (steps: List<samples.Step>, home: Pitc
     }
   }
 }
+
+test "an entry reads back in any style, scale and cycle that's accepted" (
+  changes: [samples.Restyling; 24],
+  swaras: List<scale.Swara>,
+  cycle: Cycle,
+  steps: List<samples.Step>,
+  home: Pitch,
+) {
+  phrases = samples.phrases_of(steps)
+  for start in samples.styles() {
+    entry = Entry {
+      style: samples.restyled(start, changes),
+      scale: samples.scale_of(swaras),
+      home,
+      cycle,
+    }
+
+    expect entry.read(entry.write(phrases)) == phrases
+  }
+}

@@ -1,7 +1,9 @@
 import ./entry { Entry }
 import ./instrument { Transposition }
 import ./samples { Step, letters, sargam }
+import ./style
 import ./word
+import ./beats
 
 fn part_for(instrument: Instrument, style: Style) -> Part {
   entry = Entry {
@@ -74,39 +76,89 @@ test "losing or repeating a line of music is always noticed" (steps: List<Step>)
   }
 }
 
-// This works out what's expected from the spec's words, and not by `arrange`.
 test "every part reads back to the music that was entered" (
   steps: List<Step>,
   home: Pitch,
   ends: (Pitch, Pitch),
   transposition: Transposition,
 ) {
-  (lowest, highest) = (min(ends.0, ends.1), max(ends.0, ends.1))
-  phrases = samples.phrases_of(steps)
+  instrument = Instrument {
+    lowest: min(ends.0, ends.1),
+    highest: max(ends.0, ends.1),
+    transposition,
+  }
+
   for style in samples.styles() {
     for cycle in samples.cycles() {
-      instrument = Instrument { lowest, highest, transposition }
-      text = Part { ..part_for(instrument, style), phrases, cycle, home }.text([])
-      found = sheet.read(text).phrases
-      expect found.size == phrases.size
-
-      var unplayable = 0, outside = 0
-      for at, phrase in phrases {
-        expect found[at].notes.map(note => note.length) == phrase.notes.map(note => note.length)
-        heard = phrase.notes.map(note => note.offset.map(up => home + up + 12 * found[at].octaves))
-        expect found[at].notes.map(note => note.sounding) == heard
-        unplayable += heard.count(
-          note => note is some(sounding) and not lowest <= sounding <= highest
-        )
-        outside += heard.count(note => {
-          note is some(sounding) and (sounding - home).floor_mod(12) is not 0 | 2 | 4 | 7 | 9
-        })
-      }
-
-      expect text.count("\n! ") == unplayable and text.count("!") == 2 * unplayable
-      expect text.count("\n? ") == outside and text.count("?") == 2 * outside
+      check_music(Part {
+        ..part_for(instrument, style),
+        phrases: samples.phrases_of(steps),
+        cycle,
+        home,
+      })
     }
   }
+}
+
+test "there's a part in any style, scale and cycle that's accepted" (
+  changes: [samples.Restyling; 24],
+  swaras: List<scale.Swara>,
+  cycle: Cycle,
+  steps: List<Step>,
+  home: Pitch,
+  instrument: Instrument,
+) {
+  (phrases, scale) = (samples.phrases_of(steps), samples.scale_of(swaras))
+  for start in samples.styles() {
+    wanted = Part {
+      phrases,
+      cycle,
+      scale,
+      home,
+      instrument,
+      style: samples.restyled(start, changes),
+    }
+
+    check_music(wanted)
+    check_notices(wanted)
+  }
+}
+
+test "there's a part for the highest, lowest, shortest and longest notes" {
+  (home, only_note): (Pitch, Pitch) = (each(0, 127), each(0, 127))
+  instrument = Instrument { lowest: only_note, highest: only_note, transposition: each(-48, 48) }
+  offsets: List<pitch.Offset> = [-127, -120, -113, 113, 120, 127]
+  var phrases = offsets.map(offset => Phrase([phrase.Note { offset, length: 1 }]))
+  phrases.push(Phrase([phrase.Note { offset: 0, length: beats.max_ticks - offsets.size }]))
+  for start in [sargam(), letters()] {
+    style = style.Signs { ..start, durations: [samples.mark(":", "32")] }
+    check_music(Part { ..part_for(instrument, style), phrases, cycle: cycle.of("32"), home })
+  }
+}
+
+// This works out what's expected from the spec's words, and not by `arrange`.
+fn check_music(wanted: Part) {
+  Part { phrases, scale, home, instrument, .. } = wanted
+  text = wanted.text([])
+  found = sheet.read(text).phrases
+  expect found.size == phrases.size
+
+  var unplayable = 0, outside = 0
+  for at, phrase in phrases {
+    expect found[at].notes.map(note => note.length) == phrase.notes.map(note => note.length)
+    heard = phrase.notes.map(note => note.offset.map(up => home + up + 12 * found[at].octaves))
+    expect found[at].notes.map(note => note.sounding) == heard
+    unplayable += heard.count(
+      note => note is some(sounding) and not instrument.lowest <= sounding <= instrument.highest
+    )
+    outside += heard.count(note => {
+      note is some(sounding)
+        and scale.swaras.all(swara => (sounding - home - swara.semitones) % 12 != 0)
+    })
+  }
+
+  expect text.count("\n! ") == unplayable and text.count("!") == 2 * unplayable
+  expect text.count("\n? ") == outside and text.count("?") == 2 * outside
 }
 
 test "each notice gives its note's phrase, place, name and fault" (

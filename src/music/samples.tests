@@ -3,6 +3,7 @@ import ./beats
 import ./cycle { Cycle }
 import ./phrase { Note, Phrase }
 import ./pitch { Offset }
+import ./scale { Scale, Swara }
 import ./style { DurationMark, OctaveMarks, Sign, Signs, Style }
 
 pub fn mark(sign: Sign, length: beats.LengthText) -> DurationMark {
@@ -55,6 +56,64 @@ pub fn solfege() -> Style {
 }
 
 pub fn styles() -> List<Style> { [sargam(), tamil(), letters(), solfege()] }
+
+// Signs made of these start with each other, and look like a part's own numbers and punctuation.
+const fragments: List<Text> = [
+  "a",
+  "b",
+  "ab",
+  "1",
+  "0",
+  "-",
+  "+",
+  "/",
+  ":",
+  "=",
+  "up",
+  "ச",
+  "\u{307}",
+  "é",
+  "𝄪",
+  "Length:",
+]
+
+type Fragment = Int where 0 <= it < 16
+type Slot = name(scale.Degree) | sharp | flat | rest | hold | up | down | duration(Count, Division)
+pub data Restyling { slot: Slot, first: Fragment, second: Fragment? }
+
+// Replaces one sign after another, keeping each change that an arranger would be allowed.
+pub fn restyled(start: Style, changes: [Restyling]) -> Style {
+  var style = start
+  for change in changes {
+    sign: Sign = fragments[change.first] + (change.second.map(at => fragments[at]) else "")
+    var signs: Signs = style
+    match change.slot {
+      :name(degree) => signs.names[degree] = sign
+      :sharp => signs.sharp = sign
+      :flat => signs.flat = sign
+      :rest => signs.rest = sign
+      :hold => signs.hold = sign
+      :up => if edit signs.octaves is some(marks) { marks.up = sign }
+      :down => if edit signs.octaves is some(marks) { marks.down = sign }
+      :duration(count, division) =>
+        signs.durations.push(DurationMark { sign, length: count * beats.ticks_per_beat / division })
+    }
+
+    if Style.of(signs) is some(accepted) { style = accepted }
+  }
+
+  style
+}
+
+// Any scale that an arranger could define, in any order.
+pub fn scale_of(swaras: [Swara]) -> Scale {
+  var found = scale.of("S")
+  for swara in swaras {
+    if scale.parse("{found.text()} {swara.label}") is some(longer) { found = longer }
+  }
+
+  found
+}
 
 // Generated music is made from these, so that it stays within a melody's limits and its notes often
 // end on a bar line or have a duration mark.
