@@ -11,15 +11,58 @@ pub type Length = Int where 1 <= it <= max_ticks
 pub type LengthText = Text
   where parse(it) is not none, "must be beats, such as 2 or 1/3, in whole 10080ths of a beat"
 
+spec fn number_in(digits: [u8]) -> Int? {
+  if digits.is_empty() or any digit in digits { digit_of(digit) >= 10 } { return none }
+  value = value_of_digits(digits, 10)
+  if 0 <= value < 1 << 32 { value } else { none }
+}
+
+// What a number of beats, such as "2" or "1/3", means.
+pub spec fn meaning(fraction: [u8]) -> Length? {
+  opaque
+  (above, below) = fraction.cut('/')
+  numerator = try number_in(above)
+  denominator = if below is some(digits) { try number_in(digits) } else { 1 }
+  if denominator == 0 or numerator * ticks_per_beat % denominator != 0 { return none }
+  ticks = numerator * ticks_per_beat / denominator
+  if 1 <= ticks <= max_ticks { ticks } else { none }
+}
+
 // Writes ticks as beats, in lowest terms, such as "2" or "3/4".
 pub fn text(ticks: Size) -> Text {
+  claim if 1 <= ticks <= max_ticks { meaning(result) is some(length) and length == ticks }
+  claim every byte in result.bytes { byte is '0'..='9' | '/' }
+
   common = ticks.gcd(ticks_per_beat)
+  proof if 1 <= ticks <= max_ticks {
+    fraction_reads_back(ticks / common, ticks_per_beat / common, common)
+  }
+
   if common == ticks_per_beat { return "{ticks / common}" }
   "{ticks / common}/{ticks_per_beat / common}"
 }
 
+proof fn fraction_reads_back(above: Int, below: Int, common: Int) {
+  require common > 0, below * common == ticks_per_beat, 1 <= above * common <= max_ticks
+  claim meaning(decimal(above) + "/" + decimal(below)) is some(ticks) and ticks == above * common
+  claim if below == 1 {
+    meaning(decimal(above)) is some(ticks) and ticks == above * common
+  }
+
+  prove 1 <= above <= max_ticks and 1 <= below <= ticks_per_beat
+
+  decimal_back(above)
+  decimal_back(below)
+  prove number_in(decimal(above)) == some(above) and number_in(decimal(below)) == some(below)
+  prove (decimal(above) + "/" + decimal(below)).cut('/') == (decimal(above), some(decimal(below)))
+  prove above * ticks_per_beat == above * common * below
+  prove above * ticks_per_beat / below == above * common and above * ticks_per_beat % below == 0
+}
+
 // Returns none for a fraction that ticks can't hold exactly.
 pub fn parse(fraction: Str) -> Length? {
+  claim result == meaning(fraction)
+
   (above, below) = fraction.cut('/')
   numerator = Int(try u32.of(try above.to_u64()))
   denominator = Int(try u32.of(try (below else "1").to_u64()))

@@ -9,8 +9,33 @@ pub data Spelling { name: Degree, sharps: Int, octave: Int }
 
 pub data Key { kind: Kind, scale: Scale, home: Pitch, transposition: Transposition }
 
+// The white keys, like the notes of a major scale, are a tone apart, except the third and fourth.
+spec fn white_key(name: Int) -> Int {
+  if name < 3 { 2 * name } else { 2 * name - 1 }
+}
+
+// What a musician takes a spelling to mean. It shares no table or helper with `sounding`, but for
+// the sixteen notes' own pitches.
+pub spec fn Key.meant(self, name: Int, sharps: Int, octave: Int) -> Int {
+  sharps + 12 * octave + match @kind {
+    // The A above middle C, at 440 Hz, is 69, and an instrument sounds its transposition higher.
+    :western => 69 + white_key(name) - white_key(5) + @transposition
+    :syllables => @home
+      + (@scale.swaras.first_where(swara => swara.degree == name)?.semitones else white_key(name))
+  }
+}
+
 // Syllables count from the sounding home note, so a transposition doesn't change them.
 pub fn Key.sounding(self, spelling: Spelling) -> Int {
+  claim result == @meant(spelling.name, spelling.sharps, spelling.octave)
+
+  // A plain syllable is never outside a scale that has some form of it.
+  claim if @kind is :syllables
+      and spelling.sharps == 0
+      and @scale.swaras.any(swara => swara.degree == spelling.name) {
+    any swara in @scale.swaras { (result - @home - swara.semitones) % 12 == 0 }
+  }
+
   natural = match @kind {
     :syllables => @home + @scale.natural(spelling.name)
     :western => middle_c + major_scale[spelling.name] + @transposition
@@ -19,8 +44,13 @@ pub fn Key.sounding(self, spelling: Spelling) -> Int {
   natural + spelling.sharps + 12 * spelling.octave
 }
 
+// Octave numbers only go so far. No home note, offset and octave shift together come near this.
+pub spec fn is_in_reach(sounding: Int) -> Bool { -1_000 <= sounding <= 1_000 }
+
 pub fn Key.spell(self, sounding: Int) -> Spelling {
   claim @sounding(result) == sounding
+  claim @meant(result.name, result.sharps, result.octave) == sounding
+  claim if is_in_reach(sounding) { -100 <= result.octave <= 100 }
 
   name = @name_for(sounding)
   gap = sounding - @sounding(Spelling { name, sharps: 0, octave: 0 })

@@ -10,11 +10,32 @@ import ./beats { Length, ticks_per_beat }
 pub type Sign = Text where is_sign(it), "must be 1 to 16 bytes, without spaces or | ( ) [ ] ? !"
 
 fn is_sign(text: Str) -> Bool {
+  claim if result { is_bare(text) and not text.bytes.has('(') }
+
+  prove every at in 0..text.size {
+    if text[at] < 128 { utf8_chars(text).has(Int(text[at])) }
+  } by {
+    ascii_is_a_char(text, at)
+  }
+
   1 <= text.size <= 16 and text.char_list().all(c => {
     unicode.is_printable(c)
       and not unicode.is_default_ignorable(c)
       and c is not ' ' | '|' | '(' | ')' | '[' | ']' | '?' | '!'
   })
+}
+
+proof fn ascii_is_a_char(text: [u8], at: Int) {
+  require is_utf8(text), 0 <= at < text.size, text[at] < 128
+  claim utf8_chars(text).has(Int(text[at]))
+
+  utf8_chars_cut(text, at)
+  prove utf8_chars(text[at..])[0] == Int(text[at])
+}
+
+// Whether there's nothing in it that would end a word, or be taken for a bar, a mark or a flag.
+pub spec fn is_bare(text: [u8]) -> Bool {
+  every byte in text { byte > ' ' and byte is not '|' | '[' | '?' | '!' }
 }
 
 // Syllables count from the home note, and Western names count from C.
@@ -50,18 +71,64 @@ pub table Flaw                | reason: Literal {
   mark_looks_like_octave      | "with numbered octaves, no mark may start with a digit, nor a sharp or flat with -"
 }
 
+pub spec fn are_apart(one: [u8], other: [u8]) -> Bool {
+  not one.starts_with(other) and not other.starts_with(one)
+}
+
+// All that a reader needs in order to tell where each sign in a word ends.
+pub spec fn Signs.is_clear(self) -> Bool {
+  are_apart(@rest, @hold)
+    and are_apart(@sharp, @flat)
+    and (every at in 0..7 {
+      are_apart(@names[at], @rest)
+        and are_apart(@names[at], @hold)
+        and every other in 0..at { are_apart(@names[at], @names[other]) }
+    })
+    and (every at in 0..@durations.size {
+      @can_end_word(@durations[at].sign)
+        and every other in 0..at { @durations[at].sign != @durations[other].sign }
+    })
+    and match @octaves {
+      some(marks) => are_apart(marks.up, marks.down)
+        and are_apart(marks.up, @sharp)
+        and are_apart(marks.up, @flat)
+        and are_apart(marks.down, @sharp)
+        and are_apart(marks.down, @flat)
+      none => @sharp[0] is not '0'..='9' | '-' and @flat[0] is not '0'..='9' | '-'
+    }
+}
+
+// Whether a duration wouldn't be taken for more of the pitch before it.
+pub spec fn Signs.can_end_word(self, duration: [u8]) -> Bool {
+  not duration.starts_with(@sharp) and not duration.starts_with(@flat) and match @octaves {
+    some(marks) => not duration.starts_with(marks.up) and not duration.starts_with(marks.down)
+    none => duration.is_empty() or duration[0] is not '0'..='9'
+  }
+}
+
 pub fn Signs.flaw(self) -> Flaw? {
+  claim if result is none { @is_clear() }
+
   if @durations.size > max_duration_marks { return :too_many_durations }
 
   var heads: List<Text> = [@rest, @hold]
   for name in @names { heads.push(name) }
   if has_overlap(heads) { return :names_overlap }
+  prove heads.size == 9 and heads[0] == @rest and heads[1] == @hold
+  prove every at in 0..7 { heads[at + 2] == @names[at] }
 
   var marks: List<Text> = [@sharp, @flat]
   if @octaves is some(octaves) { marks += [octaves.up, octaves.down] }
   if has_overlap(marks) { return :marks_overlap }
 
+  prove marks[0] == @sharp and marks[1] == @flat
+  prove if @octaves is some(octaves) { marks[2] == octaves.up and marks[3] == octaves.down }
   for at, duration in @durations {
+    invariant every done in 0..at {
+      (every mark in marks { not @durations[done].sign.starts_with(mark) })
+        and every other in 0..done { @durations[done].sign != @durations[other].sign }
+    }
+
     if marks.any(mark => duration.sign.starts_with(mark)) { return :marks_overlap }
     is_repeat =
       @durations[..at].any(other => other.sign == duration.sign or other.length == duration.length)
@@ -76,20 +143,40 @@ pub fn Signs.flaw(self) -> Flaw? {
 }
 
 fn has_overlap(signs: [Text]) -> Bool {
+  claim result or every one in 0..signs.size {
+    every other in 0..signs.size { one == other or not signs[one].starts_with(signs[other]) }
+  }
+
   signs.any(start => signs.count(sign => sign.starts_with(start)) > 1)
 }
 
 fn starts_with_digit(sign: Str) -> Bool { sign.get(0) is some(first) and first.is_digit() }
 
+// What the end of a word means.
+pub spec fn Signs.length_meant(self, duration: [u8]) -> Length? {
+  if duration.is_empty() { return ticks_per_beat }
+  if duration[0] != '(' {
+    return @durations.first_where(mark => mark.sign == duration)?.length
+  }
+
+  if duration.size < 2 or duration[duration.size - 1] != ')' { return none }
+  beats.meaning(duration[1..duration.size - 1])
+}
+
 // A length that the style has no mark for is written in beats, as in S(1/3), so that every style
 // can write every melody.
 pub fn Signs.duration_text(self, length: Length) -> Text {
+  claim if @is_clear() { @length_meant(result) == some(length) }
+  claim is_bare(result)
+
   if length == ticks_per_beat { return "" }
   mark = @durations.first_where(mark => mark.length == length) else return "({beats.text(length)})"
   mark.sign
 }
 
 pub fn Signs.read_duration(self, text: Str) -> Length? {
+  claim result == @length_meant(text)
+
   if text.is_empty() { return ticks_per_beat }
   if text.strip_prefix("(") is some(inner) { return beats.parse(try inner.strip_suffix(")")) }
   @durations.first_where(mark => mark.sign == text)?.length
