@@ -1,10 +1,12 @@
 // A melody as a copyist types it: one text for each phrase.
+import ./beats { ticks_per_beat }
 import ./cycle { Cycle }
+import ./heard { Heard }
 import ./key { Key }
 import ./legend { Legend }
-import ./phrase { Note, Phrase }
+import ./phrase { Note, Phrase, ticks_in }
 import ./pitch { Offset, Pitch }
-import ./played { PlayedNote }
+import ./played { PlayedNote, is_same_music }
 import ./reader { Misread, Reader }
 import ./scale { Scale }
 import ./style { Style }
@@ -18,15 +20,81 @@ fn Entry.legend(self) -> Legend {
   Legend { style: @style, key, cycle: @cycle }
 }
 
+spec fn Entry.meaning(self, texts: [Text]) -> Heard? {
+  decreases texts.size
+  claim if result is some(typed) { typed.adds_up() and typed.phrases.size == texts.size }
+
+  last = texts.last() else return Heard {}
+  earlier = try @meaning(texts[..texts.size - 1])
+  (try earlier.with_phrase()).after(last.word_list(), @legend())
+}
+
+proof fn a_refusal_is_final(entry: Entry, texts: [Text], count: Int) {
+  require 0 <= count <= texts.size
+  decreases texts.size
+  claim if entry.meaning(texts[..count]) is none { entry.meaning(texts) is none }
+
+  if count < texts.size { a_refusal_is_final(entry, texts[..texts.size - 1], count) }
+}
+
+// Whether `notes`, at this home note, have just the pitches and the lengths of `sounded`.
+spec fn sound_like(notes: [Note], sounded: [PlayedNote], home: Int) -> Bool {
+  notes.size == sounded.size
+    and every at in 0..notes.size { is_same_music(sounded[at], notes[at], home, 0) }
+}
+
+spec fn are_near(sounded: [PlayedNote], home: Int) -> Bool {
+  every note in sounded {
+    if note.sounding is some(sounding) { home - 127 <= sounding <= home + 127 }
+  }
+}
+
+// What's true of every melody that's accepted, and all that writing one relies on.
+pub spec fn is_melody(phrases: [Phrase]) -> Bool {
+  1 <= phrases.size <= 100
+    and (every phrase in phrases { not phrase.notes.is_empty() })
+    and phrases.sum(phrase => phrase.notes.size) <= 2_000
+    and ticks_in(phrases) <= 10_000 * ticks_per_beat
+}
+
 pub fn Entry.read(self, texts: [Text]) -> List<Phrase> {
+  // The phrases are exactly what the words mean, with no note added, dropped or corrected.
+  claim if succeeds {
+    @meaning(texts) is some(typed)
+      and result.size == typed.phrases.size
+      and every at in 0..result.size { sound_like(result[at].notes, typed.phrases[at], @home) }
+  }
+
+  // An entry is accepted exactly if it has a meaning, no phrase is empty, and no note is too far.
+  claim succeeds
+    == (@meaning(texts) is some(typed)
+      and typed.is_whole()
+      and every notes in typed.phrases { are_near(notes, @home) })
+
+  claim if succeeds { is_melody(result) }
+
   var words = Reader(@legend())
-  for text in texts {
+  for at, text in texts {
+    invariant identical(words.legend, @legend()) and @meaning(texts[..at]) == some(words.heard())
+
+    proof a_refusal_is_final(self, texts, at + 1)
     words.begin_phrase()
     words.read(text)
   }
 
   var phrases = List<Phrase>()
-  for at, sounded in words.finish() {
+  all_sounded = words.finish()
+  for at, sounded in all_sounded {
+    invariant phrases.size == at and every done in 0..at {
+      sound_like(phrases[done].notes, all_sounded[done], @home)
+        and are_near(all_sounded[done], @home)
+    }
+
+    invariant phrases.sum(phrase => phrase.notes.size)
+      == all_sounded[..at].sum(earlier => earlier.size)
+    invariant ticks_in(phrases)
+      == all_sounded[..at].sum(earlier => earlier.sum(note => note.length))
+
     notes = from_home(sounded, @home) else fail Misread { phrase: at + 1, problem: :too_far }
     phrases.push(Phrase(notes))
   }
@@ -36,6 +104,12 @@ pub fn Entry.read(self, texts: [Text]) -> List<Phrase> {
 
 // This isn't given the scale, so it has nothing to correct a note to.
 fn from_home(sounded: [PlayedNote], home: Pitch) -> List<Note>? {
+  claim (result is not none) == are_near(sounded, home)
+  claim if result is some(notes) { sound_like(notes, sounded, home) }
+  claim if result is some(notes) {
+    notes.sum(note => note.length) == sounded.sum(note => note.length)
+  }
+
   var notes = List<Note>()
   for note in sounded {
     offset: Offset? = if note.sounding is some(sounding) {

@@ -1,5 +1,5 @@
 // Finds the notes that are outside a melody's scale, for its copyist.
-import ./phrase { Note, Phrase }
+import ./phrase { Note, Phrase, ticks_in }
 import ./scale { Scale }
 
 // `phrase` counts from 0, and `at` is in ticks from the start of the melody.
@@ -12,10 +12,6 @@ spec fn is_outside_at(notes: [Note], start: Int, at: Int, scale: Scale) -> Bool 
       and notes[index].offset is some(offset)
       and not scale.has(offset)
   }
-}
-
-spec fn ticks_in(phrases: [Phrase]) -> Int {
-  phrases.sum(phrase => phrase.notes.sum(note => note.length))
 }
 
 spec fn Place.is_outside(self, phrases: [Phrase], scale: Scale) -> Bool {

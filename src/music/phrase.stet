@@ -24,6 +24,10 @@ pub type Phrase { pub readonly notes: List<Note>, pub readonly span: Span? }
 
 pub Phrase is store.Row, Equal
 
+pub spec fn ticks_in(phrases: [Phrase]) -> Int {
+  phrases.sum(phrase => phrase.notes.sum(note => note.length))
+}
+
 fn Span.covers(self, note: Note) -> Bool {
   offset = note.offset else return true
   @lowest <= offset <= @highest

@@ -21,7 +21,7 @@ pub spec fn ticks_in(phrases: [PlayedPhrase]) -> Int {
 }
 
 // Whether `played` is `note` and nothing else, moved by exactly so many octaves.
-spec fn is_same_music(played: PlayedNote, note: Note, home: Int, octaves: Int) -> Bool {
+pub spec fn is_same_music(played: PlayedNote, note: Note, home: Int, octaves: Int) -> Bool {
   played.length == note.length and match (played.sounding, note.offset) {
     (some(sounding), some(offset)) => sounding == home + offset + 12 * octaves
     (none, none) => true

@@ -2,6 +2,7 @@
 // here.
 import ./beats { Length, max_ticks }
 import ./cycle { Bar }
+import ./heard { Heard, one_after_another }
 import ./legend { Legend }
 import ./played { PlayedNote }
 import ./word
@@ -24,7 +25,7 @@ pub table Problem | reason: Literal {
 pub data Misread { phrase: Int, word: Int = 0, problem: Problem }
 
 pub type Reader {
-  legend: Legend,
+  pub readonly legend: Legend,
   pub readonly at: Size = 0,  // in ticks
   phrases: List<List<PlayedNote>> = [],
   note_count: Int = 0,
@@ -33,14 +34,30 @@ pub type Reader {
 
 pub fn Reader.new(legend: Legend) -> Reader { Reader { legend } }
 
+pub spec fn Reader.heard(self) -> Heard {
+  Heard { at: @at, phrases: @phrases, note_count: @note_count }
+}
+
 pub fn Reader.begin_phrase(edit self) {
+  claim (old self).heard().with_phrase() == if succeeds { some(@heard()) } else { none }
+
   @phrases.push([])
   @words_in_phrase = 0
   if @phrases.size > max_phrases { fail @misread(:too_long) }
 }
 
 pub fn Reader.read(edit self, text: Str) {
+  claim (old self).heard().after(text.word_list(), @legend)
+    == if succeeds { some(@heard()) } else { none }
+  claim identical(@legend, old @legend)
+
+  spec var done: List<List<u8>> = []
   for token in text.words() {
+    invariant done + _rest.remaining() == text.word_list() and identical(@legend, old @legend)
+    invariant (old self).heard().after(done, @legend) == some(@heard())
+
+    spec done += [token]
+    proof one_after_another((old self).heard(), done, text.word_list()[done.size..], @legend)
     @words_in_phrase += 1
     match Bar.all.first_where(bar => bar.sign == token) {
       some(bar) => @check_bar(bar)
@@ -50,6 +67,9 @@ pub fn Reader.read(edit self, text: Str) {
 }
 
 pub fn Reader.finish(self) -> List<List<PlayedNote>> {
+  claim succeeds == @heard().is_whole()
+  claim if succeeds { result == @heard().phrases }
+
   if @phrases.is_empty() { fail Misread { phrase: 1, problem: :no_phrases } }
   if @phrases.find_where(notes => notes.is_empty()) is some(at) {
     fail Misread { phrase: at + 1, problem: :empty_phrase }
@@ -66,6 +86,9 @@ fn Reader.check_bar(self, bar: Bar) {
 }
 
 fn Reader.read_word(edit self, token: Str) {
+  claim (old self).heard().after_word(token, @legend)
+    == if succeeds { some(@heard()) } else { none }
+
   if @phrases.is_empty() { fail @misread(:outside_phrase) }
   playable = token.trim_suffix("!")
   plain = playable.trim_suffix("?")
