@@ -118,20 +118,36 @@ fn correct(
 ) -> Response {
   database.write(request, caller, (state, tx) => {
     viewer = access.writer_for(state, tx, session, :transcribe)
-    found = viewer.melody(state, melody)
-    style = viewer.defined(state.styles, sent.entry.style, field: "style")
-    if sent.version != version_of(found, viewer.scale_of(state, found), style) {
-      fail error.conflict(
-        "The melody, its scale or the style has changed. Fetch it again.",
-        code: "stale",
-      )
-    }
-
-    http.json_of(200, save(edit state, viewer, melody, sent.entry, revision: found.revision + 1))
+    http.json_of(200, save_correction(edit state, viewer, melody, sent))
   })
 }
 
+fn save_correction(edit state: State, viewer: Viewer, id: Str, sent: Correction) -> MelodyView {
+  // Nobody overwrites a revision but by sending back that revision's number.
+  claim if succeeds {
+    viewer.find((old state).melodies, id) is some(earlier)
+      and sent.version.starts_with("{earlier.revision}-")
+  }
+
+  found = viewer.melody(state, id)
+  style = viewer.defined(state.styles, sent.entry.style, field: "style")
+  if sent.version != version_of(found, viewer.scale_of(state, found), style) {
+    fail error.conflict(
+      "The melody, its scale or the style has changed. Fetch it again.",
+      code: "stale",
+    )
+  }
+
+  save(edit state, viewer, id, sent.entry, revision: found.revision + 1)
+}
+
 fn save(edit state: State, viewer: Viewer, id: Str, form: EntryForm, revision: Int) -> MelodyView {
+  // What's stored is what the copyist's text was read as.
+  claim if succeeds {
+    viewer.find(state.melodies, id) is some(stored)
+      and stored.phrases == entry_for(old state, viewer, form).read(form.phrases)
+  }
+
   entry = entry_for(state, viewer, form)
   phrases = entry.read(form.phrases) catch misread { fail forms.misread_error(misread) }
 
@@ -148,6 +164,12 @@ fn save(edit state: State, viewer: Viewer, id: Str, form: EntryForm, revision: I
 }
 
 fn entry_for(state: State, viewer: Viewer, form: EntryForm) -> Entry {
+  // The text is read in the scale and the style that the copyist named.
+  claim if succeeds {
+    viewer.find(state.scales, form.scale) == some(result.scale)
+      and viewer.find(state.styles, form.style) == some(result.style)
+  }
+
   scale = viewer.defined(state.scales, form.scale, field: "scale")
   style = viewer.defined(state.styles, form.style, field: "style")
 

@@ -154,6 +154,29 @@ test "whatever fails, a melody that was acknowledged is kept, and a retry doesn'
   })
 }
 
+test "whatever fails, one of two corrections at most is acknowledged, and that one is kept" {
+  with_server(() => {
+    ann = sign_up("ann")
+    session = furnished_session(ann)
+    copyists = [ann, hire(ann, session, "cy", `{"role":"copyist"}`)]
+    melody = enter(ann, session, "Opening", ["S R G"])
+    fetched = ann.get("{melody}?style=sargam").body
+    notes = ["S R P", "S R D"]
+    replies = simulate(() => {
+      tasks.map_index(2, at => copyists[at].put(melody, fetched.replace("S R G", notes[at])))
+    })
+
+    scenarios.power_loss()
+    scenarios.start([])
+    kept = ann.get("{melody}?style=sargam").text_at("entry.phrases.0")
+    expect kept is "S R G" | "S R P" | "S R D"
+    for at, reply in replies {
+      if reply.end is :status(200) { expect kept == notes[at] }
+      if reply.end is :status(409) { expect kept != notes[at] }
+    }
+  })
+}
+
 fn send_take(copyist: scenarios.TestClient, session: Str, number: Int) -> scenarios.Reply {
   copyist.with_header("idempotency-key", "take-{number}")
     .post("{session}/melodies", entry_body("Take {number}", ["S R G"]))
