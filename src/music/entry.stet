@@ -11,6 +11,7 @@ import ./reader { Misread, Reader }
 import ./scale { Scale }
 import ./style { Style }
 import ./writer { Writer }
+import ./joining
 
 // What the copyist's text is read against. Western names are at concert pitch.
 pub data Entry { style: Style, scale: Scale, home: Pitch, cycle: Cycle }
@@ -126,10 +127,33 @@ fn from_home(sounded: [PlayedNote], home: Pitch) -> List<Note>? {
 
 // Writes phrases so that `read` gives them back, for a copyist who has to correct one.
 pub fn Entry.write(self, phrases: [Phrase]) -> List<Text> {
+  // So a copyist who sends this back as it is changes no note.
+  claim if is_melody(phrases) {
+    @meaning(result) is some(typed)
+      and typed.phrases.size == phrases.size
+      and every at in 0..phrases.size { sound_like(phrases[at].notes, typed.phrases[at], @home) }
+  }
+
   var words = Writer(@legend()), texts = List<Text>()
-  for phrase in phrases {
-    var tokens = List<Text>()
-    for note in played.at_home(phrase, @home, @scale) { tokens.append(words.write(note)) }
+  for at, phrase in phrases {
+    invariant identical(words.legend, @legend()) and texts.size == at
+    invariant if is_melody(phrases) {
+      @meaning(texts) is some(typed)
+        and typed.at == words.at
+        and typed.at == ticks_in(phrases[..at])
+        and typed.note_count == phrases[..at].sum(earlier => earlier.notes.size)
+        and every done in 0..at { sound_like(phrases[done].notes, typed.phrases[done], @home) }
+    }
+
+    notes = played.at_home(phrase, @home, @scale)
+    prove sound_like(phrase.notes, notes, @home)
+      and every note in notes { writer.can_be_written(note) }
+    prove notes.sum(note => note.length) == phrase.notes.sum(note => note.length)
+    prove ticks_in(phrases[..at + 1]) <= ticks_in(phrases)
+    prove phrases[..at + 1].sum(earlier => earlier.notes.size)
+      <= phrases.sum(each => each.notes.size)
+    tokens = words.write_phrase(notes)
+    proof joining.words_rejoin(tokens)
     texts.push(tokens.join(" "))
   }
 

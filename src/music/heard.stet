@@ -1,6 +1,7 @@
 // What a run of words and bar lines means. Only proofs use this: the reader is proved to give
 // exactly this meaning, and the writer to write words that have it.
 import ./beats { Length, max_ticks }
+import ./joining { is_word }
 import ./legend { Legend }
 import ./played { PlayedNote }
 import ./reader { max_notes, max_phrases }
@@ -34,6 +35,12 @@ pub spec fn Heard.with_note(self, note: PlayedNote) -> Heard? {
     phrases: @phrases[..@phrases.size - 1] + [notes + [note]],
     note_count: @note_count + 1,
   }
+}
+
+pub spec fn Heard.with_whole_phrase(self, notes: [PlayedNote]) -> Heard? {
+  (at, note_count) = (@at + notes.sum(note => note.length), @note_count + notes.size)
+  if @phrases.size >= max_phrases or note_count > max_notes or at > max_ticks { return none }
+  Heard { at, phrases: @phrases + [notes], note_count }
 }
 
 // A hold lengthens the phrase's last note, and changes nothing else about it.
@@ -99,6 +106,9 @@ pub proof fn one_after_another(start: Heard, first: [[u8]], second: [[u8]], lege
     one_after_another(start, first, second[..second.size - 1], legend)
   }
 }
+
+// Whether it would stay in one piece on a line of a part.
+pub spec fn is_token(text: [u8]) -> Bool { is_word(text) and not text.has('[') }
 
 pub spec fn Heard.is_whole(self) -> Bool {
   not @phrases.is_empty() and every notes in @phrases { not notes.is_empty() }

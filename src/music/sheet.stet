@@ -37,7 +37,7 @@ fn Sheet.cycle_lines(self) -> List<Text> {
   var words = Writer(@legend), tokens = List<Text>()
   for at, phrase in @phrases {
     tokens.push("[{phrase_mark(at + 1, phrase.octaves)}]")
-    for note in phrase.notes { tokens.append(words.write(note)) }
+    tokens.append(words.write_phrase(phrase.notes))
   }
 
   var cycles = List<Text>(), start = 0

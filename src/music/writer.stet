@@ -1,28 +1,115 @@
 // Writes notes as words and bar lines.
+part proofs/writer
+
 import ./beats { Length }
-import ./cycle { Cycle }
+import ./cycle { Bar, Cycle }
+import ./heard { Heard, is_token, without_flags }
+import ./key { is_in_reach }
 import ./legend { Legend }
 import ./played { PlayedNote }
 import ./style { Style }
 import ./word { Sound, Word }
 
-pub type Writer { legend: Legend, pub readonly at: Size = 0 }
+pub type Writer { pub readonly legend: Legend, pub readonly at: Size = 0 }
 
 pub fn Writer.new(legend: Legend) -> Writer { Writer { legend } }
 
-// Returns the note's words, and any bar lines that fall during it or at its end.
-pub fn Writer.write(edit self, note: PlayedNote) -> List<Text> {
+// A rest is written without flags.
+pub spec fn can_be_written(note: PlayedNote) -> Bool {
+  sounding = note.sounding else return not note.is_outside_scale and not note.is_unplayable
+  is_in_reach(sounding)
+}
+
+pub fn Writer.write_phrase(edit self, notes: [PlayedNote]) -> List<Text> {
+  // After any earlier phrases, they mean these notes and nothing else.
+  claim every start: Heard {
+    if start.at == old @at
+        and notes.all(note => can_be_written(note))
+        and start.with_whole_phrase(notes) is some(end) {
+      start.with_phrase() is some(begun) and begun.after(result, @legend) == some(end)
+    }
+  }
+
+  claim every token in result { is_token(token) }
+  claim @at == old @at + notes.sum(note => note.length) and identical(@legend, old @legend)
+
   var tokens = List<Text>()
-  for index, length in pieces(note.length, @at, @legend.style, @legend.cycle) {
-    tokens.push(if index == 0 { @first_word(note, length) } else { @word(:hold, length) })
+  for at, note in notes {
+    invariant @at == old @at + notes[..at].sum(earlier => earlier.length)
+      and identical(@legend, old @legend)
+    invariant every token in tokens { is_token(token) }
+    invariant every start: Heard {
+      if start.at == old @at
+          and notes.all(each => can_be_written(each))
+          and start.with_whole_phrase(notes) is not none {
+        start.with_phrase() is some(begun)
+          and begun.after(tokens, @legend) == start.with_whole_phrase(notes[..at])
+      }
+    }
+
+    more = @write(note)
+    prove every start: Heard {
+      if start.at == old @at
+          and notes.all(each => can_be_written(each))
+          and start.with_whole_phrase(notes) is not none {
+        start.with_phrase() is some(begun)
+          and begun.after(tokens + more, @legend) == start.with_whole_phrase(notes[..at + 1])
+      }
+    } by {
+      one_more_note(start, notes, at)
+      if start.with_phrase() is some(begun) {
+        heard.one_after_another(begun, tokens, more, @legend)
+      }
+    }
+
+    tokens.append(more)
+  }
+
+  tokens
+}
+
+// Returns the note's words, and any bar lines that fall during it or at its end.
+fn Writer.write(edit self, note: PlayedNote) -> List<Text> {
+  // Whatever came before them, they mean this note and nothing else.
+  claim every start: Heard {
+    if start.at == old @at and can_be_written(note) and start.with_note(note) is some(end) {
+      start.after(result, @legend) == some(end)
+    }
+  }
+
+  claim every token in result { is_token(token) }
+  claim @at == old @at + note.length and identical(@legend, old @legend)
+
+  var tokens = List<Text>()
+  lengths = pieces(note.length, @at, @legend.style, @legend.cycle)
+  for index, length in lengths {
+    invariant @at == old @at + lengths[..index].sum() and identical(@legend, old @legend)
+    invariant (index == 0) == (@at == old @at) and @at >= old @at
+    invariant every token in tokens { is_token(token) }
+    invariant every start: Heard {
+      if start.at == old @at and can_be_written(note) and start.with_note(note) is not none {
+        start.after(tokens, @legend) == with_start_of(start, note, @at - old @at)
+      }
+    }
+
+    text = if index == 0 { @first_word(note, length) } else { @word(:hold, length) }
+    prove @at - old @at + length <= note.length
+    proof piece_reads_back(tokens, text, note, old @at, @at - old @at, length, @legend)
+    tokens.push(text)
     @at += length
-    if @legend.cycle.bar_at(@at) is some(bar) { tokens.push(bar.sign) }
+    if @legend.cycle.bar_at(@at) is some(bar) {
+      proof bar_changes_nothing(tokens, bar, @at, @legend)
+      tokens.push(bar.sign)
+    }
   }
 
   tokens
 }
 
 fn Writer.first_word(self, note: PlayedNote, length: Length) -> Text {
+  claim if can_be_written(note) { means_note(result, PlayedNote { ..note, length }, @legend) }
+  claim is_token(result) and not result.bytes.has('|')
+
   sounding = note.sounding else return @word(:rest, length)
   var text = @word(:pitch(sounding), length)
   if note.is_outside_scale { text.add("?") }

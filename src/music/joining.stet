@@ -1,0 +1,47 @@
+// Lemmas that say when splitting a text undoes joining it.
+
+pub spec fn is_word(text: [u8]) -> Bool {
+  not text.is_empty() and every byte in text { byte > ' ' }
+}
+
+pub proof fn one_word(text: [u8]) {
+  require is_word(text)
+  claim text.word_list() == [text]
+}
+
+pub proof fn words_around_space(left: [u8], right: [u8]) {
+  decreases left.size
+  claim (left + " " + right).word_list() == left.word_list() + right.word_list()
+
+  (whole, start) = (left + " " + right, left.word_start(0))
+  if start < left.size {
+    end = left.word_end(start + 1)
+    prove whole.word_start(0) == start
+    prove whole[left.size] == ' '
+    prove whole.word_end(start + 1) == end
+    prove whole[end..] == left[end..] + " " + right
+    words_around_space(left[end..], right)
+  } else {
+    (skipped, first) = (left.size + 1, right.word_start(0))
+    prove if first < right.size { whole[skipped + first] == right[first] }
+    prove whole.word_start(0) == skipped + first
+    if first < right.size {
+      end = right.word_end(first + 1)
+      prove if end < right.size { whole[skipped + end] == right[end] }
+      prove whole.word_end(skipped + first + 1) == skipped + end
+      prove whole[skipped + end..] == right[end..]
+    }
+  }
+}
+
+pub proof fn words_rejoin(words: [[u8]]) {
+  require every word in words { is_word(word) }
+  decreases words.size
+  claim words.join(" ").word_list() == words
+
+  if words.last() is some(last) {
+    one_word(last)
+    words_rejoin(words[..words.size - 1])
+    words_around_space(words[..words.size - 1].join(" "), last)
+  }
+}

@@ -1,0 +1,75 @@
+// Why a note's words and bar lines mean that note.
+part of writer
+
+spec fn means_note(token: [u8], note: PlayedNote, legend: Legend) -> Bool {
+  every start: Heard { start.after_word(token, legend) == start.with_note(note) }
+}
+
+// What has been heard once the note's first `ticks` are written.
+spec fn with_start_of(start: Heard, note: PlayedNote, ticks: Int) -> Heard? {
+  if 1 <= ticks <= note.length {
+    start.with_note(PlayedNote { ..note, length: ticks })
+  } else {
+    start
+  }
+}
+
+proof fn piece_reads_back(
+  tokens: [[u8]],
+  text: [u8],
+  note: PlayedNote,
+  at: Int,
+  done: Int,
+  length: Length,
+  legend: Legend,
+) {
+  require 0 <= done, done + length <= note.length, not text.has('|')
+  require if done == 0 and can_be_written(note) {
+    means_note(text, PlayedNote { ..note, length }, legend)
+  }
+
+  require if done > 0 {
+    style.is_bare(text)
+      and word.meaning(text, legend.style, legend.key) == some(Word { sound: :hold, length })
+  }
+
+  claim every start: Heard {
+    if start.at == at
+        and can_be_written(note)
+        and start.with_note(note) is not none
+        and start.after(tokens, legend) == with_start_of(start, note, done) {
+      start.after(tokens + [text], legend) == with_start_of(start, note, done + length)
+    }
+  } by {
+    if with_start_of(start, note, done) is some(before) {
+      prove before.after_token(text, legend) == before.after_word(text, legend) by {
+        unfold before.after_token(text, legend)
+      }
+
+      prove if done > 0 { before.after_word(text, legend) == before.with_hold(length) }
+      prove if done > 0 {
+        before.with_hold(length) == with_start_of(start, note, done + length)
+      }
+    }
+  }
+}
+
+proof fn bar_changes_nothing(tokens: [[u8]], bar: Bar, at: Size, legend: Legend) {
+  require legend.cycle.bar_at(at) == some(bar)
+  claim every start: Heard {
+    if start.after(tokens, legend) is some(end) and end.at == at {
+      start.after(tokens + [bar.sign.bytes], legend) == some(end)
+    }
+  } by {
+    if start.after(tokens, legend) is some(end) { unfold end.after_token(bar.sign, legend) }
+  }
+}
+
+proof fn one_more_note(start: Heard, notes: [PlayedNote], at: Int) {
+  require 0 <= at < notes.size, start.with_whole_phrase(notes) is not none
+  claim start.with_whole_phrase(notes[..at]) is some(before)
+    and before.with_note(notes[at]) is some(end)
+    and start.with_whole_phrase(notes[..at + 1]) == some(end)
+
+  prove notes[..at + 1].sum(note => note.length) <= notes.sum(note => note.length)
+}
