@@ -1,5 +1,6 @@
 // Rhythmic cycles. Adi tala is 4+2+2, and a waltz is 3.
 import ./beats { ticks_per_beat }
+import ./joining { is_tidy }
 
 pub type SectionBeats = Int where 1 <= it <= 32
 pub data Cycle { sections: List<SectionBeats> } where 1 <= sections.size <= 16
@@ -7,15 +8,40 @@ pub data Cycle { sections: List<SectionBeats> } where 1 <= sections.size <= 16
 pub type CycleText = Text
   where parse(it) is not none, "must be 1 to 16 sections of 1 to 32 beats, such as 4+2+2"
 
+pub spec fn Cycle.numbers(self) -> [[u8]] { @sections.map(section => signed_decimal(section)) }
+
 pub fn parse(text: Str) -> Cycle? {
+  claim every cycle: Cycle {
+    if text.parts('+') == cycle.numbers() { result == some(cycle) }
+  }
+
   var sections = List<SectionBeats>()
-  for section in text.split('+') { sections.push(try SectionBeats.of(try section.to_int())) }
+  for section in text.split('+') {
+    invariant sections.size <= text.parts('+').size
+      and _rest.remaining() == text.parts('+')[sections.size..]
+    invariant every cycle: Cycle {
+      if text.parts('+') == cycle.numbers() { sections.is_prefix_of(cycle.sections) }
+    }
+
+    prove text.parts('+')[sections.size] == section
+    prove every count in 1..=32 { parsed_int(signed_decimal(count)) == some(count) } by {
+      int_reads_back(count, 0)
+    }
+
+    sections.push(try SectionBeats.of(try section.to_int()))
+  }
+
   if 1 <= sections.size <= 16 { Cycle { sections } } else { none }
 }
 
 pub fn of(text: CycleText) -> Cycle { parse(text) else panic("a CycleText always parses") }
 
-pub fn Cycle.text(self) -> Text { @sections.map(section => "{section}").join("+") }
+pub fn Cycle.text(self) -> Text {
+  claim result.parts('+') == @numbers() by { joining.parts_split_again(@numbers(), '+') }
+  claim is_tidy(result) by { joining.joined_is_tidy(@numbers(), "+") }
+
+  @sections.map(section => "{section}").join("+")
+}
 
 pub fn Cycle.ticks(self) -> Int {
   claim result >= ticks_per_beat

@@ -45,3 +45,29 @@ pub proof fn words_rejoin(words: [[u8]]) {
     words_around_space(words[..words.size - 1].join(" "), last)
   }
 }
+
+pub spec fn is_line(text: [u8]) -> Bool {
+  every byte in text { byte is not '\n' | '\r' }
+}
+
+// Whether it's part of one line, and has nothing to trim.
+pub spec fn is_tidy(text: [u8]) -> Bool {
+  is_line(text) and not text.is_empty() and text[0] > ' ' and text[text.size - 1] > ' '
+}
+
+pub proof fn joined_is_tidy(parts: [[u8]], gap: [u8]) {
+  require not parts.is_empty(), is_line(gap), every part in parts { is_tidy(part) }
+  decreases parts.size
+  claim is_tidy(parts.join(gap))
+
+  if parts.size > 1 { joined_is_tidy(parts[..parts.size - 1], gap) }
+}
+
+pub proof fn parts_split_again(parts: [[u8]], gap: u8) {
+  require not parts.is_empty(), every part in parts { not part.has(gap) }
+  decreases parts.size
+  claim parts.join([gap]).parts(gap) == parts
+
+  if parts.size > 1 { parts_split_again(parts[..parts.size - 1], gap) }
+  parts_join(parts[..parts.size - 1].join([gap]), gap, parts[parts.size - 1])
+}

@@ -1,4 +1,5 @@
 // Pitches, counted in semitones as MIDI counts them, and their scientific names.
+import ./joining { is_word }
 
 // Middle C, which is C4, is 60.
 pub type Pitch = Int where 0 <= it <= 127
@@ -15,12 +16,25 @@ pub const major_scale = [0, 2, 4, 5, 7, 9, 11]
 
 const names: List<Text> = ["C", "C#", "D", "Eb", "E", "F", "F#", "G", "Ab", "A", "Bb", "B"]
 
+pub spec fn is_name_of(text: [u8], semitones: Int) -> Bool {
+  text == names[semitones.floor_mod(12)].bytes + signed_decimal(semitones.floor_div(12) - 1)
+}
+
 // This takes any number, since a melody and a home note together can go past a Pitch's range.
 pub fn name(semitones: Int) -> Text {
+  claim is_name_of(result, semitones) and is_word(result)
+
   "{names[semitones.floor_mod(12)]}{semitones.floor_div(12) - 1}"
 }
 
 pub fn parse(text: Str) -> Pitch? {
+  claim every pitch: Pitch {
+    if is_name_of(text, pitch) { result == some(pitch) }
+  } by {
+    int_reads_back(pitch.floor_div(12) - 1, 0)
+    cases pitch.floor_mod(12)
+  }
+
   letter = try "CDEFGAB".find(try text.get(0))
   rest = try text.slice(1, text.size)
   accidental = if rest.starts_with("#") { 1 } else if rest.starts_with("b") { -1 } else { 0 }

@@ -1,4 +1,5 @@
 // Scales, which are made of the sixteen Carnatic note positions.
+import ./joining { is_tidy }
 import ./pitch
 
 // Which of a notation's seven names a note goes by. The first is the home note's, or C.
@@ -29,9 +30,32 @@ pub type ScaleText = Text
   where parse(it) is not none,
     "must be notes such as S R2 G3 P D2, starting with S, and with no two at the same pitch"
 
+pub spec fn Scale.is_valid(self) -> Bool {
+  @swaras.first() is some(:s) and every at in 0..@swaras.size {
+    every other in 0..at { @swaras[at].semitones != @swaras[other].semitones }
+  }
+}
+
+pub spec fn Scale.labels(self) -> [[u8]] { @swaras.map(swara => swara.label.bytes) }
+
 pub fn parse(text: Str) -> Scale? {
+  claim if result is some(found) { found.is_valid() }
+  claim every scale: Scale {
+    if scale.is_valid() and text.word_list() == scale.labels() { result == some(scale) }
+  }
+
   var swaras = List<Swara>()
   for word in text.words() {
+    invariant swaras.map(earlier => earlier.label.bytes) + _rest.remaining() == text.word_list()
+    invariant every at in 0..swaras.size {
+      every other in 0..at { swaras[at].semitones != swaras[other].semitones }
+    }
+
+    invariant every scale: Scale {
+      if text.word_list() == scale.labels() { swaras.is_prefix_of(scale.swaras) }
+    }
+
+    prove text.word_list()[swaras.size] == word
     swara = try Swara.all.first_where(known => known.label == word)
     if swaras.any(earlier => earlier.semitones == swara.semitones) { return none }
     swaras.push(swara)
@@ -42,7 +66,12 @@ pub fn parse(text: Str) -> Scale? {
 
 pub fn of(text: ScaleText) -> Scale { parse(text) else panic("a ScaleText always parses") }
 
-pub fn Scale.text(self) -> Text { @swaras.map(swara => swara.label).join(" ") }
+pub fn Scale.text(self) -> Text {
+  claim result.word_list() == @labels() by { joining.words_rejoin(@labels()) }
+  claim if @is_valid() { is_tidy(result) } by { joining.joined_is_tidy(@labels(), " ") }
+
+  @swaras.map(swara => swara.label).join(" ")
+}
 
 // Whether the note that's so many semitones above the home note, in any octave, is in the scale.
 pub fn Scale.has(self, offset: Int) -> Bool {
