@@ -31,7 +31,7 @@ pub spec fn meaning(fraction: [u8]) -> Length? {
 // Writes ticks as beats, in lowest terms, such as "2" or "3/4".
 pub fn text(ticks: Size) -> Text {
   claim if 1 <= ticks <= max_ticks { meaning(result) is some(length) and length == ticks }
-  claim every byte in result.bytes { byte is '0'..='9' | '/' }
+  claim not result.is_empty() and every byte in result.bytes { byte is '0'..='9' | '/' }
 
   common = ticks.gcd(ticks_per_beat)
   proof if 1 <= ticks <= max_ticks {

@@ -2,7 +2,10 @@
 // that one printed yesterday still reads back after the home note, the scale or the style changes.
 import ./beats
 import ./cycle { Cycle }
+import ./glossary { Gloss }
+import ./heading
 import ./instrument { Transposition }
+import ./joining { is_word }
 import ./key { Key }
 import ./pitch
 import ./scale
@@ -12,47 +15,50 @@ pub data Legend { style: Style, key: Key, cycle: Cycle }
 
 pub fn Legend.lines(self) -> List<Text> {
   var lines: List<Text> = [
-    "Home: {home_text(@key)}",
-    "Transposition: {@key.transposition}",
-    "Scale: {@key.scale.text()}",
-    "Cycle: {@cycle.text()}",
-    "Notation: {@style.kind.name}",
-    "Names: {@style.names.join(" ")}",
-    "Signs: {signs_text(@style)}",
+    heading.line("Home", home_text(@key)),
+    heading.line("Transposition", "{@key.transposition}"),
+    heading.line("Scale", @key.scale.text()),
+    heading.line("Cycle", @cycle.text()),
+    heading.line("Notation", @style.kind.name),
+    heading.line("Names", @style.names.join(" ")),
+    heading.line("Signs", glossary.write(sign_glosses(@style))),
   ]
 
-  durations = @style.durations.map(mark => "{mark.sign} = {beats.text(mark.length)}")
-  if not durations.is_empty() { lines.push("Beats: {durations.join(gap)}") }
+  if not @style.durations.is_empty() {
+    lines.push(heading.line("Beats", glossary.write(duration_glosses(@style))))
+  }
+
   lines
 }
-
-const gap = "   "
 
 fn home_text(key: Key) -> Text {
   if key.transposition == 0 { return pitch.name(key.home) }
   "{pitch.name(key.home)} (your written {pitch.name(key.home - key.transposition)})"
 }
 
-fn signs_text(style: Style) -> Text {
-  var signs: List<Text> = [
-    "{style.sharp} = sharp",
-    "{style.flat} = flat",
-    "{style.rest} = rest",
-    "{style.hold} = hold",
+fn sign_glosses(style: Style) -> List<Gloss> {
+  claim every gloss in result { is_word(gloss.meaning) }
+
+  var glosses: List<Gloss> = [
+    Gloss { sign: style.sharp, meaning: "sharp" },
+    Gloss { sign: style.flat, meaning: "flat" },
+    Gloss { sign: style.rest, meaning: "rest" },
+    Gloss { sign: style.hold, meaning: "hold" },
   ]
-  if style.octaves is some(marks) { signs += ["{marks.up} = up", "{marks.down} = down"] }
-  signs.join(gap)
+
+  marks = style.octaves else return glosses
+  glosses + [Gloss { sign: marks.up, meaning: "up" }, Gloss { sign: marks.down, meaning: "down" }]
+}
+
+fn duration_glosses(style: Style) -> List<Gloss> {
+  claim every gloss in result { is_word(gloss.meaning) }
+
+  style.durations.map(mark => Gloss { sign: mark.sign, meaning: beats.text(mark.length) })
 }
 
 // Lines with other labels, such as the melody's title, are skipped.
 pub fn read(lines: [Str]) -> Legend? {
-  var fields = Map<Text, Text>()
-  for line in lines {
-    (label, value) = line.cut(':')
-    if fields.has(label) { return none }
-    fields[label] = (try value).trim()
-  }
-
+  fields = try heading.read(lines)
   style = try read_style(fields)
   key = Key {
     kind: style.kind,
@@ -70,11 +76,11 @@ fn read_style(fields: Map<Text, Text>) -> Style? {
   [first, second, third, fourth, fifth, sixth, seventh] = names else return none
 
   var durations = List<DurationMark>()
-  for length, sign in try read_meanings(fields.get("Beats") else "") {
+  for length, sign in try glossary.read(fields.get("Beats") else "") {
     durations.push(DurationMark { sign, length: try beats.parse(length) })
   }
 
-  signs = try read_meanings(try fields.get("Signs"))
+  signs = try glossary.read(try fields.get("Signs"))
   octaves: OctaveMarks? = match (signs.get("up"), signs.get("down")) {
     (some(up), some(down)) => OctaveMarks { up, down }
     (none, none) => none
@@ -91,16 +97,4 @@ fn read_style(fields: Map<Text, Text>) -> Style? {
     octaves,
     durations,
   })
-}
-
-// Reads "# = sharp   b = flat" into each meaning's sign.
-fn read_meanings(text: Str) -> Map<Text, Sign>? {
-  var signs = Map<Text, Sign>()
-  for words in text.words().list().chunks(3) {
-    [sign, "=", meaning] = words else return none
-    if signs.has(meaning) { return none }
-    signs[meaning] = try Sign.of(sign)
-  }
-
-  signs
 }
