@@ -75,6 +75,10 @@ pub spec fn are_apart(one: [u8], other: [u8]) -> Bool {
   not one.starts_with(other) and not other.starts_with(one)
 }
 
+spec fn DurationMark.differs_from(self, other: DurationMark) -> Bool {
+  @sign != other.sign and @length != other.length
+}
+
 // All that a reader needs in order to tell where each sign in a word ends.
 pub spec fn Signs.is_clear(self) -> Bool {
   are_apart(@rest, @hold)
@@ -86,7 +90,7 @@ pub spec fn Signs.is_clear(self) -> Bool {
     })
     and (every at in 0..@durations.size {
       @can_end_word(@durations[at].sign)
-        and every other in 0..at { @durations[at].sign != @durations[other].sign }
+        and every other in 0..at { @durations[at].differs_from(@durations[other]) }
     })
     and match @octaves {
       some(marks) => are_apart(marks.up, marks.down)
@@ -126,7 +130,7 @@ pub fn Signs.flaw(self) -> Flaw? {
   for at, duration in @durations {
     invariant every done in 0..at {
       (every mark in marks { not @durations[done].sign.starts_with(mark) })
-        and every other in 0..done { @durations[done].sign != @durations[other].sign }
+        and every other in 0..done { @durations[done].differs_from(@durations[other]) }
     }
 
     if marks.any(mark => duration.sign.starts_with(mark)) { return :marks_overlap }
