@@ -54,11 +54,19 @@ pub fn Cycle.ticks(self) -> Int {
 // Cycles are counted from 1.
 pub fn Cycle.number_at(self, at: Size) -> Int { at / @ticks() + 1 }
 
+pub spec fn Cycle.stays_in_cycle(self, at: Int, length: Int) -> Bool {
+  at % @ticks() + length <= @ticks()
+}
+
 pub fn Cycle.left_in_section(self, at: Size) -> Int {
   claim result >= 1
+  claim @stays_in_cycle(at, result)
 
   var left = -(at % @ticks())
-  for section in @sections {
+  for index, section in @sections {
+    invariant left == @sections[..index].sum() * ticks_per_beat - at % @ticks()
+
+    prove @sections[..index + 1].sum() <= @sections.sum()
     left += section * ticks_per_beat
     if left > 0 { return left }
   }
@@ -72,6 +80,9 @@ pub table Bar | sign: Str {
 }
 
 pub fn Cycle.bar_at(self, at: Size) -> Bar? {
+  claim (result is some(:cycle_end)) == (at > 0 and at % @ticks() == 0)
+
+  prove if at > 0 and at % @ticks() == 0 { (at - 1) % @ticks() == @ticks() - 1 }
   if at == 0 or @left_in_section(at - 1) != 1 { return none }
   if at % @ticks() == 0 { :cycle_end } else { :section_end }
 }

@@ -107,6 +107,25 @@ pub proof fn one_after_another(start: Heard, first: [[u8]], second: [[u8]], lege
   }
 }
 
+// How many cycles have ended, going by the double bars. It's none if one doesn't end the next
+// cycle.
+pub spec fn Heard.cycles_ended(self, tokens: [[u8]], legend: Legend) -> Int? {
+  decreases tokens.size
+
+  ticks = legend.cycle.ticks()
+  last = tokens.last() else return @at / ticks
+  earlier = try @cycles_ended(tokens[..tokens.size - 1], legend)
+  if last != "||" { return earlier }
+  at = (try @after(tokens, legend)).at
+  if at % ticks == 0 and at / ticks == earlier + 1 { earlier + 1 } else { none }
+}
+
+// Whether every cycle that ends has one double bar, which is where a part starts a new line.
+pub spec fn Heard.is_barred(self, tokens: [[u8]], legend: Legend) -> Bool {
+  @after(tokens, legend) is some(end)
+    and @cycles_ended(tokens, legend) == some(end.at / legend.cycle.ticks())
+}
+
 // Whether it would stay in one piece on a line of a part.
 pub spec fn is_token(text: [u8]) -> Bool { is_word(text) and not text.has('[') }
 

@@ -26,7 +26,9 @@ pub fn Writer.write_phrase(edit self, notes: [PlayedNote]) -> List<Text> {
     if start.at == old @at
         and notes.all(note => can_be_written(note))
         and start.with_whole_phrase(notes) is some(end) {
-      start.with_phrase() is some(begun) and begun.after(result, @legend) == some(end)
+      start.with_phrase() is some(begun)
+        and begun.after(result, @legend) == some(end)
+        and begun.is_barred(result, @legend)
     }
   }
 
@@ -44,6 +46,7 @@ pub fn Writer.write_phrase(edit self, notes: [PlayedNote]) -> List<Text> {
           and start.with_whole_phrase(notes) is not none {
         start.with_phrase() is some(begun)
           and begun.after(tokens, @legend) == start.with_whole_phrase(notes[..at])
+          and begun.is_barred(tokens, @legend)
       }
     }
 
@@ -54,11 +57,13 @@ pub fn Writer.write_phrase(edit self, notes: [PlayedNote]) -> List<Text> {
           and start.with_whole_phrase(notes) is not none {
         start.with_phrase() is some(begun)
           and begun.after(tokens + more, @legend) == start.with_whole_phrase(notes[..at + 1])
+          and begun.is_barred(tokens + more, @legend)
       }
     } by {
       one_more_note(start, notes, at)
       if start.with_phrase() is some(begun) {
         heard.one_after_another(begun, tokens, more, @legend)
+        bars_carry_on(begun, tokens, more, @legend)
       }
     }
 
@@ -73,7 +78,7 @@ fn Writer.write(edit self, note: PlayedNote) -> List<Text> {
   // Whatever came before them, they mean this note and nothing else.
   claim every start: Heard {
     if start.at == old @at and can_be_written(note) and start.with_note(note) is some(end) {
-      start.after(result, @legend) == some(end)
+      start.after(result, @legend) == some(end) and start.is_barred(result, @legend)
     }
   }
 
@@ -89,12 +94,14 @@ fn Writer.write(edit self, note: PlayedNote) -> List<Text> {
     invariant every start: Heard {
       if start.at == old @at and can_be_written(note) and start.with_note(note) is not none {
         start.after(tokens, @legend) == with_start_of(start, note, @at - old @at)
+          and start.is_barred(tokens, @legend)
       }
     }
 
     text = if index == 0 { @first_word(note, length) } else { @word(:hold, length) }
     prove @at - old @at + length <= note.length
     proof piece_reads_back(tokens, text, note, old @at, @at - old @at, length, @legend)
+    proof piece_is_barred(tokens, text, @at, length, @legend)
     tokens.push(text)
     @at += length
     if @legend.cycle.bar_at(@at) is some(bar) {
@@ -124,9 +131,15 @@ fn Writer.word(self, sound: Sound, length: Length) -> Text {
 // Splits a note at each bar line, and then into lengths that the style has marks for.
 fn pieces(length: Length, start: Size, style: Style, cycle: Cycle) -> List<Length> {
   claim result.sum() == length
+  claim every at in 0..result.size { cycle.stays_in_cycle(start + result[..at].sum(), result[at]) }
 
   var found = List<Length>(), done = 0
   while done < length {
+    invariant found.sum() == done
+    invariant every at in 0..found.size {
+      cycle.stays_in_cycle(start + found[..at].sum(), found[at])
+    }
+
     piece = style.first_piece(min(length - done, cycle.left_in_section(start + done)))
     found.push(piece)
     done += piece

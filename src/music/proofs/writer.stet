@@ -73,3 +73,40 @@ proof fn one_more_note(start: Heard, notes: [PlayedNote], at: Int) {
 
   prove notes[..at + 1].sum(note => note.length) <= notes.sum(note => note.length)
 }
+
+proof fn next_cycle_or_same(at: Int, length: Int, ticks: Int) {
+  require at >= 0, length > 0, ticks > 0, at % ticks + length <= ticks
+  claim (at + length) / ticks == at / ticks + Int((at + length) % ticks == 0)
+}
+
+proof fn piece_is_barred(tokens: [[u8]], text: [u8], at: Size, length: Length, legend: Legend) {
+  require legend.cycle.stays_in_cycle(at, length), not text.has('|')
+
+  more = tokens + [text]
+  claim every start: Heard {
+    if start.is_barred(tokens, legend) and start.after(tokens, legend)?.at == some(at) {
+      every bar: Bar? {
+        all = if bar is some(added) { more + [added.sign.bytes] } else { more }
+        if start.after(all, legend) is some(end)
+            and end.at == at + length
+            and (bar is some(:cycle_end)) == (end.at % legend.cycle.ticks() == 0) {
+          start.is_barred(all, legend)
+        }
+      }
+    }
+  }
+
+  next_cycle_or_same(at, length, legend.cycle.ticks())
+}
+
+proof fn bars_carry_on(start: Heard, first: [[u8]], second: [[u8]], legend: Legend) {
+  decreases second.size
+  claim if start.is_barred(first, legend) and start.after(first, legend) is some(between) {
+    start.cycles_ended(first + second, legend) == between.cycles_ended(second, legend)
+  }
+
+  heard.one_after_another(start, first, second, legend)
+  if not second.is_empty() {
+    bars_carry_on(start, first, second[..second.size - 1], legend)
+  }
+}
