@@ -4,8 +4,10 @@
 import ./beats
 import ./cycle { Bar }
 import ./legend { Legend }
+import ./phrase_mark
 import ./played { PlayedPhrase }
-import ./reader { Misread, Reader }
+import ./reader { Misread }
+import ./score
 import ./writer { Writer }
 
 pub data Sheet { legend: Legend, phrases: List<PlayedPhrase> }
@@ -36,7 +38,7 @@ fn length_line(ticks: Size) -> Text {
 fn Sheet.cycle_lines(self) -> List<Text> {
   var words = Writer(@legend), tokens = List<Text>()
   for at, phrase in @phrases {
-    tokens.push("[{phrase_mark(at + 1, phrase.octaves)}]")
+    tokens.push("[{phrase_mark.write(at + 1, phrase.octaves)}]")
     tokens.append(words.write_phrase(phrase.notes))
   }
 
@@ -51,70 +53,20 @@ fn Sheet.cycle_lines(self) -> List<Text> {
   List.filled_by(cycles.size, at => "{"{at + 1}".pad_start(width)}  {cycles[at]}")
 }
 
-// The notes are written where they're played, so the mark tells the player, and doesn't ask them
-// to move anything.
-fn phrase_mark(number: Int, octaves: Int) -> Text {
-  if octaves == 0 { return "{number}" }
-  direction = if octaves > 0 { "up" } else { "down" }
-  "{number}: moved {direction} {octaves.abs().with_noun("octave", "octaves")}"
-}
-
 pub type BadSheet = legend | cycle_number(line: Int) | phrase_mark(line: Int) | length
 
 pub fn read(text: Str) -> Sheet fails BadSheet | Misread {
   lines = text.lines()
   legend_end = lines.find_where(line => line.is_blank()) else lines.size
   found = legend.read(lines[..legend_end]) else fail BadSheet.legend
+  (phrases, ticks) = score.read(lines[legend_end..], legend_end, found)
 
-  var words = Reader(found), moves = List<Int>()
-  for at in legend_end..lines.size {
-    line = lines[at].trim()
-    if line.is_empty() or line.starts_with("!") or line.starts_with("?") { continue }
-
-    // This notices that a line above was lost or repeated, or has lost a word.
-    (number, music) = line.cut(' ')
-    starts_cycle = words.at % found.cycle.ticks() == 0
-    if not starts_cycle or number.to_int() != some(found.cycle.number_at(words.at)) {
-      fail BadSheet.cycle_number(line: at + 1)
-    }
-
-    for index, piece in (music else "").split('[').list() {
-      if index == 0 {
-        words.read(piece)
-        continue
-      }
-
-      (mark, after) = piece.cut(']')
-      (some(octaves), some(notes)) =
-        (read_mark(mark, moves.size + 1), after) else fail BadSheet.phrase_mark(line: at + 1)
-
-      moves.push(octaves)
-      words.begin_phrase()
-      words.read(notes)
-    }
-  }
-
-  notes = words.finish()
-
-  // This notices the same of the last line. Parts that were printed without a length still read.
+  // Only this can notice a lost last line. Parts that were printed without a length still read.
   stated = lines[..legend_end].first_where(line => line.starts_with(length_label))
-  if stated is some(line) and line.trim() != length_line(words.at) { fail BadSheet.length }
-
-  phrases = List.filled_by(notes.size, at => PlayedPhrase { octaves: moves[at], notes: notes[at] })
+  if stated is some(line) and line.trim() != length_line(ticks) { fail BadSheet.length }
   Sheet { legend: found, phrases }
 }
 
 pub fn try_read(text: Str) -> Sheet? {
   read(text) catch _ { return none }
-}
-
-// Returns how many octaves the phrase was moved, if this is phrase `number`'s mark.
-fn read_mark(mark: Str, number: Int) -> Int? {
-  octaves = match mark.words().list() {
-    [_, "moved", "up", count, _] => Int(try i8.of(try count.to_int()))
-    [_, "moved", "down", count, _] => -Int(try i8.of(try count.to_int()))
-    _ => 0
-  }
-
-  if mark == phrase_mark(number, octaves) { octaves } else { none }
 }

@@ -1,0 +1,79 @@
+// What's between the brackets that start a phrase, such as "2: moved down 1 octave".
+import ./joining { is_line, is_word }
+
+spec fn words_for(number: Int, octaves: Int) -> [[u8]] {
+  if octaves == 0 { return [signed_decimal(number)] }
+  [
+    signed_decimal(number) + ":",
+    "moved",
+    if octaves > 0 { "up" } else { "down" },
+    signed_decimal(octaves.abs()),
+    if octaves.abs() == 1 { "octave" } else { "octaves" },
+  ]
+}
+
+// How many octaves the mark says that phrase `number` was moved.
+pub spec fn meaning(mark: [u8], number: Int) -> Int? {
+  opaque
+  words = mark.word_list()
+  count = if words.size == 5 { try parsed_int(words[3]) } else { 0 }
+  octaves = if words.size == 5 and words[2] == "down" { -count } else { count }
+  if 0 <= count <= 127 and mark == words_for(number, octaves).join(" ") { octaves } else { none }
+}
+
+pub spec fn fits_in_brackets(mark: [u8]) -> Bool {
+  is_line(mark) and not mark.has('[') and not mark.has(']')
+}
+
+// The notes are written where they're played, so the mark tells the player, and doesn't ask them
+// to move anything.
+pub fn write(number: Int, octaves: Int) -> Text {
+  claim if -127 <= octaves <= 127 {
+    result == words_for(number, octaves).join(" ")
+      and meaning(result, number) == some(octaves)
+      and fits_in_brackets(result)
+  }
+
+  proof splits_into_its_words(number, octaves)
+  if octaves == 0 { return "{number}" }
+  spec words = words_for(number, octaves)
+  prove words.join(" ")
+      == words[0] + " " + words[1] + " " + words[2] + " " + words[3] + " " + words[4] by {
+    unfold words.join(" ") 5
+  }
+
+  prove if octaves.abs() <= 127 {
+    decimal_with_commas(octaves.abs()) == signed_decimal(octaves.abs())
+  }
+
+  direction = if octaves > 0 { "up" } else { "down" }
+  "{number}: moved {direction} {octaves.abs().with_noun("octave", "octaves")}"
+}
+
+// Returns how many octaves the phrase was moved, if this is phrase `number`'s mark.
+pub fn read(mark: Str, number: Int) -> Int? {
+  claim if meaning(mark, number) is some(meant) { result == some(meant) }
+
+  proof if meaning(mark, number) is some(meant) {
+    unfold meaning(mark, number)
+    splits_into_its_words(number, meant)
+  }
+
+  octaves = match mark.words().list() {
+    [_, "moved", "up", count, _] => Int(try i8.of(try count.to_int()))
+    [_, "moved", "down", count, _] => -Int(try i8.of(try count.to_int()))
+    _ => 0
+  }
+
+  if mark == write(number, octaves) { octaves } else { none }
+}
+
+proof fn splits_into_its_words(number: Int, octaves: Int) {
+  claim words_for(number, octaves).join(" ").word_list() == words_for(number, octaves)
+  claim parsed_int(signed_decimal(octaves.abs())) == some(octaves.abs())
+
+  prove is_word(signed_decimal(number)) and is_word(signed_decimal(octaves.abs()))
+
+  joining.words_rejoin(words_for(number, octaves))
+  int_reads_back(octaves.abs(), 0)
+}

@@ -1,0 +1,156 @@
+// Reads the numbered lines of a part, and says what they mean.
+import ./heard { Heard }
+import ./legend { Legend }
+import ./phrase_mark
+import ./played { PlayedPhrase }
+import ./reader { Misread, Reader }
+import ./sheet { BadSheet }
+
+// The music so far, and how far each phrase was moved. A step returns none for what it can't read.
+pub spec data Score { heard: Heard = Heard {}, moves: List<Int> = [] }
+
+pub spec fn Score.after(self, tokens: [[u8]], legend: Legend) -> Score? {
+  Score { ..self, heard: try @heard.after(tokens, legend) }
+}
+
+pub spec fn Score.after_mark(self, mark: [u8]) -> Score? {
+  octaves = try phrase_mark.meaning(mark, @moves.size + 1)
+  Score { heard: try @heard.with_phrase(), moves: @moves + [octaves] }
+}
+
+// A line's music is split into pieces at each "[", so all but the first start with a mark.
+pub spec fn Score.after_pieces(self, pieces: [[u8]], legend: Legend) -> Score? {
+  decreases pieces.size
+
+  last = pieces.last() else return self
+  if pieces.size == 1 { return @after(last.word_list(), legend) }
+  (mark, notes) = last.cut(']')
+  earlier = try @after_pieces(pieces[..pieces.size - 1], legend)
+  (try earlier.after_mark(mark)).after((try notes).word_list(), legend)
+}
+
+pub spec fn Score.starts_cycle(self, number: Int, legend: Legend) -> Bool {
+  @heard.at % legend.cycle.ticks() == 0 and @heard.at / legend.cycle.ticks() + 1 == number
+}
+
+pub spec fn Score.after_line(self, line: [u8], legend: Legend) -> Score? {
+  opaque
+  if line.trim().first() is none | some('!' | '?') { return self }
+  (number, music) = line.trim().cut(' ')
+  if not @starts_cycle(try parsed_int(number), legend) { return none }
+  @after_pieces((music else []).parts('['), legend)
+}
+
+pub spec fn meaning(lines: [[u8]], legend: Legend) -> Score? {
+  decreases lines.size
+
+  last = lines.last() else return Score {}
+  (try meaning(lines[..lines.size - 1], legend)).after_line(last, legend)
+}
+
+pub spec fn Score.is_of(self, phrases: [PlayedPhrase]) -> Bool {
+  @heard.phrases == phrases.map(phrase => phrase.notes)
+    and @moves == phrases.map(phrase => phrase.octaves)
+    and @heard.at == played.ticks_in(phrases)
+    and @heard.note_count == phrases.sum(phrase => phrase.notes.size)
+}
+
+// Returns the phrases and their length in ticks. `above` is how many lines come before these.
+pub fn read(lines: [Str], above: Size, legend: Legend) -> (List<PlayedPhrase>, Size)
+    fails BadSheet | Misread {
+  claim every phrases: List<PlayedPhrase> {
+    if meaning(lines, legend) is some(meant) and meant.is_of(phrases) and meant.heard.is_whole() {
+      succeeds and result.0 == phrases and result.1 == played.ticks_in(phrases)
+    }
+  }
+
+  var music = ScoreReader { words: Reader(legend) }
+  for at, line in lines {
+    invariant identical(music.words.legend, legend)
+    invariant if meaning(lines, legend) is not none {
+      meaning(lines[..at], legend) == some(music.score())
+    }
+
+    proof a_bad_line_is_final(lines, at + 1, legend)
+    music.read_line(line, above + at + 1)
+  }
+
+  notes = music.words.finish()
+  phrases =
+    List.filled_by(notes.size, at => PlayedPhrase { octaves: music.moves[at], notes: notes[at] })
+  (phrases, music.words.at)
+}
+
+type ScoreReader { words: Reader, moves: List<Int> = [] }
+
+spec fn ScoreReader.score(self) -> Score { Score { heard: @words.heard(), moves: @moves } }
+
+fn ScoreReader.read_line(edit self, text: Str, line_number: Int) {
+  claim if (old self).score().after_line(text, @words.legend) is some(meant) {
+    succeeds and @score() == meant
+  }
+
+  claim identical(@words.legend, old @words.legend)
+
+  line = text.trim()
+  if line.is_empty() or line.starts_with("!") or line.starts_with("?") { return }
+
+  // This notices that a line above was lost or repeated, or has lost a word.
+  (number, music) = line.cut(' ')
+  (cycle, at) = (@words.legend.cycle, @words.at)
+  if at % cycle.ticks() != 0 or number.to_int() != some(cycle.number_at(at)) {
+    fail BadSheet.cycle_number(line: line_number)
+  }
+
+  @read_music(music else "", line_number)
+}
+
+fn ScoreReader.read_music(edit self, music: Str, line_number: Int) {
+  claim if (old self).score().after_pieces(music.parts('['), @words.legend) is some(meant) {
+    succeeds and @score() == meant
+  }
+
+  claim identical(@words.legend, old @words.legend)
+
+  spec pieces = music.parts('[')
+  for at, piece in music.split('[').list() {
+    invariant identical(@words.legend, old @words.legend)
+    invariant if (old self).score().after_pieces(pieces, @words.legend) is not none {
+      (old self).score().after_pieces(pieces[..at], @words.legend) == some(@score())
+    }
+
+    proof a_bad_piece_is_final((old self).score(), pieces, at + 1, @words.legend)
+    if at == 0 {
+      @words.read(piece)
+      continue
+    }
+
+    (mark, after) = piece.cut(']')
+    (some(octaves), some(notes)) = (phrase_mark.read(mark, @moves.size + 1), after)
+      else fail BadSheet.phrase_mark(line: line_number)
+
+    @moves.push(octaves)
+    @words.begin_phrase()
+    @words.read(notes)
+  }
+}
+
+proof fn a_bad_line_is_final(lines: [[u8]], count: Int, legend: Legend) {
+  require 0 <= count <= lines.size
+  decreases lines.size
+  claim if meaning(lines[..count], legend) is none { meaning(lines, legend) is none }
+
+  if count < lines.size { a_bad_line_is_final(lines[..lines.size - 1], count, legend) }
+}
+
+proof fn a_bad_piece_is_final(start: Score, pieces: [[u8]], count: Int, legend: Legend) {
+  require 0 <= count <= pieces.size
+  decreases pieces.size
+  claim if start.after_pieces(pieces[..count], legend) is none {
+    start.after_pieces(pieces, legend) is none
+  }
+
+  if count < pieces.size {
+    a_bad_piece_is_final(start, pieces[..pieces.size - 1], count, legend)
+  }
+}
