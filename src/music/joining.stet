@@ -71,3 +71,27 @@ pub proof fn parts_split_again(parts: [[u8]], gap: u8) {
   if parts.size > 1 { parts_split_again(parts[..parts.size - 1], gap) }
   parts_join(parts[..parts.size - 1].join([gap]), gap, parts[parts.size - 1])
 }
+
+pub proof fn last_part_grows(text: [u8], more: [u8], gap: u8) {
+  require not more.has(gap)
+  decreases text.size
+
+  parts = text.parts(gap)
+  claim (text + more).parts(gap) == parts[..parts.size - 1] + [parts[parts.size - 1] + more]
+
+  end = text.find_or_end(gap)
+  if end < text.size {
+    prove text + more == text[..end] + [gap] + (text[end + 1..] + more)
+    parts_join(text[..end], gap, text[end + 1..] + more)
+    last_part_grows(text[end + 1..], more, gap)
+  } else {
+    parts_join(text + more, gap, [])
+  }
+}
+
+pub proof fn padding_is_trimmed(count: Int, text: [u8]) {
+  require is_tidy(text)
+  claim (repeated_byte(' ', count) + text).trim() == text
+
+  prove (repeated_byte(' ', count) + text)[max(count, 0)] == text[0]
+}

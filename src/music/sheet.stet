@@ -2,13 +2,11 @@
 //
 //     1  [1] S R G , | P D | [2: moved down 1 octave] S , ||
 import ./beats
-import ./cycle { Bar }
+import ./layout
 import ./legend { Legend }
-import ./phrase_mark
 import ./played { PlayedPhrase }
 import ./reader { Misread }
 import ./score
-import ./writer { Writer }
 
 pub data Sheet { legend: Legend, phrases: List<PlayedPhrase> }
 
@@ -21,7 +19,7 @@ pub fn Sheet.text(self, about: [Text], notices: [Text]) -> Text {
 
   ticks = @phrases.sum(phrase => phrase.notes.sum(note => note.length))
   top = about + @legend.lines() + [length_line(ticks)]
-  var blocks: List<Text> = [top.join("\n"), @cycle_lines().join("\n")]
+  var blocks: List<Text> = [top.join("\n"), layout.lines(@phrases, @legend).join("\n")]
   if not notices.is_empty() { blocks.push(notices.join("\n")) }
   text = blocks.join("\n\n") + "\n"
   if try_read(text) != some(self) { panic("a part didn't read back") }
@@ -33,24 +31,6 @@ const length_label = "Length:"
 // Without this, a part that had lost its last line would look like a shorter melody's.
 fn length_line(ticks: Size) -> Text {
   "{length_label} {beats.text(ticks)} {if ticks > beats.ticks_per_beat { "beats" } else { "beat" }}"
-}
-
-fn Sheet.cycle_lines(self) -> List<Text> {
-  var words = Writer(@legend), tokens = List<Text>()
-  for at, phrase in @phrases {
-    tokens.push("[{phrase_mark.write(at + 1, phrase.octaves)}]")
-    tokens.append(words.write_phrase(phrase.notes))
-  }
-
-  var cycles = List<Text>(), start = 0
-  for at, token in tokens {
-    if token != Bar.cycle_end.sign and at != tokens.size - 1 { continue }
-    cycles.push(tokens[start..at + 1].join(" "))
-    start = at + 1
-  }
-
-  width = "{cycles.size}".size
-  List.filled_by(cycles.size, at => "{"{at + 1}".pad_start(width)}  {cycles[at]}")
 }
 
 pub type BadSheet = legend | cycle_number(line: Int) | phrase_mark(line: Int) | length

@@ -1,0 +1,100 @@
+// Lays a part's music out, with a numbered line for each cycle.
+part proofs/layout
+
+import ./beats { max_ticks }
+import ./cycle { Bar }
+import ./heard { is_token }
+import ./joining { is_line }
+import ./legend { Legend }
+import ./phrase_mark
+import ./played { PlayedPhrase, ticks_in }
+import ./reader { max_notes, max_phrases }
+import ./score { Score }
+import ./writer { Writer }
+
+pub spec fn can_be_written(phrases: [PlayedPhrase]) -> Bool {
+  1 <= phrases.size <= max_phrases
+    and ticks_in(phrases) <= max_ticks
+    and phrases.sum(phrase => phrase.notes.size) <= max_notes
+    and every phrase in phrases {
+      -127 <= phrase.octaves <= 127
+        and not phrase.notes.is_empty()
+        and every note in phrase.notes { writer.can_be_written(note) }
+    }
+}
+
+pub fn lines(phrases: [PlayedPhrase], legend: Legend) -> List<Text> {
+  // The lines mean these phrases and their octave shifts, and each starts the cycle that it names.
+  claim if can_be_written(phrases) {
+    score.meaning(result, legend) is some(meant) and meant.is_of(phrases)
+  }
+
+  claim if can_be_written(phrases) {
+    every line in result { is_line(line) }
+  }
+
+  var words = Writer(legend), page = Page {}
+  for at, phrase in phrases {
+    invariant identical(words.legend, legend) and words.at == ticks_in(phrases[..at])
+    invariant if can_be_written(phrases) {
+      page.is_neat()
+        and page.meaning(legend) is some(meant)
+        and meant.is_of(phrases[..at])
+        and page.is_at(meant, legend)
+    }
+
+    mark = phrase_mark.write(at + 1, phrase.octaves)
+    tokens = words.write_phrase(phrase.notes)
+    proof if can_be_written(phrases) and page.meaning(legend) is some(earlier) {
+      has_room_for_next(earlier, phrases, at)
+    }
+
+    page.add_phrase(mark, tokens)
+  }
+
+  proof if page.is_neat() { numbers_read_back(page, legend) }
+  page.numbered()
+}
+
+// The music of each cycle that has ended, and of the one after them. A space comes before each
+// word.
+type Page { cycles: List<Text> = [], current: Text = "" }
+
+fn Page.add_phrase(edit self, mark: Str, tokens: [Text]) {
+  proved require every token in tokens { is_token(token) }
+  claim if (old self).is_neat() and phrase_mark.fits_in_brackets(mark) { @is_neat() }
+  claim every legend: Legend {
+    if (old self).begun(mark, legend) is some(begun) and begun.heard.is_barred(tokens, legend) {
+      begun.after(tokens, legend) is some(end)
+        and @meaning(legend) == some(end)
+        and @is_at(end, legend)
+    }
+  }
+
+  proof mark_is_read_last(@current, mark)
+  @current.add(" [{mark}]")
+  for at, token in tokens {
+    invariant if (old self).is_neat() and phrase_mark.fits_in_brackets(mark) { @is_neat() }
+    invariant every legend: Legend {
+      if (old self).begun(mark, legend) is some(begun) and begun.heard.is_barred(tokens, legend) {
+        @meaning(legend) == begun.after(tokens[..at], legend)
+          and begun.heard.cycles_ended(tokens[..at], legend) == some(@cycles.size)
+      }
+    }
+
+    proof token_is_read_last(@current, token)
+    proof a_start_is_barred_too(tokens, at + 1)
+    @current.add(" {token}")
+    if token == Bar.cycle_end.sign { @cycles.push(replace(edit @current, "")) }
+  }
+}
+
+fn Page.numbered(take self) -> List<Text> {
+  claim any width: Int { result == with_numbers((old self).all_cycles(), width) }
+
+  cycles = if @current.is_empty() { @cycles } else { @cycles + [@current] }
+  width = "{cycles.size}".size
+  numbered = List.filled_by(cycles.size, at => "{"{at + 1}".pad_start(width)} {cycles[at]}")
+  prove numbered == with_numbers((old self).all_cycles(), width)
+  numbered
+}

@@ -1,0 +1,180 @@
+// Why the lines mean what was put on them: whatever is added to a line is the last thing read.
+part of layout
+
+spec fn is_music(text: [u8]) -> Bool { is_line(text) and text.last() is some(byte) and byte > ' ' }
+
+spec fn Page.is_neat(self) -> Bool {
+  (@current.is_empty() or is_music(@current)) and every music in @cycles { is_music(music) }
+}
+
+// What these mean, if each is exactly one cycle long.
+spec fn whole_cycles(cycles: [[u8]], legend: Legend) -> Score? {
+  decreases cycles.size
+  claim if result is some(end) { end.starts_cycle(cycles.size + 1, legend) }
+
+  last = cycles.last() else return Score {}
+  end = try (try whole_cycles(cycles[..cycles.size - 1], legend)).after_pieces(
+    last.parts('['),
+    legend,
+  )
+  if end.starts_cycle(cycles.size + 1, legend) { end } else { none }
+}
+
+spec fn Page.meaning(self, legend: Legend) -> Score? {
+  (try whole_cycles(@cycles, legend)).after_pieces(@current.parts('['), legend)
+}
+
+spec fn Page.is_at(self, so_far: Score, legend: Legend) -> Bool {
+  so_far.heard.at / legend.cycle.ticks() == @cycles.size
+}
+
+// What the page will mean once it has this mark.
+spec fn Page.begun(self, mark: [u8], legend: Legend) -> Score? {
+  so_far = try @meaning(legend)
+  if @is_at(so_far, legend) and phrase_mark.fits_in_brackets(mark) {
+    so_far.after_mark(mark)
+  } else {
+    none
+  }
+}
+
+proof fn has_room_for_next(earlier: Score, phrases: [PlayedPhrase], at: Int) {
+  require 0 <= at < phrases.size, can_be_written(phrases), earlier.is_of(phrases[..at])
+  claim earlier.heard.with_whole_phrase(phrases[at].notes) is some(end)
+    and Score { heard: end, moves: earlier.moves + [phrases[at].octaves] }.is_of(phrases[..at + 1])
+
+  prove ticks_in(phrases[..at + 1]) <= ticks_in(phrases)
+  prove phrases[..at + 1].sum(phrase => phrase.notes.size)
+    <= phrases.sum(phrase => phrase.notes.size)
+}
+
+proof fn mark_is_read_last(music: [u8], mark: [u8]) {
+  longer = music + " [" + mark + "]"
+  claim every start: Score {
+    every legend: Legend {
+      if phrase_mark.fits_in_brackets(mark)
+          and start.after_pieces(music.parts('['), legend) is some(before) {
+        start.after_pieces(longer.parts('['), legend) == before.after_mark(mark)
+      }
+    }
+  } by {
+    words_are_read_last(start, music, [], legend)
+  }
+
+  parts_join(music + " ", '[', mark + "]")
+  cut_join(mark, ']', [])
+}
+
+proof fn token_is_read_last(music: [u8], token: [u8]) {
+  require is_token(token)
+  claim every start: Score {
+    every legend: Legend {
+      if start.after_pieces(music.parts('['), legend) is some(before) {
+        start.after_pieces((music + " " + token).parts('['), legend)
+          == before.after([token], legend)
+      }
+    }
+  } by {
+    words_are_read_last(start, music, token, legend)
+  }
+
+  joining.one_word(token)
+}
+
+proof fn words_are_read_last(start: Score, music: [u8], more: [u8], legend: Legend) {
+  require not more.has('[')
+  claim if start.after_pieces(music.parts('['), legend) is some(before) {
+    start.after_pieces((music + " " + more).parts('['), legend)
+      == before.after(more.word_list(), legend)
+  }
+
+  pieces = music.parts('[')
+  (earlier, last) = (pieces[..pieces.size - 1], pieces[pieces.size - 1])
+  joining.last_part_grows(music, " " + more, '[')
+  prove (music + " " + more).parts('[') == earlier + [last + " " + more]
+  if pieces.size == 1 {
+    joining.words_around_space(last, more)
+    heard.one_after_another(start.heard, last.word_list(), more.word_list(), legend)
+  } else if last.cut(']') is (mark, some(notes)) {
+    cut_join(mark, ']', notes + " " + more)
+    joining.words_around_space(notes, more)
+    if start.after_pieces(earlier, legend) is some(above)
+        and above.after_mark(mark) is some(begun) {
+      heard.one_after_another(begun.heard, notes.word_list(), more.word_list(), legend)
+    }
+  }
+}
+
+proof fn a_start_is_barred_too(tokens: [[u8]], count: Int) {
+  require 0 <= count <= tokens.size
+  decreases tokens.size
+  claim every start: heard.Heard {
+    every legend: Legend {
+      if start.after(tokens, legend) is not none
+          and start.cycles_ended(tokens, legend) is not none {
+        start.after(tokens[..count], legend) is not none
+          and start.cycles_ended(tokens[..count], legend) is not none
+      }
+    }
+  }
+
+  if count < tokens.size { a_start_is_barred_too(tokens[..tokens.size - 1], count) }
+}
+
+spec fn Page.all_cycles(self) -> [[u8]] {
+  if @current.is_empty() { @cycles } else { @cycles + [@current] }
+}
+
+spec fn with_number(number: Int, width: Int, music: [u8]) -> [u8] {
+  signed_decimal(number).pad_start(width, ' ') + " " + music
+}
+
+spec fn with_numbers(cycles: [[u8]], width: Int) -> [[u8]] {
+  range_list(0, cycles.size).map(at => with_number(at + 1, width, cycles.get(at) else []))
+}
+
+proof fn line_reads_back(start: Score, number: Int, width: Int, music: [u8], legend: Legend) {
+  require number > 0, is_music(music), start.starts_cycle(number, legend)
+
+  line = with_number(number, width, music)
+  claim start.after_line(line, legend) == start.after_pieces(music.parts('['), legend)
+
+  digits = signed_decimal(number)
+  joining.padding_is_trimmed(width - digits.char_count(), digits + " " + music)
+  prove line.trim() == digits + " " + music
+  cut_join(digits, ' ', music)
+  int_reads_back(number, 0)
+  unfold start.after_line(line, legend)
+}
+
+proof fn whole_cycles_read_back(cycles: [[u8]], width: Int, legend: Legend) {
+  require every music in cycles { is_music(music) }
+  decreases cycles.size
+  claim if whole_cycles(cycles, legend) is some(end) {
+    score.meaning(with_numbers(cycles, width), legend) == some(end)
+  }
+
+  if cycles.last() is some(last)
+      and whole_cycles(cycles[..cycles.size - 1], legend) is some(before) {
+    prove with_numbers(cycles, width)[..cycles.size - 1]
+      == with_numbers(cycles[..cycles.size - 1], width)
+    whole_cycles_read_back(cycles[..cycles.size - 1], width, legend)
+    line_reads_back(before, cycles.size, width, last, legend)
+  }
+}
+
+proof fn numbers_read_back(page: Page, legend: Legend) {
+  require page.is_neat()
+  claim every width: Int {
+    if page.meaning(legend) is some(end) {
+      score.meaning(with_numbers(page.all_cycles(), width), legend) == some(end)
+    }
+  } by {
+    whole_cycles_read_back(page.cycles, width, legend)
+    if not page.current.is_empty() and whole_cycles(page.cycles, legend) is some(before) {
+      prove with_numbers(page.all_cycles(), width)[..page.cycles.size]
+        == with_numbers(page.cycles, width)
+      line_reads_back(before, page.cycles.size + 1, width, page.current, legend)
+    }
+  }
+}
