@@ -3,7 +3,9 @@ import error
 import server/http { Request, Response, SignedIn }
 import server/verbs { Verbs }
 import ./access { Viewer }
+import ./music/heading
 import ./music/part { Part }
+import ./names { Name }
 import ./state { database, State }
 
 pub fn add_routes(edit router: http.Router<Text>) {
@@ -50,8 +52,8 @@ fn part_text(state: State, viewer: Viewer, melody_id: Str, instrument: Str, styl
   }
 
   wanted.text([
-    "Session: {session.title}",
-    "Melody: {melody.title} (revision {melody.revision})",
-    "Instrument: {instrument}",
+    heading.line("Session", session.title),
+    heading.line("Melody", "{melody.title} (revision {melody.revision})"),
+    heading.line("Instrument", error.found(Name.of(instrument))),
   ])
 }

@@ -95,3 +95,44 @@ pub proof fn padding_is_trimmed(count: Int, text: [u8]) {
 
   prove (repeated_byte(' ', count) + text)[max(count, 0)] == text[0]
 }
+
+proof fn join_in_two(parts: [[u8]], at: Int, gap: [u8]) {
+  require 0 < at < parts.size
+  decreases parts.size
+  claim parts.join(gap) == parts[..at].join(gap) + gap + parts[at..].join(gap)
+
+  if at < parts.size - 1 { join_in_two(parts[..parts.size - 1], at, gap) }
+}
+
+pub proof fn ends_with_last_parts(parts: [[u8]], count: Int, gap: [u8]) {
+  require 0 <= count < parts.size
+  claim parts.join(gap).ends_with(parts[parts.size - count..].join(gap))
+
+  if count > 0 { join_in_two(parts, parts.size - count, gap) }
+}
+
+pub proof fn lines_split_again(lines: [[u8]]) {
+  require not lines.is_empty(), every line in lines { is_line(line) }
+  decreases lines.size
+
+  text = lines.join("\n") + "\n"
+  claim text.line_list() == lines and text.starts_with(lines[0])
+
+  if lines.size > 1 {
+    join_in_two(lines, 1, "\n")
+    lines_split_again(lines[1..])
+  }
+
+  prove text[lines[0].size] == '\n'
+  prove text.find_or_end('\n') == lines[0].size
+}
+
+pub proof fn ascii_bytes_are_chars(text: [u8]) {
+  require is_utf8(text)
+  claim every at in 0..text.size {
+    if text[at] < 128 { utf8_chars(text).has(Int(text[at])) }
+  } by {
+    utf8_chars_cut(text, at)
+    prove utf8_chars(text[at..])[0] == Int(text[at])
+  }
+}

@@ -4,6 +4,7 @@ import ./instrument { Instrument }
 import ./legend { Legend }
 import ./pitch
 import ./played { PlayedNote, PlayedPhrase }
+import ./sheet
 import ./word { Word }
 
 pub type Fault = too_high | too_low | outside_scale
@@ -90,6 +91,8 @@ fn in_phrase(
 }
 
 pub fn Notice.text(self, legend: Legend) -> Text {
+  claim sheet.can_go_below(result)
+
   name =
     word.write(Word { sound: :pitch(@sounding), length: ticks_per_beat }, legend.style, legend.key)
   subject = "Phrase {@phrase + 1}, {legend.cycle.place(@at)}: {name}"

@@ -1,5 +1,7 @@
 // One melody, for one instrument, in one style.
 import ./cycle { Cycle }
+import ./entry
+import ./heading
 import ./instrument { Instrument }
 import ./key { Key }
 import ./legend { Legend }
@@ -22,6 +24,12 @@ pub data Part {
 
 // Each line of `about` is "Label: value".
 pub fn Part.text(self, about: [Text]) -> Text {
+  proved require sheet.can_go_above(about)
+    and every line in about { heading.label_of(line) != "Range" }
+
+  // No melody and scale that were accepted fail to read back, in any style or on any instrument.
+  claim before sheet.give_up() { not (entry.is_melody(@phrases) and @scale.is_valid()) }
+
   // The text reads back to each phrase as `arrange` left it, which has claims of its own.
   claim try_read(result) is some(found)
     and found.phrases.size == @phrases.size
@@ -33,11 +41,16 @@ pub fn Part.text(self, about: [Text]) -> Text {
   claim result.ends_with(notice_lines(@arranged(), @instrument).join("\n") + "\n")
 
   arranged = @arranged()
-  range = "Range: {pitch.name(@instrument.lowest)} to {pitch.name(@instrument.highest)}, sounding"
+  range = heading.line(
+    "Range",
+    "{pitch.name(@instrument.lowest)} to {pitch.name(@instrument.highest)}, sounding",
+  )
   arranged.text(about + [range], notice_lines(arranged, @instrument))
 }
 
 fn Part.arranged(self) -> Sheet {
+  claim if entry.is_melody(@phrases) and @scale.is_valid() { result.can_be_written() }
+
   key = Key {
     kind: @style.kind,
     scale: @scale,

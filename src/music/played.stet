@@ -60,6 +60,9 @@ pub fn arrange(phrase: Phrase, home: Pitch, scale: Scale, instrument: Instrument
     note.is_outside_scale == (note.sounding is some(sounding) and not scale.has(sounding - home))
   }
 
+  claim result.notes.sum(note => note.length) == phrase.notes.sum(note => note.length)
+  claim result.octaves.abs() <= 22
+
   octaves = instrument.fit(phrase, home).octaves()
   PlayedPhrase {
     octaves,

@@ -1,50 +1,140 @@
 // The text of a part, with a line for each cycle, and how that text is read back.
 //
 //     1  [1] S R G , | P D | [2: moved down 1 octave] S , ||
+part proofs/sheet
+
 import ./beats
+import ./heading { is_heading, label_of, value_in }
+import ./joining { is_line }
 import ./layout
 import ./legend { Legend }
-import ./played { PlayedPhrase }
+import ./played { PlayedPhrase, ticks_in }
 import ./reader { Misread }
 import ./score
 
 pub data Sheet { legend: Legend, phrases: List<PlayedPhrase> }
 
-// `about` goes above the legend, and each of its lines is "Label: value". Each notice starts with
-// the flag that it explains. Neither is read back.
+pub spec fn Sheet.can_be_written(self) -> Bool {
+  @legend.is_valid() and layout.can_be_written(@phrases)
+}
+
+// Each of these is "Label: value", with a label that the reader doesn't use.
+pub spec fn can_go_above(about: [[u8]]) -> Bool {
+  is_heading(about) and every line in about {
+    line.first() is some('A'..='Z')
+      and not legend.is_own_label(label_of(line))
+      and label_of(line) != "Length"
+  }
+}
+
+// Each notice starts with the flag that it explains.
+pub spec fn can_go_below(notice: [u8]) -> Bool {
+  is_line(notice) and notice.first() is some('!' | '?')
+}
+
+// `about` goes above the legend, and `notices` below the music. Neither is read back.
 pub fn Sheet.text(self, about: [Text], notices: [Text]) -> Text {
-  // This holds because the text is read back on every call. A wrong part is worse than none.
+  proved require can_go_above(about) and every notice in notices { can_go_below(notice) }
   claim try_read(result) == some(self)
   claim result.ends_with(notices.join("\n") + "\n")
 
-  ticks = @phrases.sum(phrase => phrase.notes.sum(note => note.length))
-  top = about + @legend.lines() + [length_line(ticks)]
-  var blocks: List<Text> = [top.join("\n"), layout.lines(@phrases, @legend).join("\n")]
-  if not notices.is_empty() { blocks.push(notices.join("\n")) }
-  text = blocks.join("\n\n") + "\n"
-  if try_read(text) != some(self) { panic("a part didn't read back") }
+  // The check is for stored data that no route would accept. It never stops any other part.
+  claim before give_up() { not @can_be_written() }
+
+  text = @unchecked_text(about, notices)
+  if try_read(text) != some(self) { give_up() }
   text
 }
 
-const length_label = "Length:"
+// A wrong part is worse than none.
+fn give_up() -> never { panic("a part didn't read back") }
 
-// Without this, a part that had lost its last line would look like a shorter melody's.
-fn length_line(ticks: Size) -> Text {
-  "{length_label} {beats.text(ticks)} {if ticks > beats.ticks_per_beat { "beats" } else { "beat" }}"
+fn Sheet.unchecked_text(self, about: [Text], notices: [Text]) -> Text {
+  proved require can_go_above(about) and every notice in notices { can_go_below(notice) }
+  claim if @can_be_written() { @is_shown_by(result) }
+  claim result.ends_with(notices.join("\n") + "\n")
+
+  top = @top_lines(about)
+  music = layout.lines(@phrases, @legend)
+  below: List<Text> = if notices.is_empty() { [] } else { [Text("")] + notices }
+  proof if @can_be_written() { blocks_read_back(self, top, music, below) }
+  lines = top + [""] + music + below
+  proof joining.ends_with_last_parts(lines, notices.size, "\n")
+  prove lines[lines.size - notices.size..] == notices
+  lines.join("\n") + "\n"
+}
+
+fn Sheet.top_lines(self, about: [Text]) -> List<Text> {
+  proved require can_go_above(about)
+  claim if @can_be_written() {
+    @is_headed_by(result) and result.first()?.first() is some('A'..='Z')
+  }
+
+  // Without its length, a part that had lost its last line would look like a shorter melody's.
+  ticks = @phrases.sum(phrase => phrase.notes.sum(note => note.length))
+  length = heading.line("Length", length_text(ticks))
+  own = @legend.lines()
+  proof if @can_be_written() { other_labels_change_nothing(about, own, length) }
+  prove own[0].bytes.first() == label_of(own[0]).first()
+  top = about + own + [length]
+  prove ticks == ticks_in(@phrases)
+  prove if @can_be_written() { 1 <= @phrases[0].notes.sum(note => note.length) <= ticks }
+  prove if @can_be_written() { @legend.is_shown_by(top) }
+  prove if @can_be_written() { @is_headed_by(top) }
+  top
+}
+
+fn length_text(ticks: Size) -> Text {
+  claim joining.is_tidy(result)
+  claim if 1 <= ticks <= beats.max_ticks { gives_length(result, ticks) }
+
+  "{beats.text(ticks)} {if ticks > beats.ticks_per_beat { "beats" } else { "beat" }}"
 }
 
 pub type BadSheet = legend | cycle_number(line: Int) | phrase_mark(line: Int) | length
 
 pub fn read(text: Str) -> Sheet fails BadSheet | Misread {
-  lines = text.lines()
-  legend_end = lines.find_where(line => line.is_blank()) else lines.size
-  found = legend.read(lines[..legend_end]) else fail BadSheet.legend
-  (phrases, ticks) = score.read(lines[legend_end..], legend_end, found)
+  claim every sheet: Sheet {
+    if sheet.can_be_written() and sheet.is_shown_by(text) { succeeds and result == sheet }
+  }
 
-  // Only this can notice a lost last line. Parts that were printed without a length still read.
-  stated = lines[..legend_end].first_where(line => line.starts_with(length_label))
-  if stated is some(line) and line.trim() != length_line(ticks) { fail BadSheet.length }
+  lines = text.lines()
+  legend_end = lines.find_where(line => line.trim().is_empty()) else lines.size
+  prove legend_end == heading_size(lines)
+  prove if text.bytes.first() is some('A'..='Z') { identical(lines, text.line_list()) }
+  prove every sheet: Sheet {
+    if sheet.is_shown_by(text) { sheet.is_headed_by(lines[..legend_end]) }
+  }
+
+  found = legend.read(lines[..legend_end]) else fail BadSheet.legend
+  prove every sheet: Sheet {
+    if sheet.can_be_written() and sheet.is_shown_by(text) { identical(found, sheet.legend) }
+  }
+
+  prove every sheet: Sheet {
+    if sheet.can_be_written() and sheet.is_shown_by(text) {
+      found == sheet.legend
+        and sheet.is_headed_by(lines[..legend_end])
+        and score.meaning(lines[legend_end..], found) is some(meant)
+        and meant.is_of(sheet.phrases)
+        and meant.heard.is_whole()
+    }
+  }
+
+  (phrases, ticks) = score.read(lines[legend_end..], legend_end, found)
+  if not allows_length(lines[..legend_end], ticks) { fail BadSheet.length }
   Sheet { legend: found, phrases }
+}
+
+// Only this can notice a lost last line. Parts that were printed without a length still read.
+fn allows_length(top: [Str], ticks: Size) -> Bool {
+  claim if is_heading(top) and value_in(top, "Length") is some(given) {
+    result == gives_length(given, ticks)
+  }
+
+  fields = heading.read(top) else return false
+  stated = fields.get("Length") else return true
+  beats.parse(stated.cut(' ').0) is some(length) and length == ticks
 }
 
 pub fn try_read(text: Str) -> Sheet? {

@@ -6,31 +6,19 @@
 import json { Json }
 import unicode
 import ./beats { Length, ticks_per_beat }
+import ./joining
 
 pub type Sign = Text where is_sign(it), "must be 1 to 16 bytes, without spaces or | ( ) [ ] ? !"
 
 fn is_sign(text: Str) -> Bool {
   claim if result { is_bare(text) and not text.bytes.has('(') }
 
-  prove every at in 0..text.size {
-    if text[at] < 128 { utf8_chars(text).has(Int(text[at])) }
-  } by {
-    ascii_is_a_char(text, at)
-  }
-
+  proof joining.ascii_bytes_are_chars(text)
   1 <= text.size <= 16 and text.char_list().all(c => {
     unicode.is_printable(c)
       and not unicode.is_default_ignorable(c)
       and c is not ' ' | '|' | '(' | ')' | '[' | ']' | '?' | '!'
   })
-}
-
-proof fn ascii_is_a_char(text: [u8], at: Int) {
-  require is_utf8(text), 0 <= at < text.size, text[at] < 128
-  claim utf8_chars(text).has(Int(text[at]))
-
-  utf8_chars_cut(text, at)
-  prove utf8_chars(text[at..])[0] == Int(text[at])
 }
 
 // Whether there's nothing in it that would end a word, or be taken for a bar, a mark or a flag.

@@ -1,0 +1,79 @@
+// Why a whole part reads back: its heading, its music and its notices don't disturb each other.
+part of sheet
+
+spec fn gives_length(stated: [u8], ticks: Int) -> Bool {
+  beats.meaning(stated.cut(' ').0) is some(length) and length == ticks
+}
+
+spec fn Sheet.is_headed_by(self, top: [[u8]]) -> Bool {
+  is_heading(top)
+    and @legend.is_shown_by(top)
+    and value_in(top, "Length") is some(stated)
+    and gives_length(stated, ticks_in(@phrases))
+}
+
+spec fn heading_size(lines: [[u8]]) -> Int {
+  lines.find_where(line => line.trim().is_empty()) else lines.size
+}
+
+pub spec fn Sheet.is_shown_by(self, text: [u8]) -> Bool {
+  lines = text.line_list()
+  end = heading_size(lines)
+  text.first() is some('A'..='Z')
+    and @is_headed_by(lines[..end])
+    and score.meaning(lines[end..], @legend) is some(meant)
+    and meant.is_of(@phrases)
+}
+
+proof fn other_labels_change_nothing(about: [[u8]], own: [[u8]], length: [u8]) {
+  require can_go_above(about), heading.is_field(length), label_of(length) == "Length"
+  require is_heading(own), every line in own { legend.is_own_label(label_of(line)) }
+
+  top = about + own + [length]
+  claim is_heading(top) and value_in(top, "Length") == some(heading.value_of(length))
+  claim every label: Text {
+    if legend.is_own_label(label) { value_in(top, label) == value_in(own, label) }
+  }
+}
+
+spec fn is_skipped(line: [u8]) -> Bool { line.is_empty() or can_go_below(line) }
+
+proof fn a_line_is_skipped(start: score.Score, line: [u8], shown: Legend) {
+  require is_skipped(line)
+  claim start.after_line(line, shown) == some(start)
+
+  prove line.trim().first() == line.first()
+
+  unfold start.after_line(line, shown)
+}
+
+proof fn only_music_is_read(music: [[u8]], below: [[u8]], shown: Legend) {
+  require every line in below { is_skipped(line) }
+  decreases music.size + below.size
+  claim score.meaning([[]] + music + below, shown) == score.meaning(music, shown)
+
+  if below.last() is some(last) {
+    only_music_is_read(music, below[..below.size - 1], shown)
+    if score.meaning(music, shown) is some(end) { a_line_is_skipped(end, last, shown) }
+  } else if music.is_empty() {
+    a_line_is_skipped(score.Score {}, [], shown)
+  } else {
+    only_music_is_read(music[..music.size - 1], [], shown)
+  }
+}
+
+proof fn blocks_read_back(sheet: Sheet, top: [[u8]], music: [[u8]], below: [[u8]]) {
+  require sheet.is_headed_by(top), top.first()?.first() is some('A'..='Z')
+  require score.meaning(music, sheet.legend) is some(meant) and meant.is_of(sheet.phrases)
+  require (every line in music { is_line(line) }), every line in below { is_skipped(line) }
+
+  lines = top + [[]] + music + below
+  claim sheet.is_shown_by(lines.join("\n") + "\n")
+
+  joining.lines_split_again(lines)
+  only_music_is_read(music, below, sheet.legend)
+  prove every line in top { not line.trim().is_empty() }
+  prove lines[top.size].trim().is_empty()
+  prove lines.find_where(line => line.trim().is_empty()) is some(end) and end == top.size
+  prove lines[..top.size] == top and lines[top.size..] == [[]] + music + below
+}
