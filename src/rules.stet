@@ -34,6 +34,21 @@ pub State is saved_state.Stored {
 
     enforce_melodies(before, after, edit tx)
     enforce_chairs(before, after, edit tx)
+
+    // This is only proved, and never run. It's what `Part.text` needs in order to read back.
+    if not tx.skips_proof {
+      proved require saves_only_writable_music(before, after)
+    }
+  }
+}
+
+spec fn saves_only_writable_music(before: State, after: State) -> Bool {
+  every key: Key {
+    (melody, its_scale) = (after.melodies.row(key), after.scales.row(key))
+    (identical(melody, before.melodies.row(key))
+        or if opened(melody) is some(saved) { entry.is_melody(saved.phrases) })
+      and (identical(its_scale, before.scales.row(key))
+        or if opened(its_scale) is some(saved) { saved.is_valid() })
   }
 }
 

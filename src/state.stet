@@ -6,6 +6,7 @@ import server/private_rows { Private }
 import server/saved_state { Tx }
 import server/store
 import ./music/cycle { Cycle }
+import ./music/entry
 import ./music/instrument { Instrument }
 import ./music/phrase { Phrase }
 import ./music/pitch { Pitch }
