@@ -5,6 +5,8 @@ import server/verbs { Verbs }
 import ./access { Viewer }
 import ./music/heading
 import ./music/part { Part }
+import ./music/played { arrange }
+import ./music/sheet { try_read }
 import ./names { Name }
 import ./state { database, State }
 
@@ -41,6 +43,19 @@ fn any_part(
 }
 
 fn part_text(state: State, viewer: Viewer, melody_id: Str, instrument: Str, style: Str) -> Text {
+  // The text reads back to the stored melody, at the session's home note, on the named instrument.
+  claim if succeeds {
+    viewer.find(state.melodies, melody_id) is some(stored)
+      and viewer.find(state.scales, stored.scale) is some(scale)
+      and viewer.find(state.instruments, instrument) is some(played)
+      and try_read(result) is some(found)
+      and viewer.find(state.styles, style) == some(found.legend.style)
+      and found.phrases.size == stored.phrases.size
+      and every at in 0..stored.phrases.size {
+        found.phrases[at] == arrange(stored.phrases[at], viewer.session(state).home, scale, played)
+      }
+  }
+
   (session, melody) = (viewer.session(state), viewer.melody(state, melody_id))
   wanted = Part {
     phrases: melody.phrases,

@@ -59,6 +59,7 @@ pub spec fn Cycle.stays_in_cycle(self, at: Int, length: Int) -> Bool {
 }
 
 pub fn Cycle.left_in_section(self, at: Size) -> Int {
+  claim never panics
   claim result >= 1
   claim @stays_in_cycle(at, result)
 

@@ -80,6 +80,8 @@ fn accidentals(letter: Degree, written: Int) -> Int {
 
 // The letter for the written home note that gives the scale the fewest sharps and flats.
 fn Key.home_letter(self) -> Degree {
+  claim never panics
+
   written_home = @home - @transposition
   best = all_letters.filter(letter => accidentals(letter, written_home) <= 1).min_by(letter => {
     @scale.swaras.sum(swara => {

@@ -37,6 +37,14 @@ pub fn Part.text(self, about: [Text]) -> Text {
       found.phrases[at] == arrange(@phrases[at], @home, @scale, @instrument)
     }
 
+  // It's written in the player's own style, and for their instrument's transposition.
+  claim try_read(result) is some(found)
+    and found.legend.style == @style
+    and found.legend.cycle == @cycle
+    and found.legend.key.home == @home
+    and found.legend.key.scale == @scale
+    and found.legend.key.transposition == @instrument.transposition
+
   // It ends with every notice, each on a line of its own.
   claim result.ends_with(notice_lines(@arranged(), @instrument).join("\n") + "\n")
 
@@ -65,5 +73,9 @@ fn Part.arranged(self) -> Sheet {
 }
 
 fn notice_lines(arranged: Sheet, instrument: Instrument) -> List<Text> {
+  claim every found in notice.all_in(arranged.phrases, instrument) {
+    result.has(found.text(arranged.legend))
+  }
+
   notice.all_in(arranged.phrases, instrument).map(found => found.text(arranged.legend))
 }
