@@ -148,19 +148,29 @@ fn save(edit state: State, viewer: Viewer, id: Str, form: EntryForm, revision: I
       and stored.phrases == entry_for(old state, viewer, form).read(form.phrases)
   }
 
+  claim if succeeds {
+    viewer.find(state.melodies, id) is some(stored)
+      and stored.revision == revision
+      and state.scales.has(viewer.key(stored.scale))
+  }
+
+  claim state.melodies.differs_only_at((old state).melodies, viewer.key(id))
+
   entry = entry_for(state, viewer, form)
   phrases = entry.read(form.phrases) catch misread { fail forms.misread_error(misread) }
 
-  title_key = unicode.name_key(form.title)
-  for other_id, other in viewer.all(state.melodies) {
-    if other_id != id and unicode.name_key(other.title) == title_key {
-      fail error.conflict("A melody with that title has already been entered.", code: "title_taken")
-    }
+  if is_title_taken(viewer.all(state.melodies), form.title, id) {
+    fail error.conflict("A melody with that title has already been entered.", code: "title_taken")
   }
 
   melody = Melody { title: form.title, scale: form.scale, cycle: entry.cycle, phrases, revision }
   state.melodies.put(viewer.key(id), viewer.own(melody))
   view(id, melody, entry.scale)
+}
+
+fn is_title_taken(melodies: Map<Text, Melody>, title: Str, own_id: Str) -> Bool {
+  title_key = unicode.name_key(title)
+  melodies.any((id, other) => id != own_id and unicode.name_key(other.title) == title_key)
 }
 
 fn entry_for(state: State, viewer: Viewer, form: EntryForm) -> Entry {
