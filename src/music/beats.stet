@@ -34,29 +34,8 @@ pub fn text(ticks: Size) -> Text {
   claim not result.is_empty() and every byte in result.bytes { byte is '0'..='9' | '/' }
 
   common = ticks.gcd(ticks_per_beat)
-  proof if 1 <= ticks <= max_ticks {
-    fraction_reads_back(ticks / common, ticks_per_beat / common, common)
-  }
-
   if common == ticks_per_beat { return "{ticks / common}" }
   "{ticks / common}/{ticks_per_beat / common}"
-}
-
-proof fn fraction_reads_back(above: Int, below: Int, common: Int) {
-  require common > 0, below * common == ticks_per_beat, 1 <= above * common <= max_ticks
-  claim meaning(decimal(above) + "/" + decimal(below)) is some(ticks) and ticks == above * common
-  claim if below == 1 {
-    meaning(decimal(above)) is some(ticks) and ticks == above * common
-  }
-
-  prove 1 <= above <= max_ticks and 1 <= below <= ticks_per_beat
-
-  decimal_back(above)
-  decimal_back(below)
-  prove number_in(decimal(above)) == some(above) and number_in(decimal(below)) == some(below)
-  prove (decimal(above) + "/" + decimal(below)).cut('/') == (decimal(above), some(decimal(below)))
-  prove above * ticks_per_beat == above * common * below
-  prove above * ticks_per_beat / below == above * common and above * ticks_per_beat % below == 0
 }
 
 // Returns none for a fraction that ticks can't hold exactly.

@@ -23,11 +23,6 @@ pub fn parse(text: Str) -> Cycle? {
       if text.parts('+') == cycle.numbers() { sections.is_prefix_of(cycle.sections) }
     }
 
-    prove text.parts('+')[sections.size] == section
-    prove every count in 1..=32 { parsed_int(signed_decimal(count)) == some(count) } by {
-      int_reads_back(count, 0)
-    }
-
     sections.push(try SectionBeats.of(try section.to_int()))
   }
 
@@ -83,7 +78,6 @@ pub table Bar | sign: Str {
 pub fn Cycle.bar_at(self, at: Size) -> Bar? {
   claim (result is some(:cycle_end)) == (at > 0 and at % @ticks() == 0)
 
-  prove if at > 0 and at % @ticks() == 0 { (at - 1) % @ticks() == @ticks() - 1 }
   if at == 0 or @left_in_section(at - 1) != 1 { return none }
   if at % @ticks() == 0 { :cycle_end } else { :section_end }
 }

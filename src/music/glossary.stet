@@ -44,7 +44,6 @@ proof fn three_more_words(text: [u8], sign: [u8], meaning: [u8]) {
 
   joining.words_rejoin([sign, "=", meaning])
   prove added == [sign, "=", meaning].join(" ")
-  joining.words_around_space([], added)
   joining.words_around_space([], " " + added)
   joining.words_around_space(text, "  " + added)
 }

@@ -23,7 +23,6 @@ pub fn line(label: Str, value: Str) -> Text {
   claim if is_line(value) { is_field(result) }
   claim if is_tidy(value) { value_of(result) == value }
 
-  proof cut_join(label, ':', " " + value.bytes)
   "{label}: {value}"
 }
 

@@ -118,7 +118,6 @@ fn duration_glosses(style: Style) -> List<Gloss> {
   claim every gloss in result { is_word(gloss.meaning) }
   claim explain_marks(result, style.durations)
 
-  prove style.is_clear()
   style.durations.map(mark => Gloss { sign: mark.sign, meaning: beats.text(mark.length) })
 }
 

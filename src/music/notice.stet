@@ -41,9 +41,6 @@ pub fn all_in(phrases: [PlayedPhrase], instrument: Instrument) -> List<Notice> {
   var found = List<Notice>(), start = 0
   for index, phrase in phrases {
     invariant start == played.ticks_in(phrases[..index])
-    invariant every notice: Notice {
-      found.has(notice) == (notice.phrase < index and notice.is_true(phrases, instrument))
-    }
 
     found.append(in_phrase(phrase.notes, index, start, instrument))
     start += phrase.notes.sum(note => note.length)
@@ -65,10 +62,6 @@ fn in_phrase(
   var found = List<Notice>(), at = start
   for index, note in notes {
     invariant at == start + notes[..index].sum(earlier => earlier.length)
-    invariant every notice: Notice {
-      found.has(notice)
-        == (notice.phrase == phrase and notice.is_true_of(notes[..index], start, instrument))
-    }
 
     if note.sounding is some(sounding) {
       if sounding > instrument.highest {

@@ -26,9 +26,6 @@ pub fn places(phrases: [Phrase], scale: Scale) -> List<Place> {
   var found = List<Place>(), start = 0
   for index, phrase in phrases {
     invariant start == ticks_in(phrases[..index])
-    invariant every place: Place {
-      found.has(place) == (place.phrase < index and place.is_outside(phrases, scale))
-    }
 
     found.append(in_phrase(phrase.notes, index, start, scale))
     start += phrase.notes.sum(note => note.length)
@@ -43,13 +40,7 @@ fn in_phrase(notes: [Note], phrase: Size, start: Size, scale: Scale) -> List<Pla
   }
 
   var found = List<Place>(), at = start
-  for index, note in notes {
-    invariant at == start + notes[..index].sum(earlier => earlier.length)
-    invariant every place: Place {
-      found.has(place)
-        == (place.phrase == phrase and is_outside_at(notes[..index], start, place.at, scale))
-    }
-
+  for note in notes {
     if note.is_outside(scale) { found.push(Place { phrase, at }) }
     at += note.length
   }

@@ -54,10 +54,7 @@ pub fn write(number: Int, octaves: Int) -> Text {
 pub fn read(mark: Str, number: Int) -> Int? {
   claim if meaning(mark, number) is some(meant) { result == some(meant) }
 
-  proof if meaning(mark, number) is some(meant) {
-    unfold meaning(mark, number)
-    splits_into_its_words(number, meant)
-  }
+  proof if meaning(mark, number) is some(meant) { splits_into_its_words(number, meant) }
 
   octaves = match mark.words().list() {
     [_, "moved", "up", count, _] => Int(try i8.of(try count.to_int()))
@@ -71,9 +68,4 @@ pub fn read(mark: Str, number: Int) -> Int? {
 proof fn splits_into_its_words(number: Int, octaves: Int) {
   claim words_for(number, octaves).join(" ").word_list() == words_for(number, octaves)
   claim parsed_int(signed_decimal(octaves.abs())) == some(octaves.abs())
-
-  prove is_word(signed_decimal(number)) and is_word(signed_decimal(octaves.abs()))
-
-  joining.words_rejoin(words_for(number, octaves))
-  int_reads_back(octaves.abs(), 0)
 }

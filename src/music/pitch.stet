@@ -32,7 +32,6 @@ pub fn parse(text: Str) -> Pitch? {
     if is_name_of(text, pitch) { result == some(pitch) }
   } by {
     int_reads_back(pitch.floor_div(12) - 1, 0)
-    cases pitch.floor_mod(12)
   }
 
   letter = try "CDEFGAB".find(try text.get(0))

@@ -67,7 +67,7 @@ pub fn parse(text: Str) -> Scale? {
 pub fn of(text: ScaleText) -> Scale { parse(text) else panic("a ScaleText always parses") }
 
 pub fn Scale.text(self) -> Text {
-  claim result.word_list() == @labels() by { joining.words_rejoin(@labels()) }
+  claim result.word_list() == @labels()
   claim if @is_valid() { is_tidy(result) } by { joining.joined_is_tidy(@labels(), " ") }
 
   @swaras.map(swara => swara.label).join(" ")

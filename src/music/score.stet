@@ -66,7 +66,6 @@ pub fn read(lines: [Str], above: Size, legend: Legend) -> (List<PlayedPhrase>, S
 
   var music = ScoreReader { words: Reader(legend) }
   for at, line in lines {
-    invariant identical(music.words.legend, legend)
     invariant if meaning(lines, legend) is not none {
       meaning(lines[..at], legend) == some(music.score())
     }
@@ -114,7 +113,6 @@ fn ScoreReader.read_music(edit self, music: Str, line_number: Int) {
 
   spec pieces = music.parts('[')
   for at, piece in music.split('[').list() {
-    invariant identical(@words.legend, old @words.legend)
     invariant if (old self).score().after_pieces(pieces, @words.legend) is not none {
       (old self).score().after_pieces(pieces[..at], @words.legend) == some(@score())
     }

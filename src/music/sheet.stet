@@ -59,8 +59,6 @@ fn Sheet.unchecked_text(self, about: [Text], notices: [Text]) -> Text {
   below: List<Text> = if notices.is_empty() { [] } else { [Text("")] + notices }
   proof if @can_be_written() { blocks_read_back(self, top, music, below) }
   lines = top + [""] + music + below
-  proof joining.ends_with_last_parts(lines, notices.size, "\n")
-  prove lines[lines.size - notices.size..] == notices
   lines.join("\n") + "\n"
 }
 
@@ -101,16 +99,8 @@ pub fn read(text: Str) -> Sheet fails BadSheet | Misread {
   lines = text.lines()
   legend_end = lines.find_where(line => line.trim().is_empty()) else lines.size
   prove legend_end == heading_size(lines)
-  prove if text.bytes.first() is some('A'..='Z') { identical(lines, text.line_list()) }
-  prove every sheet: Sheet {
-    if sheet.is_shown_by(text) { sheet.is_headed_by(lines[..legend_end]) }
-  }
 
   found = legend.read(lines[..legend_end]) else fail BadSheet.legend
-  prove every sheet: Sheet {
-    if sheet.can_be_written() and sheet.is_shown_by(text) { identical(found, sheet.legend) }
-  }
-
   prove every sheet: Sheet {
     if sheet.can_be_written() and sheet.is_shown_by(text) {
       found == sheet.legend

@@ -106,7 +106,6 @@ pub fn Signs.flaw(self) -> Flaw? {
   var heads: List<Text> = [@rest, @hold]
   for name in @names { heads.push(name) }
   if has_overlap(heads) { return :names_overlap }
-  prove heads.size == 9 and heads[0] == @rest and heads[1] == @hold
   prove every at in 0..7 { heads[at + 2] == @names[at] }
 
   var marks: List<Text> = [@sharp, @flat]
@@ -114,7 +113,6 @@ pub fn Signs.flaw(self) -> Flaw? {
   if has_overlap(marks) { return :marks_overlap }
 
   prove marks[0] == @sharp and marks[1] == @flat
-  prove if @octaves is some(octaves) { marks[2] == octaves.up and marks[3] == octaves.down }
   for at, duration in @durations {
     invariant every done in 0..at {
       (every mark in marks { not @durations[done].sign.starts_with(mark) })

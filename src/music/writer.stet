@@ -39,7 +39,6 @@ pub fn Writer.write_phrase(edit self, notes: [PlayedNote]) -> List<Text> {
   for at, note in notes {
     invariant @at == old @at + notes[..at].sum(earlier => earlier.length)
       and identical(@legend, old @legend)
-    invariant every token in tokens { is_token(token) }
     invariant every start: Heard {
       if start.at == old @at
           and notes.all(each => can_be_written(each))
@@ -89,8 +88,6 @@ fn Writer.write(edit self, note: PlayedNote) -> List<Text> {
   lengths = pieces(note.length, @at, @legend.style, @legend.cycle)
   for index, length in lengths {
     invariant @at == old @at + lengths[..index].sum() and identical(@legend, old @legend)
-    invariant (index == 0) == (@at == old @at) and @at >= old @at
-    invariant every token in tokens { is_token(token) }
     invariant every start: Heard {
       if start.at == old @at and can_be_written(note) and start.with_note(note) is not none {
         start.after(tokens, @legend) == with_start_of(start, note, @at - old @at)
@@ -99,7 +96,6 @@ fn Writer.write(edit self, note: PlayedNote) -> List<Text> {
     }
 
     text = if index == 0 { @first_word(note, length) } else { @word(:hold, length) }
-    prove @at - old @at + length <= note.length
     proof piece_reads_back(tokens, text, note, old @at, @at - old @at, length, @legend)
     proof piece_is_barred(tokens, text, @at, length, @legend)
     tokens.push(text)
@@ -135,11 +131,6 @@ fn pieces(length: Length, start: Size, style: Style, cycle: Cycle) -> List<Lengt
 
   var found = List<Length>(), done = 0
   while done < length {
-    invariant found.sum() == done
-    invariant every at in 0..found.size {
-      cycle.stays_in_cycle(start + found[..at].sum(), found[at])
-    }
-
     piece = style.first_piece(min(length - done, cycle.left_in_section(start + done)))
     found.push(piece)
     done += piece

@@ -42,10 +42,6 @@ proof fn has_room_for_next(earlier: Score, phrases: [PlayedPhrase], at: Int) {
   require 0 <= at < phrases.size, can_be_written(phrases), earlier.is_of(phrases[..at])
   claim earlier.heard.with_whole_phrase(phrases[at].notes) is some(end)
     and Score { heard: end, moves: earlier.moves + [phrases[at].octaves] }.is_of(phrases[..at + 1])
-
-  prove ticks_in(phrases[..at + 1]) <= ticks_in(phrases)
-  prove phrases[..at + 1].sum(phrase => phrase.notes.size)
-    <= phrases.sum(phrase => phrase.notes.size)
 }
 
 proof fn mark_is_read_last(music: [u8], mark: [u8]) {
@@ -77,8 +73,6 @@ proof fn token_is_read_last(music: [u8], token: [u8]) {
   } by {
     words_are_read_last(start, music, token, legend)
   }
-
-  joining.one_word(token)
 }
 
 proof fn words_are_read_last(start: Score, music: [u8], more: [u8], legend: Legend) {
@@ -91,9 +85,7 @@ proof fn words_are_read_last(start: Score, music: [u8], more: [u8], legend: Lege
   pieces = music.parts('[')
   (earlier, last) = (pieces[..pieces.size - 1], pieces[pieces.size - 1])
   joining.last_part_grows(music, " " + more, '[')
-  prove (music + " " + more).parts('[') == earlier + [last + " " + more]
   if pieces.size == 1 {
-    joining.words_around_space(last, more)
     heard.one_after_another(start.heard, last.word_list(), more.word_list(), legend)
   } else if last.cut(']') is (mark, some(notes)) {
     cut_join(mark, ']', notes + " " + more)
@@ -141,10 +133,7 @@ proof fn line_reads_back(start: Score, number: Int, width: Int, music: [u8], leg
 
   digits = signed_decimal(number)
   joining.padding_is_trimmed(width - digits.char_count(), digits + " " + music)
-  prove line.trim() == digits + " " + music
   cut_join(digits, ' ', music)
-  int_reads_back(number, 0)
-  unfold start.after_line(line, legend)
 }
 
 proof fn whole_cycles_read_back(cycles: [[u8]], width: Int, legend: Legend) {

@@ -38,26 +38,14 @@ proof fn other_labels_change_nothing(about: [[u8]], own: [[u8]], length: [u8]) {
 
 spec fn is_skipped(line: [u8]) -> Bool { line.is_empty() or can_go_below(line) }
 
-proof fn a_line_is_skipped(start: score.Score, line: [u8], shown: Legend) {
-  require is_skipped(line)
-  claim start.after_line(line, shown) == some(start)
-
-  prove line.trim().first() == line.first()
-
-  unfold start.after_line(line, shown)
-}
-
 proof fn only_music_is_read(music: [[u8]], below: [[u8]], shown: Legend) {
   require every line in below { is_skipped(line) }
   decreases music.size + below.size
   claim score.meaning([[]] + music + below, shown) == score.meaning(music, shown)
 
-  if below.last() is some(last) {
+  if not below.is_empty() {
     only_music_is_read(music, below[..below.size - 1], shown)
-    if score.meaning(music, shown) is some(end) { a_line_is_skipped(end, last, shown) }
-  } else if music.is_empty() {
-    a_line_is_skipped(score.Score {}, [], shown)
-  } else {
+  } else if not music.is_empty() {
     only_music_is_read(music[..music.size - 1], [], shown)
   }
 }
@@ -74,6 +62,4 @@ proof fn blocks_read_back(sheet: Sheet, top: [[u8]], music: [[u8]], below: [[u8]
   only_music_is_read(music, below, sheet.legend)
   prove every line in top { not line.trim().is_empty() }
   prove lines[top.size].trim().is_empty()
-  prove lines.find_where(line => line.trim().is_empty()) is some(end) and end == top.size
-  prove lines[..top.size] == top and lines[top.size..] == [[]] + music + below
 }

@@ -37,32 +37,11 @@ proof fn run_reads_back(sign: [u8], count: Int, rest: [u8]) {
   }
 }
 
-proof fn marks_are_apart(count: Int, up: [u8], down: [u8], rest: [u8], other: [u8]) {
-  require are_apart(up, other), are_apart(down, other), not rest.starts_with(other)
-  claim not (marks_for(count, up, down) + rest).starts_with(other)
-
-  if count > 0 {
-    run_starts_with_sign(up, count)
-    apart_from_longer(up, up.repeat(count - 1) + rest, other)
-  }
-
-  if count < 0 {
-    run_starts_with_sign(down, -count)
-    apart_from_longer(down, down.repeat(-count - 1) + rest, other)
-  }
-}
-
 proof fn marks_read_back(count: Int, up: [u8], down: [u8], rest: [u8]) {
   require are_apart(up, down), not rest.starts_with(up), not rest.starts_with(down)
   claim marks_meant(marks_for(count, up, down) + rest, up, down) == (count, rest)
 
-  if count >= 0 {
-    run_reads_back(up, count, rest)
-  } else {
-    run_reads_back(down, -count, rest)
-    run_starts_with_sign(down, -count)
-    apart_from_longer(down, down.repeat(-count - 1) + rest, up)
-  }
+  if count >= 0 { run_reads_back(up, count, rest) } else { run_reads_back(down, -count, rest) }
 }
 
 proof fn octave_reads_back(octave: Int, duration: [u8], style: Style) {
@@ -74,11 +53,7 @@ proof fn octave_reads_back(octave: Int, duration: [u8], style: Style) {
 
   if style.octaves is some(marks) {
     marks_read_back(octave, marks.up, marks.down, duration)
-    marks_are_apart(octave, marks.up, marks.down, duration, style.sharp)
-    marks_are_apart(octave, marks.up, marks.down, duration, style.flat)
   } else {
-    int_reads_back(octave + 4, 0)
-    prove text[0] is '0'..='9' | '-'
     prove text.skip(if text.starts_with("-") { 1 } else { 0 }, digits)
       == signed_decimal(octave + 4).size
   }
@@ -90,12 +65,6 @@ proof fn name_reads_back(name: Degree, rest: [u8], style: Style) {
   text = style.names[name].bytes + rest
   claim not text.starts_with(style.rest) and not text.starts_with(style.hold)
   claim style.names.find_where(sign => text.starts_with(sign)) is some(found) and found == name
-
-  apart_from_longer(style.names[name], rest, style.rest)
-  apart_from_longer(style.names[name], rest, style.hold)
-  prove every other in 0..name { not text.starts_with(style.names[other]) } by {
-    apart_from_longer(style.names[name], rest, style.names[other])
-  }
 }
 
 proof fn spelling_reads_back(spelling: Spelling, duration: [u8], style: Style, key: Key) {

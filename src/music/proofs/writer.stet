@@ -42,11 +42,9 @@ proof fn piece_reads_back(
     }
   } by {
     if with_start_of(start, note, done) is some(before) {
-      prove before.after_token(text, legend) == before.after_word(text, legend) by {
-        unfold before.after_token(text, legend)
-      }
+      prove before.after_token(text, legend) == before.after_word(text, legend)
 
-      prove if done > 0 { before.after_word(text, legend) == before.with_hold(length) }
+      // The start of a note and then a hold is the same as a longer start of that note.
       prove if done > 0 {
         before.with_hold(length) == with_start_of(start, note, done + length)
       }
@@ -60,8 +58,6 @@ proof fn bar_changes_nothing(tokens: [[u8]], bar: Bar, at: Size, legend: Legend)
     if start.after(tokens, legend) is some(end) and end.at == at {
       start.after(tokens + [bar.sign.bytes], legend) == some(end)
     }
-  } by {
-    if start.after(tokens, legend) is some(end) { unfold end.after_token(bar.sign, legend) }
   }
 }
 
@@ -70,13 +66,6 @@ proof fn one_more_note(start: Heard, notes: [PlayedNote], at: Int) {
   claim start.with_whole_phrase(notes[..at]) is some(before)
     and before.with_note(notes[at]) is some(end)
     and start.with_whole_phrase(notes[..at + 1]) == some(end)
-
-  prove notes[..at + 1].sum(note => note.length) <= notes.sum(note => note.length)
-}
-
-proof fn next_cycle_or_same(at: Int, length: Int, ticks: Int) {
-  require at >= 0, length > 0, ticks > 0, at % ticks + length <= ticks
-  claim (at + length) / ticks == at / ticks + Int((at + length) % ticks == 0)
 }
 
 proof fn piece_is_barred(tokens: [[u8]], text: [u8], at: Size, length: Length, legend: Legend) {
@@ -95,8 +84,6 @@ proof fn piece_is_barred(tokens: [[u8]], text: [u8], at: Size, length: Length, l
       }
     }
   }
-
-  next_cycle_or_same(at, length, legend.cycle.ticks())
 }
 
 proof fn bars_carry_on(start: Heard, first: [[u8]], second: [[u8]], legend: Legend) {
@@ -105,7 +92,6 @@ proof fn bars_carry_on(start: Heard, first: [[u8]], second: [[u8]], legend: Lege
     start.cycles_ended(first + second, legend) == between.cycles_ended(second, legend)
   }
 
-  heard.one_after_another(start, first, second, legend)
   if not second.is_empty() {
     bars_carry_on(start, first, second[..second.size - 1], legend)
   }
