@@ -74,6 +74,7 @@ Length: 16 beats
 - `|` ends a section of the cycle, and `||` ends the cycle. A copyist may leave them out.
 - In a part, `[2]` starts a phrase, `?` flags a note outside the scale, and `!` flags one that the
   instrument can't play. A moved phrase is already written where it's to be played.
+- A part's `Length` is that of all its music, so that a lost last line is noticed.
 
 ## Routes
 
@@ -106,28 +107,58 @@ phrases that are `newly_unplayable`, `still_unplayable` or `newly_moved`, and ea
 
 ## How sure it is
 
-**Proved**, for every input:
+**Proved about the music**, for every input:
+- An entry is stored as exactly the pitches and durations that its words mean, and each word that
+  names a pitch gives that pitch, once and in order. Its text is refused only if it has no meaning,
+  has an empty phrase or none, or passes a limit. What words mean, down to the direction of a
+  transposition, is stated apart from the code, in src/music/heard.stet, `word.meaning` and
+  `Key.meant`. The entry that a copyist fetches means the notes that it was written from.
 - Arranging a phrase for an instrument adds, drops and corrects no note, and keeps every duration.
   All of its notes move by the same number of octaves, which is the number that's marked.
 - A phrase is moved only if it can't be played where it is, and then by the fewest octaves that make
   all of it playable. It always is moved if some octave would do.
 - Arranging flags exactly the notes that are out of range, and exactly those outside the scale.
-- For a melody and an instrument, a phrase that fitted as entered is listed as newly moved or
-  newly unplayable exactly if it doesn't fit at the new home note. A phrase is listed as unplayable
-  exactly if no octave fits it.
+- For every melody, scale and style that a route can save, a part's text reads back to exactly the
+  arranged pitches, durations, octave shifts and flags. It's of the stored melody, at the session's
+  home note, in the named style and at the named instrument's transposition.
+- A part ends with a notice for each note that's too high, too low or outside the scale, made from
+  that note's phrase, time, pitch and fault. The places that are found for a copyist are exactly
+  those of the notes outside the scale. Putting either into words is only tested.
+- A home note's report tries every melody on every instrument. A phrase is listed as unplayable
+  exactly if no octave fits it, and as newly so if one did before. It's newly moved exactly if it
+  needs an octave shift that it didn't have, and fits again exactly if it has become playable as it
+  was entered. One that isn't listed can be played in the octave that it had.
+
+**Proved about the stored data**, for every route and for deleting an account:
+- Only its arranger changes a session, its definitions or its crew, though anyone else may leave,
+  and the arranger is never replaced. Only the arranger and copyists change its melodies.
+- A melody changes only as its next revision, and never along with the home note or a definition.
+- A melody's scale, and a player's instrument and style, exist when they're saved. A row belongs to
+  the session that it's kept under, and a deleted session leaves nothing behind.
 - A stored session's rows are opened only for its crew, or by the rules that check a change.
 
-**Checked on every call:** a part's text is read back before it's sent, and isn't sent unless it
-gives exactly the arranged pitches, durations, octave shifts and flags. Every change to the stored
-data is checked too: for the caller's role, and that a melody changes only as its next revision, and
-never along with the home note or a definition.
+It's also proved that the access check gives everyone outside a crew the same 404, whatever is
+stored, and that the route for corrections saves one only if it names the revision that it replaces.
+
+**Where the proofs stop:** they're about calls that return, so they don't rule out an overflow or a
+request that runs out of time or memory. They take the server library's word for signing in and for
+storing rows, and say nothing of rows that were saved in some other way.
+
+**Checked on every call:** the quotas, and that a definition in use isn't deleted. Two things are
+checked as well as proved: a part is read back before it's sent, and every change has to pass the
+first three rules on stored data above.
 
 **Only tested:**
-- That this reading back always succeeds, and that signs mean what a musician takes them to, such as
-  the direction of a transposition, since the writer and the reader share that.
-- Reading a copyist's entry, and the flags that a copyist is shown.
-- The layout by cycles, and the notices under a part.
-- That routes give the proved code the right melody, instrument and home note, that a report covers
-  every melody and instrument, and the rest of what it lists.
-- Which role may read what, simultaneous edits, and surviving crashes and disk faults.
+- That a part is made without an overflow, in generated styles, scales and cycles, and for the
+  highest, lowest, shortest and longest notes.
+- The pitches of the sixteen notes, where single bar lines fall, which name a pitch is spelled with,
+  and that Western names are entered at concert pitch, against the copyist's home note.
+- That a part which has lost or repeated a line of music is refused. Damage that leaves every
+  duration as it was, such as a lost octave mark, can go unnoticed.
+- That routes pass on the right caller, chair and home note, and send what the proved code returns.
+- That no reply to an outsider depends on what a session holds, or on whether it exists. That's tried
+  on each of today's routes, and says nothing of how long a reply takes.
+- Which role may read what, and that each route works for the roles that may use it.
+- That a correction is refused once its scale or style has changed, simultaneous edits, and
+  surviving crashes and disk faults.
 - The largest session that the limits allow, in test/largest.py.
