@@ -11,6 +11,8 @@
 - **Does a scale have different notes going up and coming down?** Here it's one set of notes, so a
   note is never flagged for the direction that it's approached from. Ornaments aren't written.
 - **Does everyone play every melody?** Here every player can fetch a part for each one.
+- **Should deleting a melody need its version, as correcting one does?** Here it doesn't, so a
+  copyist can delete a melody whose latest correction they haven't seen.
 
 ## Rules that must always hold
 
