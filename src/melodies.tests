@@ -102,6 +102,19 @@ test "a correction is refused if its signs have changed their meaning" {
   })
 }
 
+test "naming another scale in a fetched entry doesn't turn a flagged note into another" {
+  with_server(() => {
+    ann = sign_up("ann")
+    session = furnished_session(ann)
+    _ = ok(ann.put("{session}/scales/sivaranjani", `{"notes":"S R2 G2 P D2"}`))
+    melody = enter(ann, session, "Opening", ["S R Gb"])
+    fetched = ann.get("{melody}?style=sargam").body
+    corrected = ann.put(melody, fetched.replace("mohanam", "sivaranjani"))
+    expect ann.get("{melody}?style=letters").json_at("entry.phrases") == `["C4 D4 Eb4?"]`
+    expect corrected.text_at("error") == "stale"
+  })
+}
+
 test "when two copyists correct a melody at once, the later one is told" {
   with_server(() => {
     ann = sign_up("ann")
