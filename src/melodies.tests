@@ -115,6 +115,67 @@ test "naming another scale in a fetched entry doesn't turn a flagged note into a
   })
 }
 
+// What can happen between fetching an entry and sending it back, short of editing its music.
+type Meanwhile =
+  | nothing
+  | redefine_scale
+  | redefine_style
+  | move_home
+  | name_other_scale
+  | name_other_style
+  | rename
+
+test "a correction that leaves the music's text alone changes no note" (
+  swaras: (List<scale.Swara>, List<scale.Swara>),
+) {
+  (first, second) = (samples.scale_of(swaras.0), samples.scale_of(swaras.1))
+  (first_form, second_form) = (json.encode(ScaleForm.of(first)), json.encode(ScaleForm.of(second)))
+  with_server(() => {
+    ann = sign_up("ann")
+    session = furnished_session(ann)
+    _ = ok(ann.put("{session}/scales/other", second_form))
+    _ = ok(ann.put("{session}/styles/other", upside_down_sargam))
+    _ = ok(ann.put("{session}/instruments/organ", `{"lowest":"C-1","highest":"G9"}`))
+    for style in ["sargam", "letters"] {
+      for event in Meanwhile.all {
+        _ = ok(ann.put("{session}/scales/mohanam", first_form))
+        _ = ok(ann.put("{session}/styles/sargam", sargam))
+        melody = enter(ann, session, "Opening", ["S Rb R R# Gb G G# M M# P Db D D# Nb N N# S'/"])
+        entered = music_of(ann, session, melody)
+
+        var body = ann.get("{melody}?style={style}").body
+        match event {
+          :nothing => {}
+          :redefine_scale => _ = ok(ann.put("{session}/scales/mohanam", second_form))
+          :redefine_style => _ = ok(ann.put("{session}/styles/sargam", upside_down_sargam))
+          :move_home => _ = ok(ann.put("{session}/home", `{"home":"F3"}`))
+          :name_other_scale => body = body.replace("mohanam", "other")
+          :name_other_style => body = body.replace(style, "other")
+          :rename => body = body.replace("Opening", "Finale")
+        }
+
+        status = ann.put(melody, body).status()
+        expect (event, music_of(ann, session, melody)) == (event, entered)
+        expect status == 200 or (status == 409 and event is not :nothing | :move_home | :rename)
+        _ = ok(ann.delete(melody))
+      }
+    }
+  })
+}
+
+const upside_down_sargam = sargam.replace(`"sharp":"#","flat":"b"`, `"sharp":"b","flat":"#"`)
+
+// The pitch and the length of each note in a one-phrase melody, after setting the home note to C4.
+fn music_of(arranger: scenarios.TestClient, session: Str, melody: Str) -> Text {
+  _ = ok(arranger.put("{session}/home", `{"home":"C4"}`))
+  reading = arranger.post("/readings", arranger.get("{melody}/parts/organ/letters").body, :text)
+  List
+    .filled_by(reading.int_at("phrases.0.notes.size"), at => {
+      "{reading.text_at("phrases.0.notes.{at}.sounds")}:{reading.text_at("phrases.0.notes.{at}.beats")}"
+    })
+    .join(" ")
+}
+
 test "when two copyists correct a melody at once, the later one is told" {
   with_server(() => {
     ann = sign_up("ann")
