@@ -41,7 +41,8 @@
 - Signs are matched byte for byte, so a letter with a built-in dot isn't a letter and a combining dot.
 - A duration is a whole number of 10,080ths of a beat. Any other is refused, and never rounded.
 - Two melodies in a session can't have the same title, ignoring case and outer spaces.
-- A correction is refused if the melody, its scale or the style has changed since it was fetched.
+- A correction is refused if the melody has changed since it was fetched, or if the scale or the style
+  that it names isn't defined as the one that it was fetched in was.
 - A scale, a style or an instrument can't be deleted while a melody or a player uses it.
 - A part reads back by its own top lines, whatever has changed in the session since. It's refused
   if its music isn't the `Length` that they give. One with no such line is read without that check.

@@ -94,7 +94,7 @@ has an `error` code and a `message`.
 | `PUT`, `DELETE /crew/:name` | arranger | Sets an account's `role` (`copyist` or `player`) and what it `plays`. Anyone may remove themselves |
 | `PUT`, `DELETE /scales/:name`, `/styles/:name`, `/instruments/:name` | arranger | Defines or deletes one |
 | `POST /melodies` | copyist | Enters a melody, and lists its notes outside the scale. Western names need `home` too |
-| `GET /melodies/:id?style=NAME` | copyist | Returns its `entry` in that style, with a `version` |
+| `GET /melodies/:id?style=NAME` | copyist | Returns its `entry` in that style, with a `version`. Add `&scale=NAME` to have it spelled for another scale, which sending it back moves it to |
 | `PUT /melodies/:id` | copyist | Corrects it. Send back what `GET` returned, edited |
 | `DELETE /melodies/:id` | copyist | Deletes it |
 | `GET /melodies/:id/part` | crew | The caller's own part |
@@ -159,6 +159,6 @@ first three rules on stored data above.
 - That no reply to an outsider depends on what a session holds, or on whether it exists. That's tried
   on each of today's routes, and says nothing of how long a reply takes.
 - Which role may read what, and that each route works for the roles that may use it.
-- That a correction is refused once its scale or style has changed, simultaneous edits, and
-  surviving crashes and disk faults.
+- That a correction is refused unless its scale and style are as they were fetched, simultaneous
+  edits, and surviving crashes and disk faults.
 - The largest session that the limits allow, in test/largest.py.

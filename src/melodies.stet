@@ -70,28 +70,30 @@ fn create(caller: SignedIn<Text>, request: Request, session: Str, form: EntryFor
 // A copyist fetches this, edits the entry, and sends it back.
 data Correction is Json { version: Text, entry: EntryForm }
 
-data InStyle is http.Query { style: Name }
+// Naming a scale is how a copyist moves a melody to it, with its pitches as they are.
+data Wanted is http.Query { style: Name, scale: Name? }
 
 fn show(
   caller: SignedIn<Text>,
   request: Request,
   session: Str,
   melody: Str,
-  wanted: InStyle,
+  wanted: Wanted,
 ) -> Correction {
   database.read(request, state => {
     viewer = access.viewer_for(state, caller, session, :transcribe)
     found = viewer.melody(state, melody)
+    scale_name = wanted.scale else found.scale
     entry = Entry {
       style: viewer.defined(state.styles, wanted.style, field: "style"),
-      scale: viewer.scale_of(state, found),
+      scale: viewer.defined(state.scales, scale_name, field: "scale"),
       home: viewer.session(state).home,
       cycle: found.cycle,
     }
 
     form = EntryForm {
       title: found.title,
-      scale: found.scale,
+      scale: scale_name,
       style: wanted.style,
       cycle: found.cycle.text(),
       home: pitch.name(entry.home),
@@ -102,8 +104,8 @@ fn show(
   })
 }
 
-// This covers the scale and the style too. If either were redefined while a copyist had the text,
-// then sending it back would change notes that they never touched.
+// This covers the scale and the style that the text is in. If it were read in any others than it
+// was written in, then sending it back would change notes that the copyist never touched.
 fn version_of(melody: Melody, its_scale: Scale, style: Style) -> Text {
   meanings = json.encode(ScaleForm.of(its_scale)) + json.encode(StyleForm.of(style))
   "{melody.revision}-{codec.hex(sha256.sha256(meanings)[..8])}"
@@ -131,9 +133,10 @@ fn save_correction(edit state: State, viewer: Viewer, id: Str, sent: Correction)
 
   found = viewer.melody(state, id)
   style = viewer.defined(state.styles, sent.entry.style, field: "style")
-  if sent.version != version_of(found, viewer.scale_of(state, found), style) {
+  scale = viewer.defined(state.scales, sent.entry.scale, field: "scale")
+  if sent.version != version_of(found, scale, style) {
     fail error.conflict(
-      "The melody, its scale or the style has changed. Fetch it again.",
+      "The melody, scale or style has changed. Fetch it again, in the scale and style that you want.",
       code: "stale",
     )
   }

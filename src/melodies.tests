@@ -115,6 +115,21 @@ test "naming another scale in a fetched entry doesn't turn a flagged note into a
   })
 }
 
+test "a melody is moved to another scale by fetching it in that scale" {
+  with_server(() => {
+    ann = sign_up("ann")
+    session = furnished_session(ann)
+    _ = ok(ann.put("{session}/scales/sivaranjani", `{"notes":"S R2 G2 P D2"}`))
+    melody = enter(ann, session, "Opening", ["S Gb G"])
+    expect ann.get("{melody}?style=sargam&scale=nowhere").text_at("field") == "scale"
+
+    fetched = ann.get("{melody}?style=sargam&scale=sivaranjani")
+    expect fetched.json_at("entry.phrases") == `["S G G#?"]`
+    expect ann.put(melody, fetched.body).text_at("scale") == "sivaranjani"
+    expect ann.get("{melody}?style=letters").json_at("entry.phrases") == `["C4 Eb4 E4?"]`
+  })
+}
+
 // What can happen between fetching an entry and sending it back, short of editing its music.
 type Meanwhile =
   | nothing
@@ -123,6 +138,7 @@ type Meanwhile =
   | move_home
   | name_other_scale
   | name_other_style
+  | fetch_in_other_scale
   | rename
 
 test "a correction that leaves the music's text alone changes no note" (
@@ -151,12 +167,14 @@ test "a correction that leaves the music's text alone changes no note" (
           :move_home => _ = ok(ann.put("{session}/home", `{"home":"F3"}`))
           :name_other_scale => body = body.replace("mohanam", "other")
           :name_other_style => body = body.replace(style, "other")
+          :fetch_in_other_scale => body = ann.get("{melody}?style={style}&scale=other").body
           :rename => body = body.replace("Opening", "Finale")
         }
 
         status = ann.put(melody, body).status()
         expect (event, music_of(ann, session, melody)) == (event, entered)
-        expect status == 200 or (status == 409 and event is not :nothing | :move_home | :rename)
+        must_work = event is :nothing | :move_home | :fetch_in_other_scale | :rename
+        expect status == 200 or (status == 409 and not must_work)
         _ = ok(ann.delete(melody))
       }
     }
