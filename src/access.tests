@@ -111,6 +111,18 @@ fn replies_to(clients: [TestClient], requests: [Probe], session: Str) -> List<Te
   })
 }
 
+test "a dismissed copyist who repeats an entry isn't shown the melody again" {
+  with_server(() => {
+    ann = sign_up("ann")
+    session = furnished_session(ann)
+    cy = hire(ann, session, "cy", `{"role":"copyist"}`).with_header("idempotency-key", "take-1")
+    body = entry_body("Opening", ["S M"])
+    _ = ok(cy.post("{session}/melodies", body))
+    _ = ok(ann.delete("{session}/crew/cy"))
+    expect cy.post("{session}/melodies", body).status() == 404
+  })
+}
+
 test "a definition can be deleted while another session uses one of the same name" {
   with_server(() => {
     (ann, bo) = (sign_up("ann"), sign_up("bo"))
