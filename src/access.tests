@@ -123,6 +123,44 @@ test "a dismissed copyist who repeats an entry isn't shown the melody again" {
   })
 }
 
+type Loss = demoted | dismissed | session_deleted
+
+test "a repeated write shows its first reply only to someone who may still make that write" {
+  loss = each(Loss.all)
+  with_server(() => {
+    (ann, _) = (sign_up("ann"), sign_up("joe"))
+    session = furnished_session(ann)
+    cy = hire(ann, session, "cy", `{"role":"copyist"}`)
+    melody = enter(ann, session, "Opening", ["S R"])
+
+    // Only an arranger's writes go further than a copyist's, and an arranger can't be dismissed.
+    caller = if loss is :session_deleted { ann } else { cy }
+    writes = probes(melody, ann.get("{melody}?style=sargam").body).filter(request => {
+      request.method != "GET"
+        and request.path != ""
+        and (loss is :session_deleted or request.least is :copyist)
+    })
+
+    keyed = List.filled_by(writes.size, at => caller.with_header("idempotency-key", "write-{at}"))
+    first = List.filled_by(writes.size, at => ok(writes[at].send(keyed[at], session)))
+    for at, request in writes {
+      expect ok(request.send(keyed[at], session)).body == first[at].body
+    }
+
+    _ = ok(match loss {
+      :demoted => ann.put("{session}/crew/cy", singer)
+      :dismissed => ann.delete("{session}/crew/cy")
+      :session_deleted => ann.delete(session)
+    })
+
+    // A reply with no body has nothing to show.
+    for at, request in writes {
+      if first[at].body.is_empty() { continue }
+      expect seen(request.send(keyed[at], session)) == seen(request.send(caller, session))
+    }
+  })
+}
+
 test "a definition can be deleted while another session uses one of the same name" {
   with_server(() => {
     (ann, bo) = (sign_up("ann"), sign_up("bo"))
