@@ -48,6 +48,8 @@
   if its music isn't the `Length` that they give. One with no such line is read without that check.
 - Anyone may sign up, and an arranger may add any account to a crew without asking. An account whose
   name is an email address can't be added, since nothing confirms the address.
+- A write that's repeated with its `idempotency-key` gets its first reply. If that showed anything of
+  the session, a caller who has since lost the role for it is refused instead.
 - A session's arranger can't leave or be replaced. Deleting their account deletes their sessions.
 - An arranger has at most 50 sessions. A session has at most 200 people, and 100 each of scales,
   styles, instruments and melodies.

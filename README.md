@@ -157,7 +157,8 @@ first three rules on stored data above.
   duration as it was, such as a lost octave mark, can go unnoticed.
 - That routes pass on the right caller, chair and home note, and send what the proved code returns.
 - That no reply to an outsider depends on what a session holds, or on whether it exists. That's tried
-  on each of today's routes, and says nothing of how long a reply takes.
+  on each of today's routes, and on repeats of earlier writes. It says nothing of how long a reply
+  takes.
 - Which role may read what, and that each route works for the roles that may use it.
 - That a correction is refused unless its scale and style are as they were fetched, simultaneous
   edits, and surviving crashes and disk faults.

@@ -5,7 +5,7 @@ import server/http
 import server/private_rows { Private, Reader }
 import server/saved_state { Tx }
 import ./music/scale { Scale }
-import ./state { Key, Melody, Role, Rows, Seat, Session, State }
+import ./state { database, Key, Melody, Role, Rows, Seat, Session, State }
 
 pub type Action = look | transcribe | arrange
 
@@ -44,6 +44,12 @@ pub fn writer_for(state: State, tx: Tx, session: Str, action: Action) -> Viewer 
   }
 
   admit(state, tx.user_id, session, action)
+}
+
+// A request that repeats an idempotency key is sent the first reply, and its change isn't run. So a
+// write whose reply shows anything of the session calls this before its change, too.
+pub fn permit_repeat(caller: http.SignedIn<Text>, session: Str, action: Action) {
+  _ = viewer_for(database.state(), caller, session, action)
 }
 
 fn admit(state: State, member_id: Str, session: Str, action: Action) -> Viewer {

@@ -41,6 +41,7 @@ fn put(
   name: WithSlashes,
   new: NewSeat,
 ) -> Response {
+  access.permit_repeat(caller, session, :arrange)
   database.write(request, caller, (state, tx) => {
     viewer = access.writer_for(state, tx, session, :arrange)
     member = account_named(tx.members, name.text)

@@ -67,6 +67,7 @@ data NewHome is Json { home: PitchName }
 
 // The report is made in the same change, so it covers a melody that was entered a moment before.
 fn change(caller: SignedIn<Text>, request: Request, session: Str, new: NewHome) -> Response {
+  access.permit_repeat(caller, session, :arrange)
   database.write(request, caller, (state, tx) => {
     viewer = access.writer_for(state, tx, session, :arrange)
     (current, home) = (viewer.session(state), pitch.named(new.home))

@@ -59,6 +59,7 @@ fn view(id: Str, melody: Melody, its_scale: Scale) -> MelodyView {
 }
 
 fn create(caller: SignedIn<Text>, request: Request, session: Str, form: EntryForm) -> Response {
+  access.permit_repeat(caller, session, :transcribe)
   database.write(request, caller, (state, tx) => {
     viewer = access.writer_for(state, tx, session, :transcribe)
     id = tx.new_id()
@@ -118,6 +119,7 @@ fn correct(
   melody: Str,
   sent: Correction,
 ) -> Response {
+  access.permit_repeat(caller, session, :transcribe)
   database.write(request, caller, (state, tx) => {
     viewer = access.writer_for(state, tx, session, :transcribe)
     http.json_of(200, save_correction(edit state, viewer, melody, sent))
