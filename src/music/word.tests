@@ -37,6 +37,13 @@ test "Western names are spelled as the key's own scale is" {
   expect written(solfege(), key_of(solfege(), major, "G3"), [0, 5, 23]) == "sol, do fa#'"
 }
 
+test "a home note of B or F isn't written as C flat or E sharp" {
+  kalyani_on_clarinet = key_of(letters(), "S R2 G3 M2 P D2 N3", "A3", -2)
+  expect written(letters(), kalyani_on_clarinet, [0, 2, 4, 6, 7]) == "B3 C#4 D#4 E#4 F#4"
+  expect written(letters(), key_of(letters(), kanakangi, "F4"), [0, 1, 2, 5, 7])
+    == "F4 Gb4 G4 Bb4 C5"
+}
+
 test "a B-flat clarinet reads a tone above what sounds, and a double bass an octave above" {
   expect written(letters(), key_of(letters(), major, "C4", -2), [0, 4, 7]) == "D4 F#4 A4"
   expect written(letters(), key_of(letters(), major, "E1", -12), [0]) == "E2"
