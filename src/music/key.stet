@@ -52,6 +52,15 @@ pub fn Key.spell(self, sounding: Int) -> Spelling {
   claim @meant(result.name, result.sharps, result.octave) == sounding
   claim if is_in_reach(sounding) { -100 <= result.octave <= 100 }
 
+  // A home note that's written on a white key is never disguised, as Cb or E#, in any octave.
+  claim every name in 0..7 {
+    if @kind is :western
+        and (sounding - @home) % 12 == 0
+        and (sounding - @transposition - white_key(name)) % 12 == 0 {
+      result.name == name and result.sharps == 0
+    }
+  }
+
   name = @name_for(sounding)
   gap = sounding - @sounding(Spelling { name, sharps: 0, octave: 0 })
   sharps = within_half_octave(gap)
