@@ -32,8 +32,9 @@
 - A plain syllable is the scale's first form of that degree. For a degree that the scale leaves out,
   it's the major scale's. Any other pitch takes a sharp or a flat.
 - Syllables are the same on a transposing instrument. The part says which written note is home.
-- Western names are entered at concert pitch, and are spelled by the scale's degrees, in the key with
-  the fewest sharps and flats. A sharp or a flat applies only to its own word.
+- Western names are entered at concert pitch, and are spelled by the scale's degrees. A written home
+  note on a white key keeps its letter, and one on a black key takes whichever gives the scale fewer
+  sharps and flats. A sharp or a flat applies only to its own word.
 - Phrases follow each other from the first beat of the cycle, so a late start is entered as a rest. A
   phrase can't start with a hold, and the last cycle isn't padded.
 - An entry with a bar line where the cycle has none is refused. `|` may end a cycle too.

@@ -124,6 +124,7 @@ phrases that are `newly_unplayable`, `still_unplayable` or `newly_moved`, and ea
 - A part ends with a notice for each note that's too high, too low or outside the scale, made from
   that note's phrase, time, pitch and fault. The places that are found for a copyist are exactly
   those of the notes outside the scale. Putting either into words is only tested.
+- In Western names, a home note that's written on a white key has that key's own letter.
 - A home note's report tries every melody on every instrument. A phrase is listed as unplayable
   exactly if no octave fits it, and as newly so if one did before. It's newly moved exactly if it
   needs an octave shift that it didn't have, and fits again exactly if it has become playable as it
@@ -151,8 +152,8 @@ first three rules on stored data above.
 **Only tested:**
 - That a part is made without an overflow, in generated styles, scales and cycles, and for the
   highest, lowest, shortest and longest notes.
-- The pitches of the sixteen notes, where single bar lines fall, which name a pitch is spelled with,
-  and that Western names are entered at concert pitch, against the copyist's home note.
+- The pitches of the sixteen notes, where single bar lines fall, which name any other pitch is
+  spelled with, and that Western names are entered at concert pitch, against the copyist's home note.
 - That a part which has lost or repeated a line of music is refused. Damage that leaves every
   duration as it was, such as a lost octave mark, can go unnoticed.
 - That routes pass on the right caller, chair and home note, and send what the proved code returns.

@@ -47,6 +47,13 @@ pub fn Key.sounding(self, spelling: Spelling) -> Int {
 // Octave numbers only go so far. No home note, offset and octave shift together come near this.
 pub spec fn is_in_reach(sounding: Int) -> Bool { -1_000 <= sounding <= 1_000 }
 
+// Whether it's the home note, in any octave, and is written in Western names on that white key.
+spec fn Key.is_white_home(self, sounding: Int, name: Int) -> Bool {
+  @kind is :western
+    and (sounding - @home) % 12 == 0
+    and (sounding - @transposition - white_key(name)) % 12 == 0
+}
+
 pub fn Key.spell(self, sounding: Int) -> Spelling {
   claim @sounding(result) == sounding
   claim @meant(result.name, result.sharps, result.octave) == sounding
@@ -54,11 +61,7 @@ pub fn Key.spell(self, sounding: Int) -> Spelling {
 
   // A home note that's written on a white key is never disguised, as Cb or E#, in any octave.
   claim every name in 0..7 {
-    if @kind is :western
-        and (sounding - @home) % 12 == 0
-        and (sounding - @transposition - white_key(name)) % 12 == 0 {
-      result.name == name and result.sharps == 0
-    }
+    if @is_white_home(sounding, name) { result.name == name and result.sharps == 0 }
   }
 
   name = @name_for(sounding)
@@ -71,6 +74,10 @@ fn within_half_octave(semitones: Int) -> Int { (semitones + 6).floor_mod(12) - 6
 
 // This choice only decides how easy a part is to read. Any name would give the right pitch.
 fn Key.name_for(self, sounding: Int) -> Degree {
+  claim every name in 0..7 {
+    if @is_white_home(sounding, name) { result == name }
+  }
+
   degree = @scale.degree_of(sounding - @home)
   if @kind is :syllables { return degree }
 
@@ -87,11 +94,19 @@ fn accidentals(letter: Degree, written: Int) -> Int {
   within_half_octave(written - major_scale[letter]).abs()
 }
 
-// The letter for the written home note that gives the scale the fewest sharps and flats.
+// The written home note's letter. On a black key, it's whichever gives the scale fewer sharps and
+// flats.
 fn Key.home_letter(self) -> Degree {
   claim never panics
+  claim every name in 0..7 {
+    if (@home - @transposition - white_key(name)) % 12 == 0 { result == name }
+  }
 
   written_home = @home - @transposition
+  if all_letters.first_where(letter => accidentals(letter, written_home) == 0) is some(white) {
+    return white
+  }
+
   best = all_letters.filter(letter => accidentals(letter, written_home) <= 1).min_by(letter => {
     @scale.swaras.sum(swara => {
       accidentals((letter + swara.degree) % 7, written_home + swara.semitones)

@@ -89,6 +89,8 @@ pub fn Scale.natural(self, degree: Degree) -> Int {
 const usual_degrees: [Degree; 12] = [0, 1, 1, 2, 2, 3, 3, 4, 5, 5, 6, 6]
 
 pub fn Scale.degree_of(self, offset: Int) -> Degree {
+  claim if offset % 12 == 0 { result == 0 }
+
   semitones = offset.floor_mod(12)
   @swaras.first_where(swara => swara.semitones == semitones)?.degree else usual_degrees[semitones]
 }
