@@ -3,6 +3,7 @@ import json { Json }
 import server/http { Request, Response, SignedIn }
 import server/verbs { Verbs }
 import ./access { Viewer }
+import ./music/instrument { Instrument }
 import ./music/pitch { Pitch, PitchName }
 import ./music/refit { Refit }
 import ./state { database, Melody, Session, State }
@@ -24,6 +25,11 @@ fn report(state: State, viewer: Viewer, from: Pitch, to: Pitch) -> Report {
     }
   }
 
+  // Nothing else is listed.
+  claim every listed in result.melodies {
+    listed.is_true(viewer.all(state.melodies), viewer.all(state.instruments), from, to)
+  }
+
   (stored, defined) = (viewer.all(state.melodies), viewer.all(state.instruments))
   var melodies = List<MelodyReport>()
   for id, melody in stored {
@@ -32,6 +38,8 @@ fn report(state: State, viewer: Viewer, from: Pitch, to: Pitch) -> Report {
         _rest.has(done) or found.is_empty() or is_listed(melodies, done, earlier, found)
       }
     }
+
+    invariant every listed in melodies { listed.is_true(stored, defined, from, to) }
 
     instruments = refit.compare_all(melody.phrases, defined, from, to)
     if not instruments.is_empty() {
@@ -51,6 +59,17 @@ spec fn is_listed(
   any listed in reports {
     listed.id == id and listed.title == melody.title and identical(listed.instruments, found)
   }
+}
+
+spec fn MelodyReport.is_true(
+  self,
+  melodies: Map<Text, Melody>,
+  instruments: Map<Text, Instrument>,
+  from: Pitch,
+  to: Pitch,
+) -> Bool {
+  melodies.get(@id) is some(melody)
+    and identical(@instruments, refit.compare_all(melody.phrases, instruments, from, to))
 }
 
 data Trial is http.Query { home: PitchName? }

@@ -147,10 +147,13 @@ fn save_correction(edit state: State, viewer: Viewer, id: Str, sent: Correction)
 }
 
 fn save(edit state: State, viewer: Viewer, id: Str, form: EntryForm, revision: Int) -> MelodyView {
-  // What's stored is what the copyist's text was read as.
+  // What's stored is what the copyist's text was read as, in the scale and the cycle that they
+  // named.
   claim if succeeds {
     viewer.find(state.melodies, id) is some(stored)
       and stored.phrases == entry_for(old state, viewer, form).read(form.phrases)
+      and stored.scale == form.scale
+      and stored.cycle == cycle.of(form.cycle)
   }
 
   claim if succeeds {

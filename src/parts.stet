@@ -44,12 +44,17 @@ fn any_part(
 
 fn part_text(state: State, viewer: Viewer, melody_id: Str, instrument: Str, style: Str) -> Text {
   // The text reads back to the stored melody, at the session's home note, on the named instrument.
+  // Sounding pitches don't depend on the transposition or the cycle, so those are claimed too.
   claim if succeeds {
     viewer.find(state.melodies, melody_id) is some(stored)
       and viewer.find(state.scales, stored.scale) is some(scale)
       and viewer.find(state.instruments, instrument) is some(played)
       and try_read(result) is some(found)
       and viewer.find(state.styles, style) == some(found.legend.style)
+      and found.legend.key.transposition == played.transposition
+      and found.legend.key.home == viewer.session(state).home
+      and found.legend.key.scale == scale
+      and found.legend.cycle == stored.cycle
       and found.phrases.size == stored.phrases.size
       and every at in 0..stored.phrases.size {
         found.phrases[at] == arrange(stored.phrases[at], viewer.session(state).home, scale, played)
