@@ -13,6 +13,18 @@
 - **Does everyone play every melody?** Here every player can fetch a part for each one.
 - **Should deleting a melody need its version, as correcting one does?** Here it doesn't, so a
   copyist can delete a melody whose latest correction they haven't seen.
+- **Who may sign up, and be added to a crew?** Here anyone may sign up, and be added without being
+  asked. One account at its limits holds about 230 MB of the server's memory, so enough strangers
+  could fill it and stop everyone's writes. The alternative is invitations.
+- **Should an email address be refused as a name?** Here it can sign up, but an arranger who tries to
+  add it is told that no account has that name.
+- **Should `Ṡ` be read as an `S` and a combining dot?** Here signs are matched byte for byte. So in a
+  style with dots for octaves, an entry or a part is refused once an editor has joined the two, and
+  a style may have two words that look the same.
+- **Should reading a part back notice a changed note?** Here it checks only the bars and the length,
+  and repeats the flags as they're printed. A part that has lost an octave mark, or both its `Length`
+  and its last line, reads as other music. A checksum would notice, but would refuse a part that
+  someone had corrected by hand.
 
 ## Rules that must always hold
 
@@ -42,8 +54,8 @@
 - Signs are matched byte for byte, so a letter with a built-in dot isn't a letter and a combining dot.
 - A duration is a whole number of 10,080ths of a beat. Any other is refused, and never rounded.
 - Two melodies in a session can't have the same title, ignoring case and outer spaces.
-- A correction is refused if the melody has changed since it was fetched, or if the scale or the style
-  that it names isn't defined as the one that it was fetched in was.
+- A correction is refused if the melody has changed since it was fetched, or if the scale or style that
+  it names differs from what it was fetched in. Editing its `home` moves a Western entry's notes.
 - A scale, a style or an instrument can't be deleted while a melody or a player uses it.
 - A part reads back by its own top lines, whatever has changed in the session since. It's refused
   if its music isn't the `Length` that they give. One with no such line is read without that check.

@@ -67,7 +67,8 @@ Length: 16 beats
   the sounding pitch minus the written one, in semitones.
 - A **style** has seven names, in any script. `syllables` count from the home note and follow the
   scale, and `western` names count from C. Octave marks repeat. A Western style without them numbers
-  its octaves. A style in which two words could look the same is refused.
+  its octaves. A style in which two words could have the same characters is refused. Signs that only
+  look alike, such as a Latin and a Greek P, aren't noticed.
 - A **word** is a name, any sharps or flats, an octave and a duration mark, in that order. It lasts
   one beat if it has no mark, and any duration can be written in beats, as in `S(1/3)`. A rest or a
   hold takes a duration too, and a hold lengthens what's before it.
@@ -119,8 +120,9 @@ phrases that are `newly_unplayable`, `still_unplayable` or `newly_moved`, and ea
   all of it playable. It always is moved if some octave would do.
 - Arranging flags exactly the notes that are out of range, and exactly those outside the scale.
 - For every melody, scale and style that a route can save, a part's text reads back to exactly the
-  arranged pitches, durations, octave shifts and flags. It's of the stored melody, at the session's
-  home note, in the named style and at the named instrument's transposition.
+  arranged pitches, durations, octave shifts and flags. It's of the stored melody, in its
+  scale and cycle, at the session's home note, in the named style and at the named instrument's
+  transposition.
 - A part ends with a notice for each note that's too high, too low or outside the scale, made from
   that note's phrase, time, pitch and fault. The places that are found for a copyist are exactly
   those of the notes outside the scale. Putting either into words is only tested.
@@ -139,7 +141,7 @@ phrases that are `newly_unplayable`, `still_unplayable` or `newly_moved`, and ea
 - A stored session's rows are opened only for its crew, or by the rules that check a change.
 
 It's also proved that the access check gives everyone outside a crew the same 404, whatever is
-stored, and that the route for corrections saves one only if it names the revision that it replaces.
+stored, and that a correction is saved only if it names the revision that it replaces.
 
 **Where the proofs stop:** they're about calls that return, so they don't rule out an overflow or a
 request that runs out of time or memory. They take the server library's word for signing in and for
@@ -156,7 +158,8 @@ first three rules on stored data above.
   spelled with, and that Western names are entered at concert pitch, against the copyist's home note.
 - That a part which has lost or repeated a line of music is refused. Damage that leaves every
   duration as it was, such as a lost octave mark, can go unnoticed.
-- That routes pass on the right caller, chair and home note, and send what the proved code returns.
+- That routes call the proved code, with the right caller, instrument, style and home note, and send
+  what it returns.
 - That no reply to an outsider depends on what a session holds, or on whether it exists. That's tried
   on each of today's routes, and on repeats of earlier writes. It says nothing of how long a reply
   takes.
