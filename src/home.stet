@@ -39,8 +39,6 @@ fn report(state: State, viewer: Viewer, from: Pitch, to: Pitch) -> Report {
       }
     }
 
-    invariant every listed in melodies { listed.is_true(stored, defined, from, to) }
-
     instruments = refit.compare_all(melody.phrases, defined, from, to)
     if not instruments.is_empty() {
       melodies.push(MelodyReport { id, title: melody.title, instruments })

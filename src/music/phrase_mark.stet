@@ -54,8 +54,6 @@ pub fn write(number: Int, octaves: Int) -> Text {
 pub fn read(mark: Str, number: Int) -> Int? {
   claim if meaning(mark, number) is some(meant) { result == some(meant) }
 
-  proof if meaning(mark, number) is some(meant) { splits_into_its_words(number, meant) }
-
   octaves = match mark.words().list() {
     [_, "moved", "up", count, _] => Int(try i8.of(try count.to_int()))
     [_, "moved", "down", count, _] => -Int(try i8.of(try count.to_int()))

@@ -101,6 +101,8 @@ pub fn read(text: Str) -> Sheet fails BadSheet | Misread {
   prove legend_end == heading_size(lines)
 
   found = legend.read(lines[..legend_end]) else fail BadSheet.legend
+
+  // The top lines give the sheet's own legend, and the lines below them mean its phrases.
   prove every sheet: Sheet {
     if sheet.can_be_written() and sheet.is_shown_by(text) {
       found == sheet.legend

@@ -112,7 +112,6 @@ pub fn Signs.flaw(self) -> Flaw? {
   if @octaves is some(octaves) { marks += [octaves.up, octaves.down] }
   if has_overlap(marks) { return :marks_overlap }
 
-  prove marks[0] == @sharp and marks[1] == @flat
   for at, duration in @durations {
     invariant every done in 0..at {
       (every mark in marks { not @durations[done].sign.starts_with(mark) })

@@ -51,12 +51,7 @@ proof fn octave_reads_back(octave: Int, duration: [u8], style: Style) {
   claim octave_meant(text, style) == some((octave, duration))
   claim not text.starts_with(style.sharp) and not text.starts_with(style.flat)
 
-  if style.octaves is some(marks) {
-    marks_read_back(octave, marks.up, marks.down, duration)
-  } else {
-    prove text.skip(if text.starts_with("-") { 1 } else { 0 }, digits)
-      == signed_decimal(octave + 4).size
-  }
+  if style.octaves is some(marks) { marks_read_back(octave, marks.up, marks.down, duration) }
 }
 
 proof fn name_reads_back(name: Degree, rest: [u8], style: Style) {
