@@ -273,3 +273,31 @@ fn send_take(copyist: scenarios.TestClient, session: Str, number: Int) -> scenar
   copyist.with_header("idempotency-key", "take-{number}")
     .post("{session}/melodies", entry_body("Take {number}", ["S R G"]))
 }
+
+test "a deletion doesn't lose a correction that the copyist never saw" {
+  with_server(() => {
+    ann = sign_up("ann")
+    session = furnished_session(ann)
+    cy = hire(ann, session, "cy", `{"role":"copyist"}`)
+    (pia, outsider) = (hire(ann, session, "pia", `{"role":"player"}`), sign_up("bo"))
+    melody = enter(cy, session, "Opening", ["S R G P"])
+    _ = ok(ann.put(melody, ann.get("{melody}?style=sargam").body.replace("G P", "G D")))
+
+    for query in ["", "?revision=", "?revision=two", "?revision=2.0"] {
+      expect cy.delete("{melody}{query}").status() == 400
+    }
+
+    for revision in [1, 3] {
+      refusal = cy.delete("{melody}?revision={revision}")
+      expect refusal.status() == 409 and refusal.text_at("error") == "stale"
+    }
+
+    for revision in 1..=3 {
+      expect pia.delete("{melody}?revision={revision}").status() == 403
+      expect outsider.delete("{melody}?revision={revision}").status() == 404
+    }
+
+    expect cy.get("{session}/melodies").int_at("melodies.0.revision") == 2
+    expect [cy, cy].map(who => who.delete("{melody}?revision=2").status()) == [204, 404]
+  })
+}
