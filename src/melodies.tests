@@ -301,3 +301,60 @@ test "a deletion doesn't lose a correction that the copyist never saw" {
     expect [cy, cy].map(who => who.delete("{melody}?revision=2").status()) == [204, 404]
   })
 }
+
+type Deed = fetch | correct | delete
+
+test "a copyist changes a melody exactly if they've seen all of its corrections" (
+  turns: [(Bool, Deed); 8],
+) {
+  with_server(() => {
+    ann = sign_up("ann")
+    session = furnished_session(ann)
+    copyists = [ann, hire(ann, session, "cy", `{"role":"copyist"}`)]
+    melody = enter(ann, session, "Opening", ["S"])
+    var fetched = List.filled(2, ann.get("{melody}?style=sargam").body), seen = [1, 1], latest = 1
+    for (is_cy, deed) in turns {
+      who = Int(is_cy)
+      before = ok(ann.get("{melody}?style=sargam")).body
+      reply = match deed {
+        :fetch => {
+          fetched[who] = before
+          seen[who] = copyists[who].get("{session}/melodies").int_at("melodies.0.revision")
+          continue
+        }
+        :correct => copyists[who].put(melody, fetched[who].replace(`"]`, `","R/"]`))
+        :delete => copyists[who].delete("{melody}?revision={seen[who]}")
+      }
+
+      after = ann.get("{melody}?style=sargam")
+      if seen[who] != latest {
+        expect reply.status() == 409 and after.body == before
+      } else if deed is :delete {
+        expect reply.status() == 204 and after.status() == 404
+        return
+      } else {
+        expect reply.status() == 200
+        latest += 1
+      }
+    }
+  })
+}
+
+test "when a melody is corrected and deleted at once, the later copyist is told" {
+  with_server(() => {
+    ann = sign_up("ann")
+    session = furnished_session(ann)
+    cy = hire(ann, session, "cy", `{"role":"copyist"}`)
+    melody = enter(ann, session, "Opening", ["S R G"])
+    corrected = ann.get("{melody}?style=sargam").body.replace("S R G", "S R P")
+    requests = [
+      ann.new_request("PUT", melody, corrected),
+      cy.new_request("DELETE", "{melody}?revision=1", ""),
+    ]
+
+    statuses = simulate(only: [], () => tasks.map_index(2, at => requests[at].send().status()))
+    kept = ann.get("{melody}?style=sargam")
+    expect (statuses[0], statuses[1], kept.status()) is (200, 409, 200) | (404, 204, 404)
+    expect kept.contains("S R P") == (statuses[0] == 200)
+  })
+}
