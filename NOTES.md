@@ -11,8 +11,6 @@
 - **Does a scale have different notes going up and coming down?** Here it's one set of notes, so a
   note is never flagged for the direction that it's approached from. Ornaments aren't written.
 - **Does everyone play every melody?** Here every player can fetch a part for each one.
-- **Should deleting a melody need its version, as correcting one does?** Here it doesn't, so a
-  copyist can delete a melody whose latest correction they haven't seen.
 - **Who may sign up, and be added to a crew?** Here anyone may sign up, and be added without being
   asked. One account at its limits holds about 230 MB of the server's memory, so enough strangers
   could fill it and stop everyone's writes. The alternative is invitations.
@@ -37,6 +35,7 @@
 5. When I change the home note, I'm shown every phrase that no longer fits.
 6. Nobody outside my session sees its music, and nobody in it changes more than their role allows.
 7. What I was told is saved stays saved, and another copyist doesn't overwrite it unseen.
+8. No copyist deletes a melody without naming its latest revision.
 
 ## Other rules
 
@@ -56,6 +55,8 @@
 - Two melodies in a session can't have the same title, ignoring case and outer spaces.
 - A correction is refused if the melody has changed since it was fetched, or if the scale or style that
   it names differs from what it was fetched in. Editing its `home` moves a Western entry's notes.
+- Deleting a melody gets 400 unless its revision is a whole number, whatever the caller's role.
+  Deleting a session or an account needs no revision.
 - A scale, a style or an instrument can't be deleted while a melody or a player uses it.
 - A part reads back by its own top lines, whatever has changed in the session since. It's refused
   if its music isn't the `Length` that they give. One with no such line is read without that check.

@@ -97,7 +97,7 @@ has an `error` code and a `message`.
 | `POST /melodies` | copyist | Enters a melody, and lists its notes outside the scale. Western names need `home` too |
 | `GET /melodies/:id?style=NAME` | copyist | Returns its `entry` in that style, with a `version`. Add `&scale=NAME` to have it spelled for another scale, which sending it back moves it to |
 | `PUT /melodies/:id` | copyist | Corrects it. Send back what `GET` returned, edited |
-| `DELETE /melodies/:id` | copyist | Deletes it |
+| `DELETE /melodies/:id?revision=N` | copyist | Deletes it. The list of melodies and a part show its revision, and any but the latest gets 409 `stale` |
 | `GET /melodies/:id/part` | crew | The caller's own part |
 | `GET /melodies/:id/parts/:instrument/:style` | copyist | Any part |
 | `GET /fit?home=D4` | crew | Reports what a home note would do. Write # as %23 |
@@ -141,7 +141,8 @@ phrases that are `newly_unplayable`, `still_unplayable` or `newly_moved`, and ea
 - A stored session's rows are opened only for its crew, or by the rules that check a change.
 
 It's also proved that the access check gives everyone outside a crew the same 404, whatever is
-stored, and that a correction is saved only if it names the revision that it replaces.
+stored, that a correction is saved only if it names the revision that it replaces, and that a
+copyist's deletion removes a melody exactly if it names the latest revision.
 
 **Where the proofs stop:** they're about calls that return, so they don't rule out an overflow or a
 request that runs out of time or memory. They take the server library's word for signing in and for
@@ -158,8 +159,8 @@ first three rules on stored data above.
   spelled with, and that Western names are entered at concert pitch, against the copyist's home note.
 - That a part which has lost or repeated a line of music is refused. Damage that leaves every
   duration as it was, such as a lost octave mark, can go unnoticed.
-- That routes call the proved code, with the right caller, instrument, style and home note, and send
-  what it returns.
+- That routes call the proved code, with the right caller, instrument, style, home note and
+  revision, and send what it returns.
 - That no reply to an outsider depends on what a session holds, or on whether it exists. That's tried
   on each of today's routes, and on repeats of earlier writes. It says nothing of how long a reply
   takes.

@@ -30,7 +30,7 @@ fn probes(melody: Str, correction: Str) -> List<Probe> {
     probe(:copyist, "GET /melodies/{id}/parts/voice/sargam"),
     probe(:copyist, "PUT /melodies/{id}", correction),
     probe(:copyist, "POST /melodies", entry_body("Finale", ["S"])),
-    probe(:copyist, "DELETE /melodies/{id}"),
+    probe(:copyist, "DELETE /melodies/{id}?revision=2"),
     probe(:arranger, "PUT /home", `{"home":"E4"}`),
     probe(:arranger, "PUT /scales/spare", `{"notes":"S P"}`),
     probe(:arranger, "PUT /styles/spare", sargam),

@@ -216,11 +216,31 @@ fn list(caller: SignedIn<Text>, request: Request, session: Str) -> Melodies {
   })
 }
 
-fn delete(caller: SignedIn<Text>, request: Request, session: Str, melody: Str) -> Response {
+data Seen is http.Query { revision: Int }
+
+fn delete(
+  caller: SignedIn<Text>,
+  request: Request,
+  session: Str,
+  melody: Str,
+  seen: Seen,
+) -> Response {
   database.write(request, caller, (state, tx) => {
     viewer = access.writer_for(state, tx, session, :transcribe)
-    _ = viewer.melody(state, melody)
-    state.melodies.remove(viewer.key(melody))
+    remove(edit state, viewer, melody, seen.revision)
     http.empty(204)
   })
+}
+
+fn remove(edit state: State, viewer: Viewer, id: Str, revision: Int) {
+  // A melody is deleted exactly if its latest revision is named, and a refusal changes nothing.
+  claim succeeds == (viewer.find((old state).melodies, id)?.revision == some(revision))
+  claim if succeeds { not state.melodies.has(viewer.key(id)) } else { identical(state, old state) }
+  claim state.melodies.differs_only_at((old state).melodies, viewer.key(id))
+
+  if viewer.melody(state, id).revision != revision {
+    fail error.conflict("That isn't the melody's latest revision. Fetch it again.", code: "stale")
+  }
+
+  state.melodies.remove(viewer.key(id))
 }

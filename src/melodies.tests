@@ -21,7 +21,7 @@ test "a copyist enters a melody, and is told of each note outside the scale" {
 
     melody = "{session}/melodies/{entered.text_at("id")}"
     expect ann.delete("{session}/scales/mohanam").status() == 409
-    expect [pia, cy, cy].map(who => who.delete(melody).status()) == [403, 204, 404]
+    expect [pia, cy, cy].map(who => who.delete("{melody}?revision=1").status()) == [403, 204, 404]
     expect ann.delete("{session}/scales/mohanam").status() == 204
   })
 }
@@ -175,7 +175,7 @@ test "a correction that leaves the music's text alone changes no note" (
         expect (event, music_of(ann, session, melody)) == (event, entered)
         must_work = event is :nothing | :move_home | :fetch_in_other_scale | :rename
         expect status == 200 or (status == 409 and not must_work)
-        _ = ok(ann.delete(melody))
+        _ = ok(ann.delete("{melody}?revision={if status == 200 { 2 } else { 1 }}"))
       }
     }
   })

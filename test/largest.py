@@ -94,6 +94,8 @@ try:
     server.wait()
     server = start()
     assert call("part", "GET", f"{melody}/parts/i0/s0") == part, "the part changed in a restart"
+    call("delete melody", "DELETE", f"{melody}?revision=1", status=409)
+    call("delete melody", "DELETE", f"{melody}?revision=2", status=204)
     call("delete session", "DELETE", session, status=204)
 
     server.terminate()
