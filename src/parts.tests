@@ -1,5 +1,8 @@
-import server/scenarios { kill, start }
-import ./scenes { clarinetist, enter, furnished_session, hire, sign_up, singer, with_server }
+import server/scenarios { TestClient, kill, start }
+import ./scenes {
+  clarinetist, enter, entry_body, furnished_session, hire, ok, sign_up, singer, sounds_in, violin,
+  with_server,
+}
 
 with scenarios
 
@@ -66,5 +69,59 @@ test "a player's instrument and style have to exist, and can't be deleted" {
     expect ann.delete("{session}/instruments/voice").status() == 409
     expect ann.delete("{session}/styles/sargam").status() == 409
     expect ann.delete("{session}/instruments/clarinet").status() == 204
+  })
+}
+
+// Enters S R G P in that scale, at the home note C#4, and returns the melody's path.
+fn melody_at_c_sharp(arranger: TestClient, notes: Str) -> Text {
+  session = furnished_session(arranger)
+  clarinet = `{"lowest":"G3","highest":"C7","transposition":-2}`
+  _ = ok(arranger.put("{session}/home", `{"home":"C#4"}`))
+  _ = ok(arranger.put("{session}/scales/raga", `{"notes":"NOTES"}`.replace("NOTES", notes)))
+  _ = ok(arranger.put("{session}/instruments/violin", violin))
+  _ = ok(arranger.put("{session}/instruments/clarinet", clarinet))
+  body = entry_body("Opening", ["S R G P"]).replace("mohanam", "raga").replace("4+2+2", "4")
+  "{session}/melodies/{ok(arranger.post("{session}/melodies", body)).text_at("id")}"
+}
+
+test "a part that's written in D flat calls its home note D flat" {
+  with_server(() => {
+    ann = sign_up("ann")
+    melody = melody_at_c_sharp(ann, "S R2 G3 P D2")
+    text = ann.get("{melody}/parts/violin/letters").body
+    expect text.contains("[1] Db4 Eb4 F4 Ab4 ||") and text.contains("\nHome: Db4\n")
+    for sent in [text, text.replace("Home: Db4", "Home: C#4")] {
+      reading = ann.post("/readings", sent, :text)
+      expect reading.text_at("home") == "C#4" and sounds_in(reading) == "C#4 Eb4 F4 Ab4"
+    }
+
+    expect ann.get("{melody}/parts/violin/sargam").body.contains("\nHome: C#4\n")
+  })
+}
+
+test "an entry that's fetched in D flat calls its home note D flat" {
+  with_server(() => {
+    ann = sign_up("ann")
+    melody = melody_at_c_sharp(ann, "S R2 G3 P D2")
+    fetched = ann.get("{melody}?style=letters")
+    expect fetched.text_at("entry.home") == "Db4"
+    expect ann.put(melody, fetched.body).status() == 200
+
+    in_syllables = ann.get("{melody}?style=sargam")
+    expect in_syllables.json_at("entry.phrases") == `["S R G P ||"]`
+    expect in_syllables.text_at("entry.home") == "C#4"
+  })
+}
+
+test "a clarinet's part that's written in D sharp calls its written home note D sharp" {
+  with_server(() => {
+    ann = sign_up("ann")
+    melody = melody_at_c_sharp(ann, "S R2 G2 M1 P D1 N2")
+    played = ann.get("{melody}/parts/clarinet/letters").body
+    expect played.contains("[1] D#4 E#4 F#4 A#4 ||")
+    expect played.contains("\nHome: C#4 (your written D#4)\n")
+
+    bowed = ann.get("{melody}/parts/violin/letters").body
+    expect bowed.contains("[1] C#4 D#4 E4 G#4 ||") and bowed.contains("\nHome: C#4\n")
   })
 }

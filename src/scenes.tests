@@ -66,5 +66,12 @@ pub fn enter(copyist: TestClient, session: Str, title: Str, phrases: List<Text>)
   "{session}/melodies/{id}"
 }
 
+// The pitches of the first phrase in a reply from /readings.
+pub fn sounds_in(reading: Reply) -> Text {
+  count = reading.int_at("phrases.0.notes.size")
+  List.filled_by(count, at => reading.text_at("phrases.0.notes.{at}.sounds")).join(" ")
+}
+
+pub const violin = `{"lowest":"G3","highest":"C7"}`
 pub const clarinetist = `{"role":"player","plays":{"instrument":"clarinet","style":"letters"}}`
 pub const singer = `{"role":"player","plays":{"instrument":"voice","style":"sargam"}}`
