@@ -6,7 +6,7 @@ import ./glossary { Gloss, lists }
 import ./heading { is_heading, label_of, value_in }
 import ./instrument { Transposition }
 import ./joining { is_tidy, is_word }
-import ./key { Key }
+import ./key { Key, Spelling }
 import ./pitch
 import ./scale
 import ./style { DurationMark, Kind, OctaveMarks, Sign, Signs, Style }
@@ -63,9 +63,28 @@ spec fn explain_marks(glosses: [Gloss], marks: [DurationMark]) -> Bool {
   }
 }
 
+// The written home note is the one in brackets on a transposing instrument, and otherwise the only
+// one.
+spec fn gives_written_home(value: [u8], transposition: Int, spelling: Spelling) -> Bool {
+  any name: Text {
+    pitch.spells(name, spelling.name, spelling.sharps, spelling.octave + 4)
+      and if transposition == 0 {
+        value == name
+      } else {
+        value.ends_with(" (your written " + name.bytes + ")")
+      }
+  }
+}
+
 pub fn Legend.lines(self) -> List<Text> {
   claim if @is_valid() { is_heading(result) and @is_shown_by(result) }
   claim not result.is_empty() and every line in result { is_own_label(label_of(line)) }
+
+  // A Western heading spells the written home note as the music does.
+  claim if @is_valid() and @key.kind is :western {
+    value_in(result, "Home") is some(value)
+      and gives_written_home(value, @key.transposition, @key.spell(@key.home))
+  }
 
   proof int_reads_back(@key.transposition, 0)
   var lines: List<Text> = [

@@ -136,6 +136,33 @@ test "there's a part for the highest, lowest, shortest and longest notes" {
   }
 }
 
+test "a Western part's heading and its music give the written home note one name" (
+  swaras: List<scale.Swara>,
+  drawn: Transposition,
+) {
+  for home in [0, 1, 59, 60, 61, 62, 63, 64, 65, 66, 67, 68, 69, 70, 126, 127] {
+    for transposition in [0, drawn] {
+      wanted = Part {
+        ..part_for(Instrument { lowest: 0, highest: 127, transposition }, letters()),
+        phrases: samples.phrases_of([]),  // This is just the home note.
+        scale: samples.scale_of(swaras),
+        home,
+      }
+
+      in_music = wanted.text([]).trim().cut_last(' ').1 else panic("a part has several words")
+      expected = if transposition == 0 {
+        Text(in_music)
+      } else {
+        "{pitch.name(home)} (your written {in_music})"
+      }
+
+      for style in [letters(), samples.solfege()] {
+        expect Part { ..wanted, style }.text([]).lines()[1] == "Home: {expected}"
+      }
+    }
+  }
+}
+
 // This works out what's expected from the spec's words, and not by `arrange`.
 fn check_music(wanted: Part) {
   Part { phrases, scale, home, instrument, .. } = wanted

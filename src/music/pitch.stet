@@ -16,6 +16,14 @@ pub const major_scale = [0, 2, 4, 5, 7, 9, 11]
 
 const names: List<Text> = ["C", "C#", "D", "Eb", "E", "F", "F#", "G", "Ab", "A", "Bb", "B"]
 
+// Whether the text is that letter, counting from C, with that sharp or flat and that octave number.
+pub spec fn spells(text: [u8], letter: Int, sharps: Int, octave: Int) -> Bool {
+  accidental: [u8] = if sharps > 0 { "#" } else if sharps < 0 { "b" } else { "" }
+  0 <= letter < 7
+    and -1 <= sharps <= 1
+    and text == ["CDEFGAB"[letter]] + accidental + signed_decimal(octave)
+}
+
 pub spec fn is_name_of(text: [u8], semitones: Int) -> Bool {
   text == names[semitones.floor_mod(12)].bytes + signed_decimal(semitones.floor_div(12) - 1)
 }
