@@ -36,6 +36,7 @@
 6. Nobody outside my session sees its music, and nobody in it changes more than their role allows.
 7. What I was told is saved stays saved, and another copyist doesn't overwrite it unseen.
 8. No copyist deletes a melody without naming its latest revision.
+9. A Western part's heading and its music call the written home note by the same name.
 
 ## Other rules
 
@@ -46,6 +47,9 @@
 - Western names are entered at concert pitch, and are spelled by the scale's degrees. A written home
   note on a white key keeps its letter, and one on a black key takes whichever gives the scale fewer
   sharps and flats. A sharp or a flat applies only to its own word.
+- The `home` of an entry that's fetched in Western names is spelled as its music spells it. That and
+  a part's heading use C to B, # and b in every style. Elsewhere a black key is C#, Eb, F#, Ab or Bb:
+  in reports, readings, headings in syllables, and a transposing instrument's sounding home note.
 - Phrases follow each other from the first beat of the cycle, so a late start is entered as a rest. A
   phrase can't start with a hold, and the last cycle isn't padded.
 - An entry with a bar line where the cycle has none is refused. `|` may end a cycle too.

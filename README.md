@@ -126,7 +126,10 @@ phrases that are `newly_unplayable`, `still_unplayable` or `newly_moved`, and ea
 - A part ends with a notice for each note that's too high, too low or outside the scale, made from
   that note's phrase, time, pitch and fault. The places that are found for a copyist are exactly
   those of the notes outside the scale. Putting either into words is only tested.
-- In Western names, a home note that's written on a white key has that key's own letter.
+- In Western names, a home note that's written on a white key has that key's own letter. On any
+  key it has one letter in every octave, and a part's heading gives the written home note the letter,
+  the sharp or flat and the octave that it's spelled with. That the music is printed in that spelling
+  is only tested, as is the `home` of a fetched entry.
 - A home note's report tries every melody on every instrument. A phrase is listed as unplayable
   exactly if no octave fits it, and as newly so if one did before. It's newly moved exactly if it
   needs an octave shift that it didn't have, and fits again exactly if it has become playable as it

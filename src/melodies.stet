@@ -97,7 +97,7 @@ fn show(
       scale: scale_name,
       style: wanted.style,
       cycle: found.cycle.text(),
-      home: pitch.name(entry.home),
+      home: entry.home_name(),
       phrases: entry.write(found.phrases),
     }
 

@@ -21,6 +21,8 @@ fn Entry.legend(self) -> Legend {
   Legend { style: @style, key, cycle: @cycle }
 }
 
+pub fn Entry.home_name(self) -> Text { @legend().key.written_home() }
+
 spec fn Entry.meaning(self, texts: [Text]) -> Heard? {
   decreases texts.size
   claim if result is some(typed) { typed.adds_up() and typed.phrases.size == texts.size }

@@ -1,6 +1,7 @@
 // Spelling: which name, accidental and octave stand for a sounding pitch.
 import ./instrument { Transposition }
-import ./pitch { Pitch, major_scale, middle_c }
+import ./joining { is_word }
+import ./pitch { Pitch, major_scale, middle_c, middle_octave }
 import ./scale { Degree, Scale }
 import ./style { Kind }
 
@@ -64,19 +65,49 @@ pub fn Key.spell(self, sounding: Int) -> Spelling {
     if @is_white_home(sounding, name) { result.name == name and result.sharps == 0 }
   }
 
+  // In Western names, the home note has the same letter in every octave, and one sharp or flat at
+  // most.
+  claim if @kind is :western and (sounding - @home) % 12 == 0 {
+    result.name == @home_letter() and -1 <= result.sharps <= 1
+  }
+
   name = @name_for(sounding)
   gap = sounding - @sounding(Spelling { name, sharps: 0, octave: 0 })
   sharps = within_half_octave(gap)
+  proof if @kind is :western and (sounding - @home) % 12 == 0 {
+    octaves_keep_accidentals(gap, @home - @transposition - major_scale[name])
+  }
+
   Spelling { name, sharps, octave: (gap - sharps) / 12 }
 }
 
+// What a heading calls the written home note. It's in the letters C to B, whatever the style.
+pub fn Key.written_home(self) -> Text {
+  claim pitch.is_name_of(result, @home - @transposition) and is_word(result)
+  claim if @kind is :western {
+    spelling = @spell(@home)
+    pitch.spells(result, spelling.name, spelling.sharps, spelling.octave + 4)
+  }
+
+  if @kind is :syllables { return pitch.name(@home - @transposition) }
+  Spelling { name, sharps, octave } = @spell(@home)
+  pitch.spelled(name, sharps, octave + middle_octave)
+}
+
 fn within_half_octave(semitones: Int) -> Int { (semitones + 6).floor_mod(12) - 6 }
+
+proof fn octaves_keep_accidentals(one: Int, other: Int) {
+  require (one - other) % 12 == 0
+  claim (one + 6).floor_mod(12) == (other + 6).floor_mod(12)
+}
 
 // This choice only decides how easy a part is to read. Any name would give the right pitch.
 fn Key.name_for(self, sounding: Int) -> Degree {
   claim every name in 0..7 {
     if @is_white_home(sounding, name) { result == name }
   }
+
+  claim if @kind is :western and (sounding - @home) % 12 == 0 { result == @home_letter() }
 
   degree = @scale.degree_of(sounding - @home)
   if @kind is :syllables { return degree }
@@ -98,6 +129,7 @@ fn accidentals(letter: Degree, written: Int) -> Int {
 // flats.
 fn Key.home_letter(self) -> Degree {
   claim never panics
+  claim accidentals(result, @home - @transposition) <= 1
   claim every name in 0..7 {
     if (@home - @transposition - white_key(name)) % 12 == 0 { result == name }
   }

@@ -113,9 +113,12 @@ fn names_text(style: Style) -> Text {
 
 fn home_text(key: Key) -> Text {
   claim is_tidy(result) and pitch.is_name_of(result.cut(' ').0, key.home)
+  claim if key.kind is :western {
+    gives_written_home(result, key.transposition, key.spell(key.home))
+  }
 
-  if key.transposition == 0 { return pitch.name(key.home) }
-  "{pitch.name(key.home)} (your written {pitch.name(key.home - key.transposition)})"
+  if key.transposition == 0 { return key.written_home() }
+  "{pitch.name(key.home)} (your written {key.written_home()})"
 }
 
 fn sign_glosses(style: Style) -> List<Gloss> {

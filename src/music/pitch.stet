@@ -11,6 +11,9 @@ pub type PitchName = Text where parse(it) is not none, "must be a pitch, such as
 
 pub const middle_c = 60
 
+// Octave numbers start at C, and middle C's is 4.
+pub const middle_octave = 4
+
 // How many semitones each of C, D, E, F, G, A and B is above C.
 pub const major_scale = [0, 2, 4, 5, 7, 9, 11]
 
@@ -24,8 +27,19 @@ pub spec fn spells(text: [u8], letter: Int, sharps: Int, octave: Int) -> Bool {
     and text == ["CDEFGAB"[letter]] + accidental + signed_decimal(octave)
 }
 
+// A black key has two names.
 pub spec fn is_name_of(text: [u8], semitones: Int) -> Bool {
-  text == names[semitones.floor_mod(12)].bytes + signed_decimal(semitones.floor_div(12) - 1)
+  any letter in 0..7 {
+    spells(text, letter, semitones.floor_mod(12) - major_scale[letter], semitones.floor_div(12) - 1)
+  }
+}
+
+pub fn spelled(letter: Int, sharps: Int, octave: Int) -> Text {
+  proved require 0 <= letter < 7 and -1 <= sharps <= 1
+  claim spells(result, letter, sharps, octave) and is_word(result)
+
+  accidental = if sharps > 0 { "#" } else if sharps < 0 { "b" } else { "" }
+  "{Char("CDEFGAB"[letter])}{accidental}{octave}"
 }
 
 // This takes any number, since a melody and a home note together can go past a Pitch's range.

@@ -3,6 +3,7 @@ part proofs/word
 
 import ./beats { Length }
 import ./key { Key, Spelling, is_in_reach }
+import ./pitch { middle_octave }
 import ./scale { Degree }
 import ./style { Style, are_apart, is_bare }
 
@@ -10,9 +11,6 @@ import ./style { Style, are_apart, is_bare }
 pub type Sound = pitch(Int) | rest | hold
 
 pub data Word { sound: Sound, length: Length }
-
-// Octave numbers start at C, and middle C's is 4.
-const middle_octave = 4
 
 // What a word means, or none if it isn't one. The reader and the writer are both held to this.
 pub spec fn meaning(text: [u8], style: Style, key: Key) -> Word? {
