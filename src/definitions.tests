@@ -1,5 +1,5 @@
 import server/scenarios
-import ./scenes { furnished_session, hire, sargam, sign_up, with_server }
+import ./scenes { dots, furnished_session, hire, sargam, sign_up, with_server }
 
 with scenarios
 
@@ -43,5 +43,13 @@ test "a definition that makes no sense is refused, with the reason" {
     expect ann.put("{session}/instruments/x", upside_down).text_at("error") == "bad_range"
     ambiguous = sargam.replace(`"rest":"z"`, `"rest":"R"`)
     expect ann.put("{session}/styles/x", ambiguous).text_at("error") == "names_overlap"
+  })
+}
+
+test "a style can't have a name that's another name with its octave dot built in" {
+  with_server(() => {
+    ann = sign_up("ann")
+    refusal = ann.put("{furnished_session(ann)}/styles/x", dots.replace(`"R"`, `"\u1e60"`))
+    expect refusal.status() == 400 and refusal.text_at("error") == "names_overlap"
   })
 }

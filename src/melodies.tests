@@ -1,7 +1,10 @@
 import tasks
 import server/scenarios
 import ./music/samples
-import ./scenes { enter, entry_body, furnished_session, hire, ok, sargam, sign_up, with_server }
+import ./scenes {
+  dots, enter, entry_body, furnished_session, hire, letters, ok, sargam, sign_up, violin,
+  with_server,
+}
 
 with scenarios
 
@@ -58,6 +61,45 @@ test "an entry that can't be read is refused, saying where" {
     expect ann.post(melodies, entry_body("A", ["S"], "nowhere")).text_at("field") == "style"
     expect ann.post(melodies, entry_body("A", ["C4"], "letters")).text_at("field") == "home"
     expect ann.get(melodies).int_at("melodies.size") == 0
+  })
+}
+
+test "a letter with its dot built in is entered as the letter and the dot" {
+  with_server(() => {
+    ann = sign_up("ann")
+    session = furnished_session(ann)
+    melodies = "{session}/melodies"
+    _ = ok(ann.put("{session}/styles/dots", dots))
+    _ = ok(ann.put("{session}/instruments/violin", violin))
+    pasted = entry_body("A", ["\u{1e0c} S \u{1e60} \u{1e58}"], "dots").replace("4+2+2", "4")
+    entered = ann.post(melodies, pasted)
+    expect entered.status() == 201 and entered.int_at("outside_scale.size") == 0
+
+    parts = "{melodies}/{entered.text_at("id")}/parts/violin"
+    expect ann.get("{parts}/letters").body.contains("[1] A3 C4 C5 D5 ||")
+    expect ann.get("{parts}/dots").body.contains("[1] D\u{323} S S\u{307} R\u{307} ||")
+
+    flat = ok(ann.post(melodies, entry_body("B", ["G\u{1e03}"], "dots")))
+    expect flat.int_at("outside_scale.size") == 1
+    expect ann.get("{melodies}/{flat.text_at("id")}/parts/violin/letters").body.contains("[1] Eb5?")
+
+    refusal = ann.post(melodies, entry_body("C", ["\u{1e8a}"], "dots"))
+    expect refusal.status() == 400 and refusal.text_at("error") == "unknown_word"
+  })
+}
+
+test "a name that has its accent built in is read as it's typed" {
+  with_server(() => {
+    ann = sign_up("ann")
+    session = furnished_session(ann)
+    french = letters
+      .replace(`"C","D","E","F","G","A","B"`, `"do","r\u00e9","mi","fa","sol","la","si"`)
+      .replace(`"rest":"r"`, `"rest":"z"`)
+    _ = ok(ann.put("{session}/styles/french", french))
+    body = entry_body("A", ["do4 r\u{e9}4"], "french").replace(`"cycle"`, `"home":"C4","cycle"`)
+    melody = "{session}/melodies/{ok(ann.post("{session}/melodies", body)).text_at("id")}"
+    expect ann.get("{melody}?style=letters").json_at("entry.phrases") == `["C4 D4"]`
+    expect ann.get("{melody}/parts/voice/french").body.contains("[1] do4 r\u{e9}4")
   })
 }
 

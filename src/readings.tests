@@ -1,5 +1,8 @@
+import unicode
 import server/scenarios
-import ./scenes { enter, furnished_session, ok, sargam, sign_up, with_server }
+import ./scenes {
+  dots, enter, furnished_session, ok, sargam, sign_up, sounds_in, violin, with_server,
+}
 
 with scenarios
 
@@ -41,6 +44,20 @@ test "a damaged part is refused, saying where" {
       ("[1] S R", "[1] S", "bad_length"),
     ] {
       expect ann.post("/readings", text.replace(good, bad), :text).text_at("error") == code
+    }
+  })
+}
+
+test "a part reads back after an editor has joined its letters and dots" {
+  with_server(() => {
+    ann = sign_up("ann")
+    session = furnished_session(ann)
+    _ = ok(ann.put("{session}/styles/dots", dots))
+    _ = ok(ann.put("{session}/instruments/violin", violin))
+    text = ann.get("{enter(ann, session, "Opening", ["D. S S' R'"])}/parts/violin/dots").body
+    expect text.contains("[1] D\u{323} S S\u{307} R\u{307} |")
+    for sent in [text, unicode.nfc(text)] {
+      expect sounds_in(ok(ann.post("/readings", sent, :text))) == "A3 C4 C5 D5"
     }
   })
 }

@@ -31,8 +31,12 @@ pub const sargam =
   `{"kind":"syllables","names":["S","R","G","M","P","D","N"],"sharp":"#","flat":"b",`
     + `"rest":"z","hold":",","octaves":{"up":"'","down":"."},"durations":[{"sign":"/","beats":"1/2"}]}`
 
-const letters = `{"kind":"western","names":["C","D","E","F","G","A","B"],"sharp":"#","flat":"b",`
-  + `"rest":"r","hold":"~","durations":[{"sign":":h","beats":"2"},{"sign":":e","beats":"1/2"}]}`
+// Its octave marks are a combining dot above and below.
+pub const dots = sargam.replace(`"up":"'","down":"."`, `"up":"\u0307","down":"\u0323"`)
+
+pub const letters =
+  `{"kind":"western","names":["C","D","E","F","G","A","B"],"sharp":"#","flat":"b",`
+    + `"rest":"r","hold":"~","durations":[{"sign":":h","beats":"2"},{"sign":":e","beats":"1/2"}]}`
 
 // Opens a session in C4, with a scale, two styles and two instruments.
 pub fn furnished_session(arranger: TestClient) -> Text {
