@@ -2,6 +2,7 @@
 part proofs/word
 
 import ./beats { Length }
+import ./diacritics
 import ./key { Key, Spelling, is_in_reach }
 import ./pitch { middle_octave }
 import ./scale { Degree }
@@ -15,6 +16,10 @@ pub data Word { sound: Sound, length: Length }
 // What a word means, or none if it isn't one. The reader and the writer are both held to this.
 pub spec fn meaning(text: [u8], style: Style, key: Key) -> Word? {
   opaque
+  meaning_as_typed(text, style, key) else meaning_as_typed(diacritics.once_split(text), style, key)
+}
+
+spec fn meaning_as_typed(text: [u8], style: Style, key: Key) -> Word? {
   (sound, duration) = try sound_meant(text, style, key)
   Word { sound, length: try style.length_meant(duration) }
 }
@@ -97,6 +102,10 @@ fn repeated(count: Int, up: Str, down: Str) -> Text {
 
 pub fn read(text: Str, style: Style, key: Key) -> Word? {
   claim result == meaning(text, style, key)
+
+  // Splitting never changes a word that has a meaning as it's typed, even if the style's signs
+  // clash.
+  claim if meaning_as_typed(text, style, key) is some(typed) { result == some(typed) }
 
   (sound, duration) = try read_sound(text, style, key)
   Word { sound, length: try style.read_duration(duration) }
