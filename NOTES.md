@@ -16,9 +16,9 @@
   could fill it and stop everyone's writes. The alternative is invitations.
 - **Should an email address be refused as a name?** Here it can sign up, but an arranger who tries to
   add it is told that no account has that name.
-- **Should `Ṡ` be read as an `S` and a combining dot?** Here signs are matched byte for byte. So in a
-  style with dots for octaves, an entry or a part is refused once an editor has joined the two, and
-  a style may have two words that look the same.
+- **When a word is tried again, should the style's signs be split too?** Here only the word is. So a
+  sign with a built-in accent, such as `ré`, has to be typed as it was defined, and a word that has
+  one is refused if another of its letters has been joined to a mark, as in `réḃ`.
 - **Should reading a part back notice a changed note?** Here it checks only the bars and the length,
   and repeats the flags as they're printed. A part that has lost an octave mark, or both its `Length`
   and its last line, reads as other music. A checksum would notice, but would refuse a part that
@@ -37,6 +37,8 @@
 7. What I was told is saved stays saved, and another copyist doesn't overwrite it unseen.
 8. No copyist deletes a melody without naming its latest revision.
 9. A Western part's heading and its music call the written home note by the same name.
+10. Every stored melody, and every part that read back before, still means the same pitches and
+    durations.
 
 ## Other rules
 
@@ -54,7 +56,8 @@
   phrase can't start with a hold, and the last cycle isn't padded.
 - An entry with a bar line where the cycle has none is refused. `|` may end a cycle too.
 - Flags in a copyist's entry are ignored, and worked out afresh.
-- Signs are matched byte for byte, so a letter with a built-in dot isn't a letter and a combining dot.
+- A saved style whose signs would clash once split still works, and so do its parts, but it can't be
+  sent again as it is. A sign's 16 bytes are counted as it's sent.
 - A duration is a whole number of 10,080ths of a beat. Any other is refused, and never rounded.
 - Two melodies in a session can't have the same title, ignoring case and outer spaces.
 - A correction is refused if the melody has changed since it was fetched, or if the scale or style that

@@ -67,11 +67,18 @@ Length: 16 beats
   the sounding pitch minus the written one, in semitones.
 - A **style** has seven names, in any script. `syllables` count from the home note and follow the
   scale, and `western` names count from C. Octave marks repeat. A Western style without them numbers
-  its octaves. A style in which two words could have the same characters is refused. Signs that only
-  look alike, such as a Latin and a Greek P, aren't noticed.
+  its octaves. A style in which two words could have the same characters is refused, and so is one
+  whose signs would clash once each character is split into its letter and marks.
 - A **word** is a name, any sharps or flats, an octave and a duration mark, in that order. It lasts
   one beat if it has no mark, and any duration can be written in beats, as in `S(1/3)`. A rest or a
   hold takes a duration too, and a hold lengthens what's before it.
+- A word that has no meaning as it's typed is tried once more, with each character split by Unicode's
+  canonical decomposition. So `Ṡ` is read as `S` and a combining dot, in an entry or in a part. Parts
+  print signs as they were defined. There are two limits:
+  - Marks that an editor has reordered aren't put back. One that normalizes text moves an underline
+    ahead of a dot above, and that word is then refused.
+  - Signs that only look alike, such as a Latin and a Greek P, are different signs, and a style that
+    has both isn't noticed. Nor does `e` with a combining accent match a sign that's defined as `é`.
 - `|` ends a section of the cycle, and `||` ends the cycle. A copyist may leave them out.
 - In a part, `[2]` starts a phrase, `?` flags a note outside the scale, and `!` flags one that the
   instrument can't play. A moved phrase is already written where it's to be played.
@@ -114,6 +121,8 @@ phrases that are `newly_unplayable`, `still_unplayable` or `newly_moved`, and ea
   has an empty phrase or none, or passes a limit. What words mean, down to the direction of a
   transposition, is stated apart from the code, in src/music/heard.stet, `word.meaning` and
   `Key.meant`. The entry that a copyist fetches means the notes that it was written from.
+- A word that has a meaning as it's typed keeps it, in every style. Any other is read as it would be
+  with each character split, going by the library's Unicode tables.
 - Arranging a phrase for an instrument adds, drops and corrects no note, and keeps every duration.
   All of its notes move by the same number of octaves, which is the number that's marked.
 - A phrase is moved only if it can't be played where it is, and then by the fewest octaves that make
@@ -160,6 +169,8 @@ first three rules on stored data above.
   highest, lowest, shortest and longest notes.
 - The pitches of the sixteen notes, where single bar lines fall, which name any other pitch is
   spelled with, and that Western names are entered at concert pitch, against the copyist's home note.
+- That a style is refused if its signs would clash once split, and that in other styles, joining a
+  word's letters and marks doesn't turn it into another word.
 - That a part which has lost or repeated a line of music is refused. Damage that leaves every
   duration as it was, such as a lost octave mark, can go unnoticed.
 - That routes call the proved code, with the right caller, instrument, style, home note and

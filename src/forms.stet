@@ -59,6 +59,13 @@ pub fn StyleForm.style(self) -> Style {
     fail error.bad_request("This style can't be used: {flaw.reason}.", code: "{flaw}")
   }
 
+  if signs.flaw_once_split() is some(flaw) {
+    fail error.bad_request(
+      "This style can't be used once its letters and marks are split: {flaw.reason}.",
+      code: "{flaw}",
+    )
+  }
+
   signs
 }
 

@@ -22,7 +22,7 @@ def call(label, method, path, body=None, status=200):
     request = urllib.request.Request(
         os.environ["URL"] + path,
         method=method,
-        data=json.dumps(body).encode() if is_json else body,
+        data=json.dumps(body, ensure_ascii=False).encode() if is_json else body,
         headers={"Content-Type": "application/json" if is_json else "text/plain"},
     )
     if token:
@@ -89,6 +89,13 @@ try:
     notes = [note for phrase in reading["phrases"] for note in phrase["notes"]]
     flagged = {"beats": "139/28", "outside_scale": True, "unplayable": True}
     assert notes == [{"sounds": sounds, **flagged} for sounds in ("C#18", "C#19")] * 1000
+
+    # This word is split before it's refused, and each of its characters becomes three.
+    unknown = "\u0390" * 1_990_000
+    heading = part[:part.index(b"[1]") + 4]
+    assert call("split", "POST", "/readings", heading + unknown.encode(), 400)["error"] == "unknown_word"
+    entry = {**longest_entry("Unknown"), "phrases": [unknown]}
+    assert call("split", "POST", f"{session}/melodies", entry, 400)["error"] == "unknown_word"
 
     server.kill()
     server.wait()

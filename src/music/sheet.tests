@@ -36,6 +36,11 @@ test "a part that was printed without a length still reads" {
   expect read(by_hand.replace("Length: 19/3 beats\n", "")) == read(by_hand)
 }
 
+test "a part still reads if its signs would clash once they're split" {
+  dotted_d_for_g = by_hand.replace("F G A", "F \u{1e0a} A").replace("G4", "\u{1e0a}4")
+  expect read(dotted_d_for_g).phrases == read(by_hand).phrases
+}
+
 test "a damaged part is refused" {
   expect read(by_hand.replace("Cycle", "Tala")) fails BadSheet.legend
   expect read(by_hand.replace("3  [", "4  [")) fails BadSheet.cycle_number(line: 13)

@@ -6,6 +6,7 @@
 import json { Json }
 import unicode
 import ./beats { Length, ticks_per_beat }
+import ./diacritics { split }
 import ./joining
 
 pub type Sign = Text where is_sign(it), "must be 1 to 16 bytes, without spaces or | ( ) [ ] ? !"
@@ -129,6 +130,23 @@ pub fn Signs.flaw(self) -> Flaw? {
   is_confusable = marks.any(mark => starts_with_digit(mark) or mark.starts_with("-"))
     or @durations.any(duration => starts_with_digit(duration.sign))
   if is_confusable { :mark_looks_like_octave } else { none }
+}
+
+// The flaw that the signs would have with their built-in marks split off. It's no part of a Style's
+// type, since saved styles and printed parts that have one are still read.
+pub fn Signs.flaw_once_split(self) -> Flaw? {
+  var heads: List<Text> = [split(@rest), split(@hold)]
+  for name in @names { heads.push(split(name)) }
+  if has_overlap(heads) { return :names_overlap }
+
+  var marks: List<Text> = [split(@sharp), split(@flat)]
+  if @octaves is some(octaves) { marks += [split(octaves.up), split(octaves.down)] }
+  durations = @durations.map(mark => split(mark.sign))
+  if has_overlap(marks) or durations.any(sign => marks.any(mark => sign.starts_with(mark))) {
+    return :marks_overlap
+  }
+
+  if Set.of(durations).size < durations.size { :durations_repeat } else { none }
 }
 
 fn has_overlap(signs: [Text]) -> Bool {

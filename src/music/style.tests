@@ -11,6 +11,27 @@ test "signs that would make two words look alike are refused" {
   expect Signs { ..letters(), durations: [mark("2", "2")] }.flaw() == :mark_looks_like_octave
 }
 
+test "signs that would clash once they're split are found" {
+  expect Signs { ..sargam(), rest: "\u{1e60}" }.flaw_once_split() == :names_overlap
+  expect Signs { ..sargam(), hold: "\u{17c}" }.flaw_once_split() == :names_overlap
+  expect Signs { ..sargam(), sharp: "\u{1e03}" }.flaw_once_split() == :marks_overlap
+  octaves =
+    each(OctaveMarks { up: "\u{1e03}", down: "." }, OctaveMarks { up: "'", down: "\u{1e05}" })
+  expect Signs { ..sargam(), octaves }.flaw_once_split() == :marks_overlap
+  expect Signs { ..sargam(), durations: [mark("\u{1e03}", "2")] }.flaw_once_split()
+    == :marks_overlap
+
+  durations: List<DurationMark> = [mark("\u{e9}", "2"), mark("e\u{301}", "3")]
+  expect Signs { ..sargam(), durations }.flaw_once_split() == :durations_repeat
+}
+
+test "once split, a sign may pass 16 bytes, and one duration mark may start with another" {
+  expect Signs { ..sargam(), rest: "\u{e9}".repeat(8) }.flaw_once_split() is none
+  expect Signs { ..sargam(), durations: [mark("e", "2"), mark("\u{e9}", "3")] }.flaw_once_split()
+    is none
+  expect styles().all(style => style.flaw_once_split() is none)
+}
+
 test "each duration has one mark" {
   second = each(mark("/", "1/3"), mark(":", "2/4"), mark(":", "1"))
   expect Signs { ..sargam(), durations: [mark("/", "1/2"), second] }.flaw() == :durations_repeat

@@ -107,6 +107,12 @@ pub fn read(text: Str, style: Style, key: Key) -> Word? {
   // clash.
   claim if meaning_as_typed(text, style, key) is some(typed) { result == some(typed) }
 
+  read_as_typed(text, style, key) else read_as_typed(diacritics.split(text), style, key)
+}
+
+fn read_as_typed(text: Str, style: Style, key: Key) -> Word? {
+  claim result == meaning_as_typed(text, style, key)
+
   (sound, duration) = try read_sound(text, style, key)
   Word { sound, length: try style.read_duration(duration) }
 }
