@@ -1,6 +1,10 @@
 import json
-import server/scenarios { Reply, anonymous }
-import ./scenes { hire, open_session, sign_up, with_server }
+import server/saved_state
+import server/scenarios { Reply, anonymous, as_user, kill, start }
+import ./crew
+import ./main
+import ./sessions
+import ./scenes { hire, ok, open_session, sign_up, with_server }
 
 with scenarios
 
@@ -22,5 +26,66 @@ test "an email address is refused at sign-up, and makes no account" {
     for name in ["joe", "@joe"] {
       expect hire(ann, session, name, `{"role":"player"}`).get(session).status() == 200
     }
+  })
+}
+
+// With ANY_NAME=yes, this is a server that signs up every name that the library allows.
+fn either_server() -> u8 {
+  if Env.get("ANY_NAME") == "yes" {
+    serve_any_name() catch _ { return 1 }
+  } else {
+    main.main()
+  }
+}
+
+fn serve_any_name() -> u8 {
+  with saved_state.Store = database.open() {
+    http.serve(
+      "127.0.0.1",
+      scenarios.port,
+      http.Config {},
+      request => members.identify_caller(request, database.members()),
+      http.coded_errors,
+      add_lax_routes,
+      store: database.upkeep(),
+    )
+  }
+
+  0
+}
+
+fn add_lax_routes(edit router: http.Router<Text>) {
+  router.write(
+    "POST /join",
+    (_: Anyone<NoLimit>, request: Request) => members.sign_up_by_name(request, database),
+  )
+  members.on_removed(edit router, database, State.remove_member)
+  sessions.add_routes(edit router)
+  crew.add_routes(edit router)
+}
+
+// These make addresses, and names that are awkward in a path.
+const pieces: List<Text> = ["@", "joe", ".com", "é", "ச", ".", "/", "%2F", "?", "\\", ";", " "]
+type Piece = Int where 0 <= it < 12
+
+test "a name is refused exactly if it couldn't be added, and an account that has it still logs in" (
+  picks: [Piece?; 4],
+) {
+  name = picks.filter_map(pick => pick.map(at => pieces[at])).join("")
+  scenarios.run(either_server, settings: ["ANY_NAME=yes"], () => {
+    ann = sign_up("ann")
+    seat = "{open_session(ann)}/crew/{name.percent_encode()}"
+    has_account = send_login("/join", name).status() == 200
+    can_be_added = ann.put(seat, `{"role":"player"}`).status() == 200
+
+    kill()
+    start(["ANY_NAME=no"])
+    if has_account {
+      expect send_login("/join", name).status() == if can_be_added { 409 } else { 400 }
+      _ = ok(as_user("joe").with_login(ok(send_login("/login", name))).delete("/me"))
+    }
+
+    expect send_login("/join", name).status() == if can_be_added { 200 } else { 400 }
+    expect (ann.put(seat, `{"role":"player"}`).status() == 200) == can_be_added
   })
 }
