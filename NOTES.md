@@ -14,8 +14,6 @@
 - **Who may sign up, and be added to a crew?** Here anyone may sign up, and be added without being
   asked. One account at its limits holds about 230 MB of the server's memory, so enough strangers
   could fill it and stop everyone's writes. The alternative is invitations.
-- **Should an email address be refused as a name?** Here it can sign up, but an arranger who tries to
-  add it is told that no account has that name.
 - **When a word is tried again, should the style's signs be split too?** Here only the word is. So a
   sign with a built-in accent, such as `ré`, has to be typed as it was defined, and a word that has
   one is refused if another of its letters has been joined to a mark, as in `réḃ`.
@@ -67,8 +65,8 @@
 - A scale, a style or an instrument can't be deleted while a melody or a player uses it.
 - A part reads back by its own top lines, whatever has changed in the session since. It's refused
   if its music isn't the `Length` that they give. One with no such line is read without that check.
-- Anyone may sign up, and an arranger may add any account to a crew without asking. An account whose
-  name is an email address can't be added, since nothing confirms the address.
+- Anyone may sign up, and an arranger may add any account to a crew without asking.
+- An account that already has an email address as its name can log in, but can't be added to a crew.
 - A write that's repeated with its `idempotency-key` gets its first reply. If that showed anything of
   the session, a caller who has since lost the role for it is refused instead.
 - A session's arranger can't leave or be replaced. Deleting their account deletes their sessions.

@@ -90,6 +90,9 @@ Length: 16 beats
 other routes need. There are also `POST /logout`, `DELETE /me` and a public `GET /healthz`. An error
 has an `error` code and a `message`.
 
+A name that has an `@`, and doesn't start with one, is taken for an email address. It couldn't be
+added to a crew, so signing up with it gets 400 `bad_name`.
+
 | Route | Who | What it does |
 |-|-|-|
 | `POST /sessions` | anyone | Opens a session with `title` and `home`. The caller is its arranger |
@@ -178,6 +181,7 @@ first three rules on stored data above.
 - That no reply to an outsider depends on what a session holds, or on whether it exists. That's tried
   on each of today's routes, and on repeats of earlier writes. It says nothing of how long a reply
   takes.
+- That a name is refused at sign-up exactly if it couldn't be added to a crew.
 - Which role may read what, and that each route works for the roles that may use it.
 - That a correction is refused unless its scale and style are as they were fetched, simultaneous
   edits, and surviving crashes and disk faults.

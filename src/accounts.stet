@@ -1,4 +1,5 @@
 // Signing up, logging in and leaving.
+import error
 import server/account
 import server/http { Anyone, NoLimit, Request, Response, SignedIn }
 import server/members
@@ -20,12 +21,23 @@ pub fn add_routes(edit router: http.Router<Text>) {
 
 // server/members limits the rate of these two itself.
 fn join(_: Anyone<NoLimit>, request: Request) -> Response {
+  if is_address(members.login_in(request, "name").name) {
+    fail error.bad_request(
+      "Choose a plain name, without an @. An email address can't be added to a crew.",
+      code: "bad_name",
+    )
+  }
+
   members.sign_up_by_name(request, database)
 }
 
 fn log_in(_: Anyone<NoLimit>, request: Request) -> Response {
   members.log_in_by_name(request, database)
 }
+
+// server/members takes such a name for an email address, and won't find its account by name until
+// it's confirmed, which nothing here does.
+fn is_address(name: Str) -> Bool { name.has('@') and not name.starts_with("@") }
 
 fn log_out(caller: SignedIn<Text>, request: Request) -> Response {
   members.log_out(request, caller, database)

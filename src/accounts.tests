@@ -23,7 +23,7 @@ test "an email address is refused at sign-up, and makes no account" {
 
     ann = sign_up("ann")
     session = open_session(ann)
-    for name in ["joe", "@joe"] {
+    for name in ["joe", "@joe", "@joe@home"] {
       expect hire(ann, session, name, `{"role":"player"}`).get(session).status() == 200
     }
   })
