@@ -2,25 +2,9 @@
 
 ## Open questions about the spec
 
-- **May a phrase move by more than one octave?** Here it may, since a double bass would otherwise
-  get little that it can play. It moves by the fewest octaves that make all of it playable.
-- **What if no octave fits the whole phrase?** It stays where it is, and each note that's out of
-  range is reported. Moving it would change the music and still leave the arranger a problem.
-- **Does the music move with the home note?** Here it does, so Western parts change and syllables
-  stay the same.
-- **Does a scale have different notes going up and coming down?** Here it's one set of notes, so a
-  note is never flagged for the direction that it's approached from. Ornaments aren't written.
-- **Does everyone play every melody?** Here every player can fetch a part for each one.
-- **Who may sign up, and be added to a crew?** Here anyone may sign up, and be added without being
-  asked. One account at its limits holds about 230 MB of the server's memory, so enough strangers
-  could fill it and stop everyone's writes. The alternative is invitations.
 - **When a word is tried again, should the style's signs be split too?** Here only the word is. So a
   sign with a built-in accent, such as `ré`, has to be typed as it was defined, and a word that has
   one is refused if another of its letters has been joined to a mark, as in `réḃ`.
-- **Should reading a part back notice a changed note?** Here it checks only the bars and the length,
-  and repeats the flags as they're printed. A part that has lost an octave mark, or both its `Length`
-  and its last line, reads as other music. A checksum would notice, but would refuse a part that
-  someone had corrected by hand.
 
 ## Rules that must always hold
 
@@ -40,6 +24,11 @@
 
 ## Other rules
 
+- A phrase may move by several octaves, and moves by the fewest that make all of it playable. If none
+  does, it stays where it is, and each note that's out of range is reported.
+- The music moves with the home note, so Western parts change and syllables stay the same.
+- A scale is one set of notes, going up and coming down. Ornaments aren't written.
+- Every player can fetch a part for every melody.
 - A melody keeps its pitches when its scale is redefined. Only its flags and spelling change.
 - A plain syllable is the scale's first form of that degree. For a degree that the scale leaves out,
   it's the major scale's. Any other pitch takes a sharp or a flat.
@@ -65,6 +54,8 @@
 - A scale, a style or an instrument can't be deleted while a melody or a player uses it.
 - A part reads back by its own top lines, whatever has changed in the session since. It's refused
   if its music isn't the `Length` that they give. One with no such line is read without that check.
+- Reading a part back uses no checksum, so one that was corrected by hand is still read. Its flags are
+  repeated as they're printed.
 - Anyone may sign up, and an arranger may add any account to a crew without asking.
 - An account that already has an email address as its name can log in, but can't be added to a crew.
 - A write that's repeated with its `idempotency-key` gets its first reply. If that showed anything of

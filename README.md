@@ -12,6 +12,10 @@ Changing the singer's home note shows which phrases no longer fit.
 
 It listens on `HOST` (127.0.0.1) and `PORT` (8080), and keeps its data in the folder `DATA` (data).
 
+**Run it on a network that the studio trusts.** Anyone who can reach it may sign up, open sessions and
+add any account to a crew without asking. One account at its limits holds about 230 MB of the server's
+memory, so enough strangers could fill it and stop everyone's writes.
+
 ```sh
 url=http://127.0.0.1:8080
 field() { python3 -c "import json, sys; print(json.load(sys.stdin)['$1'])"; }
