@@ -33,6 +33,7 @@ fn report(state: State, viewer: Viewer, from: Pitch, to: Pitch) -> Report {
   (stored, defined) = (viewer.all(state.melodies), viewer.all(state.instruments))
   var melodies = List<MelodyReport>()
   for id, melody in stored {
+    // Each melody that has been tried is listed, unless it has nothing to report.
     invariant every done, earlier in stored {
       if refit.compare_all(earlier.phrases, defined, from, to) returns found {
         _rest.has(done) or found.is_empty() or is_listed(melodies, done, earlier, found)

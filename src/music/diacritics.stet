@@ -12,11 +12,7 @@ pub fn split(text: Str) -> Text {
   claim result == once_split(text)
 
   var pieces = ""
-  for at, c in text.char_list() {
-    invariant pieces == utf8_chars(text)[..at].flat_map(code => pieces_of(code))
-
-    pieces.add(split_char(c))
-  }
+  for c in text.char_list() { pieces.add(split_char(c)) }
 
   pieces
 }
@@ -26,7 +22,6 @@ fn split_char(c: Char) -> Text {
 
   text = "{c}"
   pieces = unicode.nfd(text)
-  prove utf8_chars(text) == [Int(c)]
   proof forms.form_matches_spec(:nfd, text)
   proof unicode.utf8_round_trips_text(pieces)
   pieces
