@@ -45,6 +45,7 @@ pub fn spelled(letter: Int, sharps: Int, octave: Int) -> Text {
 // This takes any number, since a melody and a home note together can go past a Pitch's range.
 pub fn name(semitones: Int) -> Text {
   claim is_name_of(result, semitones) and is_word(result)
+  claim result == names[semitones.floor_mod(12)].bytes + signed_decimal(semitones.floor_div(12) - 1)
 
   "{names[semitones.floor_mod(12)]}{semitones.floor_div(12) - 1}"
 }
@@ -71,6 +72,7 @@ expect parse("C4") == 60 and parse("A4") == 69 and parse("C-1") == 0 and parse("
 expect parse("C#4") == 61 and parse("Db4") == 61 and parse("Cb4") == 59 and parse("B#3") == 60
 expect parse(each("", "C", "H4", "c4", "C+4", "C04", "C##4", "G#9", "Cb-1", "C4 ", "ச4")) is none
 expect name(70) == "Bb4" and name(-1) == "B-2"
+expect [61, 63, 66, 68].map(black => name(black)).join(" ") == "C#4 Eb4 F#4 Ab4"
 
 test "every pitch's name reads back" {
   pitch = each(0..=127)
