@@ -72,7 +72,9 @@ Length: 16 beats
 - A **style** has seven names, in any script. `syllables` count from the home note and follow the
   scale, and `western` names count from C. Octave marks repeat. A Western style without them numbers
   its octaves. A style in which two words could have the same characters is refused, and so is one
-  whose signs would clash once each character is split into its letter and marks.
+  whose signs would clash once each character is split into its letter and marks. One that was
+  saved with such a clash still works, but its parts can read as other notes once an editor has joined
+  their letters and marks.
 - A **word** is a name, any sharps or flats, an octave and a duration mark, in that order. It lasts
   one beat if it has no mark, and any duration can be written in beats, as in `S(1/3)`. A rest or a
   hold takes a duration too, and a hold lengthens what's before it.
@@ -143,9 +145,9 @@ phrases that are `newly_unplayable`, `still_unplayable` or `newly_moved`, and ea
   that note's phrase, time, pitch and fault. The places that are found for a copyist are exactly
   those of the notes outside the scale. Putting either into words is only tested.
 - In Western names, a home note that's written on a white key has that key's own letter. On any
-  key it has one letter in every octave, and a part's heading gives the written home note the letter,
-  the sharp or flat and the octave that it's spelled with. That the music is printed in that spelling
-  is only tested, as is the `home` of a fetched entry.
+  key it has one letter in every octave, and the `Home` line that's made for a part gives the
+  written home note the letter, the sharp or flat and the octave that it's spelled with. That the part
+  prints that line and that spelling is only tested, as is the `home` of a fetched entry.
 - A home note's report tries every melody on every instrument. A phrase is listed as unplayable
   exactly if no octave fits it, and as newly so if one did before. It's newly moved exactly if it
   needs an octave shift that it didn't have, and fits again exactly if it has become playable as it
