@@ -2,30 +2,42 @@
 
 ## Open questions about the spec
 
-- **When a word is tried again, should the style's signs be split too?** Here only the word is. So a
-  sign with a built-in accent, such as `ré`, has to be typed as it was defined, and a word that has
-  one is refused if another of its letters has been joined to a mark, as in `réḃ`.
+- **Should a part say which scoring it was printed from?** Here it doesn't. A scoring leaves the
+  melody's revision alone, so parts from before and after a new scoring have the same top lines.
 
 ## Rules that must always hold
 
-1. My part reads back to exactly the pitches and durations that the copyist entered, apart from
-   octave shifts that are marked on it.
-2. A phrase moves by whole octaves, all of it together, and only when I couldn't play it otherwise.
-3. I'm told of every note that my instrument can't play.
+1. The phrases that I'm given read back to exactly the pitches and durations that the copyist entered,
+   apart from octave shifts that are marked on my part. With no scoring, I'm given them all.
+2. A phrase moves by whole octaves, all of it together, and only when the arranger chose that, or I
+   couldn't otherwise play it, or play its passage as one line. A phrase of only rests never moves.
+3. I'm told of every note in my part that my instrument can't play.
 4. A note outside the scale is flagged, and nothing but a copyist's or the arranger's own
    correction ever changes a note.
-5. When I change the home note, I'm shown every phrase that no longer fits.
+5. When I change the home note, I'm shown every phrase that no longer fits an instrument that has it.
 6. Nobody outside my session sees its music, and nobody in it changes more than their role allows.
 7. What I was told is saved stays saved, and another copyist doesn't overwrite it unseen.
 8. No copyist deletes a melody without naming its latest revision.
 9. A Western part's heading and its music call the written home note by the same name.
 10. Every stored melody, and every part that read back before, still means the same pitches and
     durations.
+11. A part has exactly the phrases that its instrument is given, each starting on the same beat as in
+    every other part, and silence elsewhere.
+12. An octave that the arranger chose is never overruled.
+13. A report never disagrees with the parts.
 
 ## Other rules
 
 - A phrase may move by several octaves, and moves by the fewest that make all of it playable. If none
   does, it stays where it is, and each note that's out of range is reported.
+- A passage with `octaves` moves by exactly that many. One without moves as a whole, by the fewest that
+  make all of it playable, and if none does, each phrase is fitted alone. Passages that touch aren't
+  joined.
+- A scoring's revision is checked before its instruments and passages are. Its `unplayed` may be sent
+  back, and is ignored.
+- A scored melody keeps its number of phrases. A correction with any other number gets 409 `scored`
+  before its music is read, unless it's `stale`.
+- A tacet phrase that was rewritten by hand as several rests still reads back, as those rests.
 - The music moves with the home note, so Western parts change and syllables stay the same.
 - A scale is one set of notes, going up and coming down. Ornaments aren't written.
 - Every player can fetch a part for every melody.
@@ -43,6 +55,9 @@
   phrase can't start with a hold, and the last cycle isn't padded.
 - An entry with a bar line where the cycle has none is refused. `|` may end a cycle too.
 - Flags in a copyist's entry are ignored, and worked out afresh.
+- When a word is tried again, only the word is split, and never the style's signs. So a sign with a
+  built-in accent, such as `ré`, has to be typed as it was defined, and a word that has one is refused
+  if another of its letters has been joined to a mark, as in `réḃ`.
 - A saved style whose signs would clash once split still works, and so do its parts, but it can't be
   sent again as it is. A sign's 16 bytes are counted as it's sent.
 - A duration is a whole number of 10,080ths of a beat. Any other is refused, and never rounded.
@@ -51,7 +66,7 @@
   it names differs from what it was fetched in. Editing its `home` moves a Western entry's notes.
 - Deleting a melody gets 400 unless its revision is a whole number, whatever the caller's role.
   Deleting a session or an account needs no revision.
-- A scale, a style or an instrument can't be deleted while a melody or a player uses it.
+- A scale, a style or an instrument can't be deleted while a melody, a player or a scoring uses it.
 - A part reads back by its own top lines, whatever has changed in the session since. It's refused
   if its music isn't the `Length` that they give. One with no such line is read without that check.
 - Reading a part back uses no checksum, so one that was corrected by hand is still read. Its flags are
@@ -65,5 +80,6 @@
   styles, instruments and melodies.
 - A melody has at most 100 phrases, 2,000 notes and rests, and 10,000 beats. Its notes are within 127
   semitones of the home note, and its cycle has at most 16 sections of up to 32 beats.
+- A scoring has at most 1,000 passages, and a chosen shift is at most four octaves.
 - A style has at most 24 duration marks, and a sign has at most 16 bytes. A transposition is at most
   four octaves, and a home note or the end of a range is from C-1 to G9.
