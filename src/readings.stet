@@ -19,7 +19,7 @@ pub fn add_routes(edit router: http.Router<Text>) {
 }
 
 data Reading is Json { home: Text, phrases: List<PhraseView> }
-data PhraseView { octaves_moved: Int, notes: List<NoteView> }
+data PhraseView { tacet: Bool, octaves_moved: Int, notes: List<NoteView> }
 
 // `sounds` is a pitch, or "rest".
 data NoteView { sounds: Text, beats: Text, outside_scale: Bool, unplayable: Bool }
@@ -38,7 +38,8 @@ fn reading_of(bytes: [u8]) -> Reading {
   }
 
   phrases = found.phrases.map(phrase => PhraseView {
-    octaves_moved: phrase.octaves,
+    tacet: phrase.mark is :tacet,
+    octaves_moved: phrase.mark.octaves(),
     notes: phrase.notes.map(note => view(note)),
   })
 
@@ -63,6 +64,8 @@ fn bad_sheet_error(bad: BadSheet) -> error.Error {
       "Line {line} has a mark that isn't the next phrase's.",
       code: "bad_phrase_mark",
     )
+    :pitch_in_tacet(phrase) =>
+      error.bad_request("Phrase {phrase} is marked tacet, but has a pitch.", code: "pitch_in_tacet")
     :length =>
       error.bad_request("The music isn't the length that's given at the top.", code: "bad_length")
   }

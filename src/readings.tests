@@ -31,6 +31,18 @@ test "every part reads back to the same music, even after the session has change
   })
 }
 
+test "a reading says which phrases are tacet, and a phrase of rests needn't be" {
+  with_server(() => {
+    ann = sign_up("ann")
+    melody = enter(ann, furnished_session(ann), "Opening", ["z", "z"])
+    text = ann.get("{melody}/parts/voice/sargam").body.replace("[2]", "[2: tacet]")
+    reading = ann.post("/readings", text, :text)
+    expect reading.json_at("phrases.0.tacet") == "false"
+    expect reading.json_at("phrases.1.tacet") == "true"
+    expect reading.int_at("phrases.1.octaves_moved") == 0
+  })
+}
+
 test "a damaged part is refused, saying where" {
   with_server(() => {
     ann = sign_up("ann")
@@ -40,6 +52,7 @@ test "a damaged part is refused, saying where" {
       ("Names:", "Notes:", "bad_legend"),
       ("1  [1]", "2  [1]", "bad_cycle_number"),
       ("[1]", "[2]", "bad_phrase_mark"),
+      ("[1]", "[1: tacet]", "pitch_in_tacet"),
       ("[1] S", "[1] X", "unknown_word"),
       ("[1] S R", "[1] S", "bad_length"),
     ] {

@@ -17,14 +17,15 @@ pub spec fn can_be_written(phrases: [PlayedPhrase]) -> Bool {
     and ticks_in(phrases) <= max_ticks
     and phrases.sum(phrase => phrase.notes.size) <= max_notes
     and every phrase in phrases {
-      -127 <= phrase.octaves <= 127
+      -127 <= phrase.mark.octaves() <= 127
+        and not phrase.breaks_tacet()
         and not phrase.notes.is_empty()
         and every note in phrase.notes { writer.can_be_written(note) }
     }
 }
 
 pub fn lines(phrases: [PlayedPhrase], legend: Legend) -> List<Text> {
-  // The lines mean these phrases and their octave shifts, and each starts the cycle that it names.
+  // The lines mean these phrases and their marks, and each starts the cycle that it names.
   claim if can_be_written(phrases) {
     score.meaning(result, legend) is some(meant) and meant.is_of(phrases)
   }
@@ -43,7 +44,7 @@ pub fn lines(phrases: [PlayedPhrase], legend: Legend) -> List<Text> {
         and page.is_at(meant, legend)
     }
 
-    mark = phrase_mark.write(at + 1, phrase.octaves)
+    mark = phrase_mark.write(at + 1, phrase.mark)
     tokens = words.write_phrase(phrase.notes)
     proof if can_be_written(phrases) and page.meaning(legend) is some(earlier) {
       has_room_for_next(earlier, phrases, at)

@@ -173,7 +173,8 @@ fn check_music(wanted: Part) {
   var unplayable = 0, outside = 0
   for at, phrase in phrases {
     expect found[at].notes.map(note => note.length) == phrase.notes.map(note => note.length)
-    heard = phrase.notes.map(note => note.offset.map(up => home + up + 12 * found[at].octaves))
+    heard =
+      phrase.notes.map(note => note.offset.map(up => home + up + 12 * found[at].mark.octaves()))
     expect found[at].notes.map(note => note.sounding) == heard
     unplayable += heard.count(
       note => note is some(sounding) and not instrument.lowest <= sounding <= instrument.highest
@@ -214,7 +215,7 @@ fn check_notices(wanted: Part) {
     for note in phrase.notes {
       place = "Phrase {index + 1}, {samples.counted_place(at, cycle.sections.sum())}"
       at += note.length
-      sounding = home + (note.offset else continue) + 12 * found.phrases[index].octaves
+      sounding = home + (note.offset else continue) + 12 * found.phrases[index].mark.octaves()
       sounds = "(it sounds {pitch.name(sounding)})"
       is_outside = scale.swaras.all(swara => (sounding - home - swara.semitones) % 12 != 0)
       for (is_due, flag, fault) in [

@@ -1,5 +1,12 @@
-// What's between the brackets that start a phrase, such as "2: moved down 1 octave".
+// What's between the brackets that start a phrase, such as "2: moved down 1 octave" or "3: tacet".
 import ./joining { is_line, is_word }
+
+// `plays` holds how many octaves the phrase is moved, which is negative for a move down.
+pub type Mark = plays(Int) | tacet
+
+pub fn Mark.octaves(self) -> Int {
+  if self is :plays(octaves) { octaves } else { 0 }
+}
 
 spec fn words_for(number: Int, octaves: Int) -> [[u8]] {
   if octaves == 0 { return [signed_decimal(number)] }
@@ -12,9 +19,14 @@ spec fn words_for(number: Int, octaves: Int) -> [[u8]] {
   ]
 }
 
-// How many octaves the mark says that phrase `number` was moved.
-pub spec fn meaning(mark: [u8], number: Int) -> Int? {
+// What the text says, if it's phrase `number`'s mark.
+pub spec fn meaning(text: [u8], number: Int) -> Mark? {
   opaque
+  if text == signed_decimal(number) + ": tacet" { return :tacet }
+  :plays(try shift_meant(text, number))
+}
+
+spec fn shift_meant(mark: [u8], number: Int) -> Int? {
   words = mark.word_list()
   count = if words.size == 5 { try parsed_int(words[3]) } else { 0 }
   octaves = if words.size == 5 and words[2] == "down" { -count } else { count }
@@ -25,12 +37,23 @@ pub spec fn fits_in_brackets(mark: [u8]) -> Bool {
   is_line(mark) and not mark.has('[') and not mark.has(']')
 }
 
+pub fn write(number: Int, mark: Mark) -> Text {
+  claim if -127 <= mark.octaves() <= 127 {
+    meaning(result, number) == some(mark) and fits_in_brackets(result)
+  }
+
+  match mark {
+    :plays(octaves) => write_shift(number, octaves)
+    :tacet => "{number}: tacet"
+  }
+}
+
 // The notes are written where they're played, so the mark tells the player, and doesn't ask them
 // to move anything.
-pub fn write(number: Int, octaves: Int) -> Text {
+fn write_shift(number: Int, octaves: Int) -> Text {
   claim if -127 <= octaves <= 127 {
     result == words_for(number, octaves).join(" ")
-      and meaning(result, number) == some(octaves)
+      and shift_meant(result, number) == some(octaves)
       and fits_in_brackets(result)
   }
 
@@ -50,9 +73,16 @@ pub fn write(number: Int, octaves: Int) -> Text {
   "{number}: moved {direction} {octaves.abs().with_noun("octave", "octaves")}"
 }
 
-// Returns how many octaves the phrase was moved, if this is phrase `number`'s mark.
-pub fn read(mark: Str, number: Int) -> Int? {
-  claim if meaning(mark, number) is some(meant) { result == some(meant) }
+// Returns none unless this is phrase `number`'s mark.
+pub fn read(text: Str, number: Int) -> Mark? {
+  claim if meaning(text, number) is some(meant) { result == some(meant) }
+
+  if text == write(number, :tacet) { return :tacet }
+  :plays(try read_shift(text, number))
+}
+
+fn read_shift(mark: Str, number: Int) -> Int? {
+  claim if shift_meant(mark, number) is some(meant) { result == some(meant) }
 
   octaves = match mark.words().list() {
     [_, "moved", "up", count, _] => Int(try i8.of(try count.to_int()))
@@ -60,7 +90,7 @@ pub fn read(mark: Str, number: Int) -> Int? {
     _ => 0
   }
 
-  if mark == write(number, octaves) { octaves } else { none }
+  if mark == write_shift(number, octaves) { octaves } else { none }
 }
 
 proof fn splits_into_its_words(number: Int, octaves: Int) {

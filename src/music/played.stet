@@ -2,6 +2,7 @@
 import ./beats { Length }
 import ./instrument { Instrument, is_playable }
 import ./phrase { Note, Phrase }
+import ./phrase_mark { Mark }
 import ./pitch { Pitch }
 import ./scale { Scale }
 
@@ -13,8 +14,12 @@ pub data PlayedNote {
   is_unplayable: Bool = false,
 }
 
-// `octaves` is how far the phrase was moved. Its notes' pitches already include that.
-pub data PlayedPhrase { octaves: Int = 0, notes: List<PlayedNote> }
+// The notes' pitches already include the mark's octave shift.
+pub data PlayedPhrase { mark: Mark, notes: List<PlayedNote> }
+
+pub fn PlayedPhrase.breaks_tacet(self) -> Bool {
+  @mark is :tacet and @notes.any(note => note.sounding is not none)
+}
 
 pub spec fn ticks_in(phrases: [PlayedPhrase]) -> Int {
   phrases.sum(phrase => phrase.notes.sum(note => note.length))
@@ -33,19 +38,19 @@ pub fn arrange(phrase: Phrase, home: Pitch, scale: Scale, instrument: Instrument
   // No note is added, dropped or corrected, and they all move by the octaves that are marked.
   claim result.notes.size == phrase.notes.size
   claim every at in 0..phrase.notes.size {
-    is_same_music(result.notes[at], phrase.notes[at], home, result.octaves)
+    is_same_music(result.notes[at], phrase.notes[at], home, result.mark.octaves())
   }
 
   // A phrase is only moved if it has to be, and it always is if that makes it playable.
-  claim if result.octaves != 0 {
+  claim if result.mark.octaves() != 0 {
     not is_playable(phrase, home, 0, instrument)
-      and is_playable(phrase, home, result.octaves, instrument)
+      and is_playable(phrase, home, result.mark.octaves(), instrument)
   }
 
   claim every octaves: Int {
     if is_playable(phrase, home, octaves, instrument) {
-      is_playable(phrase, home, result.octaves, instrument)
-        and result.octaves.abs() <= octaves.abs()
+      is_playable(phrase, home, result.mark.octaves(), instrument)
+        and result.mark.octaves().abs() <= octaves.abs()
     }
   }
 
@@ -61,11 +66,11 @@ pub fn arrange(phrase: Phrase, home: Pitch, scale: Scale, instrument: Instrument
   }
 
   claim result.notes.sum(note => note.length) == phrase.notes.sum(note => note.length)
-  claim result.octaves.abs() <= 22
+  claim result.mark.octaves().abs() <= 22
 
   octaves = instrument.fit(phrase, home).octaves()
   PlayedPhrase {
-    octaves,
+    mark: :plays(octaves),
     notes: phrase.notes.map(note => play(note, home, octaves, scale, instrument)),
   }
 }

@@ -7,7 +7,7 @@ fn arranged(offsets: [Offset?], lowest: Pitch, highest: Pitch) -> PlayedPhrase {
 
 test "one low note takes its whole phrase up, and a note outside the scale stays outside" {
   played = arranged([-3, none, 5, 7], 60, 96)
-  expect played.octaves == 1
+  expect played.mark == :plays(1)
   expect played.notes.map(note => note.sounding) == [69, none, 77, 79]
   expect played.notes.map(note => note.is_outside_scale) == [false, false, true, false]
   expect not played.notes.any(note => note.is_unplayable)
@@ -15,6 +15,6 @@ test "one low note takes its whole phrase up, and a note outside the scale stays
 
 test "a phrase that fits no octave stays put, with each unplayable note flagged" {
   played = arranged([-3, 0, 12, 14], 60, 72)
-  expect played.octaves == 0
+  expect played.mark == :plays(0)
   expect played.notes.map(note => note.is_unplayable) == [true, false, false, true]
 }

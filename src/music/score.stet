@@ -1,21 +1,21 @@
 // Reads the numbered lines of a part, and says what they mean.
 import ./heard { Heard }
 import ./legend { Legend }
-import ./phrase_mark
+import ./phrase_mark { Mark }
 import ./played { PlayedPhrase }
 import ./reader { Misread, Reader }
 import ./sheet { BadSheet }
 
-// The music so far, and how far each phrase was moved. A step returns none for what it can't read.
-pub spec data Score { heard: Heard = Heard {}, moves: List<Int> = [] }
+// The music so far, and each phrase's mark. A step returns none for what it can't read.
+pub spec data Score { heard: Heard = Heard {}, marks: List<Mark> = [] }
 
 pub spec fn Score.after(self, tokens: [[u8]], legend: Legend) -> Score? {
   Score { ..self, heard: try @heard.after(tokens, legend) }
 }
 
 pub spec fn Score.after_mark(self, mark: [u8]) -> Score? {
-  octaves = try phrase_mark.meaning(mark, @moves.size + 1)
-  Score { heard: try @heard.with_phrase(), moves: @moves + [octaves] }
+  meant = try phrase_mark.meaning(mark, @marks.size + 1)
+  Score { heard: try @heard.with_phrase(), marks: @marks + [meant] }
 }
 
 // A line's music is split into pieces at each "[", so all but the first start with a mark.
@@ -50,7 +50,7 @@ pub spec fn meaning(lines: [[u8]], legend: Legend) -> Score? {
 
 pub spec fn Score.is_of(self, phrases: [PlayedPhrase]) -> Bool {
   @heard.phrases == phrases.map(phrase => phrase.notes)
-    and @moves == phrases.map(phrase => phrase.octaves)
+    and @marks == phrases.map(phrase => phrase.mark)
     and @heard.at == played.ticks_in(phrases)
     and @heard.note_count == phrases.sum(phrase => phrase.notes.size)
 }
@@ -76,13 +76,13 @@ pub fn read(lines: [Str], above: Size, legend: Legend) -> (List<PlayedPhrase>, S
 
   notes = music.words.finish()
   phrases =
-    List.filled_by(notes.size, at => PlayedPhrase { octaves: music.moves[at], notes: notes[at] })
+    List.filled_by(notes.size, at => PlayedPhrase { mark: music.marks[at], notes: notes[at] })
   (phrases, music.words.at)
 }
 
-type ScoreReader { words: Reader, moves: List<Int> = [] }
+type ScoreReader { words: Reader, marks: List<Mark> = [] }
 
-spec fn ScoreReader.score(self) -> Score { Score { heard: @words.heard(), moves: @moves } }
+spec fn ScoreReader.score(self) -> Score { Score { heard: @words.heard(), marks: @marks } }
 
 fn ScoreReader.read_line(edit self, text: Str, line_number: Int) {
   claim if (old self).score().after_line(text, @words.legend) is some(meant) {
@@ -124,10 +124,10 @@ fn ScoreReader.read_music(edit self, music: Str, line_number: Int) {
     }
 
     (mark, after) = piece.cut(']')
-    (some(octaves), some(notes)) = (phrase_mark.read(mark, @moves.size + 1), after)
+    (some(found), some(notes)) = (phrase_mark.read(mark, @marks.size + 1), after)
       else fail BadSheet.phrase_mark(line: line_number)
 
-    @moves.push(octaves)
+    @marks.push(found)
     @words.begin_phrase()
     @words.read(notes)
   }

@@ -89,7 +89,12 @@ fn length_text(ticks: Size) -> Text {
   "{beats.text(ticks)} {if ticks > beats.ticks_per_beat { "beats" } else { "beat" }}"
 }
 
-pub type BadSheet = legend | cycle_number(line: Int) | phrase_mark(line: Int) | length
+pub type BadSheet =
+  | legend
+  | cycle_number(line: Int)
+  | phrase_mark(line: Int)
+  | pitch_in_tacet(phrase: Int)
+  | length
 
 pub fn read(text: Str) -> Sheet fails BadSheet | Misread {
   claim every sheet: Sheet {
@@ -114,6 +119,10 @@ pub fn read(text: Str) -> Sheet fails BadSheet | Misread {
   }
 
   (phrases, ticks) = score.read(lines[legend_end..], legend_end, found)
+  if phrases.find_where(phrase => phrase.breaks_tacet()) is some(at) {
+    fail BadSheet.pitch_in_tacet(phrase: at + 1)
+  }
+
   if not allows_length(lines[..legend_end], ticks) { fail BadSheet.length }
   Sheet { legend: found, phrases }
 }

@@ -20,7 +20,7 @@ const by_hand = """
 
 test "a part reads as sounding pitches, with its flags and its moves" {
   phrases = read(by_hand).phrases
-  expect phrases.map(phrase => phrase.octaves) == [0, -2, 1]
+  expect phrases.map(phrase => phrase.mark) == [:plays(0), :plays(-2), :plays(1)]
 
   notes = phrases.flat_map(phrase => phrase.notes)
   expect notes.map(note => note.sounding) == [60, 65, none, 52, 79]
@@ -39,6 +39,17 @@ test "a part that was printed without a length still reads" {
 test "a part still reads if its signs would clash once they're split" {
   dotted_d_for_g = by_hand.replace("F G A", "F \u{1e0a} A").replace("G4", "\u{1e0a}4")
   expect read(dotted_d_for_g).phrases == read(by_hand).phrases
+}
+
+test "a tacet phrase reads back, unless it has a pitch" {
+  with_pitch = by_hand.replace("moved down 2 octaves", "tacet")
+  expect read(with_pitch) fails BadSheet.pitch_in_tacet(phrase: 2)
+
+  silent = with_pitch.replace("F#3!", each("~", "r"))
+  expect read(silent).phrases[1].mark == :tacet and read(silent).text([], []) == silent
+
+  damaged = silent.replace("2: tacet", each("3: tacet", "2: tacet, moved up 1 octave", "tacet"))
+  expect read(damaged) fails BadSheet.phrase_mark(line: 12)
 }
 
 test "a damaged part is refused" {

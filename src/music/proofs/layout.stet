@@ -41,7 +41,7 @@ spec fn Page.begun(self, mark: [u8], legend: Legend) -> Score? {
 proof fn has_room_for_next(earlier: Score, phrases: [PlayedPhrase], at: Int) {
   require 0 <= at < phrases.size, can_be_written(phrases), earlier.is_of(phrases[..at])
   claim earlier.heard.with_whole_phrase(phrases[at].notes) is some(end)
-    and Score { heard: end, moves: earlier.moves + [phrases[at].octaves] }.is_of(phrases[..at + 1])
+    and Score { heard: end, marks: earlier.marks + [phrases[at].mark] }.is_of(phrases[..at + 1])
 }
 
 proof fn mark_is_read_last(music: [u8], mark: [u8]) {
