@@ -1,5 +1,5 @@
 // Instruments, and how a phrase is fitted to one.
-import ./phrase { Note, Phrase }
+import ./phrase { Note, Phrase, Span, span_of }
 import ./pitch { Pitch }
 
 // The sounding pitch minus the written one, in semitones. A B-flat clarinet's is -2.
@@ -27,6 +27,24 @@ pub spec fn is_playable(phrase: Phrase, home: Int, octaves: Int, instrument: Ins
   }
 }
 
+pub spec fn are_playable(run: [Phrase], home: Int, octaves: Int, instrument: Instrument) -> Bool {
+  every phrase in run { is_playable(phrase, home, octaves, instrument) }
+}
+
+// Whether that's the fewest octaves that make the phrase playable, or is 0 if no number does.
+pub spec fn is_fitted_alone(
+  phrase: Phrase,
+  home: Int,
+  octaves: Int,
+  instrument: Instrument,
+) -> Bool {
+  (octaves == 0 or is_playable(phrase, home, octaves, instrument)) and every other: Int {
+    if is_playable(phrase, home, other, instrument) {
+      is_playable(phrase, home, octaves, instrument) and octaves.abs() <= other.abs()
+    }
+  }
+}
+
 pub fn Instrument.fit(self, phrase: Phrase, home: Pitch) -> Fit {
   // A phrase that can be played where it is, is never moved.
   claim (result is :as_entered) == is_playable(phrase, home, 0, self)
@@ -43,7 +61,23 @@ pub fn Instrument.fit(self, phrase: Phrase, home: Pitch) -> Fit {
     every octaves: Int { not is_playable(phrase, home, octaves, self) }
   }
 
-  span = phrase.span else return :as_entered
+  @fit_span(phrase.span else return :as_entered, home)
+}
+
+// The fewest octaves that make all of these phrases playable at once, if any number does.
+pub fn Instrument.shift_for(self, run: [Phrase], home: Pitch) -> Int? {
+  claim if result is some(octaves) { are_playable(run, home, octaves, self) }
+  claim every other: Int {
+    if are_playable(run, home, other, self) {
+      result is some(octaves) and octaves.abs() <= other.abs()
+    }
+  }
+
+  fit = @fit_span(span_of(run) else return 0, home)
+  if fit is :unplayable { none } else { fit.octaves() }
+}
+
+fn Instrument.fit_span(self, span: Span, home: Pitch) -> Fit {
   least = (@lowest - (home + span.lowest)).ceil_div(12)
   most = (@highest - (home + span.highest)).floor_div(12)
   if least > most { return :unplayable }

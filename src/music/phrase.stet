@@ -42,6 +42,14 @@ pub fn Phrase.new(take notes: List<Note>) -> Phrase {
   Phrase { notes, span: Span { lowest, highest } }
 }
 
+pub fn span_of(run: [Phrase]) -> Span? {
+  spans = run.filter_map(phrase => phrase.span)
+  Span {
+    lowest: (try spans.min_by(span => span.lowest)).lowest,
+    highest: (try spans.max_by(span => span.highest)).highest,
+  }
+}
+
 expect Phrase([Note { offset: none, length: 1 }]).span is none
 
 test "a span leaves out rests" {

@@ -1,9 +1,11 @@
 // Styles and melodies that several modules' tests share.
 import ./beats
 import ./cycle { Cycle }
+import ./instrument { Instrument }
 import ./phrase { Note, Phrase }
 import ./pitch { Offset }
 import ./scale { Scale, Swara }
+import ./share { Octaves, Passage, Passages }
 import ./style { DurationMark, OctaveMarks, Sign, Signs, Style }
 
 pub fn mark(sign: Sign, length: beats.LengthText) -> DurationMark {
@@ -130,6 +132,37 @@ pub fn phrases_of(steps: [Step]) -> List<Phrase> {
   }
 
   groups.map(notes => Phrase(notes))
+}
+
+// A song's phrases and range are narrow, so that a passage sometimes fits as a whole, sometimes
+// only phrase by phrase, and sometimes not at all.
+type Near = Int where -12 <= it <= 16
+type Reach = Int where 7 <= it <= 30
+type Scored = left_out | starts(Octaves?) | goes_on
+data Line { first: Near?, second: Near?, count: Count, division: Division, scored: Scored }
+pub data Song { lines: [Line; 8], reach: Reach }
+
+pub fn Song.instrument(self) -> Instrument { Instrument { lowest: 55, highest: 55 + @reach } }
+
+pub fn Song.phrases(self) -> List<Phrase> {
+  @lines.map(line => {
+    length = line.count * beats.ticks_per_beat / line.division
+    Phrase([Note { offset: line.first, length }, Note { offset: line.second, length }])
+  })
+}
+
+pub fn Song.passages(self) -> Passages {
+  var passages = List<Passage>()
+  for at, line in @lines {
+    match line.scored {
+      :left_out => {}
+      :starts(octaves) => passages.push(Passage { from: at + 1, to: at + 1, octaves })
+      :goes_on if passages.last()?.to == at => passages[passages.size - 1].to += 1
+      :goes_on => passages.push(Passage { from: at + 1, to: at + 1 })
+    }
+  }
+
+  passages
 }
 
 pub fn cycles() -> List<Cycle> { [cycle.of("4+2+2"), cycle.of("1"), cycle.of("3+2+2")] }
