@@ -6,6 +6,7 @@ import ./access { Viewer }
 import ./music/heading
 import ./music/part { Part }
 import ./music/played { arrange }
+import ./music/share { Share }
 import ./music/sheet { try_read }
 import ./names { Name }
 import ./state { database, State }
@@ -57,7 +58,13 @@ fn part_text(state: State, viewer: Viewer, melody_id: Str, instrument: Str, styl
       and found.legend.cycle == stored.cycle
       and found.phrases.size == stored.phrases.size
       and every at in 0..stored.phrases.size {
-        found.phrases[at] == arrange(stored.phrases[at], viewer.session(state).home, scale, played)
+        found.phrases[at] == arrange(
+          stored.phrases[at],
+          Share.everything.marks(stored.phrases, viewer.session(state).home, played)[at],
+          viewer.session(state).home,
+          scale,
+          played,
+        )
       }
   }
 
@@ -68,6 +75,7 @@ fn part_text(state: State, viewer: Viewer, melody_id: Str, instrument: Str, styl
     scale: viewer.scale_of(state, melody),
     home: session.home,
     instrument: error.found(viewer.find(state.instruments, instrument)),
+    share: :everything,
     style: error.found(viewer.find(state.styles, style)),
   }
 

@@ -10,6 +10,7 @@ import ./phrase { Phrase }
 import ./pitch { Pitch }
 import ./played { PlayedNote, arrange }
 import ./scale { Scale }
+import ./share { Share }
 import ./sheet { Sheet, try_read }
 import ./style { Style }
 
@@ -19,6 +20,7 @@ pub data Part {
   scale: Scale,
   home: Pitch,
   instrument: Instrument,
+  share: Share,
   style: Style,
 }
 
@@ -30,12 +32,24 @@ pub fn Part.text(self, about: [Text]) -> Text {
   // No melody and scale that were accepted fail to read back, in any style or on any instrument.
   claim before sheet.give_up() { not (entry.is_melody(@phrases) and @scale.is_valid()) }
 
-  // The text reads back to each phrase as `arrange` left it, which has claims of its own.
+  // The text reads back to each phrase as `marks` and `arrange` left it. They have their own
+  // claims.
   claim try_read(result) is some(found)
     and found.phrases.size == @phrases.size
     and every at in 0..@phrases.size {
-      found.phrases[at] == arrange(@phrases[at], @home, @scale, @instrument)
+      found.phrases[at] == arrange(
+        @phrases[at],
+        @share.marks(@phrases, @home, @instrument)[at],
+        @home,
+        @scale,
+        @instrument,
+      )
     }
+
+  // Each phrase starts where it does in the melody, whoever plays it.
+  claim try_read(result) is some(found) and every at in 0..=@phrases.size {
+    played.ticks_in(found.phrases[..at]) == phrase.ticks_in(@phrases[..at])
+  }
 
   // It's written in the player's own style, and for their instrument's transposition.
   claim try_read(result) is some(found)
@@ -66,9 +80,13 @@ fn Part.arranged(self) -> Sheet {
     transposition: @instrument.transposition,
   }
 
+  marks = @share.marks(@phrases, @home, @instrument)
   Sheet {
     legend: Legend { style: @style, key, cycle: @cycle },
-    phrases: @phrases.map(phrase => arrange(phrase, @home, @scale, @instrument)),
+    phrases: List.filled_by(
+      @phrases.size,
+      at => arrange(@phrases[at], marks[at], @home, @scale, @instrument),
+    ),
   }
 }
 

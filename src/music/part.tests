@@ -4,6 +4,7 @@ import ./samples { Step, letters, sargam }
 import ./style
 import ./word
 import ./beats
+import ./phrase_mark
 
 fn part_for(instrument: Instrument, style: Style) -> Part {
   entry = Entry {
@@ -14,7 +15,15 @@ fn part_for(instrument: Instrument, style: Style) -> Part {
   }
 
   phrases = entry.read(["G , G/ R/ S | M P", "D. S || , , z", "P. | G' S'(1/3) D(2/3) | P ,"])
-  Part { phrases, cycle: entry.cycle, scale: entry.scale, home: 60, instrument, style }
+  Part {
+    phrases,
+    cycle: entry.cycle,
+    scale: entry.scale,
+    home: 60,
+    instrument,
+    share: :everything,
+    style,
+  }
 }
 
 test "a clarinet's part is written a tone higher" {
@@ -100,6 +109,37 @@ test "every part reads back to the music that was entered" (
   }
 }
 
+test "a part has the phrases that it's given, and one rest for each of the others" (
+  song: samples.Song,
+  home: Pitch,
+  cycle: Cycle,
+) {
+  (phrases, passages, instrument) = (song.phrases(), song.passages(), song.instrument())
+  for style in samples.styles() {
+    text =
+      Part { ..part_for(instrument, style), phrases, cycle, home, share: :only(passages) }.text([])
+    found = sheet.read(text).phrases
+    expect found.size == phrases.size
+    for at, phrase in phrases {
+      passage = passages.first_where(given => given.from <= at + 1 <= given.to) else {
+        rest = PlayedNote { sounding: none, length: phrase.notes.sum(note => note.length) }
+        expect found[at].notes == [rest] and text.contains("[{at + 1}: tacet]")
+        expect not text.contains("Phrase {at + 1},")
+        continue
+      }
+
+      octaves = found[at].mark.octaves()
+      heard = phrase.notes.map(note => note.offset.map(up => home + up + 12 * octaves))
+      expect found[at].mark != :tacet and found[at].notes.map(note => note.sounding) == heard
+      expect found[at].notes.map(note => note.length) == phrase.notes.map(note => note.length)
+      if passage.octaves is some(chosen) and phrase.span is not none { expect octaves == chosen }
+      expect text.count("! Phrase {at + 1},") == heard.count(
+        note => note is some(sounding) and not instrument.lowest <= sounding <= instrument.highest
+      )
+    }
+  }
+}
+
 test "there's a part in any style, scale and cycle that's accepted" (
   changes: [samples.Restyling; 24],
   swaras: List<scale.Swara>,
@@ -116,6 +156,7 @@ test "there's a part in any style, scale and cycle that's accepted" (
       scale,
       home,
       instrument,
+      share: :everything,
       style: samples.restyled(start, changes),
     }
 
@@ -132,7 +173,14 @@ test "there's a part for the highest, lowest, shortest and longest notes" {
   phrases.push(Phrase([phrase.Note { offset: 0, length: beats.max_ticks - offsets.size }]))
   for start in [sargam(), letters()] {
     style = style.Signs { ..start, durations: [samples.mark(":", "32")] }
-    check_music(Part { ..part_for(instrument, style), phrases, cycle: cycle.of("32"), home })
+    whole = Part { ..part_for(instrument, style), phrases, cycle: cycle.of("32"), home }
+    check_music(whole)
+    for octaves in [-4, 4] {
+      check_music(Part { ..whole, share: :only([share.Passage { from: 1, to: 7, octaves }]) })
+    }
+
+    silent = sheet.read(Part { ..whole, share: :only([]) }.text([]))
+    expect silent.phrases.map(phrase => phrase.mark) == List.filled(7, phrase_mark.Mark.tacet)
   }
 }
 
@@ -207,7 +255,7 @@ test "each notice gives its note's phrase, place, name and fault" (
 
 // A notice has to name its note in the player's own notation, so the name is read and not compared.
 fn check_notices(wanted: Part) {
-  Part { phrases, cycle, scale, home, instrument, style } = wanted
+  Part { phrases, cycle, scale, home, instrument, share: _, style } = wanted
   text = wanted.text([])
   found = sheet.read(text)
   var notices = text.lines().filter(line => line.get(0) is some('!' | '?')).reversed(), at = 0

@@ -1,6 +1,6 @@
 // Music as one player plays it: in sounding pitches, at one home note, on one instrument.
 import ./beats { Length }
-import ./instrument { Instrument, is_playable }
+import ./instrument { Instrument }
 import ./phrase { Note, Phrase }
 import ./phrase_mark { Mark }
 import ./pitch { Pitch }
@@ -34,25 +34,23 @@ pub spec fn is_same_music(played: PlayedNote, note: Note, home: Int, octaves: In
   }
 }
 
-pub fn arrange(phrase: Phrase, home: Pitch, scale: Scale, instrument: Instrument) -> PlayedPhrase {
+pub fn arrange(
+  phrase: Phrase,
+  mark: Mark,
+  home: Pitch,
+  scale: Scale,
+  instrument: Instrument,
+) -> PlayedPhrase {
+  claim result.mark == mark
+
   // No note is added, dropped or corrected, and they all move by the octaves that are marked.
-  claim result.notes.size == phrase.notes.size
-  claim every at in 0..phrase.notes.size {
-    is_same_music(result.notes[at], phrase.notes[at], home, result.mark.octaves())
-  }
-
-  // A phrase is only moved if it has to be, and it always is if that makes it playable.
-  claim if result.mark.octaves() != 0 {
-    not is_playable(phrase, home, 0, instrument)
-      and is_playable(phrase, home, result.mark.octaves(), instrument)
-  }
-
-  claim every octaves: Int {
-    if is_playable(phrase, home, octaves, instrument) {
-      is_playable(phrase, home, result.mark.octaves(), instrument)
-        and result.mark.octaves().abs() <= octaves.abs()
+  claim if mark is :plays(octaves) {
+    result.notes.size == phrase.notes.size and every at in 0..phrase.notes.size {
+      is_same_music(result.notes[at], phrase.notes[at], home, octaves)
     }
   }
+
+  claim if mark is :tacet { result.notes.size == 1 and result.notes[0].sounding is none }
 
   // Exactly the notes that are out of range, or outside the scale, are flagged.
   claim every note in result.notes {
@@ -65,14 +63,15 @@ pub fn arrange(phrase: Phrase, home: Pitch, scale: Scale, instrument: Instrument
     note.is_outside_scale == (note.sounding is some(sounding) and not scale.has(sounding - home))
   }
 
+  // So the next phrase starts on the same beat in every part.
   claim result.notes.sum(note => note.length) == phrase.notes.sum(note => note.length)
-  claim result.mark.octaves().abs() <= 22
 
-  octaves = instrument.fit(phrase, home).octaves()
-  PlayedPhrase {
-    mark: :plays(octaves),
-    notes: phrase.notes.map(note => play(note, home, octaves, scale, instrument)),
+  notes: List<PlayedNote> = match mark {
+    :plays(octaves) => phrase.notes.map(note => play(note, home, octaves, scale, instrument))
+    :tacet => [PlayedNote { sounding: none, length: phrase.notes.sum(note => note.length) }]
   }
+
+  PlayedPhrase { mark, notes }
 }
 
 fn play(note: Note, home: Pitch, octaves: Int, scale: Scale, instrument: Instrument) -> PlayedNote {

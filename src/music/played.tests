@@ -1,8 +1,11 @@
 import ./pitch { Offset }
+import ./share { Share }
 
 fn arranged(offsets: [Offset?], lowest: Pitch, highest: Pitch) -> PlayedPhrase {
   phrase = Phrase(offsets.map(offset => Note { offset, length: 1 }))
-  arrange(phrase, 60, scale.of("S R2 G3 P D2"), Instrument { lowest, highest })
+  instrument = Instrument { lowest, highest }
+  mark = Share.everything.marks([phrase], 60, instrument)[0]
+  arrange(phrase, mark, 60, scale.of("S R2 G3 P D2"), instrument)
 }
 
 test "one low note takes its whole phrase up, and a note outside the scale stays outside" {
