@@ -27,6 +27,13 @@ pub spec fn is_playable(phrase: Phrase, home: Int, octaves: Int, instrument: Ins
   }
 }
 
+pub fn Instrument.reaches(self, phrase: Phrase, home: Pitch, octaves: Int) -> Bool {
+  claim result == is_playable(phrase, home, octaves, self)
+
+  span = phrase.span else return true
+  @can_play(home + span.lowest + 12 * octaves) and @can_play(home + span.highest + 12 * octaves)
+}
+
 pub spec fn are_playable(run: [Phrase], home: Int, octaves: Int, instrument: Instrument) -> Bool {
   every phrase in run { is_playable(phrase, home, octaves, instrument) }
 }

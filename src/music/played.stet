@@ -1,6 +1,6 @@
 // Music as one player plays it: in sounding pitches, at one home note, on one instrument.
 import ./beats { Length }
-import ./instrument { Instrument }
+import ./instrument { Instrument, is_playable }
 import ./phrase { Note, Phrase }
 import ./phrase_mark { Mark }
 import ./pitch { Pitch }
@@ -34,6 +34,11 @@ pub spec fn is_same_music(played: PlayedNote, note: Note, home: Int, octaves: In
   }
 }
 
+// Whether the phrase has a "!" in its part.
+pub spec fn is_flagged(phrase: Phrase, mark: Mark, home: Int, instrument: Instrument) -> Bool {
+  mark is :plays(octaves) and not is_playable(phrase, home, octaves, instrument)
+}
+
 pub fn arrange(
   phrase: Phrase,
   mark: Mark,
@@ -62,6 +67,9 @@ pub fn arrange(
   claim every note in result.notes {
     note.is_outside_scale == (note.sounding is some(sounding) and not scale.has(sounding - home))
   }
+
+  // This ties a home note's report to the parts.
+  claim result.notes.any(note => note.is_unplayable) == is_flagged(phrase, mark, home, instrument)
 
   // So the next phrase starts on the same beat in every part.
   claim result.notes.sum(note => note.length) == phrase.notes.sum(note => note.length)

@@ -1,8 +1,11 @@
 // What a new home note does to one melody on one instrument.
 import json { Json }
-import ./instrument { Fit, Instrument, is_playable }
+import ./instrument { Instrument, is_playable }
 import ./phrase { Phrase }
+import ./phrase_mark { Mark }
 import ./pitch { Pitch }
+import ./played { is_flagged }
+import ./share { Share }
 
 // Phrases by number, counting from 1. One that's played in the same octave as before isn't listed.
 pub data Refit is Json {
@@ -14,63 +17,113 @@ pub data Refit is Json {
 
 type Change = newly_unplayable | still_unplayable | newly_moved | fits_again | unchanged
 
-fn change(was: Fit, now: Fit) -> Change {
-  match now {
-    :unplayable => if was is :unplayable { :still_unplayable } else { :newly_unplayable }
-    :moved(_) => if was == now { :unchanged } else { :newly_moved }
-    :as_entered => if was == now { :unchanged } else { :fits_again }
+fn change(was: Outcome, now: Outcome) -> Change {
+  if now.is_unplayable {
+    return if was.is_unplayable { :still_unplayable } else { :newly_unplayable }
   }
+
+  if now.octaves != was.octaves and now.octaves != 0 { return :newly_moved }
+  if now == was { :unchanged } else { :fits_again }
+}
+
+// How a phrase stands in its part. A tacet one is the same at every home note.
+data Outcome { octaves: Int, is_unplayable: Bool }
+
+fn outcome(phrase: Phrase, mark: Mark, home: Pitch, instrument: Instrument) -> Outcome {
+  claim result.octaves == mark.octaves()
+  claim result.is_unplayable == is_flagged(phrase, mark, home, instrument)
+
+  is_unplayable = mark is :plays(octaves) and not instrument.reaches(phrase, home, octaves)
+  Outcome { octaves: mark.octaves(), is_unplayable }
 }
 
 spec fn Refit.numbers(self) -> [Int] {
   @newly_unplayable + @still_unplayable + @newly_moved + @fits_again
 }
 
-pub fn compare(phrases: [Phrase], instrument: Instrument, from: Pitch, to: Pitch) -> Refit {
+pub fn compare(
+  phrases: [Phrase],
+  share: Share,
+  instrument: Instrument,
+  from: Pitch,
+  to: Pitch,
+) -> Refit {
+  // Which list takes a phrase, going by its mark and its flags in the parts at the two home notes.
+  claim every at in 0..phrases.size {
+    was = share.marks(phrases, from, instrument)[at]
+    now = share.marks(phrases, to, instrument)[at]
+    had_flag = is_flagged(phrases[at], was, from, instrument)
+    has_flag = is_flagged(phrases[at], now, to, instrument)
+    has_shifted = now.octaves() != was.octaves()
+    result.newly_unplayable.has(at + 1) == (has_flag and not had_flag)
+      and result.still_unplayable.has(at + 1) == (has_flag and had_flag)
+      and result.newly_moved.has(at + 1) == (not has_flag and has_shifted and now.octaves() != 0)
+      and result.fits_again.has(at + 1)
+        == (not has_flag and if has_shifted { now.octaves() == 0 } else { had_flag })
+  }
+
+  // A player who keeps an unlisted phrase in the octave that they had never goes out of range.
+  claim every at in 0..phrases.size {
+    if share.has(at) and not result.numbers().has(at + 1) {
+      is_playable(phrases[at], to, share.marks(phrases, from, instrument)[at].octaves(), instrument)
+    }
+  }
+
+  // Nothing is listed but the instrument's own phrases.
+  claim every number in result.numbers() { 1 <= number <= phrases.size and share.has(number - 1) }
+
+  (before, after) = (share.marks(phrases, from, instrument), share.marks(phrases, to, instrument))
+  changes = List.filled_by(
+    phrases.size,
+    at => change(
+      outcome(phrases[at], before[at], from, instrument),
+      outcome(phrases[at], after[at], to, instrument),
+    ),
+  )
+
+  Refit {
+    newly_unplayable: numbers_of(changes, :newly_unplayable),
+    still_unplayable: numbers_of(changes, :still_unplayable),
+    newly_moved: numbers_of(changes, :newly_moved),
+    fits_again: numbers_of(changes, :fits_again),
+  }
+}
+
+pub proof fn unscored_phrases_are_listed_by_their_own_fit(
+  phrases: List<Phrase>,
+  instrument: Instrument,
+  from: Pitch,
+  to: Pitch,
+) {
+  found = compare(phrases, :everything, instrument, from, to)
+
   // A phrase that fitted as it was entered is listed exactly if it no longer does.
   claim every at in 0..phrases.size {
     if is_playable(phrases[at], from, 0, instrument) {
-      (result.newly_unplayable.has(at + 1) or result.newly_moved.has(at + 1))
+      (found.newly_unplayable.has(at + 1) or found.newly_moved.has(at + 1))
         == not is_playable(phrases[at], to, 0, instrument)
     }
   }
 
   // A phrase is listed as unplayable exactly if no octave fits it now.
   claim every at in 0..phrases.size {
-    (result.newly_unplayable.has(at + 1) or result.still_unplayable.has(at + 1))
+    (found.newly_unplayable.has(at + 1) or found.still_unplayable.has(at + 1))
       == (instrument.fit(phrases[at], to) is :unplayable)
   }
 
   // Which list takes a phrase, however it fitted before.
   claim every at in 0..phrases.size {
     (was, now) = (instrument.fit(phrases[at], from), instrument.fit(phrases[at], to))
-    result.newly_unplayable.has(at + 1) == (now is :unplayable and was is not :unplayable)
-      and result.still_unplayable.has(at + 1) == (now is :unplayable and was is :unplayable)
-      and result.newly_moved.has(at + 1) == (now.octaves() != 0 and now.octaves() != was.octaves())
+    found.newly_unplayable.has(at + 1) == (now is :unplayable and was is not :unplayable)
+      and found.still_unplayable.has(at + 1) == (now is :unplayable and was is :unplayable)
+      and found.newly_moved.has(at + 1) == (now.octaves() != 0 and now.octaves() != was.octaves())
   }
 
   // A phrase fits again exactly if it can now be played as it was entered, and couldn't before.
   claim every at in 0..phrases.size {
-    result.fits_again.has(at + 1)
+    found.fits_again.has(at + 1)
       == (is_playable(phrases[at], to, 0, instrument)
         and not is_playable(phrases[at], from, 0, instrument))
-  }
-
-  // A player who keeps an unlisted phrase in the octave that they had never goes out of range.
-  claim every at in 0..phrases.size {
-    result.numbers().has(at + 1)
-      or is_playable(phrases[at], to, instrument.fit(phrases[at], from).octaves(), instrument)
-  }
-
-  // Nothing is listed but the melody's own phrases.
-  claim every number in result.numbers() { 1 <= number <= phrases.size }
-
-  changes = phrases.map(phrase => change(instrument.fit(phrase, from), instrument.fit(phrase, to)))
-  Refit {
-    newly_unplayable: numbers_of(changes, :newly_unplayable),
-    still_unplayable: numbers_of(changes, :still_unplayable),
-    newly_moved: numbers_of(changes, :newly_moved),
-    fits_again: numbers_of(changes, :fits_again),
   }
 }
 
@@ -83,13 +136,13 @@ pub fn compare_all(
   // Exactly the instruments that have something to report are listed, each with its own answer.
   claim every name, _ in result { instruments.has(name) }
   claim every name, instrument in instruments {
-    found = compare(phrases, instrument, from, to)
+    found = compare(phrases, :everything, instrument, from, to)
     if found == (Refit {}) { not result.has(name) } else { result.get(name) == found }
   }
 
   var listed = Map<Text, Refit>()
   for name, instrument in instruments {
-    found = compare(phrases, instrument, from, to)
+    found = compare(phrases, :everything, instrument, from, to)
     if found != (Refit {}) { listed[name] = found }
   }
 
