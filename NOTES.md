@@ -33,8 +33,8 @@
 - A passage with `octaves` moves by exactly that many. One without moves as a whole, by the fewest that
   make all of it playable, and if none does, each phrase is fitted alone. Passages that touch aren't
   joined.
-- A scoring's revision is checked before its instruments and passages are. Its `unplayed` may be sent
-  back, and is ignored.
+- A scoring's revision is checked before its instruments and phrase numbers are. Its `unplayed` may be
+  sent back, and is ignored.
 - A scored melody keeps its number of phrases. A correction with any other number gets 409 `scored`
   before its music is read, unless it's `stale`.
 - A tacet phrase that was rewritten by hand as several rests still reads back, as those rests.

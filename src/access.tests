@@ -3,7 +3,7 @@
 import server/scenarios { Reply, TestClient, anonymous }
 import ./scenes {
   clarinetist, enter, entry_body, furnish, furnished_session, hire, ok, open_session, sargam,
-  sign_up, singer, with_server,
+  sign_up, singer, solo, with_server,
 }
 
 with scenarios
@@ -26,6 +26,9 @@ fn probes(melody: Str, correction: Str) -> List<Probe> {
     probe(:player, "GET /melodies"),
     probe(:player, "GET /fit?home=G5"),
     probe(:player, "GET /melodies/{id}/part"),
+    probe(:player, "GET /melodies/{id}/scoring"),
+    probe(:arranger, "DELETE /melodies/{id}/scoring"),
+    probe(:arranger, "PUT /melodies/{id}/scoring", solo),
     probe(:copyist, "GET /melodies/{id}?style=sargam"),
     probe(:copyist, "GET /melodies/{id}/parts/voice/sargam"),
     probe(:copyist, "PUT /melodies/{id}", correction),
@@ -56,6 +59,7 @@ test "each route works for the roles that may use it, and refuses the others" {
     caller = if role is :arranger { ann } else { sign_up("bo") }
     _ = ok(ann.put("{session}/crew/{caller.name}", singer.replace("player", role.name)))
     melody = enter(ann, session, "Opening", ["S R"])
+    _ = ok(ann.put("{melody}/scoring", solo))
     for request in probes(melody, ann.get("{melody}?style=sargam").body) {
       status = request.send(caller, session).status()
       is_allowed = role is :arranger or request.least is :player or role == request.least
@@ -84,6 +88,7 @@ test "no reply to an outsider depends on what a session holds, or on whether it 
     furnish(ann, hers)
     _ = ok(ann.put("{hers}/crew/pia", `{"role":"copyist"}`))
     melody = enter(outsiders[1], hers, "Opening", ["S M P''"])
+    _ = ok(ann.put("{melody}/scoring", solo))
     _ = ok(ann.delete("{hers}/crew/pia"))
     requests = probes(melody, ann.get("{melody}?style=sargam").body)
     by_id = requests.filter(request => request.path.starts_with("/melodies/"))
@@ -132,6 +137,7 @@ test "a repeated write shows its first reply only to someone who may still make 
     session = furnished_session(ann)
     cy = hire(ann, session, "cy", `{"role":"copyist"}`)
     melody = enter(ann, session, "Opening", ["S R"])
+    _ = ok(ann.put("{melody}/scoring", solo))
 
     // Only an arranger's writes go further than a copyist's, and an arranger can't be dismissed.
     caller = if loss is :session_deleted { ann } else { cy }

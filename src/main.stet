@@ -18,6 +18,7 @@ import ./home
 import ./melodies
 import ./parts
 import ./readings
+import ./scorings
 import ./sessions
 import ./state { database }
 
@@ -35,6 +36,7 @@ fn add_routes(edit router: http.Router<Text>) {
   crew.add_routes(edit router)
   definitions.add_routes(edit router)
   melodies.add_routes(edit router)
+  scorings.add_routes(edit router)
   parts.add_routes(edit router)
   home.add_routes(edit router)
   readings.add_routes(edit router)

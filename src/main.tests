@@ -13,6 +13,9 @@ test "an old login needs the password to delete the account" with scenarios {
   })
 }
 
+const duet = `{"revision":1,"instruments":{"voice":[{"from":1,"to":1},{"from":2,"to":2}],`
+  + `"clarinet":[{"from":2,"to":2,"octaves":1}]}}`
+
 // The next tests find each route by themselves, starting from this.
 fn set_up_customer(name: Str) -> Customer {
   arranger = sign_up(name)
@@ -23,6 +26,7 @@ fn set_up_customer(name: Str) -> Customer {
   player = hire(arranger, session, "{name}-player", singer)
   spare = hire(arranger, session, "{name}-spare", `{"role":"copyist"}`)
   melody = enter(copyist, session, "{name}'s theme", ["S R G P", "P. M S''"])
+  _ = ok(arranger.put("{melody}/scoring", duet))
   _ = ok(copyist.put(melody, ok(copyist.get("{melody}?style=sargam")).body))
   _ = ok(player.post("/readings", ok(player.get("{melody}/part")).body, :text))
   _ = ok(copyist.get("{melody}/parts/clarinet/letters"))

@@ -9,7 +9,7 @@ pub State is saved_state.Stored {
   // A helper's `proved require` only reaches the routes if this function has one of its own.
   fn rules(before: State, after: State, edit tx: Tx) {
     // A new table won't compile until it's listed here.
-    State { sessions, seats: _, scales, styles, instruments, melodies } = after
+    State { sessions, seats: _, scales, styles, instruments, melodies, scorings } = after
     enforce_roles(before, after, edit tx)
     enforce_ownership(before, after, edit tx)
 
@@ -32,7 +32,9 @@ pub State is saved_state.Stored {
       edit tx,
     )
 
+    enforce_rows(before.scorings, scorings, id => arranges(before, after, id, user), edit tx)
     enforce_melodies(before, after, edit tx)
+    enforce_scorings(before, after, edit tx)
     enforce_chairs(before, after, edit tx)
 
     // This is only proved, and never run. It's what `Part.text` needs in order to read back.
@@ -83,6 +85,18 @@ fn enforce_melodies(before: State, after: State, edit tx: Tx) {
     is_correction,
   )
   proved require kept_is_correction
+}
+
+fn enforce_scorings(before: State, after: State, edit tx: Tx) {
+  is_defined = after.scorings.all_changes(before.scorings, (key, _, row) => {
+    scored = opened(row) else return true
+    melody = opened(after.melodies.get(key)) else return false
+    scored.fits(melody.phrases.size)
+      and scored.instruments.all((name, _) => after.instruments.has((key.0, name)))
+  })
+
+  kept_is_defined = tx.keeps_rule("a scoring's melody, phrases and instruments exist", is_defined)
+  proved require kept_is_defined
 }
 
 fn enforce_chairs(before: State, after: State, edit tx: Tx) {

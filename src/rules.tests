@@ -3,6 +3,7 @@ import ./music/cycle
 import ./music/instrument { Instrument }
 import ./music/samples
 import ./music/scale
+import ./music/share { Passage, Passages }
 import ./state { Chair, Melody, Seat, Session }
 import ./names
 
@@ -23,7 +24,16 @@ fn studio() -> State {
   seat(edit state, "pia", :player)
   state.scales.put(("s", "raga"), Private("s", scale.of("S P")))
   put_melody(edit state, "m", 1)
+  put_melody(edit state, "scored", 1)
+  state.instruments.put(("s", "flute"), Private("s", flute))
+  put_scoring(edit state, "scored")
   state
+}
+
+fn put_scoring(edit state: State, id: Str, name: Str = "flute", to: Int = 1) {
+  var instruments = Map<Text, Passages>()
+  instruments[name] = [Passage { from: 1, to }]
+  state.scorings.put(("s", id), Private("s", Scoring { instruments }))
 }
 
 fn put_melody(edit state: State, id: Str, revision: Int, scale: names.Name = "raga") {
@@ -83,6 +93,17 @@ test "only the arranger and copyists enter, correct and delete melodies" {
   expect who_may(state => state.melodies.remove(("s", "m"))) == "ann cy"
 }
 
+test "only the arranger scores a melody, or removes its scoring" {
+  expect who_may(state => put_scoring(edit state, "m")) == "ann"
+  expect who_may(state => state.scorings.remove(("s", "scored"))) == "ann"
+}
+
+test "a scoring's melody, phrases and instruments exist" {
+  expect who_may(state => put_scoring(edit state, "nowhere")) == ""
+  expect who_may(state => put_scoring(edit state, "m", to: 2)) == ""
+  expect who_may(state => put_scoring(edit state, "m", "tuba")) == ""
+}
+
 test "a melody's scale exists" {
   expect who_may(state => put_melody(edit state, "new", 1, "nowhere")) == ""
   expect who_may(state => state.scales.remove(("s", "raga"))) == ""
@@ -109,7 +130,7 @@ test "a melody changes only by a correction, which is its next revision" {
 test "a session has at most 100 of each thing" {
   count = each(100, 101)
   expect (count == 100) == is_allowed("ann", state => {
-    for id in 0..count { state.instruments.put(("s", "{id}"), Private("s", flute)) }
+    for id in 1..count { state.instruments.put(("s", "{id}"), Private("s", flute)) }
   })
 }
 

@@ -79,3 +79,4 @@ pub fn sounds_in(reading: Reply) -> Text {
 pub const violin = `{"lowest":"G3","highest":"C7"}`
 pub const clarinetist = `{"role":"player","plays":{"instrument":"clarinet","style":"letters"}}`
 pub const singer = `{"role":"player","plays":{"instrument":"voice","style":"sargam"}}`
+pub const solo = `{"revision":1,"instruments":{"voice":[{"from":1,"to":1}]}}`

@@ -11,6 +11,7 @@ import ./music/instrument { Instrument }
 import ./music/phrase { Phrase }
 import ./music/pitch { Pitch }
 import ./music/scale { Scale }
+import ./music/scoring { Scoring }
 import ./music/style { Style }
 import ./names { Name, Title }
 
@@ -51,6 +52,7 @@ pub type State {
   pub styles: Rows<Style> = store.Table(),
   pub instruments: Rows<Instrument> = store.Table(),
   pub melodies: Rows<Melody> = store.Table(),
+  pub scorings: Rows<Scoring> = store.Table(),  // Each has its melody's key.
 }
 
 pub State is store.Tables
@@ -61,22 +63,25 @@ pub fn State.remove_session(edit self, id: Str) {
   require @sessions.has(id)
 
   // A new table won't compile until it's listed here.
-  State { sessions: _, seats: _, scales: _, styles: _, instruments: _, melodies: _ } = self
+  State { sessions: _, seats: _, scales: _, styles: _, instruments: _, melodies: _, scorings: _ } =
+    self
   @sessions.remove(id)
   _ = @seats.remove_range(:under(id))
   _ = @scales.remove_range(:under(id))
   _ = @styles.remove_range(:under(id))
   _ = @instruments.remove_range(:under(id))
   _ = @melodies.remove_range(:under(id))
+  _ = @scorings.remove_range(:under(id))
 }
 
 pub fn State.rows_in(self, id: Str) -> Int {
-  State { sessions: _, seats, scales, styles, instruments, melodies } = self
+  State { sessions: _, seats, scales, styles, instruments, melodies, scorings } = self
   seats.count_under(id)
     + scales.count_under(id)
     + styles.count_under(id)
     + instruments.count_under(id)
     + melodies.count_under(id)
+    + scorings.count_under(id)
 }
 
 // Deletes the sessions that a removed member arranged, and takes them out of the others. The
@@ -125,6 +130,7 @@ spec fn State.only_lost_sessions_of(self, user: Str, before: State) -> Bool {
     and only_lost_rows_of(@styles, before.styles, user, before)
     and only_lost_rows_of(@instruments, before.instruments, user, before)
     and only_lost_rows_of(@melodies, before.melodies, user, before)
+    and only_lost_rows_of(@scorings, before.scorings, user, before)
 }
 
 spec fn only_lost_rows_of<T: Copy + Owned>(

@@ -1,0 +1,113 @@
+import server/scenarios { TestClient, kill, start }
+import ./scenes { entry_body, furnished_session, hire, ok, sargam, sign_up, singer, with_server }
+
+with scenarios
+
+const voice_passages = `"voice":[{"from":2,"to":3}]`
+const flute_passages = `"flute":[{"from":1,"to":1,"octaves":1},{"from":4,"to":4,"octaves":0}]`
+const duet = "{voice_passages},{flute_passages}"
+
+fn body(instruments: Str, revision: Int = 1) -> Text {
+  `{"revision":N,"instruments":{ALL}}`.replace("N", "{revision}").replace("ALL", instruments)
+}
+
+fn shown(instruments: Str, unplayed: Str, revision: Int = 1) -> Text {
+  body(instruments, revision).trim_suffix("}") + `,"unplayed":` + unplayed + "}"
+}
+
+// Ann arranges the session, Cy copies for it, and Uma sings in it. The rest are paths.
+data Studio {
+  ann: TestClient,
+  cy: TestClient,
+  uma: TestClient,
+  session: Text,
+  melody: Text,
+  scoring: Text,
+}
+
+fn enter_in_four(copyist: TestClient, session: Str, title: Str, phrases: List<Text>) -> Text {
+  entered = ok(copyist.post("{session}/melodies", entry_body(title, phrases).replace("4+2+2", "4")))
+  "{session}/melodies/{entered.text_at("id")}"
+}
+
+fn unscored_studio() -> Studio {
+  ann = sign_up("ann")
+  session = furnished_session(ann)
+  _ = ok(ann.delete("{session}/instruments/clarinet"))
+  _ = ok(ann.put("{session}/styles/sargam", sargam.replace("'", "^")))
+  _ = ok(ann.put("{session}/instruments/flute", `{"lowest":"C4","highest":"C7"}`))
+  _ = ok(ann.put("{session}/instruments/bass", `{"lowest":"E1","highest":"G3"}`))
+  (cy, uma) = (hire(ann, session, "cy", `{"role":"copyist"}`), hire(ann, session, "uma", singer))
+  melody = enter_in_four(cy, session, "Song", ["S R G P", "G P D S^", "D S^ R^ G^", "S M P. ,"])
+  Studio { ann, cy, uma, session, melody, scoring: "{melody}/scoring" }
+}
+
+fn scored_studio() -> Studio {
+  studio = unscored_studio()
+  reply = studio.ann.put(studio.scoring, body(duet))
+  expect reply.status() == 200 and reply.body == shown(duet, "[]")
+  studio
+}
+
+test "the crew sees a scoring, even after a crash, and only the arranger changes it" {
+  with_server(() => {
+    Studio { ann, cy, uma, session, scoring: path, .. } = scored_studio()
+    expect cy.put(path, body(voice_passages)).status() == 403 and cy.delete(path).status() == 403
+    expect sign_up("bo").get(path).status() == 404
+    expect uma.get(path).body == shown(duet, "[]")
+    kill()
+    start([])
+    expect uma.get(path).body == shown(duet, "[]")
+    expect uma.get("{session}/melodies").int_at("melodies.0.revision") == 1
+
+    expect ann.put(path, body(voice_passages)).body == shown(voice_passages, "[1,4]")
+    expect uma.get(path).body == shown(voice_passages, "[1,4]")
+    expect [ann, ann].map(who => who.delete(path).status()) == [204, 404]
+    expect uma.get(path).status() == 404
+  })
+}
+
+test "passages are put in order, instruments may share them, and a reply can be sent back" {
+  with_server(() => {
+    Studio { ann, scoring: path, .. } = scored_studio()
+    sent = `"voice":[{"from":3,"to":4},{"from":2,"to":2}],"bass":[{"from":2,"to":4,"octaves":-4}]`
+    kept = `"voice":[{"from":2,"to":2},{"from":3,"to":4}],"bass":[{"from":2,"to":4,"octaves":-4}]`
+    expect ann.put(path, body(sent)).body == shown(kept, "[1]")
+    expect ann.put(path, shown(kept, "[2]")).body == shown(kept, "[1]")
+  })
+}
+
+test "a scoring that's stale or makes no sense is refused, and changes nothing" {
+  with_server(() => {
+    Studio { ann, scoring: path, .. } = scored_studio()
+    for instruments in [
+      voice_passages,
+      `"voice":[{"from":5,"to":5}]`,
+      `"voice":[{"from":0,"to":101}]`,
+    ] {
+      refusal = ann.put(path, body(instruments, revision: 2))
+      expect refusal.status() == 409 and refusal.text_at("error") == "stale"
+    }
+
+    for instruments in [
+      "",
+      `"tuba":[{"from":1,"to":1}]`,
+      `"voice":[]`,
+      `"voice":[{"from":3,"to":2}]`,
+      `"voice":[{"from":4,"to":5}]`,
+      `"voice":[{"from":0,"to":1}]`,
+      `"voice":[{"from":-9223372036854775808,"to":9223372036854775807}]`,
+      `"voice":[{"from":1,"to":2},{"from":2,"to":3}]`,
+      `"voice":[{"from":3,"to":3},{"from":1,"to":1},{"from":2,"to":4}]`,
+      `"voice":[{"from":1,"to":1}],"voice":[{"from":2,"to":2}]`,
+      `"voice":[{"from":1,"to":1,"octaves":5}]`,
+      `"voice":[{"from":1,"to":1,"octaves":-5}]`,
+      `"voice":[{"from":1,"to":1,"octave":1}]`,
+    ] {
+      expect (instruments, ann.put(path, body(instruments)).status()) == (instruments, 400)
+    }
+
+    expect ann.put(path, body(voice_passages.replace("voice", "v".repeat(20_000)))).status() == 400
+    expect ann.get(path).body == shown(duet, "[]")
+  })
+}
