@@ -2,7 +2,7 @@
 import server/access_test { Customer }
 import server/request_search
 import server/scenarios { TestClient, anonymous, as_user, day, wait }
-import ./scenes { enter, furnished_session, hire, ok, sargam, sign_up, singer, with_server }
+import ./scenes { enter, furnished_session, hire, ok, sargam, sign_up, singer, violin, with_server }
 
 test "an old login needs the password to delete the account" with scenarios {
   with_server(() => {
@@ -22,6 +22,7 @@ fn set_up_customer(name: Str) -> Customer {
   session = furnished_session(arranger)
   _ = ok(arranger.put("{session}/scales/{name}-raga", `{"notes":"S R1 G3 P"}`))
   _ = ok(arranger.put("{session}/styles/{name}-style", sargam))
+  _ = ok(arranger.put("{session}/instruments/{name}-violin", violin))
   copyist = hire(arranger, session, "{name}-copyist", `{"role":"copyist"}`)
   player = hire(arranger, session, "{name}-player", singer)
   spare = hire(arranger, session, "{name}-spare", `{"role":"copyist"}`)

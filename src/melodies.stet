@@ -143,6 +143,13 @@ fn save_correction(edit state: State, viewer: Viewer, id: Str, sent: Correction)
     )
   }
 
+  if state.scorings.has(viewer.key(id)) and sent.entry.phrases.size != found.phrases.size {
+    fail error.conflict(
+      "To change the number of phrases, the arranger must remove the scoring first.",
+      code: "scored",
+    )
+  }
+
   save(edit state, viewer, id, sent.entry, revision: found.revision + 1)
 }
 
@@ -159,6 +166,7 @@ fn save(edit state: State, viewer: Viewer, id: Str, form: EntryForm, revision: I
   claim if succeeds {
     viewer.find(state.melodies, id) is some(stored)
       and stored.revision == revision
+      and stored.phrases.size == form.phrases.size
       and state.scales.has(viewer.key(stored.scale))
   }
 
@@ -238,9 +246,14 @@ fn remove(edit state: State, viewer: Viewer, id: Str, revision: Int) {
   claim if succeeds { not state.melodies.has(viewer.key(id)) } else { identical(state, old state) }
   claim state.melodies.differs_only_at((old state).melodies, viewer.key(id))
 
+  // Its scoring goes with it, and no other does.
+  claim if succeeds { not state.scorings.has(viewer.key(id)) }
+  claim state.scorings.differs_only_at((old state).scorings, viewer.key(id))
+
   if viewer.melody(state, id).revision != revision {
     fail error.conflict("That isn't the melody's latest revision. Fetch it again.", code: "stale")
   }
 
   state.melodies.remove(viewer.key(id))
+  state.scorings.remove(viewer.key(id))
 }

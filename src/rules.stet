@@ -25,14 +25,9 @@ pub State is saved_state.Stored {
     enforce_rows(before.scales, scales, id => arranges(before, after, id, user), edit tx)
     enforce_rows(before.styles, styles, id => arranges(before, after, id, user), edit tx)
     enforce_rows(before.instruments, instruments, id => arranges(before, after, id, user), edit tx)
-    enforce_rows(
-      before.melodies,
-      melodies,
-      id => role_of(before, id, user) is some(:arranger | :copyist),
-      edit tx,
-    )
+    enforce_rows(before.melodies, melodies, id => transcribes(before, id, user), edit tx)
+    enforce_rows(before.scorings, scorings, id => transcribes(before, id, user), edit tx)
 
-    enforce_rows(before.scorings, scorings, id => arranges(before, after, id, user), edit tx)
     enforce_melodies(before, after, edit tx)
     enforce_scorings(before, after, edit tx)
     enforce_chairs(before, after, edit tx)
@@ -88,6 +83,17 @@ fn enforce_melodies(before: State, after: State, edit tx: Tx) {
 }
 
 fn enforce_scorings(before: State, after: State, edit tx: Tx) {
+  user = copy tx.user_id
+  by_arranger = after.scorings.all_changes(before.scorings, (key, _, row) => {
+    arranges(before, after, key.0, user) or (row is none and not after.melodies.has(key))
+  })
+
+  kept_by_arranger = tx.keeps_rule(
+    "only the arranger changes a scoring, unless it goes with its melody",
+    by_arranger,
+  )
+  proved require kept_by_arranger
+
   is_defined = after.scorings.all_changes(before.scorings, (key, _, row) => {
     scored = opened(row) else return true
     melody = opened(after.melodies.get(key)) else return false
@@ -97,6 +103,28 @@ fn enforce_scorings(before: State, after: State, edit tx: Tx) {
 
   kept_is_defined = tx.keeps_rule("a scoring's melody, phrases and instruments exist", is_defined)
   proved require kept_is_defined
+
+  has_phrases = after.melodies.all_changes(before.melodies, (key, earlier, row) => {
+    earlier is none
+      or not after.scorings.has(key)
+      or opened(row)?.phrases.size == opened(earlier)?.phrases.size
+  })
+
+  kept_has_phrases = tx.keeps_rule("a scored melody keeps its number of phrases", has_phrases)
+  proved require kept_has_phrases
+
+  keeps_instrument = after.instruments.all_changes(before.instruments, ((id, name), _, row) => {
+    row is not none or not after.scorings.all()
+      .under(id)
+      .values()
+      .any(it => { opened(it) is some(scored) and scored.instruments.has(name) })
+  })
+
+  tx.guard_rule(
+    "an instrument that's scored stays",
+    keeps_instrument,
+    message: "A scoring names that instrument.",
+  )
 }
 
 fn enforce_chairs(before: State, after: State, edit tx: Tx) {
@@ -191,6 +219,10 @@ fn enforce_roles(before: State, after: State, edit tx: Tx) {
 fn arranges(before: State, after: State, id: Str, user: Str) -> Bool {
   if before.sessions.has(id) { return role_of(before, id, user) == :arranger }
   after.sessions.has(id) and role_of(after, id, user) == :arranger
+}
+
+fn transcribes(state: State, id: Str, user: Str) -> Bool {
+  role_of(state, id, user) is some(:arranger | :copyist)
 }
 
 fn role_of(state: State, id: Str, member: Str) -> Role? {

@@ -104,6 +104,22 @@ test "a scoring's melody, phrases and instruments exist" {
   expect who_may(state => put_scoring(edit state, "m", "tuba")) == ""
 }
 
+test "a scoring doesn't outlast its melody, its instruments or its number of phrases" {
+  key: Key = ("s", "scored")
+  expect who_may(state => state.instruments.remove(("s", "flute"))) == ""
+  expect who_may(state => state.melodies.remove(key)) == ""
+  expect "ann cy" == who_may(state => {
+    state.melodies.remove(key)
+    state.scorings.remove(key)
+  })
+
+  was = opened(studio().melodies.get(key)) else panic("the studio has a scored melody")
+  longer = Private("s", Melody { ..was, phrases: was.phrases + was.phrases, revision: 2 })
+  expect who_may(state => state.melodies.put(key, longer)) == ""
+  expect who_may(state => state.melodies.put(("s", "m"), longer)) == "ann cy"
+  expect who_may(state => put_melody(edit state, "scored", 2)) == "ann cy"
+}
+
 test "a melody's scale exists" {
   expect who_may(state => put_melody(edit state, "new", 1, "nowhere")) == ""
   expect who_may(state => state.scales.remove(("s", "raga"))) == ""

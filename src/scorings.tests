@@ -1,3 +1,4 @@
+import tasks
 import server/scenarios { TestClient, kill, start }
 import ./scenes { entry_body, furnished_session, hire, ok, sargam, sign_up, singer, with_server }
 
@@ -109,5 +110,67 @@ test "a scoring that's stale or makes no sense is refused, and changes nothing" 
 
     expect ann.put(path, body(voice_passages.replace("voice", "v".repeat(20_000)))).status() == 400
     expect ann.get(path).body == shown(duet, "[]")
+  })
+}
+
+fn with_fifth_phrase(correction: Str) -> Text { correction.replace(`"]`, `","S"]`) }
+
+test "a correction keeps the scoring, and can't change the number of phrases until that's gone" {
+  with_server(() => {
+    Studio { ann, cy, melody, scoring: path, .. } = unscored_studio()
+    fetched = cy.get("{melody}?style=sargam").body
+    _ = ok(ann.put(path, body(duet)))
+    expect cy.get("{melody}?style=sargam").body == fetched
+    expect cy.put(melody, fetched.replace("S R G P", "S R G D")).status() == 200
+    expect cy.get(path).body == shown(duet, "[]", revision: 2)
+
+    expect cy.put(melody, with_fifth_phrase(fetched)).text_at("error") == "stale"
+    latest = cy.get("{melody}?style=sargam").body
+    for sent in [with_fifth_phrase(latest), latest.replace(`"S R G D ||",`, "")] {
+      refusal = cy.put(melody, sent)
+      expect refusal.status() == 409 and refusal.text_at("error") == "scored"
+      expect refusal.text_at("message").contains("the arranger must remove the scoring first")
+      expect cy.get("{melody}?style=sargam").body == latest
+    }
+
+    expect ann.delete(path).status() == 204
+    expect cy.put(melody, with_fifth_phrase(latest)).status() == 200
+  })
+}
+
+test "a scored instrument can't be deleted, until the scoring goes with its melody" {
+  with_server(() => {
+    Studio { ann, cy, session, melody, scoring: path, .. } = scored_studio()
+    expect ann.delete("{session}/instruments/flute").status() == 409
+    expect ann.delete("{session}/instruments/bass").status() == 204
+    expect cy.delete("{melody}?revision=2").status() == 409 and cy.get(path).status() == 200
+    expect cy.delete("{melody}?revision=1").status() == 204 and cy.get(path).status() == 404
+    expect ann.put(path, body(duet)).status() == 404
+    expect ann.delete("{session}/instruments/flute").status() == 204
+  })
+}
+
+test "a session that has a scoring can be deleted" {
+  with_server(() => {
+    Studio { ann, session, scoring: path, .. } = scored_studio()
+    expect ann.delete(session).status() == 204 and ann.get(path).status() == 404
+  })
+}
+
+test "of a scoring and a change that would break it, sent at once, just one is saved" {
+  deletes_flute = each(false, true)
+  with_server(() => {
+    Studio { ann, cy, session, melody, scoring: path, .. } = unscored_studio()
+    rival = if deletes_flute {
+      ann.new_request("DELETE", "{session}/instruments/flute", "")
+    } else {
+      cy.new_request("PUT", melody, with_fifth_phrase(cy.get("{melody}?style=sargam").body))
+    }
+
+    requests = [ann.new_request("PUT", path, body(duet)), rival]
+    statuses = simulate(only: [], () => tasks.map_index(2, at => requests[at].send().status()))
+    expect (statuses[0], statuses[1], cy.get(path).status()) is (200, 409, 200)
+      or (statuses[0], statuses[1], cy.get(path).status())
+        == if deletes_flute { (400, 204, 404) } else { (409, 200, 404) }
   })
 }
