@@ -6,6 +6,7 @@ import ./access { Viewer }
 import ./music/instrument { Instrument }
 import ./music/pitch { Pitch, PitchName }
 import ./music/refit { Refit }
+import ./music/scoring { Scoring }
 import ./state { database, Melody, Session, State }
 
 pub fn add_routes(edit router: http.Router<Text>) {
@@ -18,16 +19,29 @@ data Report is Json { from: Text, to: Text, melodies: List<MelodyReport> }
 data MelodyReport { id: Text, title: Text, instruments: Map<Text, Refit> }
 
 fn report(state: State, viewer: Viewer, from: Pitch, to: Pitch) -> Report {
-  // Every stored melody is tried on every stored instrument, and whatever that finds is listed.
+  // Every stored melody is tried as it's scored, on every instrument, and whatever that finds is
+  // listed.
   claim every id, melody in viewer.all(state.melodies) {
-    if refit.compare_all(melody.phrases, viewer.all(state.instruments), from, to) returns found {
+    if refit.compare_all(
+      melody.phrases,
+      viewer.find(state.scorings, id),
+      viewer.all(state.instruments),
+      from,
+      to,
+    ) returns found {
       found.is_empty() or is_listed(result.melodies, id, melody, found)
     }
   }
 
   // Nothing else is listed.
   claim every listed in result.melodies {
-    listed.is_true(viewer.all(state.melodies), viewer.all(state.instruments), from, to)
+    listed.is_true(
+      viewer.all(state.melodies),
+      viewer.find(state.scorings, listed.id),
+      viewer.all(state.instruments),
+      from,
+      to,
+    )
   }
 
   (stored, defined) = (viewer.all(state.melodies), viewer.all(state.instruments))
@@ -35,12 +49,19 @@ fn report(state: State, viewer: Viewer, from: Pitch, to: Pitch) -> Report {
   for id, melody in stored {
     // Each melody that has been tried is listed, unless it has nothing to report.
     invariant every done, earlier in stored {
-      if refit.compare_all(earlier.phrases, defined, from, to) returns found {
+      if refit.compare_all(
+        earlier.phrases,
+        viewer.find(state.scorings, done),
+        defined,
+        from,
+        to,
+      ) returns found {
         _rest.has(done) or found.is_empty() or is_listed(melodies, done, earlier, found)
       }
     }
 
-    instruments = refit.compare_all(melody.phrases, defined, from, to)
+    instruments =
+      refit.compare_all(melody.phrases, viewer.find(state.scorings, id), defined, from, to)
     if not instruments.is_empty() {
       melodies.push(MelodyReport { id, title: melody.title, instruments })
     }
@@ -63,12 +84,13 @@ spec fn is_listed(
 spec fn MelodyReport.is_true(
   self,
   melodies: Map<Text, Melody>,
+  scored: Scoring?,
   instruments: Map<Text, Instrument>,
   from: Pitch,
   to: Pitch,
 ) -> Bool {
   melodies.get(@id) is some(melody)
-    and identical(@instruments, refit.compare_all(melody.phrases, instruments, from, to))
+    and identical(@instruments, refit.compare_all(melody.phrases, scored, instruments, from, to))
 }
 
 data Trial is http.Query { home: PitchName? }

@@ -6,7 +6,7 @@ import ./access { Viewer }
 import ./music/heading
 import ./music/part { Part }
 import ./music/played { arrange }
-import ./music/share { Share }
+import ./music/scoring { share_of }
 import ./music/sheet { try_read }
 import ./names { Name }
 import ./state { database, State }
@@ -44,8 +44,9 @@ fn any_part(
 }
 
 fn part_text(state: State, viewer: Viewer, melody_id: Str, instrument: Str, style: Str) -> Text {
-  // The text reads back to the stored melody, at the session's home note, on the named instrument.
-  // Sounding pitches don't depend on the transposition or the cycle, so those are claimed too.
+  // The text reads back to the stored melody, at the session's home note, as it's scored for the
+  // named instrument. Sounding pitches don't depend on the transposition or the cycle, so those are
+  // claimed too.
   claim if succeeds {
     viewer.find(state.melodies, melody_id) is some(stored)
       and viewer.find(state.scales, stored.scale) is some(scale)
@@ -60,7 +61,8 @@ fn part_text(state: State, viewer: Viewer, melody_id: Str, instrument: Str, styl
       and every at in 0..stored.phrases.size {
         found.phrases[at] == arrange(
           stored.phrases[at],
-          Share.everything.marks(stored.phrases, viewer.session(state).home, played)[at],
+          share_of(viewer.find(state.scorings, melody_id), instrument)
+            .marks(stored.phrases, viewer.session(state).home, played)[at],
           viewer.session(state).home,
           scale,
           played,
@@ -75,7 +77,7 @@ fn part_text(state: State, viewer: Viewer, melody_id: Str, instrument: Str, styl
     scale: viewer.scale_of(state, melody),
     home: session.home,
     instrument: error.found(viewer.find(state.instruments, instrument)),
-    share: :everything,
+    share: share_of(viewer.find(state.scorings, melody_id), instrument),
     style: error.found(viewer.find(state.styles, style)),
   }
 

@@ -1,5 +1,7 @@
+import json
 import tasks
 import server/scenarios { TestClient, kill, start }
+import ./music/refit { Refit }
 import ./scenes { entry_body, furnished_session, hire, ok, sargam, sign_up, singer, with_server }
 
 with scenarios
@@ -48,6 +50,11 @@ fn scored_studio() -> Studio {
   reply = studio.ann.put(studio.scoring, body(duet))
   expect reply.status() == 200 and reply.body == shown(duet, "[]")
   studio
+}
+
+// A part's music and notices.
+fn music(copyist: TestClient, melody: Str, part: Str) -> Text {
+  (ok(copyist.get("{melody}/parts/{part}")).body.cut_text("\n\n").1 else "").trim()
 }
 
 test "the crew sees a scoring, even after a crash, and only the arranger changes it" {
@@ -123,6 +130,7 @@ test "a correction keeps the scoring, and can't change the number of phrases unt
     expect cy.get("{melody}?style=sargam").body == fetched
     expect cy.put(melody, fetched.replace("S R G P", "S R G D")).status() == 200
     expect cy.get(path).body == shown(duet, "[]", revision: 2)
+    expect music(cy, melody, "flute/letters").contains("C5 D5 E5 A5")
 
     expect cy.put(melody, with_fifth_phrase(fetched)).text_at("error") == "stale"
     latest = cy.get("{melody}?style=sargam").body
@@ -135,6 +143,8 @@ test "a correction keeps the scoring, and can't change the number of phrases unt
 
     expect ann.delete(path).status() == 204
     expect cy.put(melody, with_fifth_phrase(latest)).status() == 200
+    whole = music(cy, melody, "flute/letters")
+    expect whole.contains("[4: moved up 1 octave] C5 F5? G4:h ||") and not whole.contains("tacet")
   })
 }
 
@@ -172,5 +182,97 @@ test "of a scoring and a change that would break it, sent at once, just one is s
     expect (statuses[0], statuses[1], cy.get(path).status()) is (200, 409, 200)
       or (statuses[0], statuses[1], cy.get(path).status())
         == if deletes_flute { (400, 204, 404) } else { (409, 200, 404) }
+  })
+}
+
+test "a part has its own phrases in the chosen octaves, is tacet elsewhere, and reads back" {
+  with_server(() => {
+    Studio { cy, melody, .. } = scored_studio()
+    expect music(cy, melody, "flute/letters") == """
+      1  [1: moved up 1 octave] C5 D5 E5 G5 ||
+      2  [2: tacet] r:h ~:h ||
+      3  [3: tacet] r:h ~:h ||
+      4  [4] C4 F4? G3:h! ||
+
+      ? Phrase 4, cycle 4, beat 2: F4 is outside the scale.
+      ! Phrase 4, cycle 4, beat 3: G3 is too low to play (it sounds G3).
+      """
+
+    text = cy.get("{melody}/parts/flute/letters").body
+    expect text.contains("\nLength: 16 beats\n")
+    reading = cy.post("/readings", text, :text)
+    expect reading.json_at("phrases.0.tacet") == "false"
+    expect reading.int_at("phrases.0.octaves_moved") == 1
+    for at in [1, 2] {
+      expect reading.json_at("phrases.{at}")
+        == `{"tacet":true,"octaves_moved":0,"notes":`
+          + `[{"sounds":"rest","beats":"4","outside_scale":false,"unplayable":false}]}`
+    }
+
+    with_pitch = text.replace("[2: tacet] r:h", "[2: tacet] C4:h")
+    expect cy.post("/readings", with_pitch, :text).status() == 400
+    expect music(cy, melody, "bass/letters")
+      == [1, 2, 3, 4].map(number => "{number}  [{number}: tacet] r:h ~:h ||").join("\n")
+  })
+}
+
+test "a sung line moves as a whole, and a report lists only who has each phrase" {
+  with_server(() => {
+    Studio { ann, uma, session, melody, .. } = scored_studio()
+    for (home, flute, voice) in [
+      ("D4", Refit { still_unplayable: [4] }, Refit { newly_moved: [3] }),
+      ("F4", Refit { fits_again: [4] }, Refit { newly_moved: [2, 3] }),
+      ("Eb4", Refit { still_unplayable: [4] }, Refit { newly_moved: [2, 3] }),
+    ] {
+      expect uma.get("{session}/fit?home={home}").json_at("melodies.0.instruments")
+        == json.object().put("flute", flute).put("voice", voice).finish()
+    }
+
+    tried = uma.get("{session}/fit?home=Eb4").body
+    expect ann.put("{session}/home", `{"home":"Eb4"}`).body == tried
+    expect uma.get("{melody}/part").body.ends_with("""
+      1  [1: tacet] z , , , ||
+      2  [2: moved down 1 octave] G. P. D. S ||
+      3  [3: moved down 1 octave] D. S R G ||
+      4  [4: tacet] z , , , ||
+
+      """)
+
+    _ = ok(ann.put("{session}/home", `{"home":"D4"}`))
+    expect uma.get("{melody}/part").body
+      .contains("[2] G P D S^ ||\n3  [3: moved down 1 octave] D. S R G ||")
+  })
+}
+
+test "a tacet phrase may cross a bar line, and a phrase of rests isn't moved" {
+  with_server(() => {
+    Studio { ann, session, .. } = scored_studio()
+    melody = enter_in_four(ann, session, "Second", ["S R/", "G P D S^", "z/", "P ,"])
+    flute = `"flute":[{"from":1,"to":1,"octaves":1},{"from":3,"to":4,"octaves":1}]`
+    expect ann.put("{melody}/scoring", body(flute)).body == shown(flute, "[2]")
+    expect music(ann, melody, "flute/sargam") == """
+      1  [1: moved up 1 octave] S^ R^/ [2: tacet] z , ,/ ||
+      2  , ,/ [3] z/ [4: moved up 1 octave] P^ , ||
+      """
+  })
+}
+
+test "redefining an instrument doesn't overrule a chosen octave" {
+  with_server(() => {
+    Studio { ann, session, melody, .. } = scored_studio()
+    expect ann.put("{session}/instruments/flute", `{"lowest":"G3","highest":"F5"}`).status() == 204
+    played = music(ann, melody, "flute/letters")
+    expect played.contains("[1: moved up 1 octave] C5 D5 E5 G5! ||")
+    expect played.contains("[4] C4 F4? G3:h ||")
+  })
+}
+
+test "a copyist is still shown a note outside the scale that nobody plays" {
+  with_server(() => {
+    Studio { ann, cy, session, melody, scoring: path, .. } = scored_studio()
+    _ = ok(ann.put(path, body(voice_passages)))
+    expect cy.get("{session}/melodies").int_at("melodies.0.notes_outside_scale") == 1
+    corrected = cy.put(melody, cy.get("{melody}?style=sargam").body)
+    expect corrected.json_at("outside_scale") == `[{"phrase":4,"place":"cycle 4, beat 2"}]`
   })
 }

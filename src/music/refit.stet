@@ -5,6 +5,7 @@ import ./phrase { Phrase }
 import ./phrase_mark { Mark }
 import ./pitch { Pitch }
 import ./played { is_flagged }
+import ./scoring { Scoring, share_of }
 import ./share { Share }
 
 // Phrases by number, counting from 1. One that's played in the same octave as before isn't listed.
@@ -129,6 +130,7 @@ pub proof fn unscored_phrases_are_listed_by_their_own_fit(
 
 pub fn compare_all(
   phrases: [Phrase],
+  scoring: Scoring?,
   instruments: Map<Text, Instrument>,
   from: Pitch,
   to: Pitch,
@@ -136,13 +138,13 @@ pub fn compare_all(
   // Exactly the instruments that have something to report are listed, each with its own answer.
   claim every name, _ in result { instruments.has(name) }
   claim every name, instrument in instruments {
-    found = compare(phrases, :everything, instrument, from, to)
+    found = compare(phrases, share_of(scoring, name), instrument, from, to)
     if found == (Refit {}) { not result.has(name) } else { result.get(name) == found }
   }
 
   var listed = Map<Text, Refit>()
   for name, instrument in instruments {
-    found = compare(phrases, :everything, instrument, from, to)
+    found = compare(phrases, share_of(scoring, name), instrument, from, to)
     if found != (Refit {}) { listed[name] = found }
   }
 

@@ -1,7 +1,25 @@
 // Who plays which phrases of one melody.
-import ./share { Passages }
+import ./share { Passages, Share }
 
 pub data Scoring { instruments: Map<Text, Passages> }
+
+pub fn share_of(scoring: Scoring?, instrument: Str) -> Share {
+  // An instrument has every phrase if there's no scoring, and otherwise just its own passages.
+  claim every at: Int {
+    result.has(at)
+      == if scoring is some(given) {
+        given.instruments.get(instrument) is some(passages)
+          and any passage in passages { passage.from <= at + 1 <= passage.to }
+      }
+  }
+
+  claim if scoring is some(given) and given.instruments.get(instrument) is some(passages) {
+    result is :only(own) and own == passages
+  }
+
+  scored = scoring else return :everything
+  :only(scored.instruments.get(instrument) else [])
+}
 
 pub fn Scoring.fits(self, phrase_count: Size) -> Bool {
   @instruments.all((_, passages) => passages.all(passage => passage.to <= phrase_count))
