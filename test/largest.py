@@ -22,7 +22,7 @@ def call(label, method, path, body=None, status=200):
     request = urllib.request.Request(
         os.environ["URL"] + path,
         method=method,
-        data=json.dumps(body, ensure_ascii=False).encode() if is_json else body,
+        data=json.dumps(body, ensure_ascii=False, indent=4).encode() if is_json else body,
         headers={"Content-Type": "application/json" if is_json else "text/plain"},
     )
     if token:
@@ -63,6 +63,13 @@ def longest_entry(title):
     return {"title": title, "scale": "s0", "style": "s0", "cycle": "1", "home": "C-1", "phrases": phrases}
 
 
+def largest_scoring():
+    """1,000 passages, which give every phrase to every instrument. Only i1's octaves are chosen."""
+    passages = [{"from": first, "to": first + 9} for first in range(1, 100, 10)]
+    instruments = {f"i{n}": passages for n in range(100)}
+    return {**instruments, "i1": [{**passage, "octaves": 4} for passage in passages]}
+
+
 server = start()
 try:
     token = call("join", "POST", "/join", {"name": "ann", "password": "a long password"})["token"]
@@ -97,10 +104,33 @@ try:
     entry = {**longest_entry("Unknown"), "phrases": [unknown]}
     assert call("split", "POST", f"{session}/melodies", entry, 400)["error"] == "unknown_word"
 
+    for listed in call("list", "GET", f"{session}/melodies")["melodies"]:
+        scoring = {"revision": listed["revision"], "instruments": largest_scoring()}
+        saved = call("score", "PUT", f"{session}/melodies/{listed['id']}/scoring", scoring)
+        assert saved == {**scoring, "unplayed": []}
+    scoring = call("scoring", "GET", f"{melody}/scoring")
+    one_more = {**largest_scoring(), "i0": [{"from": n, "to": n} for n in range(1, 12)]}
+    refusal = call("score", "PUT", f"{melody}/scoring", {**scoring, "instruments": one_more}, 400)
+    assert refusal["error"] == "too_many_passages"
+    assert call("scored home", "PUT", f"{session}/home", {"home": "C9"})["melodies"] == report["melodies"]
+    assert call("scored fit", "GET", f"{session}/fit")["melodies"] == report["melodies"]
+    call("delete instrument", "DELETE", f"{session}/instruments/i99", status=409)
+    other = f"{session}/melodies/{report['melodies'][0]['id']}"
+    assert call("correct", "PUT", other, call("show", "GET", f"{other}?style=s0"))["revision"] == 2
+
+    reading = call("read back", "POST", "/readings", call("scored part", "GET", f"{melody}/parts/i1/s0"))
+    notes = [note for phrase in reading["phrases"] for note in phrase["notes"]]
+    assert notes == [{"sounds": sounds, **flagged} for sounds in ("C#22", "C#23")] * 1000
+
     server.kill()
     server.wait()
     server = start()
     assert call("part", "GET", f"{melody}/parts/i0/s0") == part, "the part changed in a restart"
+    assert call("scoring", "GET", f"{melody}/scoring") == scoring, "the scoring changed in a restart"
+    call("score", "PUT", f"{melody}/scoring", {**scoring, "instruments": {"i1": [{"from": 1, "to": 100}]}})
+    reading = call("read back", "POST", "/readings", call("tacet part", "GET", f"{melody}/parts/i0/s0"))
+    assert [phrase["tacet"] for phrase in reading["phrases"]] == [True] * 100
+    call("delete scoring", "DELETE", f"{other}/scoring", status=204)
     call("delete melody", "DELETE", f"{melody}?revision=1", status=409)
     call("delete melody", "DELETE", f"{melody}?revision=2", status=204)
     call("delete session", "DELETE", session, status=204)
