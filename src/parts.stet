@@ -5,7 +5,7 @@ import server/verbs { Verbs }
 import ./access { Viewer }
 import ./music/heading
 import ./music/part { Part }
-import ./music/played { arrange }
+import ./music/played { arrange_all }
 import ./music/scoring { share_of }
 import ./music/sheet { try_read }
 import ./names { Name }
@@ -57,17 +57,13 @@ fn part_text(state: State, viewer: Viewer, melody_id: Str, instrument: Str, styl
       and found.legend.key.home == viewer.session(state).home
       and found.legend.key.scale == scale
       and found.legend.cycle == stored.cycle
-      and found.phrases.size == stored.phrases.size
-      and every at in 0..stored.phrases.size {
-        found.phrases[at] == arrange(
-          stored.phrases[at],
-          share_of(viewer.find(state.scorings, melody_id), instrument)
-            .marks(stored.phrases, viewer.session(state).home, played)[at],
-          viewer.session(state).home,
-          scale,
-          played,
-        )
-      }
+      and found.phrases == arrange_all(
+        stored.phrases,
+        share_of(viewer.find(state.scorings, melody_id), instrument),
+        viewer.session(state).home,
+        scale,
+        played,
+      )
   }
 
   (session, melody) = (viewer.session(state), viewer.melody(state, melody_id))

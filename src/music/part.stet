@@ -8,7 +8,7 @@ import ./legend { Legend }
 import ./notice
 import ./phrase { Phrase }
 import ./pitch { Pitch }
-import ./played { PlayedNote, arrange }
+import ./played { PlayedNote, arrange_all }
 import ./scale { Scale }
 import ./share { Share }
 import ./sheet { Sheet, try_read }
@@ -32,24 +32,9 @@ pub fn Part.text(self, about: [Text]) -> Text {
   // No melody and scale that were accepted fail to read back, in any style or on any instrument.
   claim before sheet.give_up() { not (entry.is_melody(@phrases) and @scale.is_valid()) }
 
-  // The text reads back to each phrase as `marks` and `arrange` left it. They have their own
-  // claims.
+  // The text reads back to the phrases as `arrange_all` left them, which has claims of its own.
   claim try_read(result) is some(found)
-    and found.phrases.size == @phrases.size
-    and every at in 0..@phrases.size {
-      found.phrases[at] == arrange(
-        @phrases[at],
-        @share.marks(@phrases, @home, @instrument)[at],
-        @home,
-        @scale,
-        @instrument,
-      )
-    }
-
-  // Each phrase starts where it does in the melody, whoever plays it.
-  claim try_read(result) is some(found) and every at in 0..=@phrases.size {
-    played.ticks_in(found.phrases[..at]) == phrase.ticks_in(@phrases[..at])
-  }
+    and found.phrases == arrange_all(@phrases, @share, @home, @scale, @instrument)
 
   // It's written in the player's own style, and for their instrument's transposition.
   claim try_read(result) is some(found)
@@ -80,13 +65,9 @@ fn Part.arranged(self) -> Sheet {
     transposition: @instrument.transposition,
   }
 
-  marks = @share.marks(@phrases, @home, @instrument)
   Sheet {
     legend: Legend { style: @style, key, cycle: @cycle },
-    phrases: List.filled_by(
-      @phrases.size,
-      at => arrange(@phrases[at], marks[at], @home, @scale, @instrument),
-    ),
+    phrases: arrange_all(@phrases, @share, @home, @scale, @instrument),
   }
 }
 

@@ -5,6 +5,7 @@ import ./phrase { Note, Phrase }
 import ./phrase_mark { Mark }
 import ./pitch { Pitch }
 import ./scale { Scale }
+import ./share { Share }
 
 // A note with no pitch is a rest.
 pub data PlayedNote {
@@ -37,6 +38,48 @@ pub spec fn is_same_music(played: PlayedNote, note: Note, home: Int, octaves: In
 // Whether the phrase has a "!" in its part.
 pub spec fn is_flagged(phrase: Phrase, mark: Mark, home: Int, instrument: Instrument) -> Bool {
   mark is :plays(octaves) and not is_playable(phrase, home, octaves, instrument)
+}
+
+pub fn arrange_all(
+  phrases: [Phrase],
+  share: Share,
+  home: Pitch,
+  scale: Scale,
+  instrument: Instrument,
+) -> List<PlayedPhrase> {
+  // Each phrase is arranged as the instrument's share marks it.
+  claim result.map(done => done.mark) == share.marks(phrases, home, instrument)
+  claim result.size == phrases.size and every at in 0..phrases.size {
+    result[at] == arrange(phrases[at], result[at].mark, home, scale, instrument)
+  }
+
+  // Each starts where it does in the melody, whoever plays it.
+  claim every at in 0..=phrases.size { ticks_in(result[..at]) == phrase.ticks_in(phrases[..at]) }
+
+  claim if phrases.all(entered => not entered.notes.is_empty()) {
+    result.sum(done => done.notes.size) <= phrases.sum(entered => entered.notes.size)
+  }
+
+  marks = share.marks(phrases, home, instrument)
+  var arranged = List<PlayedPhrase>()
+  for at, next in phrases {
+    invariant arranged.size == at and every done in 0..at {
+      arranged[done].mark == marks[done]
+        and arranged[done] == arrange(phrases[done], marks[done], home, scale, instrument)
+    }
+
+    invariant every done in 0..=at {
+      ticks_in(arranged[..done]) == phrase.ticks_in(phrases[..done])
+    }
+
+    invariant if phrases.all(entered => not entered.notes.is_empty()) {
+      arranged.sum(done => done.notes.size) <= phrases[..at].sum(entered => entered.notes.size)
+    }
+
+    arranged.push(arrange(next, marks[at], home, scale, instrument))
+  }
+
+  arranged
 }
 
 pub fn arrange(

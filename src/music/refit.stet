@@ -63,6 +63,45 @@ pub fn compare(
         == (not has_flag and if has_shifted { now.octaves() == 0 } else { had_flag })
   }
 
+  // With no scoring, a phrase that fitted as it was entered is listed exactly if it no longer does.
+  claim if share is :everything {
+    every at in 0..phrases.size {
+      if is_playable(phrases[at], from, 0, instrument) {
+        (result.newly_unplayable.has(at + 1) or result.newly_moved.has(at + 1))
+          == not is_playable(phrases[at], to, 0, instrument)
+      }
+    }
+  }
+
+  // With no scoring, a phrase is listed as unplayable exactly if no octave fits it now.
+  claim if share is :everything {
+    every at in 0..phrases.size {
+      (result.newly_unplayable.has(at + 1) or result.still_unplayable.has(at + 1))
+        == (instrument.fit(phrases[at], to) is :unplayable)
+    }
+  }
+
+  // Which list takes a phrase with no scoring, however it fitted before.
+  claim if share is :everything {
+    every at in 0..phrases.size {
+      (was, now) = (instrument.fit(phrases[at], from), instrument.fit(phrases[at], to))
+      result.newly_unplayable.has(at + 1) == (now is :unplayable and was is not :unplayable)
+        and result.still_unplayable.has(at + 1) == (now is :unplayable and was is :unplayable)
+        and result.newly_moved.has(at + 1)
+          == (now.octaves() != 0 and now.octaves() != was.octaves())
+    }
+  }
+
+  // With no scoring, a phrase fits again exactly if it can now be played as it was entered, and
+  // couldn't before.
+  claim if share is :everything {
+    every at in 0..phrases.size {
+      result.fits_again.has(at + 1)
+        == (is_playable(phrases[at], to, 0, instrument)
+          and not is_playable(phrases[at], from, 0, instrument))
+    }
+  }
+
   // A player who keeps an unlisted phrase in the octave that they had never goes out of range.
   claim every at in 0..phrases.size {
     if share.has(at) and not result.numbers().has(at + 1) {
@@ -87,44 +126,6 @@ pub fn compare(
     still_unplayable: numbers_of(changes, :still_unplayable),
     newly_moved: numbers_of(changes, :newly_moved),
     fits_again: numbers_of(changes, :fits_again),
-  }
-}
-
-pub proof fn unscored_phrases_are_listed_by_their_own_fit(
-  phrases: List<Phrase>,
-  instrument: Instrument,
-  from: Pitch,
-  to: Pitch,
-) {
-  found = compare(phrases, :everything, instrument, from, to)
-
-  // A phrase that fitted as it was entered is listed exactly if it no longer does.
-  claim every at in 0..phrases.size {
-    if is_playable(phrases[at], from, 0, instrument) {
-      (found.newly_unplayable.has(at + 1) or found.newly_moved.has(at + 1))
-        == not is_playable(phrases[at], to, 0, instrument)
-    }
-  }
-
-  // A phrase is listed as unplayable exactly if no octave fits it now.
-  claim every at in 0..phrases.size {
-    (found.newly_unplayable.has(at + 1) or found.still_unplayable.has(at + 1))
-      == (instrument.fit(phrases[at], to) is :unplayable)
-  }
-
-  // Which list takes a phrase, however it fitted before.
-  claim every at in 0..phrases.size {
-    (was, now) = (instrument.fit(phrases[at], from), instrument.fit(phrases[at], to))
-    found.newly_unplayable.has(at + 1) == (now is :unplayable and was is not :unplayable)
-      and found.still_unplayable.has(at + 1) == (now is :unplayable and was is :unplayable)
-      and found.newly_moved.has(at + 1) == (now.octaves() != 0 and now.octaves() != was.octaves())
-  }
-
-  // A phrase fits again exactly if it can now be played as it was entered, and couldn't before.
-  claim every at in 0..phrases.size {
-    found.fits_again.has(at + 1)
-      == (is_playable(phrases[at], to, 0, instrument)
-        and not is_playable(phrases[at], from, 0, instrument))
   }
 }
 

@@ -79,7 +79,14 @@ pub fn Share.marks(self, phrases: [Phrase], home: Pitch, instrument: Instrument)
     self else return phrases.map(phrase => Mark.plays(instrument.fit(phrase, home).octaves()))
 
   var marks = List<Mark>()
-  for passage in passages {
+  for index, passage in passages {
+    invariant marks.size == (if index == 0 { 0 } else { passages[index - 1].to })
+      and marks.size <= phrases.size
+    invariant every at in 0..marks.size { (marks[at] is :tacet) == not @has(at) }
+    invariant every done in 0..index {
+      passages[done].is_marked_in(marks, phrases, home, instrument)
+    }
+
     marks.grow_to(passage.from - 1, :tacet)
     marks.append(
       marks_for(phrases[passage.from - 1..passage.to], passage.octaves, home, instrument)
