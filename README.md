@@ -3,7 +3,8 @@
 An HTTP service for a recording session in which some players read syllables and others read Western
 note names. The arranger defines scales, notation styles and instruments, and copyists enter each
 melody once. Each musician then fetches their own part as text, with a line for each rhythmic cycle.
-Changing the singer's home note shows which phrases no longer fit.
+The arranger may score a melody, to say who plays which phrases. Changing the singer's home note shows
+which phrases no longer fit.
 
 ## Running it
 
@@ -14,7 +15,7 @@ It listens on `HOST` (127.0.0.1) and `PORT` (8080), and keeps its data in the fo
 
 **Run it on a network that the studio trusts.** Anyone who can reach it may sign up, open sessions and
 add any account to a crew without asking. One account at its limits holds about 230 MB of the server's
-memory, so enough strangers could fill it and stop everyone's writes.
+memory, and more with scorings, so enough strangers could fill it and stop everyone's writes.
 
 ```sh
 url=http://127.0.0.1:8080
@@ -89,6 +90,27 @@ Length: 16 beats
 - In a part, `[2]` starts a phrase, `?` flags a note outside the scale, and `!` flags one that the
   instrument can't play. A moved phrase is already written where it's to be played.
 - A part's `Length` is that of all its music, so that a lost last line is noticed.
+- `[2: tacet]` starts a phrase that the instrument isn't given, which is written as one rest. A reading
+  says whether each phrase is `tacet`, and a part that has a pitch in one gets 400.
+
+## Scoring a melody
+
+Everyone plays all of a melody until the arranger sends it a scoring, with its latest `revision`:
+
+    {"revision":1, "instruments":{"voice":[{"from":2,"to":3}],
+      "flute":[{"from":1,"to":1,"octaves":1},{"from":4,"to":4,"octaves":0}]}}
+
+- Each instrument has **passages**, which are runs of phrases that include both ends. Its own can't
+  overlap, but instruments may share phrases. One that's left out is tacet throughout.
+- A passage with `octaves`, from -4 to 4, moves by exactly that many at every home note, and any note
+  that's then out of range is flagged.
+- A passage without moves as a whole, by the fewest octaves that make all of it playable. If no number
+  does, each phrase is fitted alone. A phrase of only rests is never moved.
+- The reply has the passages in order, and lists the phrases that nobody has as `unplayed`.
+- A correction keeps the scoring. One that changes the number of phrases gets 409 `scored`, until the
+  arranger removes the scoring. **A scoring follows phrase numbers, so it doesn't notice reordered
+  phrases.**
+- A scoring is deleted with its melody. Deleting an instrument that it names gets 409.
 
 ## Routes
 
@@ -114,6 +136,8 @@ added to a crew, so signing up with it gets 400 `bad_name`.
 | `GET /melodies/:id?style=NAME` | copyist | Returns its `entry` in that style, with a `version`. Add `&scale=NAME` to have it spelled for another scale, which sending it back moves it to |
 | `PUT /melodies/:id` | copyist | Corrects it. Send back what `GET` returned, edited |
 | `DELETE /melodies/:id?revision=N` | copyist | Deletes it. The list of melodies and a part show its revision, and any but the latest gets 409 `stale` |
+| `GET /melodies/:id/scoring` | crew | Shows its scoring, or gets 404 if it has none |
+| `PUT`, `DELETE /melodies/:id/scoring` | arranger | Replaces or removes it. A `revision` that isn't the latest gets 409 `stale` |
 | `GET /melodies/:id/part` | crew | The caller's own part |
 | `GET /melodies/:id/parts/:instrument/:style` | copyist | Any part |
 | `GET /fit?home=D4` | crew | Reports what a home note would do. Write # as %23 |
@@ -121,6 +145,7 @@ added to a crew, so signing up with it gets 400 `bad_name`.
 
 The arranger may do all that a copyist may. For each melody and instrument, a report lists the
 phrases that are `newly_unplayable`, `still_unplayable` or `newly_moved`, and each that `fits_again`.
+It lists only the phrases that the instrument is given.
 
 ## How sure it is
 
@@ -132,15 +157,20 @@ phrases that are `newly_unplayable`, `still_unplayable` or `newly_moved`, and ea
   `Key.meant`. The entry that a copyist fetches means the notes that it was written from.
 - A word that has a meaning as it's typed keeps it, in every style. Any other is read as it would be
   with each character split, going by the library's Unicode tables.
-- Arranging a phrase for an instrument adds, drops and corrects no note, and keeps every duration.
+- A part has exactly the phrases that its instrument is given, which with no scoring is all of them.
+  Each of the others is one rest, so every phrase starts on the same beat in every part.
+- Arranging a phrase that's given adds, drops and corrects no note, and keeps every duration.
   All of its notes move by the same number of octaves, which is the number that's marked.
-- A phrase is moved only if it can't be played where it is, and then by the fewest octaves that make
-  all of it playable. It always is moved if some octave would do.
+- With no scoring, a phrase is moved only if it can't be played where it is, and then by the fewest
+  octaves that make all of it playable. It always is moved if some octave would do.
+- A passage moves by exactly the octaves that the arranger chose. If they chose none, it moves by the
+  fewest that make all of it playable, or if none does, each phrase is fitted alone. A phrase of only
+  rests never moves.
 - Arranging flags exactly the notes that are out of range, and exactly those outside the scale.
 - For every melody, scale and style that a route can save, a part's text reads back to exactly the
   arranged pitches, durations, octave shifts and flags. It's of the stored melody, in its
-  scale and cycle, at the session's home note, in the named style and at the named instrument's
-  transposition.
+  scale and cycle, at the session's home note, in the named style, and by the named instrument's
+  transposition and stored passages.
 - A part ends with a notice for each note that's too high, too low or outside the scale, made from
   that note's phrase, time, pitch and fault. The places that are found for a copyist are exactly
   those of the notes outside the scale. Putting either into words is only tested.
@@ -148,30 +178,35 @@ phrases that are `newly_unplayable`, `still_unplayable` or `newly_moved`, and ea
   key it has one letter in every octave, and the `Home` line that's made for a part gives the
   written home note the letter, the sharp or flat and the octave that it's spelled with. That the part
   prints that line and that spelling is only tested, as is the `home` of a fetched entry.
-- A home note's report tries every melody on every instrument. A phrase is listed as unplayable
-  exactly if no octave fits it, and as newly so if one did before. It's newly moved exactly if it
-  needs an octave shift that it didn't have, and fits again exactly if it has become playable as it
-  was entered. One that isn't listed can be played in the octave that it had.
+- A home note's report tries every melody on every instrument, lists only the phrases that the
+  instrument is given, and agrees with its parts at the two home notes. A phrase is listed as
+  unplayable exactly if its new part has a `!` there, and as newly so if its old one didn't. Otherwise
+  it's newly moved exactly if its shift has changed and isn't 0, and otherwise fits again exactly if its
+  shift has changed or it was unplayable. One that's given and isn't listed can be played in the
+  octave that it had.
 
 **Proved about the stored data**, for every route and for deleting an account:
 - Only its arranger changes a session, its definitions or its crew, though anyone else may leave,
   and the arranger is never replaced. Only the arranger and copyists change its melodies.
 - A melody changes only as its next revision, and never along with the home note or a definition.
+- Only the arranger changes a scoring, unless it goes with its melody, which it never outlasts. Its
+  phrases and instruments exist when it's saved, and a scored melody keeps its number of phrases.
 - A melody's scale, and a player's instrument and style, exist when they're saved. A row belongs to
   the session that it's kept under, and a deleted session leaves nothing behind.
 - A stored session's rows are opened only for its crew, or by the rules that check a change.
 
 It's also proved that the access check gives everyone outside a crew the same 404, whatever is
 stored, that a correction is saved only if it names the revision that it replaces, and that a
-copyist's deletion removes a melody exactly if it names the latest revision.
+copyist's deletion removes a melody exactly if it names the latest revision. A scoring is accepted
+only if it names that revision too.
 
 **Where the proofs stop:** they're about calls that return, so they don't rule out an overflow or a
 request that runs out of time or memory. They take the server library's word for signing in and for
 storing rows, and say nothing of rows that were saved in some other way.
 
-**Checked on every call:** the quotas, and that a definition in use isn't deleted. Two things are
-checked as well as proved: a part is read back before it's sent, and every change has to pass the
-first three rules on stored data above.
+**Checked on every call:** the quotas, and that a definition in use isn't deleted, even if only a
+scoring uses it. Two things are checked as well as proved: a part is read back before it's sent, and
+every change has to pass the first four rules on stored data above.
 
 **Only tested:**
 - That a part is made without an overflow, in generated styles, scales and cycles, and for the
@@ -187,6 +222,9 @@ first three rules on stored data above.
 - That no reply to an outsider depends on what a session holds, or on whether it exists. That's tried
   on each of today's routes, and on repeats of earlier writes. It says nothing of how long a reply
   takes.
+- That a scoring is saved and shown as it was sent, that a good one is accepted, and the status that
+  each bad one gets.
+- That a part with a pitch in a tacet phrase is refused.
 - That a name is refused at sign-up exactly if it couldn't be added to a crew.
 - Which role may read what, and that each route works for the roles that may use it.
 - That a correction is refused unless its scale and style are as they were fetched, simultaneous
