@@ -83,6 +83,8 @@ pub fn Share.marks(self, phrases: [Phrase], home: Pitch, instrument: Instrument)
     invariant marks.size == (if index == 0 { 0 } else { passages[index - 1].to })
       and marks.size <= phrases.size
     invariant every at in 0..marks.size { (marks[at] is :tacet) == not @has(at) }
+
+    // Marks are only added at the end, so no passage undoes an earlier one's.
     invariant every done in 0..index {
       passages[done].is_marked_in(marks, phrases, home, instrument)
     }
