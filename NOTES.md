@@ -2,8 +2,9 @@
 
 ## Open questions about the spec
 
-- **Should a part say which scoring it was printed from?** Here it doesn't. A scoring leaves the
-  melody's revision alone, so parts from before and after a new scoring have the same top lines.
+- **Should a retake show that its first phrase, or its first note, began in an earlier cycle?** Here it
+  doesn't. It repeats the phrase's mark and names the held note, as rules 1 and 3 need, so both look as
+  if they began there.
 
 ## Rules that must always hold
 
@@ -22,9 +23,11 @@
 10. Every stored melody, and every part that read back before, still means the same pitches and
     durations.
 11. A part has exactly the phrases that its instrument is given, each starting on the same beat as in
-    every other part, and silence elsewhere.
+    every other part, and silence elsewhere. A retake has as much of them as falls in its cycles.
 12. An octave that the arranger chose is never overruled.
 13. A report never disagrees with the parts.
+14. A retake has the cycles that I asked for, under the same numbers for every player.
+15. A part that's fetched without `cycles` is whole, and retakes change nothing in it.
 
 ## Other rules
 
@@ -35,9 +38,18 @@
   joined.
 - A scoring's revision is checked before its instruments and phrase numbers are. Its `unplayed` may be
   sent back, and is ignored.
+- A part doesn't say which scoring it came from. A scoring leaves the melody's revision alone, so parts
+  from before and after a new scoring have the same top lines.
 - A scored melody keeps its number of phrases. A correction with any other number gets 409 `scored`
   before its music is read, unless it's `stale`.
 - A tacet phrase that was rewritten by hand as several rests still reads back, as those rests.
+- A retake's phrases are in the octaves that they have in the whole part, even if the notes that made
+  one move aren't printed. Its cycle numbers are padded as the whole part's are.
+- A retake that starts inside a phrase opens with that phrase's mark. A note that's held into it is
+  written by name, with its flags, and its notices are for the retake's first beat. A note that's held
+  past its end is cut short.
+- `cycles` is checked last, so only someone who may fetch the part is told how many cycles it has. Its
+  numbers may have leading zeros, and it can't be given twice.
 - The music moves with the home note, so Western parts change and syllables stay the same.
 - A scale is one set of notes, going up and coming down. Ornaments aren't written.
 - Every player can fetch a part for every melody.
@@ -69,6 +81,8 @@
 - A scale, a style or an instrument can't be deleted while a melody, a player or a scoring uses it.
 - A part reads back by its own top lines, whatever has changed in the session since. It's refused
   if its music isn't the `Length` that they give. One with no such line is read without that check.
+- A part with a `Retake` line reads back from whichever cycle and phrase its music starts with, as the
+  notes that are printed. What that line says isn't checked. Any other part has to start at 1.
 - Reading a part back uses no checksum, so one that was corrected by hand is still read. Its flags are
   repeated as they're printed.
 - Anyone may sign up, and an arranger may add any account to a crew without asking.

@@ -110,6 +110,8 @@ Everyone plays all of a melody until the arranger sends it a scoring, with its l
 - A correction keeps the scoring. One that changes the number of phrases gets 409 `scored`, until the
   arranger removes the scoring. **A scoring follows phrase numbers, so it doesn't notice reordered
   phrases.**
+- **Hand out parts again after changing a scoring.** A part doesn't say which scoring it came from, so
+  an old printout has the same top lines as a new one.
 - A scoring is deleted with its melody. Deleting an instrument that it names gets 409.
 
 ## Routes
