@@ -49,6 +49,9 @@ pub fn Cycle.ticks(self) -> Int {
 // Cycles are counted from 1.
 pub fn Cycle.number_at(self, at: Size) -> Int { at / @ticks() + 1 }
 
+// How many cycles there are in music of that length. The last counts even if it's short.
+pub fn Cycle.count_in(self, length: Size) -> Int { length.ceil_div(@ticks()) }
+
 pub spec fn Cycle.stays_in_cycle(self, at: Int, length: Int) -> Bool {
   at % @ticks() + length <= @ticks()
 }

@@ -10,6 +10,7 @@ import ./phrase_mark
 import ./played { PlayedPhrase, ticks_in }
 import ./reader { max_notes, max_phrases }
 import ./score { Score }
+import ./start { Start }
 import ./writer { Writer }
 
 pub spec fn can_be_written(phrases: [PlayedPhrase]) -> Bool {
@@ -24,17 +25,18 @@ pub spec fn can_be_written(phrases: [PlayedPhrase]) -> Bool {
     }
 }
 
-pub fn lines(phrases: [PlayedPhrase], legend: Legend) -> List<Text> {
+// Numbers are padded to the width of `total`, which is how many cycles the whole melody has.
+pub fn lines(phrases: [PlayedPhrase], start: Start, total: Int, legend: Legend) -> List<Text> {
   // The lines mean these phrases and their marks, and each starts the cycle that it names.
   claim if can_be_written(phrases) {
-    score.meaning(result, legend) is some(meant) and meant.is_of(phrases)
+    score.meaning(result, start, legend) is some(meant) and meant.is_of(phrases)
   }
 
   claim if can_be_written(phrases) {
     every line in result { is_line(line) }
   }
 
-  var words = Writer(legend), page = Page {}
+  var words = Writer(legend), page = Page { start }
   for at, phrase in phrases {
     invariant identical(words.legend, legend) and words.at == ticks_in(phrases[..at])
     invariant if can_be_written(phrases) {
@@ -44,7 +46,7 @@ pub fn lines(phrases: [PlayedPhrase], legend: Legend) -> List<Text> {
         and page.is_at(meant, legend)
     }
 
-    mark = phrase_mark.write(at + 1, phrase.mark)
+    mark = phrase_mark.write(start.phrase + at, phrase.mark)
     tokens = words.write_phrase(phrase.notes)
     proof if can_be_written(phrases) and page.meaning(legend) is some(earlier) {
       has_room_for_next(earlier, phrases, at)
@@ -54,12 +56,12 @@ pub fn lines(phrases: [PlayedPhrase], legend: Legend) -> List<Text> {
   }
 
   proof if page.is_neat() { numbers_read_back(page, legend) }
-  page.numbered()
+  page.numbered("{total}".size)
 }
 
 // The music of each cycle that has ended, and of the one after them. A space comes before each
 // word.
-type Page { cycles: List<Text> = [], current: Text = "" }
+type Page { start: Start, cycles: List<Text> = [], current: Text = "" }
 
 fn Page.add_phrase(edit self, mark: Str, tokens: [Text]) {
   proved require every token in tokens { is_token(token) }
@@ -90,12 +92,12 @@ fn Page.add_phrase(edit self, mark: Str, tokens: [Text]) {
   }
 }
 
-fn Page.numbered(take self) -> List<Text> {
-  claim any width: Int { result == with_numbers((old self).all_cycles(), width) }
+fn Page.numbered(take self, width: Size) -> List<Text> {
+  claim result == with_numbers((old self).all_cycles(), old @start.cycle, width)
 
   cycles = if @current.is_empty() { @cycles } else { @cycles + [@current] }
-  width = "{cycles.size}".size
-  numbered = List.filled_by(cycles.size, at => "{"{at + 1}".pad_start(width)} {cycles[at]}")
-  prove numbered == with_numbers((old self).all_cycles(), width)
+  numbered =
+    List.filled_by(cycles.size, at => "{"{@start.cycle + at}".pad_start(width)} {cycles[at]}")
+  prove numbered == with_numbers((old self).all_cycles(), old @start.cycle, width)
   numbered
 }

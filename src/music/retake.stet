@@ -32,6 +32,14 @@ pub fn parse(text: Str, total: Int) -> Retake? {
   Retake { first: Int(first), last: Int(last), total }
 }
 
+pub fn Retake.text(self) -> Text {
+  if @first == @last {
+    "cycle {@first} of {@total}"
+  } else {
+    "cycles {@first} to {@last} of {@total}"
+  }
+}
+
 // Returns how many phrases are over before the retake, and what it has of the next ones.
 pub fn Retake.cut(self, phrases: [PlayedPhrase], cycle: Cycle) -> (Size, List<PlayedPhrase>) {
   phrases_between(phrases, (@first - 1) * cycle.ticks(), @last * cycle.ticks())

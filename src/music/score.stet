@@ -5,17 +5,18 @@ import ./phrase_mark { Mark }
 import ./played { PlayedPhrase }
 import ./reader { Misread, Reader }
 import ./sheet { BadSheet }
+import ./start { Start }
 
 // The music so far, and each phrase's mark. A step returns none for what it can't read.
-pub spec data Score { heard: Heard = Heard {}, marks: List<Mark> = [] }
+pub spec data Score { start: Start, heard: Heard = Heard {}, marks: List<Mark> = [] }
 
 pub spec fn Score.after(self, tokens: [[u8]], legend: Legend) -> Score? {
   Score { ..self, heard: try @heard.after(tokens, legend) }
 }
 
 pub spec fn Score.after_mark(self, mark: [u8]) -> Score? {
-  meant = try phrase_mark.meaning(mark, @marks.size + 1)
-  Score { heard: try @heard.with_phrase(), marks: @marks + [meant] }
+  meant = try phrase_mark.meaning(mark, @start.phrase + @marks.size)
+  Score { ..self, heard: try @heard.with_phrase(), marks: @marks + [meant] }
 }
 
 // A line's music is split into pieces at each "[", so all but the first start with a mark.
@@ -30,7 +31,8 @@ pub spec fn Score.after_pieces(self, pieces: [[u8]], legend: Legend) -> Score? {
 }
 
 pub spec fn Score.starts_cycle(self, number: Int, legend: Legend) -> Bool {
-  @heard.at % legend.cycle.ticks() == 0 and @heard.at / legend.cycle.ticks() + 1 == number
+  @heard.at % legend.cycle.ticks() == 0
+    and @heard.at / legend.cycle.ticks() + @start.cycle == number
 }
 
 pub spec fn Score.after_line(self, line: [u8], legend: Legend) -> Score? {
@@ -41,11 +43,11 @@ pub spec fn Score.after_line(self, line: [u8], legend: Legend) -> Score? {
   @after_pieces((music else []).parts('['), legend)
 }
 
-pub spec fn meaning(lines: [[u8]], legend: Legend) -> Score? {
+pub spec fn meaning(lines: [[u8]], start: Start, legend: Legend) -> Score? {
   decreases lines.size
 
-  last = lines.last() else return Score {}
-  (try meaning(lines[..lines.size - 1], legend)).after_line(last, legend)
+  last = lines.last() else return Score { start }
+  (try meaning(lines[..lines.size - 1], start, legend)).after_line(last, legend)
 }
 
 pub spec fn Score.is_of(self, phrases: [PlayedPhrase]) -> Bool {
@@ -56,21 +58,23 @@ pub spec fn Score.is_of(self, phrases: [PlayedPhrase]) -> Bool {
 }
 
 // Returns the phrases and their length in ticks. `above` is how many lines come before these.
-pub fn read(lines: [Str], above: Size, legend: Legend) -> (List<PlayedPhrase>, Size)
+pub fn read(lines: [Str], above: Size, start: Start, legend: Legend) -> (List<PlayedPhrase>, Size)
     fails BadSheet | Misread {
   claim every phrases: List<PlayedPhrase> {
-    if meaning(lines, legend) is some(meant) and meant.is_of(phrases) and meant.heard.is_whole() {
+    if meaning(lines, start, legend) is some(meant)
+        and meant.is_of(phrases)
+        and meant.heard.is_whole() {
       succeeds and result.0 == phrases and result.1 == played.ticks_in(phrases)
     }
   }
 
-  var music = ScoreReader { words: Reader(legend) }
+  var music = ScoreReader { start, words: Reader(legend) }
   for at, line in lines {
-    invariant if meaning(lines, legend) is not none {
-      meaning(lines[..at], legend) == some(music.score())
+    invariant if meaning(lines, start, legend) is not none {
+      meaning(lines[..at], start, legend) == some(music.score())
     }
 
-    proof a_bad_line_is_final(lines, at + 1, legend)
+    proof a_bad_line_is_final(lines, at + 1, start, legend)
     music.read_line(line, above + at + 1)
   }
 
@@ -80,9 +84,11 @@ pub fn read(lines: [Str], above: Size, legend: Legend) -> (List<PlayedPhrase>, S
   (phrases, music.words.at)
 }
 
-type ScoreReader { words: Reader, marks: List<Mark> = [] }
+type ScoreReader { start: Start, words: Reader, marks: List<Mark> = [] }
 
-spec fn ScoreReader.score(self) -> Score { Score { heard: @words.heard(), marks: @marks } }
+spec fn ScoreReader.score(self) -> Score {
+  Score { start: @start, heard: @words.heard(), marks: @marks }
+}
 
 fn ScoreReader.read_line(edit self, text: Str, line_number: Int) {
   claim if (old self).score().after_line(text, @words.legend) is some(meant) {
@@ -97,7 +103,7 @@ fn ScoreReader.read_line(edit self, text: Str, line_number: Int) {
   // This notices that a line above was lost or repeated, or has lost a word.
   (number, music) = line.cut(' ')
   (cycle, at) = (@words.legend.cycle, @words.at)
-  if at % cycle.ticks() != 0 or number.to_int() != some(cycle.number_at(at)) {
+  if at % cycle.ticks() != 0 or number.to_int() != some(@start.cycle + at / cycle.ticks()) {
     fail BadSheet.cycle_number(line: line_number)
   }
 
@@ -124,7 +130,7 @@ fn ScoreReader.read_music(edit self, music: Str, line_number: Int) {
     }
 
     (mark, after) = piece.cut(']')
-    (some(found), some(notes)) = (phrase_mark.read(mark, @marks.size + 1), after)
+    (some(found), some(notes)) = (phrase_mark.read(mark, @start.phrase + @marks.size), after)
       else fail BadSheet.phrase_mark(line: line_number)
 
     @marks.push(found)
@@ -133,12 +139,14 @@ fn ScoreReader.read_music(edit self, music: Str, line_number: Int) {
   }
 }
 
-proof fn a_bad_line_is_final(lines: [[u8]], count: Int, legend: Legend) {
+proof fn a_bad_line_is_final(lines: [[u8]], count: Int, start: Start, legend: Legend) {
   require 0 <= count <= lines.size
   decreases lines.size
-  claim if meaning(lines[..count], legend) is none { meaning(lines, legend) is none }
+  claim if meaning(lines[..count], start, legend) is none { meaning(lines, start, legend) is none }
 
-  if count < lines.size { a_bad_line_is_final(lines[..lines.size - 1], count, legend) }
+  if count < lines.size {
+    a_bad_line_is_final(lines[..lines.size - 1], count, start, legend)
+  }
 }
 
 proof fn a_bad_piece_is_final(start: Score, pieces: [[u8]], count: Int, legend: Legend) {

@@ -10,9 +10,11 @@ import ./layout
 import ./legend { Legend }
 import ./played { PlayedPhrase, ticks_in }
 import ./reader { Misread }
+import ./retake { Retake }
 import ./score
+import ./start { Start }
 
-pub data Sheet { legend: Legend, phrases: List<PlayedPhrase> }
+pub data Sheet { legend: Legend, phrases: List<PlayedPhrase>, start: Start = Start {} }
 
 pub spec fn Sheet.can_be_written(self) -> Bool {
   @legend.is_valid() and layout.can_be_written(@phrases)
@@ -23,7 +25,7 @@ pub spec fn can_go_above(about: [[u8]]) -> Bool {
   is_heading(about) and every line in about {
     line.first() is some('A'..='Z')
       and not legend.is_own_label(label_of(line))
-      and label_of(line) != "Length"
+      and label_of(line) is not "Retake" | "Length"
   }
 }
 
@@ -33,7 +35,8 @@ pub spec fn can_go_below(notice: [u8]) -> Bool {
 }
 
 // `about` goes above the legend, and `notices` below the music. Neither is read back.
-pub fn Sheet.text(self, about: [Text], notices: [Text]) -> Text {
+pub fn Sheet.text(self, about: [Text], notices: [Text], retake: Retake? = none) -> Text {
+  proved require retake is not none or @start == Start {}
   proved require can_go_above(about) and every notice in notices { can_go_below(notice) }
   claim try_read(result) == some(self)
   claim result.ends_with(notices.join("\n") + "\n")
@@ -41,7 +44,7 @@ pub fn Sheet.text(self, about: [Text], notices: [Text]) -> Text {
   // The check is for stored data that no route would accept. It never stops any other part.
   claim before give_up() { not @can_be_written() }
 
-  text = @unchecked_text(about, notices)
+  text = @unchecked_text(about, notices, retake)
   if try_read(text) != some(self) { give_up() }
   text
 }
@@ -49,32 +52,45 @@ pub fn Sheet.text(self, about: [Text], notices: [Text]) -> Text {
 // A wrong part is worse than none.
 fn give_up() -> never { panic("a part didn't read back") }
 
-fn Sheet.unchecked_text(self, about: [Text], notices: [Text]) -> Text {
+fn Sheet.unchecked_text(self, about: [Text], notices: [Text], retake: Retake?) -> Text {
+  proved require retake is not none or @start == Start {}
   proved require can_go_above(about) and every notice in notices { can_go_below(notice) }
   claim if @can_be_written() { @is_shown_by(result) }
   claim result.ends_with(notices.join("\n") + "\n")
 
-  top = @top_lines(about)
-  music = layout.lines(@phrases, @legend)
+  top = @top_lines(about, retake)
+  total = retake?.total else @legend.cycle.count_in(@ticks())
+  music = layout.lines(@phrases, @start, total, @legend)
   below: List<Text> = if notices.is_empty() { [] } else { [Text("")] + notices }
   proof if @can_be_written() { blocks_read_back(self, top, music, below) }
   lines = top + [""] + music + below
   lines.join("\n") + "\n"
 }
 
-fn Sheet.top_lines(self, about: [Text]) -> List<Text> {
+fn Sheet.ticks(self) -> Size {
+  @phrases.sum(phrase => phrase.notes.sum(note => note.length))
+}
+
+fn Sheet.top_lines(self, about: [Text], retake: Retake?) -> List<Text> {
+  proved require retake is not none or @start == Start {}
   proved require can_go_above(about)
   claim if @can_be_written() {
     @is_headed_by(result) and result.first()?.first() is some('A'..='Z')
   }
 
   // Without its length, a part that had lost its last line would look like a shorter melody's.
-  ticks = @phrases.sum(phrase => phrase.notes.sum(note => note.length))
+  ticks = @ticks()
   length = heading.line("Length", length_text(ticks))
   own = @legend.lines()
-  proof if @can_be_written() { other_labels_change_nothing(about, own, length) }
+  extent: List<Text> = if retake is some(cycles) {
+    [heading.line("Retake", cycles.text()), length]
+  } else {
+    [length]
+  }
+
+  proof if @can_be_written() { other_labels_change_nothing(about, own, extent) }
   prove own[0].bytes.first() == label_of(own[0]).first()
-  top = about + own + [length]
+  top = about + own + extent
   prove ticks == ticks_in(@phrases)
   prove if @can_be_written() { 1 <= @phrases[0].notes.sum(note => note.length) <= ticks }
   prove if @can_be_written() { @legend.is_shown_by(top) }
@@ -106,25 +122,42 @@ pub fn read(text: Str) -> Sheet fails BadSheet | Misread {
   prove legend_end == heading_size(lines)
 
   found = legend.read(lines[..legend_end]) else fail BadSheet.legend
+  opening = start_of(lines[..legend_end], lines[legend_end..])
 
   // The top lines give the sheet's own legend, and the lines below them mean its phrases.
   prove every sheet: Sheet {
     if sheet.can_be_written() and sheet.is_shown_by(text) {
       found == sheet.legend
+        and opening == sheet.start
         and sheet.is_headed_by(lines[..legend_end])
-        and score.meaning(lines[legend_end..], found) is some(meant)
+        and score.meaning(lines[legend_end..], opening, found) is some(meant)
         and meant.is_of(sheet.phrases)
         and meant.heard.is_whole()
     }
   }
 
-  (phrases, ticks) = score.read(lines[legend_end..], legend_end, found)
+  (phrases, ticks) = score.read(
+    lines[legend_end..],
+    legend_end,
+    opening,
+    found,
+  ) catch Misread(misread) {
+    fail Misread { ..misread, phrase: opening.phrase - 1 + misread.phrase }
+  }
+
   if phrases.find_where(phrase => phrase.breaks_tacet()) is some(at) {
-    fail BadSheet.pitch_in_tacet(phrase: at + 1)
+    fail BadSheet.pitch_in_tacet(phrase: opening.phrase + at)
   }
 
   if not allows_length(lines[..legend_end], ticks) { fail BadSheet.length }
-  Sheet { legend: found, phrases }
+  Sheet { legend: found, phrases, start: opening }
+}
+
+// The numbers come from the music, so a whole part with "Retake" written on it by hand still reads.
+fn start_of(top: [Str], below: [Str]) -> Start {
+  if not top.any(line => line.cut(':').0 == "Retake") { return Start {} }
+  first = below.first_where(line => not line.trim().is_empty()) else return Start {}
+  start.read(first)
 }
 
 // Only this can notice a lost last line. Parts that were printed without a length still read.

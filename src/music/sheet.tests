@@ -64,7 +64,42 @@ test "a damaged part is refused" {
   expect read(by_hand.replace("D4h", "D4")) fails Misread { problem: :misplaced_bar, .. }
 }
 
+const retake_by_hand = by_hand
+  .replace("Length", "Retake: cycles 9 to 11 of 100\nLength")
+  .replace("1  [1]", "  9  [5]")
+  .replace("2  ~ [2", " 10  ~ [6")
+  .replace("3  [3", " 11  [7")
+
+test "a retake is written and read under the numbers that it starts with" {
+  found = read(retake_by_hand)
+  expect found == Sheet { ..read(by_hand), start: Start { cycle: 9, phrase: 5 } }
+  expect found.text([], [], Retake { first: 9, last: 11, total: 100 }) == retake_by_hand
+  expect read(retake_by_hand.replace("\n", "\r\n")) == found
+}
+
+test "a damaged retake is refused, by the numbers that it prints" {
+  text = retake_by_hand
+  expect read(text.replace("Retake", "Take")) fails BadSheet.cycle_number(line: 12)
+  expect read(text.replace("11  [", "12  [")) fails BadSheet.cycle_number(line: 14)
+  expect read(text.replace("[5]", each("[x]", "[0]"))) fails BadSheet.phrase_mark(line: 12)
+  expect read(text.replace("[5]", "")) fails Misread { problem: :outside_phrase, .. }
+  expect read(text.replace(" 9  [", each("0  [", "x  ["))) fails BadSheet.cycle_number(line: 12)
+  expect read(text.replace("[6", "[2")) fails BadSheet.phrase_mark(line: 13)
+  expect read(text.replace("moved down 2 octaves", "tacet")) fails BadSheet.pitch_in_tacet(
+    phrase: 6
+  )
+  expect read(text.replace("A5", "X5")) fails Misread { phrase: 7, problem: :unknown_word, .. }
+}
+
+test "a whole part still reads with a retake written on it by hand" {
+  for call in ["take 2", "cycles 2 to 3 of 3"] {
+    expect read(by_hand.replace("Length", "Retake: {call}\nLength")) == read(by_hand)
+  }
+}
+
 test "no damage makes the reader panic" (at: u16, cut: u8, inserted: Text) {
-  start = Int(at) % by_hand.size
-  _ = try_read("{by_hand[..start]}{inserted}{by_hand[min(start + cut % 4, by_hand.size)..]}")
+  for text in [by_hand, retake_by_hand] {
+    from = Int(at) % text.size
+    _ = try_read("{text[..from]}{inserted}{text[min(from + cut % 4, text.size)..]}")
+  }
 }

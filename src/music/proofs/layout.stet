@@ -8,20 +8,22 @@ spec fn Page.is_neat(self) -> Bool {
 }
 
 // What these mean, if each is exactly one cycle long.
-spec fn whole_cycles(cycles: [[u8]], legend: Legend) -> Score? {
+spec fn whole_cycles(cycles: [[u8]], start: Start, legend: Legend) -> Score? {
   decreases cycles.size
-  claim if result is some(end) { end.starts_cycle(cycles.size + 1, legend) }
+  claim if result is some(end) {
+    end.start == start and end.starts_cycle(start.cycle + cycles.size, legend)
+  }
 
-  last = cycles.last() else return Score {}
-  end = try (try whole_cycles(cycles[..cycles.size - 1], legend)).after_pieces(
+  last = cycles.last() else return Score { start }
+  end = try (try whole_cycles(cycles[..cycles.size - 1], start, legend)).after_pieces(
     last.parts('['),
     legend,
   )
-  if end.starts_cycle(cycles.size + 1, legend) { end } else { none }
+  if end.starts_cycle(start.cycle + cycles.size, legend) { end } else { none }
 }
 
 spec fn Page.meaning(self, legend: Legend) -> Score? {
-  (try whole_cycles(@cycles, legend)).after_pieces(@current.parts('['), legend)
+  (try whole_cycles(@cycles, @start, legend)).after_pieces(@current.parts('['), legend)
 }
 
 spec fn Page.is_at(self, so_far: Score, legend: Legend) -> Bool {
@@ -41,7 +43,9 @@ spec fn Page.begun(self, mark: [u8], legend: Legend) -> Score? {
 proof fn has_room_for_next(earlier: Score, phrases: [PlayedPhrase], at: Int) {
   require 0 <= at < phrases.size, can_be_written(phrases), earlier.is_of(phrases[..at])
   claim earlier.heard.with_whole_phrase(phrases[at].notes) is some(end)
-    and Score { heard: end, marks: earlier.marks + [phrases[at].mark] }.is_of(phrases[..at + 1])
+    and Score { ..earlier, heard: end, marks: earlier.marks + [phrases[at].mark] }.is_of(
+      phrases[..at + 1]
+    )
 }
 
 proof fn mark_is_read_last(music: [u8], mark: [u8]) {
@@ -121,8 +125,8 @@ spec fn with_number(number: Int, width: Int, music: [u8]) -> [u8] {
   signed_decimal(number).pad_start(width, ' ') + " " + music
 }
 
-spec fn with_numbers(cycles: [[u8]], width: Int) -> [[u8]] {
-  range_list(0, cycles.size).map(at => with_number(at + 1, width, cycles.get(at) else []))
+spec fn with_numbers(cycles: [[u8]], first: Int, width: Int) -> [[u8]] {
+  range_list(0, cycles.size).map(at => with_number(first + at, width, cycles.get(at) else []))
 }
 
 proof fn line_reads_back(start: Score, number: Int, width: Int, music: [u8], legend: Legend) {
@@ -136,34 +140,36 @@ proof fn line_reads_back(start: Score, number: Int, width: Int, music: [u8], leg
   cut_join(digits, ' ', music)
 }
 
-proof fn whole_cycles_read_back(cycles: [[u8]], width: Int, legend: Legend) {
+proof fn whole_cycles_read_back(cycles: [[u8]], start: Start, width: Int, legend: Legend) {
   require every music in cycles { is_music(music) }
   decreases cycles.size
-  claim if whole_cycles(cycles, legend) is some(end) {
-    score.meaning(with_numbers(cycles, width), legend) == some(end)
+  claim if whole_cycles(cycles, start, legend) is some(end) {
+    score.meaning(with_numbers(cycles, start.cycle, width), start, legend) == some(end)
   }
 
   if cycles.last() is some(last)
-      and whole_cycles(cycles[..cycles.size - 1], legend) is some(before) {
-    prove with_numbers(cycles, width)[..cycles.size - 1]
-      == with_numbers(cycles[..cycles.size - 1], width)
-    whole_cycles_read_back(cycles[..cycles.size - 1], width, legend)
-    line_reads_back(before, cycles.size, width, last, legend)
+      and whole_cycles(cycles[..cycles.size - 1], start, legend) is some(before) {
+    prove with_numbers(cycles, start.cycle, width)[..cycles.size - 1]
+      == with_numbers(cycles[..cycles.size - 1], start.cycle, width)
+    whole_cycles_read_back(cycles[..cycles.size - 1], start, width, legend)
+    line_reads_back(before, start.cycle + cycles.size - 1, width, last, legend)
   }
 }
 
 proof fn numbers_read_back(page: Page, legend: Legend) {
   require page.is_neat()
+
+  start = page.start
   claim every width: Int {
     if page.meaning(legend) is some(end) {
-      score.meaning(with_numbers(page.all_cycles(), width), legend) == some(end)
+      score.meaning(with_numbers(page.all_cycles(), start.cycle, width), start, legend) == some(end)
     }
   } by {
-    whole_cycles_read_back(page.cycles, width, legend)
-    if not page.current.is_empty() and whole_cycles(page.cycles, legend) is some(before) {
-      prove with_numbers(page.all_cycles(), width)[..page.cycles.size]
-        == with_numbers(page.cycles, width)
-      line_reads_back(before, page.cycles.size + 1, width, page.current, legend)
+    whole_cycles_read_back(page.cycles, start, width, legend)
+    if not page.current.is_empty() and whole_cycles(page.cycles, start, legend) is some(before) {
+      prove with_numbers(page.all_cycles(), start.cycle, width)[..page.cycles.size]
+        == with_numbers(page.cycles, start.cycle, width)
+      line_reads_back(before, start.cycle + page.cycles.size, width, page.current, legend)
     }
   }
 }

@@ -10,6 +10,7 @@ spec fn Sheet.is_headed_by(self, top: [[u8]]) -> Bool {
     and @legend.is_shown_by(top)
     and value_in(top, "Length") is some(stated)
     and gives_length(stated, ticks_in(@phrases))
+    and (value_in(top, "Retake") is not none or @start == Start {})
 }
 
 spec fn heading_size(lines: [[u8]]) -> Int {
@@ -21,16 +22,18 @@ pub spec fn Sheet.is_shown_by(self, text: [u8]) -> Bool {
   end = heading_size(lines)
   text.first() is some('A'..='Z')
     and @is_headed_by(lines[..end])
-    and score.meaning(lines[end..], @legend) is some(meant)
+    and score.meaning(lines[end..], @start, @legend) is some(meant)
     and meant.is_of(@phrases)
 }
 
-proof fn other_labels_change_nothing(about: [[u8]], own: [[u8]], length: [u8]) {
-  require can_go_above(about), heading.is_field(length), label_of(length) == "Length"
+proof fn other_labels_change_nothing(about: [[u8]], own: [[u8]], extent: [[u8]]) {
+  require can_go_above(about), is_heading(extent)
+  require every line in extent { label_of(line) is "Retake" | "Length" }
   require is_heading(own), every line in own { legend.is_own_label(label_of(line)) }
 
-  top = about + own + [length]
-  claim is_heading(top) and value_in(top, "Length") == some(heading.value_of(length))
+  top = about + own + extent
+  claim is_heading(top) and value_in(top, "Length") == value_in(extent, "Length")
+  claim value_in(top, "Retake") == value_in(extent, "Retake")
   claim every label: Text {
     if legend.is_own_label(label) { value_in(top, label) == value_in(own, label) }
   }
@@ -38,28 +41,29 @@ proof fn other_labels_change_nothing(about: [[u8]], own: [[u8]], length: [u8]) {
 
 spec fn is_skipped(line: [u8]) -> Bool { line.is_empty() or can_go_below(line) }
 
-proof fn only_music_is_read(music: [[u8]], below: [[u8]], shown: Legend) {
+proof fn only_music_is_read(music: [[u8]], below: [[u8]], first: Start, shown: Legend) {
   require every line in below { is_skipped(line) }
   decreases music.size + below.size
-  claim score.meaning([[]] + music + below, shown) == score.meaning(music, shown)
+  claim score.meaning([[]] + music + below, first, shown) == score.meaning(music, first, shown)
 
   if not below.is_empty() {
-    only_music_is_read(music, below[..below.size - 1], shown)
+    only_music_is_read(music, below[..below.size - 1], first, shown)
   } else if not music.is_empty() {
-    only_music_is_read(music[..music.size - 1], [], shown)
+    only_music_is_read(music[..music.size - 1], [], first, shown)
   }
 }
 
 proof fn blocks_read_back(sheet: Sheet, top: [[u8]], music: [[u8]], below: [[u8]]) {
   require sheet.is_headed_by(top), top.first()?.first() is some('A'..='Z')
-  require score.meaning(music, sheet.legend) is some(meant) and meant.is_of(sheet.phrases)
+  require score.meaning(music, sheet.start, sheet.legend) is some(meant)
+    and meant.is_of(sheet.phrases)
   require (every line in music { is_line(line) }), every line in below { is_skipped(line) }
 
   lines = top + [[]] + music + below
   claim sheet.is_shown_by(lines.join("\n") + "\n")
 
   joining.lines_split_again(lines)
-  only_music_is_read(music, below, sheet.legend)
+  only_music_is_read(music, below, sheet.start, sheet.legend)
   prove every line in top { not line.trim().is_empty() }
   prove lines[top.size].trim().is_empty()
 }
