@@ -5,11 +5,12 @@ import ./legend { Legend }
 import ./pitch
 import ./played { PlayedNote, PlayedPhrase }
 import ./sheet
+import ./start { Start }
 import ./word { Word }
 
 pub type Fault = too_high | too_low | outside_scale
 
-// `phrase` counts from 0, and `at` is in ticks from the start of the melody.
+// `phrase` counts from 0, and `at` is in ticks, both from the start of the music that's printed.
 pub data Notice { phrase: Size, at: Size, sounding: Int, fault: Fault }
 
 spec fn has_fault(note: PlayedNote, fault: Fault, instrument: Instrument) -> Bool {
@@ -83,12 +84,13 @@ fn in_phrase(
   found
 }
 
-pub fn Notice.text(self, legend: Legend) -> Text {
+pub fn Notice.text(self, start: Start, legend: Legend) -> Text {
   claim sheet.can_go_below(result)
 
   name =
     word.write(Word { sound: :pitch(@sounding), length: ticks_per_beat }, legend.style, legend.key)
-  subject = "Phrase {@phrase + 1}, {legend.cycle.place(@at)}: {name}"
+  place = legend.cycle.place((start.cycle - 1) * legend.cycle.ticks() + @at)
+  subject = "Phrase {start.phrase + @phrase}, {place}: {name}"
   match @fault {
     :too_high => "! {subject} is too high to play (it sounds {pitch.name(@sounding)})."
     :too_low => "! {subject} is too low to play (it sounds {pitch.name(@sounding)})."

@@ -8,10 +8,12 @@ import ./legend { Legend }
 import ./notice
 import ./phrase { Phrase }
 import ./pitch { Pitch }
-import ./played { PlayedNote, arrange_all }
+import ./played { PlayedNote, PlayedPhrase, arrange_all }
+import ./retake { Retake }
 import ./scale { Scale }
 import ./share { Share }
 import ./sheet { Sheet, try_read }
+import ./start { Start }
 import ./style { Style }
 
 pub data Part {
@@ -22,6 +24,13 @@ pub data Part {
   instrument: Instrument,
   share: Share,
   style: Style,
+  retake: Retake? = none,
+}
+
+spec fn Part.can_be_written(self) -> Bool {
+  entry.is_melody(@phrases)
+    and @scale.is_valid()
+    and if @retake is some(cycles) { cycles.starts_within(phrase.ticks_in(@phrases), @cycle) }
 }
 
 // Each line of `about` is "Label: value".
@@ -29,12 +38,15 @@ pub fn Part.text(self, about: [Text]) -> Text {
   proved require sheet.can_go_above(about)
     and every line in about { heading.label_of(line) != "Range" }
 
-  // No melody and scale that were accepted fail to read back, in any style or on any instrument.
-  claim before sheet.give_up() { not (entry.is_melody(@phrases) and @scale.is_valid()) }
+  // No melody and scale that were accepted fail to read back, in any style or on any instrument,
+  // and nor does any run of their cycles.
+  claim before sheet.give_up() { not @can_be_written() }
 
-  // The text reads back to the phrases as `arrange_all` left them, which has claims of its own.
+  // The text reads back to the phrases as `arrange_all` left them, or to a retake's cut of them.
+  // Both have claims of their own.
   claim try_read(result) is some(found)
-    and found.phrases == arrange_all(@phrases, @share, @home, @scale, @instrument)
+    and (found.start, found.phrases)
+      == printed(arrange_all(@phrases, @share, @home, @scale, @instrument), @retake, @cycle)
 
   // It's written in the player's own style, and for their instrument's transposition.
   claim try_read(result) is some(found)
@@ -52,11 +64,11 @@ pub fn Part.text(self, about: [Text]) -> Text {
     "Range",
     "{pitch.name(@instrument.lowest)} to {pitch.name(@instrument.highest)}, sounding",
   )
-  arranged.text(about + [range], notice_lines(arranged, @instrument))
+  arranged.text(about + [range], notice_lines(arranged, @instrument), @retake)
 }
 
 fn Part.arranged(self) -> Sheet {
-  claim if entry.is_melody(@phrases) and @scale.is_valid() { result.can_be_written() }
+  claim if @can_be_written() { result.can_be_written() }
 
   key = Key {
     kind: @style.kind,
@@ -65,16 +77,27 @@ fn Part.arranged(self) -> Sheet {
     transposition: @instrument.transposition,
   }
 
-  Sheet {
-    legend: Legend { style: @style, key, cycle: @cycle },
-    phrases: arrange_all(@phrases, @share, @home, @scale, @instrument),
-  }
+  // The whole melody is arranged first, so that a retake has each phrase in its usual octave.
+  whole = arrange_all(@phrases, @share, @home, @scale, @instrument)
+  (start, phrases) = printed(whole, @retake, @cycle)
+  Sheet { legend: Legend { style: @style, key, cycle: @cycle }, phrases, start }
+}
+
+pub fn printed(
+  take whole: List<PlayedPhrase>,
+  retake: Retake?,
+  cycle: Cycle,
+) -> (Start, List<PlayedPhrase>) {
+  cycles = retake else return (Start {}, whole)
+  (skipped, phrases) = cycles.cut(whole, cycle)
+  (Start { cycle: cycles.first, phrase: skipped + 1 }, phrases)
 }
 
 fn notice_lines(arranged: Sheet, instrument: Instrument) -> List<Text> {
   claim every found in notice.all_in(arranged.phrases, instrument) {
-    result.has(found.text(arranged.legend))
+    result.has(found.text(arranged.start, arranged.legend))
   }
 
-  notice.all_in(arranged.phrases, instrument).map(found => found.text(arranged.legend))
+  notice.all_in(arranged.phrases, instrument)
+    .map(found => found.text(arranged.start, arranged.legend))
 }

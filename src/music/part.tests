@@ -255,7 +255,7 @@ test "each notice gives its note's phrase, place, name and fault" (
 
 // A notice has to name its note in the player's own notation, so the name is read and not compared.
 fn check_notices(wanted: Part) {
-  Part { phrases, cycle, scale, home, instrument, share: _, style } = wanted
+  Part { phrases, cycle, scale, home, instrument, share: _, style, retake: _ } = wanted
   text = wanted.text([])
   found = sheet.read(text)
   var notices = text.lines().filter(line => line.get(0) is some('!' | '?')).reversed(), at = 0
@@ -282,4 +282,111 @@ fn check_notices(wanted: Part) {
   }
 
   expect notices == []
+}
+
+// A part's lines of music, and its notices.
+fn below_heading(text: Str) -> (List<Text>, List<Text>) {
+  blocks = text.split_text("\n\n").map(block => block.lines().map(line => Text(line)))
+  (blocks[1], blocks.get(2) else [])
+}
+
+test "a retake that starts in a held note names it, with its phrase's mark and its notices" {
+  usual = part_for(Instrument { lowest: 60, highest: 74 }, sargam())
+  entry = Entry { style: usual.style, scale: usual.scale, home: 60, cycle: cycle.of("2") }
+  text = Part {
+    ..usual,
+    phrases: entry.read(["S", "M M(4) M(5) G"]),
+    cycle: entry.cycle,
+    share: :only([share.Passage { from: 2, to: 2, octaves: 1 }]),
+    retake: Retake { first: 3, last: 4, total: 6 },
+  }.text([])
+
+  expect text.ends_with("""
+    Retake: cycles 3 to 4 of 6
+    Length: 4 beats
+
+    3  [2: moved up 1 octave] M'?! , ||
+    4  M'?! , ||
+
+    ! Phrase 2, cycle 3, beat 1: M' is too high to play (it sounds F5).
+    ? Phrase 2, cycle 3, beat 1: M' is outside the scale.
+    ! Phrase 2, cycle 4, beat 1: M' is too high to play (it sounds F5).
+    ? Phrase 2, cycle 4, beat 1: M' is outside the scale.
+
+    """)
+}
+
+// Checks a retake against the text of the whole part, and not by `Retake.cut`.
+fn check_retake(wanted: Part, ends: (u8, u8)) {
+  whole = wanted.text([])
+  (lines, notices) = below_heading(whole)
+  (one, other) = (ends.0 % lines.size + 1, ends.1 % lines.size + 1)
+  (first, last) = (min(one, other), max(one, other))
+  text = Part { ..wanted, retake: Retake { first, last, total: lines.size } }.text([])
+  (own_lines, own_notices) = below_heading(text)
+  expect text.cut_text("\nRetake: ").0 == whole.cut_text("\nLength: ").0
+
+  // The first line has the mark of the phrase that's under way, and then differs by one word at
+  // most.
+  expect own_lines[1..] == lines[first..last]
+  (number, music) = lines[first - 1].cut_text("  [")
+  (own_number, own_music) = own_lines[0].cut(']')
+  if music is not none and number.trim() == "{first}" {
+    expect own_lines[0] == lines[first - 1]
+  } else {
+    mark = (lines[..first - 1].join("").cut_last('[').1 else "").cut(']').0
+    expect own_number.trim() == "{first}  [{mark}"
+    expect (own_music else "").words().list()[1..] == lines[first - 1].words().list()[2..]
+  }
+
+  // It starts with the note that's sounding there, which has its notices even if it began earlier.
+  var at = 0, due = List<Text>()
+  from = (first - 1) * wanted.cycle.ticks()
+  found = sheet.read(text)
+  for index, phrase in sheet.read(whole).phrases {
+    for note in phrase.notes {
+      if at <= from < at + note.length {
+        expect PlayedNote { ..found.phrases[0].notes[0], length: note.length } == note
+        began = "Phrase {index + 1}, {samples.counted_place(at, wanted.cycle.sections.sum())}:"
+        resumes = "Phrase {index + 1}, cycle {first}, beat 1:"
+        if at < from {
+          due = notices
+            .filter(line => line.contains(began))
+            .map(line => line.replace(began, resumes))
+        }
+      }
+
+      at += note.length
+    }
+  }
+
+  for cycle in first..=last {
+    due.append(notices.filter(line => line.contains(", cycle {cycle},")))
+  }
+
+  expect own_notices == due
+
+  for lost in own_lines { expect try_read(text.replace("\n{lost}\n", "\n")) is none }
+}
+
+test "a retake has the whole part's lines and notices for its cycles" (
+  steps: List<Step>,
+  home: Pitch,
+  instrument: Instrument,
+  ends: (u8, u8),
+) {
+  for at, cycle in samples.cycles() {
+    usual = part_for(instrument, samples.styles()[at])
+    check_retake(Part { ..usual, phrases: samples.phrases_of(steps), cycle, home }, ends)
+  }
+}
+
+test "so does a retake of a scored melody" (song: samples.Song, ends: (u8, u8)) {
+  for cycle in samples.cycles() {
+    usual = part_for(song.instrument(), letters())
+    check_retake(
+      Part { ..usual, phrases: song.phrases(), cycle, share: :only(song.passages()) },
+      ends,
+    )
+  }
 }

@@ -32,6 +32,10 @@ pub fn parse(text: Str, total: Int) -> Retake? {
   Retake { first: Int(first), last: Int(last), total }
 }
 
+pub spec fn Retake.starts_within(self, length: Int, cycle: Cycle) -> Bool {
+  (@first - 1) * cycle.ticks() < length
+}
+
 pub fn Retake.text(self) -> Text {
   if @first == @last {
     "cycle {@first} of {@total}"
