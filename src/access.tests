@@ -26,11 +26,13 @@ fn probes(melody: Str, correction: Str) -> List<Probe> {
     probe(:player, "GET /melodies"),
     probe(:player, "GET /fit?home=G5"),
     probe(:player, "GET /melodies/{id}/part"),
+    probe(:player, "GET /melodies/{id}/part?cycles=1"),
     probe(:player, "GET /melodies/{id}/scoring"),
     probe(:arranger, "DELETE /melodies/{id}/scoring"),
     probe(:arranger, "PUT /melodies/{id}/scoring", solo),
     probe(:copyist, "GET /melodies/{id}?style=sargam"),
     probe(:copyist, "GET /melodies/{id}/parts/voice/sargam"),
+    probe(:copyist, "GET /melodies/{id}/parts/voice/sargam?cycles=1"),
     probe(:copyist, "PUT /melodies/{id}", correction),
     probe(:copyist, "POST /melodies", entry_body("Finale", ["S"])),
     probe(:copyist, "DELETE /melodies/{id}?revision=2"),

@@ -6,17 +6,35 @@ import ./access { Viewer }
 import ./music/heading
 import ./music/part { Part }
 import ./music/played { arrange_all }
+import ./music/retake { Retake }
 import ./music/scoring { share_of }
 import ./music/sheet { try_read }
 import ./names { Name }
-import ./state { database, State }
+import ./state { database, Melody, State }
 
 pub fn add_routes(edit router: http.Router<Text>) {
   router.read("GET /sessions/:session/melodies/:melody/part", own_part)
   router.read("GET /sessions/:session/melodies/:melody/parts/:instrument/:style", any_part)
 }
 
-fn own_part(caller: SignedIn<Text>, request: Request, session: Str, melody: Str) -> Response {
+data Asked { cycles: Text? }
+Asked is http.Query { null_is_none = false }
+
+// A value that's repeated, or can't be decoded, gets the same refusal as an empty one. That has to
+// wait for the melody, since it says how many cycles there are.
+fn cycles_in(query: http.Later<Asked>) -> Text? {
+  asked = query.read() catch error.Error { status: 400, .. } { return "" }
+  asked.cycles
+}
+
+fn own_part(
+  caller: SignedIn<Text>,
+  request: Request,
+  session: Str,
+  melody: Str,
+  query: http.Later<Asked>,
+) -> Response {
+  cycles = cycles_in(query)
   http.text(200, database.read(request, state => {
     viewer = access.viewer_for(state, caller, session, :look)
     chair = viewer.seat.plays else fail error.conflict(
@@ -24,7 +42,7 @@ fn own_part(caller: SignedIn<Text>, request: Request, session: Str, melody: Str)
       code: "no_instrument",
     )
 
-    part_text(state, viewer, melody, chair.instrument, chair.style)
+    part_text(state, viewer, melody, chair.instrument, chair.style, cycles)
   }))
 }
 
@@ -36,14 +54,23 @@ fn any_part(
   melody: Str,
   instrument: Str,
   style: Str,
+  query: http.Later<Asked>,
 ) -> Response {
+  cycles = cycles_in(query)
   http.text(200, database.read(request, state => {
     viewer = access.viewer_for(state, caller, session, :transcribe)
-    part_text(state, viewer, melody, instrument, style)
+    part_text(state, viewer, melody, instrument, style, cycles)
   }))
 }
 
-fn part_text(state: State, viewer: Viewer, melody_id: Str, instrument: Str, style: Str) -> Text {
+fn part_text(
+  state: State,
+  viewer: Viewer,
+  melody_id: Str,
+  instrument: Str,
+  style: Str,
+  cycles: Text?,
+) -> Text {
   // The text reads back to the stored melody, at the session's home note, as it's scored for the
   // named instrument. Sounding pitches don't depend on the transposition or the cycle, so those are
   // claimed too.
@@ -57,12 +84,16 @@ fn part_text(state: State, viewer: Viewer, melody_id: Str, instrument: Str, styl
       and found.legend.key.home == viewer.session(state).home
       and found.legend.key.scale == scale
       and found.legend.cycle == stored.cycle
-      and found.phrases == arrange_all(
-        stored.phrases,
-        share_of(viewer.find(state.scorings, melody_id), instrument),
-        viewer.session(state).home,
-        scale,
-        played,
+      and (found.start, found.phrases) == part.printed(
+        arrange_all(
+          stored.phrases,
+          share_of(viewer.find(state.scorings, melody_id), instrument),
+          viewer.session(state).home,
+          scale,
+          played,
+        ),
+        retake_of(cycles, stored),
+        stored.cycle,
       )
   }
 
@@ -75,6 +106,7 @@ fn part_text(state: State, viewer: Viewer, melody_id: Str, instrument: Str, styl
     instrument: error.found(viewer.find(state.instruments, instrument)),
     share: share_of(viewer.find(state.scorings, melody_id), instrument),
     style: error.found(viewer.find(state.styles, style)),
+    retake: retake_of(cycles, melody),
   }
 
   wanted.text([
@@ -82,4 +114,16 @@ fn part_text(state: State, viewer: Viewer, melody_id: Str, instrument: Str, styl
     heading.line("Melody", "{melody.title} (revision {melody.revision})"),
     heading.line("Instrument", error.found(Name.of(instrument))),
   ])
+}
+
+fn retake_of(cycles: Text?, melody: Melody) -> Retake? {
+  text = cycles else return none
+  total = melody.cycle.count_in(melody.phrases.sum(phrase => phrase.notes.sum(note => note.length)))
+  if retake.parse(text, total) is some(found) { return found }
+
+  noun: Literal = if total == 1 { "cycle" } else { "cycles" }
+  fail error.bad_request(
+    "The melody has {total} {noun}. Ask for one by its number, or for a run as first-last.",
+    code: "bad_cycles",
+  )
 }

@@ -1,7 +1,7 @@
 import server/scenarios { TestClient, kill, start }
 import ./scenes {
-  clarinetist, enter, entry_body, furnished_session, hire, ok, sign_up, singer, sounds_in, violin,
-  with_server,
+  clarinetist, enter, entry_body, furnished_session, hire, ok, sargam, sign_up, singer, sounds_in,
+  violin, with_server,
 }
 
 with scenarios
@@ -123,5 +123,137 @@ test "a clarinet's part that's written in D sharp calls its written home note D 
 
     bowed = ann.get("{melody}/parts/violin/letters").body
     expect bowed.contains("[1] C#4 D#4 E4 G#4 ||") and bowed.contains("\nHome: C#4\n")
+  })
+}
+
+// Ann arranges the session, Cy copies for it, and Uma sings in it. The melody has five cycles.
+data Take { ann: TestClient, cy: TestClient, uma: TestClient, melody: Text }
+
+fn five_cycles() -> Take {
+  ann = sign_up("ann")
+  session = furnished_session(ann)
+  _ = ok(ann.put("{session}/styles/sargam", sargam.replace("'", "^")))
+  _ = ok(ann.put("{session}/instruments/flute", `{"lowest":"C4","highest":"C7"}`))
+  (cy, uma) = (hire(ann, session, "cy", `{"role":"copyist"}`), hire(ann, session, "uma", singer))
+  body = entry_body("Song", ["S R G P", "G P D S^ D P G R", "S M P. ,", "G R S"])
+  id = ok(cy.post("{session}/melodies", body.replace("4+2+2", "4"))).text_at("id")
+  Take { ann, cy, uma, melody: "{session}/melodies/{id}" }
+}
+
+// What a retake has after the top lines that it shares with the whole part.
+fn retake_from(client: TestClient, path: Str, cycles: Str) -> Text {
+  whole = ok(client.get(path)).body
+  text = ok(client.get("{path}?cycles={cycles}")).body
+  text.strip_prefix(whole.cut_text("Length: ").0) else panic("the top lines differ")
+}
+
+test "a player and a copyist get the same retake" {
+  with_server(() => {
+    Take { cy, uma, melody, .. } = five_cycles()
+    expect retake_from(uma, "{melody}/part", "2-3") == """
+      Retake: cycles 2 to 3 of 5
+      Length: 8 beats
+
+      2  [2] G P D S^ ||
+      3  D P G R ||
+
+      """
+
+    path = "{melody}/parts/voice/sargam?cycles=2-3"
+    expect cy.get(path).body == uma.get("{melody}/part?cycles=2-3").body
+    expect uma.get(path).status() == 403
+  })
+}
+
+test "a retake of one cycle is the same however it's asked for" {
+  with_server(() => {
+    Take { cy, melody, .. } = five_cycles()
+    for cycles in ["4", "4-4"] {
+      expect retake_from(cy, "{melody}/parts/flute/letters", cycles) == """
+        Retake: cycle 4 of 5
+        Length: 4 beats
+
+        4  [3: moved up 1 octave] C5 F5? G4:h ||
+
+        ? Phrase 3, cycle 4, beat 2: F5 is outside the scale.
+
+        """
+    }
+  })
+}
+
+test "a short last cycle counts, and a retake of every cycle is the whole part with one more line" {
+  with_server(() => {
+    Take { cy, melody, .. } = five_cycles()
+    path = "{melody}/parts/voice/sargam"
+    expect retake_from(cy, path, "5") == "Retake: cycle 5 of 5\nLength: 3 beats\n\n5  [4] G R S\n"
+
+    whole = cy.get(path).body
+    expect not whole.contains("Retake") and whole.contains("\nLength: 19 beats\n")
+    expect cy.get("{path}?cycles=1-5").body
+      == whole.replace("Length:", "Retake: cycles 1 to 5 of 5\nLength:")
+  })
+}
+
+test "a retake follows the scoring" {
+  with_server(() => {
+    Take { ann, melody, .. } = five_cycles()
+    passages = `[{"from":1,"to":1,"octaves":1},{"from":3,"to":4,"octaves":0}]`
+    _ = ok(ann.put("{melody}/scoring", `{"revision":1,"instruments":{"flute":` + passages + "}}"))
+    path = "{melody}/parts/flute/letters"
+    expect retake_from(ann, path, "2-4") == """
+      Retake: cycles 2 to 4 of 5
+      Length: 12 beats
+
+      2  [2: tacet] r:h ~:h ||
+      3  ~:h ~:h ||
+      4  [3] C4 F4? G3:h! ||
+
+      ? Phrase 3, cycle 4, beat 2: F4 is outside the scale.
+      ! Phrase 3, cycle 4, beat 3: G3 is too low to play (it sounds G3).
+
+      """
+
+    expect retake_from(ann, path, "3").ends_with("\n\n3  [2: tacet] r:h ~:h ||\n")
+  })
+}
+
+test "a retake reads back, even if it starts inside a phrase" {
+  with_server(() => {
+    Take { uma, melody, .. } = five_cycles()
+    text = uma.get("{melody}/part?cycles=3-4").body
+    expect text.contains("\n\n3  [2] D P G R ||\n4  [3] S M? P. , ||\n")
+
+    reading = ok(uma.post("/readings", text, :text))
+    expect reading.int_at("phrases.size") == 2 and sounds_in(reading) == "A4 G4 E4 D4"
+  })
+}
+
+test "bad cycles are refused, and only someone who may fetch the part is told how many there are" {
+  with_server(() => {
+    Take { cy, uma, melody, .. } = five_cycles()
+    (own, named, bo) = ("{melody}/part", "{melody}/parts/voice/sargam", sign_up("bo"))
+    for cycles in [
+      "0-2", "3-2", "4-6", "6", "2-", "1,3", "two", "99999999999999999999", "", "%2B2",
+      "2&cycles=3", "2&cycles=", "%FF",
+    ] {
+      for reply in [uma.get("{own}?cycles={cycles}"), cy.get("{named}?cycles={cycles}")] {
+        expect (cycles, reply.status(), reply.text_at("error")) == (cycles, 400, "bad_cycles")
+        expect reply.text_at("message").contains("has 5 cycles")
+      }
+
+      expect uma.get("{named}?cycles={cycles}").status() == 403
+      expect bo.get("{own}?cycles={cycles}").status() == 404
+    }
+  })
+}
+
+test "a part ignores the rest of its query" {
+  with_server(() => {
+    Take { uma, melody, .. } = five_cycles()
+    for query in ["", "cycle=2", "x=%FF", "%FF", "x=%"] {
+      expect (query, uma.get("{melody}/part?{query}").body)
+        == (query, uma.get("{melody}/part").body)
+    }
   })
 }
