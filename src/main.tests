@@ -30,7 +30,9 @@ fn set_up_customer(name: Str) -> Customer {
   _ = ok(arranger.put("{melody}/scoring", duet))
   _ = ok(copyist.put(melody, ok(copyist.get("{melody}?style=sargam")).body))
   _ = ok(player.post("/readings", ok(player.get("{melody}/part")).body, :text))
+  _ = ok(player.get("{melody}/part?cycles=1"))
   _ = ok(copyist.get("{melody}/parts/clarinet/letters"))
+  _ = ok(copyist.get("{melody}/parts/clarinet/letters?cycles=1"))
   _ = ok(arranger.put("{session}/home", `{"home":"D4"}`))
   Customer {
     people: [arranger, copyist, player],

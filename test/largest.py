@@ -97,6 +97,19 @@ try:
     flagged = {"beats": "139/28", "outside_scale": True, "unplayable": True}
     assert notes == [{"sounds": sounds, **flagged} for sounds in ("C#18", "C#19")] * 1000
 
+    retake = call("retake", "GET", f"{melody}/parts/i0/s0?cycles=1-9929")
+    assert retake == part.replace(b"Length:", b"Retake: cycles 1 to 9929 of 9929\nLength:")
+    assert call("read back", "POST", "/readings", retake) == reading
+    assert "9929 cycles" in call("retake", "GET", f"{melody}/parts/i0/s0?cycles=9930", status=400)["message"]
+
+    # Each of these starts in a held note. The second is the melody's short last cycle.
+    for cycles, count, beats in [("2-9929", 2000, "111/28"), ("9929", 1, "4/7")]:
+        retake = call("retake", "GET", f"{melody}/parts/i0/s0?cycles={cycles}")
+        reading = call("read back", "POST", "/readings", retake)
+        kept = [note for phrase in reading["phrases"] for note in phrase["notes"]]
+        assert kept == [{**notes[-count], "beats": beats}] + notes[2001 - count:]
+        assert retake.count(b"\n! ") == retake.count(b"\n? ") == count
+
     # This word is split before it's refused, and each of its characters becomes three.
     unknown = "\u0390" * 1_990_000
     heading = part[:part.index(b"[1]") + 4]
