@@ -5,6 +5,7 @@ import server/verbs { Verbs }
 import ./access { Viewer }
 import ./music/heading
 import ./music/part { Part }
+import ./music/phrase
 import ./music/played { arrange_all }
 import ./music/retake { Retake }
 import ./music/scoring { share_of }
@@ -117,8 +118,27 @@ fn part_text(
 }
 
 fn retake_of(cycles: Text?, melody: Melody) -> Retake? {
+  spec length = phrase.ticks_in(melody.phrases)
+  claim if cycles is none { succeeds and result is none }
+
+  // The cycles are the ones that were asked for, and they're accepted exactly if the melody has
+  // them.
+  claim if succeeds and cycles is some(text) {
+    result is some(found)
+      and found.is_asked_by(text)
+      and found.is_of(length, melody.cycle)
+      and found.starts_within(length, melody.cycle)
+  }
+
+  claim every wanted: Retake {
+    if cycles is some(text) and wanted.is_asked_by(text) and wanted.is_of(length, melody.cycle) {
+      succeeds
+    }
+  }
+
   text = cycles else return none
-  total = melody.cycle.count_in(melody.phrases.sum(phrase => phrase.notes.sum(note => note.length)))
+  total =
+    melody.cycle.count_in(melody.phrases.sum(entered => entered.notes.sum(note => note.length)))
   if retake.parse(text, total) is some(found) { return found }
 
   noun: Literal = if total == 1 { "cycle" } else { "cycles" }

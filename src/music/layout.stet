@@ -17,12 +17,14 @@ pub spec fn can_be_written(phrases: [PlayedPhrase]) -> Bool {
   1 <= phrases.size <= max_phrases
     and ticks_in(phrases) <= max_ticks
     and phrases.sum(phrase => phrase.notes.size) <= max_notes
-    and every phrase in phrases {
-      -127 <= phrase.mark.octaves() <= 127
-        and not phrase.breaks_tacet()
-        and not phrase.notes.is_empty()
-        and every note in phrase.notes { writer.can_be_written(note) }
-    }
+    and every phrase in phrases { can_be_laid_out(phrase) }
+}
+
+pub spec fn can_be_laid_out(phrase: PlayedPhrase) -> Bool {
+  -127 <= phrase.mark.octaves() <= 127
+    and not phrase.breaks_tacet()
+    and not phrase.notes.is_empty()
+    and every note in phrase.notes { writer.can_be_written(note) }
 }
 
 // Numbers are padded to the width of `total`, which is how many cycles the whole melody has.
@@ -36,6 +38,8 @@ pub fn lines(phrases: [PlayedPhrase], start: Start, total: Int, legend: Legend) 
     every line in result { is_line(line) }
   }
 
+  claim if can_be_written(phrases) { result.first() is some(line) and start.is_shown_by(line) }
+
   var words = Writer(legend), page = Page { start }
   for at, phrase in phrases {
     invariant identical(words.legend, legend) and words.at == ticks_in(phrases[..at])
@@ -46,17 +50,27 @@ pub fn lines(phrases: [PlayedPhrase], start: Start, total: Int, legend: Legend) 
         and page.is_at(meant, legend)
     }
 
+    invariant page.start == start
+    invariant if at == 0 { page.cycles.is_empty() and page.current.is_empty() }
+    invariant if at > 0 and can_be_written(phrases) {
+      opens_phrase(page.first_cycle(), start.phrase)
+    }
+
     mark = phrase_mark.write(start.phrase + at, phrase.mark)
     tokens = words.write_phrase(phrase.notes)
     proof if can_be_written(phrases) and page.meaning(legend) is some(earlier) {
       has_room_for_next(earlier, phrases, at)
     }
 
+    spec before = page.first_cycle()
     page.add_phrase(mark, tokens)
+    proof first_mark_stays(before, page.first_cycle(), mark, start.phrase)
   }
 
   proof if page.is_neat() { numbers_read_back(page, legend) }
-  page.numbered("{total}".size)
+  width = "{total}".size
+  proof if can_be_written(phrases) { first_line_shows_start(start, width, page.first_cycle()) }
+  page.numbered(width)
 }
 
 // The music of each cycle that has ended, and of the one after them. A space comes before each
@@ -74,9 +88,16 @@ fn Page.add_phrase(edit self, mark: Str, tokens: [Text]) {
     }
   }
 
+  claim @start == old @start and @first_cycle().starts_with((old self).first_cycle())
+  claim if (old @cycles).is_empty() and (old @current).is_empty() {
+    @first_cycle().starts_with(" [" + mark.bytes + "]")
+  }
+
   proof mark_is_read_last(@current, mark)
   @current.add(" [{mark}]")
+  spec marked = @first_cycle()
   for at, token in tokens {
+    invariant @start == old @start and @first_cycle().starts_with(marked)
     invariant if (old self).is_neat() and phrase_mark.fits_in_brackets(mark) { @is_neat() }
     invariant every legend: Legend {
       if (old self).begun(mark, legend) is some(begun) and begun.heard.is_barred(tokens, legend) {

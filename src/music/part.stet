@@ -4,6 +4,7 @@ import ./entry
 import ./heading
 import ./instrument { Instrument }
 import ./key { Key }
+import ./layout
 import ./legend { Legend }
 import ./notice
 import ./phrase { Phrase }
@@ -78,9 +79,15 @@ fn Part.arranged(self) -> Sheet {
   }
 
   // The whole melody is arranged first, so that a retake has each phrase in its usual octave.
-  whole = arrange_all(@phrases, @share, @home, @scale, @instrument)
-  (start, phrases) = printed(whole, @retake, @cycle)
+  (start, phrases) = printed(@whole(), @retake, @cycle)
   Sheet { legend: Legend { style: @style, key, cycle: @cycle }, phrases, start }
+}
+
+fn Part.whole(self) -> List<PlayedPhrase> {
+  claim if entry.is_melody(@phrases) { layout.can_be_written(result) }
+  claim played.ticks_in(result) == phrase.ticks_in(@phrases)
+
+  arrange_all(@phrases, @share, @home, @scale, @instrument)
 }
 
 pub fn printed(
@@ -88,6 +95,20 @@ pub fn printed(
   retake: Retake?,
   cycle: Cycle,
 ) -> (Start, List<PlayedPhrase>) {
+  claim if retake is none { result.0 == Start {} and result.1 == old whole }
+
+  // A retake starts at the cycle that was asked for, and with the number of the phrase that's under
+  // way.
+  claim if retake is some(asked) and asked.starts_within(played.ticks_in(old whole), cycle) {
+    result.0.cycle == asked.first and asked.is_cut(old whole, cycle, result.0.phrase - 1, result.1)
+  }
+
+  claim if retake is some(asked)
+      and asked.starts_within(played.ticks_in(old whole), cycle)
+      and layout.can_be_written(old whole) {
+    layout.can_be_written(result.1)
+  }
+
   cycles = retake else return (Start {}, whole)
   (skipped, phrases) = cycles.cut(whole, cycle)
   (Start { cycle: cycles.first, phrase: skipped + 1 }, phrases)

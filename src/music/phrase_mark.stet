@@ -42,6 +42,8 @@ pub fn write(number: Int, mark: Mark) -> Text {
     meaning(result, number) == some(mark) and fits_in_brackets(result)
   }
 
+  claim if -127 <= mark.octaves() <= 127 { parsed_int(result.cut(':').0) == some(number) }
+
   match mark {
     :plays(octaves) => write_shift(number, octaves)
     :tacet => "{number}: tacet"

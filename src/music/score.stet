@@ -22,6 +22,7 @@ pub spec fn Score.after_mark(self, mark: [u8]) -> Score? {
 // A line's music is split into pieces at each "[", so all but the first start with a mark.
 pub spec fn Score.after_pieces(self, pieces: [[u8]], legend: Legend) -> Score? {
   decreases pieces.size
+  claim if result is some(later) { later.start == @start }
 
   last = pieces.last() else return self
   if pieces.size == 1 { return @after(last.word_list(), legend) }

@@ -155,6 +155,15 @@ pub fn read(text: Str) -> Sheet fails BadSheet | Misread {
 
 // The numbers come from the music, so a whole part with "Retake" written on it by hand still reads.
 fn start_of(top: [Str], below: [Str]) -> Start {
+  claim every shown: Start {
+    if (value_in(top, "Retake") is not none or shown == Start {})
+        and below.size > 1
+        and below[0].trim().is_empty()
+        and shown.is_shown_by(below[1]) {
+      result == shown
+    }
+  }
+
   if not top.any(line => line.cut(':').0 == "Retake") { return Start {} }
   first = below.first_where(line => not line.trim().is_empty()) else return Start {}
   start.read(first)

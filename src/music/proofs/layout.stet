@@ -173,3 +173,49 @@ proof fn numbers_read_back(page: Page, legend: Legend) {
     }
   }
 }
+
+spec fn Page.first_cycle(self) -> [u8] { @cycles.first() else @current }
+
+// Whether the first mark in the music is whole, and has that number.
+spec fn opens_phrase(music: [u8], number: Int) -> Bool {
+  music.cut('[').1 is some(marked)
+    and marked.has(']')
+    and parsed_int(marked.cut(']').0.cut(':').0) == some(number)
+}
+
+proof fn first_mark_stays(before: [u8], after: [u8], mark: [u8], number: Int) {
+  claim if after.starts_with(before) and opens_phrase(before, number) {
+    opens_phrase(after, number)
+  }
+
+  claim if after.starts_with(" [" + mark + "]")
+      and phrase_mark.fits_in_brackets(mark)
+      and parsed_int(mark.cut(':').0) == some(number) {
+    opens_phrase(after, number)
+  }
+
+  if after.starts_with(before)
+      and before.cut('[') is (lead, some(marked))
+      and marked.cut(']') is (first, some(rest)) {
+    more = after[before.size..]
+    prove after == lead + "[" + (first + "]" + (rest + more))
+    cut_join(lead, '[', first + "]" + (rest + more))
+    cut_join(first, ']', rest + more)
+  }
+
+  if after.starts_with(" [" + mark + "]") and phrase_mark.fits_in_brackets(mark) {
+    more = after[mark.size + 3..]
+    prove after == " " + "[" + (mark + "]" + more)
+    cut_join(" ", '[', mark + "]" + more)
+    cut_join(mark, ']', more)
+  }
+}
+
+proof fn first_line_shows_start(start: Start, width: Int, music: [u8]) {
+  require is_music(music), opens_phrase(music, start.phrase)
+  claim start.is_shown_by(with_number(start.cycle, width, music))
+
+  digits = signed_decimal(start.cycle)
+  joining.padding_is_trimmed(width - digits.char_count(), digits + " " + music)
+  cut_join(digits, ' ', music)
+}

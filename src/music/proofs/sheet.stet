@@ -22,6 +22,8 @@ pub spec fn Sheet.is_shown_by(self, text: [u8]) -> Bool {
   end = heading_size(lines)
   text.first() is some('A'..='Z')
     and @is_headed_by(lines[..end])
+    and lines.get(end + 1) is some(first)
+    and @start.is_shown_by(first)
     and score.meaning(lines[end..], @start, @legend) is some(meant)
     and meant.is_of(@phrases)
 }
@@ -57,6 +59,7 @@ proof fn blocks_read_back(sheet: Sheet, top: [[u8]], music: [[u8]], below: [[u8]
   require sheet.is_headed_by(top), top.first()?.first() is some('A'..='Z')
   require score.meaning(music, sheet.start, sheet.legend) is some(meant)
     and meant.is_of(sheet.phrases)
+  require music.first() is some(first) and sheet.start.is_shown_by(first)
   require (every line in music { is_line(line) }), every line in below { is_skipped(line) }
 
   lines = top + [[]] + music + below
