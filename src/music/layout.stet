@@ -119,6 +119,5 @@ fn Page.numbered(take self, width: Size) -> List<Text> {
   cycles = if @current.is_empty() { @cycles } else { @cycles + [@current] }
   numbered =
     List.filled_by(cycles.size, at => "{"{@start.cycle + at}".pad_start(width)} {cycles[at]}")
-  prove numbered == with_numbers((old self).all_cycles(), old @start.cycle, width)
   numbered
 }

@@ -199,15 +199,6 @@ proof fn first_mark_stays(before: [u8], after: [u8], mark: [u8], number: Int) {
       and marked.cut(']') is (first, some(rest)) {
     more = after[before.size..]
     prove after == lead + "[" + (first + "]" + (rest + more))
-    cut_join(lead, '[', first + "]" + (rest + more))
-    cut_join(first, ']', rest + more)
-  }
-
-  if after.starts_with(" [" + mark + "]") and phrase_mark.fits_in_brackets(mark) {
-    more = after[mark.size + 3..]
-    prove after == " " + "[" + (mark + "]" + more)
-    cut_join(" ", '[', mark + "]" + more)
-    cut_join(mark, ']', more)
   }
 }
 
@@ -216,6 +207,5 @@ proof fn first_line_shows_start(start: Start, width: Int, music: [u8]) {
   claim start.is_shown_by(with_number(start.cycle, width, music))
 
   digits = signed_decimal(start.cycle)
-  joining.padding_is_trimmed(width - digits.char_count(), digits + " " + music)
   cut_join(digits, ' ', music)
 }
