@@ -4,7 +4,7 @@ An HTTP service for a recording session in which some players read syllables and
 note names. The arranger defines scales, notation styles and instruments, and copyists enter each
 melody once. Each musician then fetches their own part as text, with a line for each rhythmic cycle.
 The arranger may score a melody, to say who plays which phrases. Changing the singer's home note shows
-which phrases no longer fit.
+which phrases no longer fit. For a retake, a part can be printed with just a few of its cycles.
 
 ## Running it
 
@@ -114,6 +114,27 @@ Everyone plays all of a melody until the arranger sends it a scoring, with its l
   an old printout has the same top lines as a new one.
 - A scoring is deleted with its melody. Deleting an instrument that it names gets 409.
 
+## Printing a retake
+
+Add `?cycles=2-3`, or `?cycles=4` for one cycle, to either route that gives out a part. Cycles count
+from 1, both ends are included, and a short last cycle counts. After its usual top lines, the part
+above is like this with `?cycles=2`:
+
+```text
+Retake: cycle 2 of 2
+Length: 8 beats
+
+2  [2: moved up 1 octave] D4 E4 F#4 A4 | B4:h | D5:h ||
+```
+
+- Cycles and phrases keep their numbers and octaves, and the notices are just those cycles'. `Length`
+  is that of the music that's printed.
+- A retake that starts inside a phrase repeats that phrase's mark. A note that's held into it is
+  written by name, with its flags and notices.
+- It reads back like any other part. The reading lists just the phrases and notes that are printed.
+- Any other value, or a range that the melody doesn't have, gets 400 `bad_cycles`, which says how many
+  cycles there are.
+
 ## Routes
 
 `POST /join` and `POST /login` take `name` and `password`, and return a bearer `token`, which the
@@ -140,8 +161,8 @@ added to a crew, so signing up with it gets 400 `bad_name`.
 | `DELETE /melodies/:id?revision=N` | copyist | Deletes it. The list of melodies and a part show its revision, and any but the latest gets 409 `stale` |
 | `GET /melodies/:id/scoring` | crew | Shows its scoring, or gets 404 if it has none |
 | `PUT`, `DELETE /melodies/:id/scoring` | arranger | Replaces or removes it. A `revision` that isn't the latest gets 409 `stale` |
-| `GET /melodies/:id/part` | crew | The caller's own part |
-| `GET /melodies/:id/parts/:instrument/:style` | copyist | Any part |
+| `GET /melodies/:id/part` | crew | The caller's own part. Add `?cycles=2-3` for a retake |
+| `GET /melodies/:id/parts/:instrument/:style` | copyist | Any part. It takes `cycles` too |
 | `GET /fit?home=D4` | crew | Reports what a home note would do. Write # as %23 |
 | `PUT /home` | arranger | Changes the `home` note, and returns the same report |
 
@@ -159,7 +180,7 @@ It lists only the phrases that the instrument is given.
   `Key.meant`. The entry that a copyist fetches means the notes that it was written from.
 - A word that has a meaning as it's typed keeps it, in every style. Any other is read as it would be
   with each character split, going by the library's Unicode tables.
-- A part has exactly the phrases that its instrument is given, which with no scoring is all of them.
+- A whole part has exactly the phrases that its instrument is given, which with no scoring is all of them.
   Each of the others is one rest, so every phrase starts on the same beat in every part.
 - Arranging a phrase that's given adds, drops and corrects no note, and keeps every duration.
   All of its notes move by the same number of octaves, which is the number that's marked.
@@ -173,8 +194,13 @@ It lists only the phrases that the instrument is given.
   arranged pitches, durations, octave shifts and flags. It's of the stored melody, in its
   scale and cycle, at the session's home note, in the named style, and by the named instrument's
   transposition and stored passages.
-- A part ends with a notice for each note that's too high, too low or outside the scale, made from
-  that note's phrase, time, pitch and fault. The places that are found for a copyist are exactly
+- A retake reads back too, starting at the cycle that was asked for, and with the number of the phrase
+  that's under way there. It lasts to the end of the last cycle that was asked for, or of the melody.
+  At every moment it has the whole part's phrase mark, pitch and flags, and each note ends where it
+  does there, or with the retake. A `cycles` value is accepted exactly if it's one number or a range,
+  and the melody has those cycles. With none, the music is the whole melody's, numbered from 1.
+- A part ends with a notice for each of its notes that's too high, too low or outside the scale,
+  made from that note's phrase, time, pitch and fault. The places found for a copyist are exactly
   those of the notes outside the scale. Putting either into words is only tested.
 - In Western names, a home note that's written on a white key has that key's own letter. On any
   key it has one letter in every octave, and the `Home` line that's made for a part gives the
@@ -226,6 +252,8 @@ every change has to pass the first four rules on stored data above.
   takes.
 - That a scoring is saved and shown as it was sent, that a good one is accepted, and the status that
   each bad one gets.
+- A retake's `Retake` line, the cycle and phrase numbers in its notices, that it has no other notices,
+  that its lines are spelled as the whole part's are, and the reply to a bad `cycles`.
 - That a part with a pitch in a tacet phrase is refused.
 - That a name is refused at sign-up exactly if it couldn't be added to a crew.
 - Which role may read what, and that each route works for the roles that may use it.
