@@ -91,6 +91,12 @@ test "a damaged retake is refused, by the numbers that it prints" {
   expect read(text.replace("A5", "X5")) fails Misread { phrase: 7, problem: :unknown_word, .. }
 }
 
+test "a notice above the music doesn't hide the numbers that it starts with" {
+  for text in [by_hand.replace("Length", "Retake: take 2\nLength"), retake_by_hand] {
+    expect read(text.replace("\n\n", "\n\n? Slower at [3]\n")) == read(text)
+  }
+}
+
 test "a whole part still reads with a retake written on it by hand" {
   for call in ["take 2", "cycles 2 to 3 of 3"] {
     expect read(by_hand.replace("Length", "Retake: {call}\nLength")) == read(by_hand)
