@@ -83,7 +83,8 @@ Length: 16 beats
   canonical decomposition. So `Ṡ` is read as `S` and a combining dot, in an entry or in a part. Parts
   print signs as they were defined. There are two limits:
   - Marks that an editor has reordered aren't put back. One that normalizes text moves an underline
-    ahead of a dot above, and that word is then refused.
+    ahead of a dot above. That word is then refused, unless its marks mean something else in the new
+    order, and then it's read as that.
   - Signs that only look alike, such as a Latin and a Greek P, are different signs, and a style that
     has both isn't noticed. Nor does `e` with a combining accent match a sign that's defined as `é`.
 - `|` ends a section of the cycle, and `||` ends the cycle. A copyist may leave them out.
@@ -172,65 +173,71 @@ It lists only the phrases that the instrument is given.
 
 ## How sure it is
 
-**Proved about the music**, for every input:
-- An entry is stored as exactly the pitches and durations that its words mean, and each word that
-  names a pitch gives that pitch, once and in order. Its text is refused only if it has no meaning,
-  has an empty phrase or none, or passes a limit. What words mean, down to the direction of a
-  transposition, is stated apart from the code, in src/music/heard.stet, `word.meaning` and
-  `Key.meant`. The entry that a copyist fetches means the notes that it was written from.
-- A word that has a meaning as it's typed keeps it, in every style. Any other is read as it would be
-  with each character split, going by the library's Unicode tables.
-- A whole part has exactly the phrases that its instrument is given, which with no scoring is all of them.
-  Each of the others is one rest, so every phrase starts on the same beat in every part.
-- Arranging a phrase that's given adds, drops and corrects no note, and keeps every duration.
-  All of its notes move by the same number of octaves, which is the number that's marked.
-- With no scoring, a phrase is moved only if it can't be played where it is, and then by the fewest
-  octaves that make all of it playable. It always is moved if some octave would do.
+The proofs are about the code that the routes call. It's only tested that each route gives that code
+the right caller, instrument, style, home note and revision, and sends what it returns.
+
+**Proved about entries:**
+- An entry is stored as exactly the pitches and durations that its words mean, in order. What words
+  mean, and which way a transposition goes, is stated apart from the code, in src/music/heard.stet,
+  `word.meaning` and `Key.meant`.
+- Its music is refused only if it has no meaning, has an empty phrase or no phrases, or passes a limit.
+- A word that has a meaning as it's typed keeps it. Any other is read with each character split into
+  its letter and marks, going by the library's Unicode tables.
+- The entry that a copyist fetches means the notes that are stored.
+- The places that are listed for a copyist are exactly those of the notes outside the scale.
+
+**Proved about parts**, for every melody, scale and style that can be saved:
+- A whole part has exactly the phrases that its instrument is given, or all of them if there's no
+  scoring. Each other phrase is one rest, so a phrase starts on the same beat in every part.
+- A phrase that's given reads back as the stored notes and durations, at the session's home note. All
+  of its notes move by the octaves that are marked, and none is added, dropped or corrected.
+- A part is in the style that was asked for, with the melody's scale and cycle, and the instrument's
+  transposition.
+- With no scoring, a phrase moves only if it can't be played where it is. It then moves by the fewest
+  octaves that make all of it playable, or stays put if no number does.
 - A passage moves by exactly the octaves that the arranger chose. If they chose none, it moves by the
-  fewest that make all of it playable, or if none does, each phrase is fitted alone. A phrase of only
-  rests never moves.
-- Arranging flags exactly the notes that are out of range, and exactly those outside the scale.
-- For every melody, scale and style that a route can save, a part's text reads back to exactly the
-  arranged pitches, durations, octave shifts and flags. It's of the stored melody, in its
-  scale and cycle, at the session's home note, in the named style, and by the named instrument's
-  transposition and stored passages.
-- A retake reads back too, starting at the cycle that was asked for, and with the number of the phrase
-  that's under way there. It lasts to the end of the last cycle that was asked for, or of the melody.
-  At every moment it has the whole part's phrase mark, pitch and flags, and each note ends where it
-  does there, or with the retake. A `cycles` value is accepted exactly if it's one number or a range,
-  and the melody has those cycles. With none, the music is the whole melody's, numbered from 1.
-- A part ends with a notice for each of its notes that's too high, too low or outside the scale,
-  made from that note's phrase, time, pitch and fault. The places found for a copyist are exactly
-  those of the notes outside the scale. Putting either into words is only tested.
-- In Western names, a home note that's written on a white key has that key's own letter. On any
-  key it has one letter in every octave, and the `Home` line that's made for a part gives the
-  written home note the letter, the sharp or flat and the octave that it's spelled with. That the part
-  prints that line and that spelling is only tested, as is the `home` of a fetched entry.
-- A home note's report tries every melody on every instrument, lists only the phrases that the
-  instrument is given, and agrees with its parts at the two home notes. A phrase is listed as
-  unplayable exactly if its new part has a `!` there, and as newly so if its old one didn't. Otherwise
-  it's newly moved exactly if its shift has changed and isn't 0, and otherwise fits again exactly if its
-  shift has changed or it was unplayable. One that's given and isn't listed can be played in the
-  octave that it had.
+  fewest that make all of it playable, or if no number does, each phrase is fitted alone. A phrase of
+  only rests never moves.
+- Exactly the notes that are out of range have a `!`, and exactly those outside the scale have a `?`.
+  Each has a notice at the end of the part, but what the notice says is only tested.
+- In Western names, the written home note has the same letter in every octave, and on a white key
+  that's the key's own. The `Home` line is made with the same spelling. That a printed part uses that
+  line and that spelling is only tested, as is the `home` of a fetched entry.
+
+**Proved about retakes:**
+- A `cycles` value is accepted exactly if it's one number or a range, and the melody has those cycles.
+  Without one, the part is whole, and is numbered from 1.
+- A retake reads back as just those cycles, under the whole part's cycle and phrase numbers.
+- At every moment it has the whole part's phrase mark, pitch and flags. Each note ends where it does
+  in the whole part, unless the retake ends first.
+
+**Proved about a home note's report:**
+- It tries every melody on every instrument, and lists only the phrases that the instrument is given.
+- It agrees with the parts at the old and the new home note. A phrase is listed under the first of
+  these that's true of it:
+  - `still_unplayable`, if it has a `!` in both parts;
+  - `newly_unplayable`, if it has a `!` in just the new one;
+  - `newly_moved`, if its octave shift has changed and isn't 0;
+  - `fits_again`, if its shift has changed, or it had a `!`.
+- A phrase that's given and isn't listed can still be played in the octave that it had.
 
 **Proved about the stored data**, for every route and for deleting an account:
-- Only its arranger changes a session, its definitions or its crew, though anyone else may leave,
-  and the arranger is never replaced. Only the arranger and copyists change its melodies.
-- A melody changes only as its next revision, and never along with the home note or a definition.
-- Only the arranger changes a scoring, unless it goes with its melody, which it never outlasts. Its
-  phrases and instruments exist when it's saved, and a scored melody keeps its number of phrases.
-- A melody's scale, and a player's instrument and style, exist when they're saved. A row belongs to
-  the session that it's kept under, and a deleted session leaves nothing behind.
-- A stored session's rows are opened only for its crew, or by the rules that check a change.
+- Only the arranger changes a session, its definitions or its crew, though anyone else may leave. The
+  arranger is never replaced. Only the arranger and copyists change melodies.
+- Each change to a melody makes its next revision. Changing the home note or a definition never
+  rewrites a melody.
+- Only the arranger changes a scoring, except that deleting a melody always deletes its scoring. A
+  scored melody keeps its number of phrases.
+- Whatever a melody, a scoring or a player's seat names exists when it's saved: the scale, phrases,
+  instruments or style. What's stored belongs to one session, and is deleted with it.
+- A session's data is read only for its crew, or by the rules that check a change. The access check
+  gives everyone else the same 404, whatever is stored.
+- A correction or a scoring is saved only if it names the melody's latest revision. A copyist's
+  deletion removes a melody exactly if it names that revision.
 
-It's also proved that the access check gives everyone outside a crew the same 404, whatever is
-stored, that a correction is saved only if it names the revision that it replaces, and that a
-copyist's deletion removes a melody exactly if it names the latest revision. A scoring is accepted
-only if it names that revision too.
-
-**Where the proofs stop:** they're about calls that return, so they don't rule out an overflow or a
-request that runs out of time or memory. They take the server library's word for signing in and for
-storing rows, and say nothing of rows that were saved in some other way.
+**Where the proofs stop:** they don't rule out an overflow, or a request that runs out of time or
+memory. They trust the server library to sign people in and to store data, and say nothing of data that
+was saved in some other way.
 
 **Checked on every call:** the quotas, and that a definition in use isn't deleted, even if only a
 scoring uses it. Two things are checked as well as proved: a part is read back before it's sent, and
@@ -239,24 +246,24 @@ every change has to pass the first four rules on stored data above.
 **Only tested:**
 - That a part is made without an overflow, in generated styles, scales and cycles, and for the
   highest, lowest, shortest and longest notes.
-- The pitches of the sixteen notes, where single bar lines fall, which name any other pitch is
-  spelled with, and that Western names are entered at concert pitch, against the copyist's home note.
+- The pitches of the sixteen notes, where single bar lines fall, and how notes other than the home
+  note are spelled.
+- That Western names are entered at concert pitch, against the copyist's home note.
+- What a part's `Session`, `Melody`, `Instrument`, `Range` and `Retake` lines say.
+- The phrase, cycle, beat and note that a notice names, and that no part or retake has a notice too
+  many. The same goes for the wording of the places that are listed for a copyist.
+- That a retake's lines are spelled as the whole part's are, and the reply to a bad `cycles`.
 - That a style is refused if its signs would clash once split, and that in other styles, joining a
   word's letters and marks doesn't turn it into another word.
-- That a part which has lost or repeated a line of music is refused. Damage that leaves every
-  duration as it was, such as a lost octave mark, can go unnoticed.
-- That routes call the proved code, with the right caller, instrument, style, home note and
-  revision, and send what it returns.
+- That a part is refused if it has lost or repeated a line of music, or has a pitch in a tacet phrase.
+  Damage that leaves every duration as it was, such as a lost octave mark, can go unnoticed.
 - That no reply to an outsider depends on what a session holds, or on whether it exists. That's tried
   on each of today's routes, and on repeats of earlier writes. It says nothing of how long a reply
   takes.
 - That a scoring is saved and shown as it was sent, that a good one is accepted, and the status that
   each bad one gets.
-- A retake's `Retake` line, the cycle and phrase numbers in its notices, that it has no other notices,
-  that its lines are spelled as the whole part's are, and the reply to a bad `cycles`.
-- That a part with a pitch in a tacet phrase is refused.
 - That a name is refused at sign-up exactly if it couldn't be added to a crew.
 - Which role may read what, and that each route works for the roles that may use it.
-- That a correction is refused unless its scale and style are as they were fetched, simultaneous
-  edits, and surviving crashes and disk faults.
+- That a correction is refused unless its scale and style are as they were fetched.
+- Simultaneous edits, and surviving crashes and disk faults.
 - The largest session that the limits allow, in test/largest.py.
