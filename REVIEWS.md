@@ -52,3 +52,58 @@ Each was tried. The owner's tickets have already accepted all but the first two.
 - Five kills during 2,700 corrections, a second server on the same data, and a data file cut short.
 - An account with 50 sessions of 100 of the largest melodies, restarted and then deleted, and 4 MB
   entries and readings. No request took two seconds, even with six of the largest reports at once.
+
+## 2027-01-08, second review, of 519f872
+
+One very minor bug. No part, reading or report was wrong, and nothing that was saved was lost. The code
+hasn't changed since the review above, so its bug and its gaps still stand.
+
+### Bug: repeats of opening a session and of signing up don't follow the rule in NOTES.md
+
+NOTES.md says that a write that's repeated with its `idempotency-key` gets its first reply, unless that
+showed a session in which the caller has since lost their role. Then it's refused.
+
+- **Opening a session.** Send `POST /sessions` with `{"title":"T","home":"C4"}` and a key, delete that
+  session, and repeat the `POST`. It should be refused. It got 201, with the deleted session's id and
+  `"role":"arranger"`, while `GET /sessions` listed nothing. It shows only what the caller already knew.
+- **Signing up.** Send `POST /join` for `bob` twice with one key, as if the first reply were lost. The
+  repeat should get the first reply. It got 409 `taken`, as if someone else had the name. Logging in
+  works, but a repeated `POST /login` also gets a new token, and not the first one.
+
+### More gaps that could hurt, for the owner to decide
+
+Each was tried.
+
+- **A hand-corrected part's reading can call an unplayable note playable,** since flags are repeated as
+  they're printed. In Mohanam at C4, a flute's `D4` was changed to `F3`. It read back with `unplayable`
+  and `outside_scale` both false, though the part's own `Range` line starts at C4.
+- **Strangers can block other people's entries.** With `STET_MEMORY=200M`, about 3,000 of the largest
+  melodies filled the server in nine seconds. Another arranger's next 20 entries all got 507, though
+  parts were still served, and entries were accepted again three seconds after the flood.
+- **A part that was printed before there was a `Length` line** reads back without its last line.
+- **An arranger whose old account has an email address as its name can't give themselves an
+  instrument,** and can't be replaced. `PUT /crew/:name` says that no account has their name.
+- **Western letters don't always follow the scale's degrees,** as NOTES.md says that they do. Where that
+  would take a double sharp or flat, another letter is used. At C4, `S R1 G1` is `C4 Db4 D4`. The
+  pitches are right, and this looks deliberate.
+- **`GET /fit?hom=D4`, or an empty `home`, gets 200 and lists nothing new,** since it compares the home
+  note with itself. Only the reply's `to` shows that D4 wasn't tried.
+- **`/healthz` says `ok` while writes get 503,** as they did once the data folder had been replaced.
+
+### What was tried
+
+- Upgrades. Builds of 86679a0, 02d8f9a and 241b039 each saved 60 melodies and were killed, and today's
+  build opened their data. All 1,560 old parts read back as before, and the 960 from the last two builds
+  were the same text when fetched again. Old versions, tokens, idempotency keys and a style with a clash
+  still worked. The two builds without scorings refused to open data that had one.
+- The Western spelling of all 72 seven-note parent scales, on all 12 written home notes.
+- Parts that were indented, wrapped, double-spaced, annotated or had their spaces changed. Each was
+  refused, or read as before. A 3.2 MB part, at the highest pitches with the longest signs, read back.
+- A full disk, a flipped bit at ten places in the data files, a data folder that was reached by a link
+  or replaced while in use, and a restart with memory full.
+- 120 account deletions that raced with hiring, opening a session and entering a melody, six of them
+  followed by a kill. 200 deletions of a scale and a style that raced with their first use.
+- A crew of 200, a 51st session, paging through 301 sessions while leaving some, 38 odd account names,
+  17 odd titles, and scorings with repeated keys or extreme numbers.
+- An account with 5,000 of the largest melodies, each scored with 990 passages: a change of home note
+  among 20 reports at once, a restart, and a kill just after the account was deleted.
