@@ -2,8 +2,8 @@ import tasks
 import server/scenarios
 import ./music/samples
 import ./scenes {
-  dots, enter, entry_body, furnished_session, hire, letters, ok, sargam, sign_up, violin,
-  with_server,
+  dots, enter, entry_body, furnished_session, hire, letters, ok, sargam, session_with_flute,
+  sign_up, violin, with_server,
 }
 
 with scenarios
@@ -234,6 +234,29 @@ fn music_of(arranger: scenarios.TestClient, session: Str, melody: Str) -> Text {
       "{reading.text_at("phrases.0.notes.{at}.sounds")}:{reading.text_at("phrases.0.notes.{at}.beats")}"
     })
     .join(" ")
+}
+
+test "a correction that's sent to another melody is refused, and still works on its own" {
+  with_server(() => {
+    ann = sign_up("ann")
+    (session, elsewhere) = (session_with_flute(ann), session_with_flute(ann))
+    cy = hire(ann, session, "cy", `{"role":"copyist"}`)
+    _ = ok(ann.put("{elsewhere}/crew/cy", `{"role":"copyist"}`))
+    own = enter(cy, session, "A", ["S R G P"], cycle: "4")
+    retitled = cy.get("{own}?style=sargam").body.replace(`"A"`, `"A2"`)
+    for place in [session, elsewhere] {
+      other = enter(cy, place, "B", ["P D S^ ,"], cycle: "4")
+      refusal = cy.put(other, retitled)
+      expect refusal.status() == 409 and refusal.text_at("error") == "stale"
+      expect cy.get("{other}?style=sargam").json_at("entry.phrases") == `["P D S^ , ||"]`
+      expect cy.get("{other}/parts/voice/sargam").body.contains("Melody: B (revision 1)")
+    }
+
+    scenarios.kill()
+    scenarios.start([])
+    corrected = cy.put(own, retitled)
+    expect corrected.status() == 200 and corrected.int_at("revision") == 2
+  })
 }
 
 test "when two copyists correct a melody at once, the later one is told" {

@@ -1,7 +1,7 @@
 import server/scenarios { TestClient, kill, start }
 import ./scenes {
-  clarinetist, enter, entry_body, furnished_session, hire, ok, sargam, sign_up, singer, sounds_in,
-  violin, with_server,
+  clarinetist, enter, entry_body, furnished_session, hire, ok, session_with_flute, sign_up, singer,
+  sounds_in, violin, with_server,
 }
 
 with scenarios
@@ -131,13 +131,10 @@ data Take { ann: TestClient, cy: TestClient, uma: TestClient, melody: Text }
 
 fn five_cycles() -> Take {
   ann = sign_up("ann")
-  session = furnished_session(ann)
-  _ = ok(ann.put("{session}/styles/sargam", sargam.replace("'", "^")))
-  _ = ok(ann.put("{session}/instruments/flute", `{"lowest":"C4","highest":"C7"}`))
+  session = session_with_flute(ann)
   (cy, uma) = (hire(ann, session, "cy", `{"role":"copyist"}`), hire(ann, session, "uma", singer))
-  body = entry_body("Song", ["S R G P", "G P D S^ D P G R", "S M P. ,", "G R S"])
-  id = ok(cy.post("{session}/melodies", body.replace("4+2+2", "4"))).text_at("id")
-  Take { ann, cy, uma, melody: "{session}/melodies/{id}" }
+  phrases: List<Text> = ["S R G P", "G P D S^ D P G R", "S M P. ,", "G R S"]
+  Take { ann, cy, uma, melody: enter(cy, session, "Song", phrases, cycle: "4") }
 }
 
 // What a retake has after the top lines that it shares with the whole part.

@@ -54,6 +54,14 @@ pub fn furnish(arranger: TestClient, session: Str) {
   _ = ok(arranger.put("{session}/instruments/voice", `{"lowest":"G3","highest":"E5"}`))
 }
 
+// The same with a flute too, and with README.md's mark for the upper octave.
+pub fn session_with_flute(arranger: TestClient) -> Text {
+  session = furnished_session(arranger)
+  _ = ok(arranger.put("{session}/styles/sargam", sargam.replace("'", "^")))
+  _ = ok(arranger.put("{session}/instruments/flute", `{"lowest":"C4","highest":"C7"}`))
+  session
+}
+
 pub fn entry_body(title: Str, phrases: List<Text>, style: Str = "sargam") -> Text {
   json.object()
     .put("title", title)
@@ -65,9 +73,15 @@ pub fn entry_body(title: Str, phrases: List<Text>, style: Str = "sargam") -> Tex
 }
 
 // Returns the melody's path.
-pub fn enter(copyist: TestClient, session: Str, title: Str, phrases: List<Text>) -> Text {
-  id = ok(copyist.post("{session}/melodies", entry_body(title, phrases))).text_at("id")
-  "{session}/melodies/{id}"
+pub fn enter(
+  copyist: TestClient,
+  session: Str,
+  title: Str,
+  phrases: List<Text>,
+  cycle: Str = "4+2+2",
+) -> Text {
+  body = entry_body(title, phrases).replace("4+2+2", cycle)
+  "{session}/melodies/{ok(copyist.post("{session}/melodies", body)).text_at("id")}"
 }
 
 // The pitches of the first phrase in a reply from /readings.
