@@ -259,6 +259,51 @@ test "a correction that's sent to another melody is refused, and still works on 
   })
 }
 
+type Which = Int where 0 <= it < 4
+type Errand = send(from: Which, to: Which) | fetch(Which) | enter_again(Which)
+
+// The melodies start alike, so nothing but where a version came from can tell them apart. Two share
+// a session, the third's has the same definitions, and the fourth's has no style called letters.
+test "a correction changes only the melody that it was fetched from" (errands: [Errand; 8]) {
+  with_server(() => {
+    ann = sign_up("ann")
+    (home, twin, bare) = (furnished_session(ann), furnished_session(ann), furnished_session(ann))
+    _ = ok(ann.delete("{bare}/styles/letters"))
+    (sessions, styles) = ([home, home, twin, bare], ["sargam", "letters", "sargam", "sargam"])
+    var melodies = List.filled_by(4, at => enter(ann, sessions[at], "Cue {at}", ["S"]))
+    var fetched = List.filled_by(4, at => ann.get("{melodies[at]}?style={styles[at]}").body)
+    var is_current = [true; 4], revisions = [1; 4]
+    for errand in errands {
+      match errand {
+        :fetch(at) => {
+          fetched[at] = ann.get("{melodies[at]}?style={styles[at]}").body
+          is_current[at] = true
+        }
+        :enter_again(at) => {
+          _ = ok(ann.delete("{melodies[at]}?revision={revisions[at]}"))
+          melodies[at] = enter(ann, sessions[at], "Cue {at}", ["S"])
+          (is_current[at], revisions[at]) = (false, 1)
+        }
+        :send(from, to) => {
+          before = melodies.map(melody => ok(ann.get("{melody}?style=sargam")).body)
+          reply = ann.put(melodies[to], fetched[from].replace("Cue {from}", "Cue {to}"))
+          is_due = from == to and is_current[to]
+          expect reply.status() == if is_due { 200 } else { 409 }
+          if is_due {
+            (is_current[to], revisions[to]) = (false, revisions[to] + 1)
+          } else {
+            expect reply.text_at("error") == "stale"
+          }
+
+          for at, melody in melodies {
+            expect (ann.get("{melody}?style=sargam").body != before[at]) == (is_due and at == to)
+          }
+        }
+      }
+    }
+  })
+}
+
 test "when two copyists correct a melody at once, the later one is told" {
   with_server(() => {
     ann = sign_up("ann")
