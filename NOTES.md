@@ -28,6 +28,7 @@
 13. A report never disagrees with the parts.
 14. A retake has the cycles that I asked for, under the same numbers for every player.
 15. A part that's fetched without `cycles` is whole, and retakes change nothing in it.
+16. A correction changes only the melody that it was fetched from.
 
 ## Other rules
 
@@ -76,6 +77,7 @@
 - Two melodies in a session can't have the same title, ignoring case and outer spaces.
 - A correction is refused if the melody has changed since it was fetched, or if the scale or style that
   it names differs from what it was fetched in. Editing its `home` moves a Western entry's notes.
+- Another melody's `version` is `stale`, even if the entry's scale or style isn't defined here.
 - Deleting a melody gets 400 unless its revision is a whole number, whatever the caller's role.
   Deleting a session or an account needs no revision.
 - A scale, a style or an instrument can't be deleted while a melody, a player or a scoring uses it.

@@ -158,7 +158,7 @@ added to a crew, so signing up with it gets 400 `bad_name`.
 | `PUT`, `DELETE /scales/:name`, `/styles/:name`, `/instruments/:name` | arranger | Defines or deletes one |
 | `POST /melodies` | copyist | Enters a melody, and lists its notes outside the scale. Western names need `home` too |
 | `GET /melodies/:id?style=NAME` | copyist | Returns its `entry` in that style, with a `version`. Add `&scale=NAME` to have it spelled for another scale, which sending it back moves it to |
-| `PUT /melodies/:id` | copyist | Corrects it. Send back what `GET` returned, edited |
+| `PUT /melodies/:id` | copyist | Corrects it. Send back what `GET` returned, edited. Another melody's `version` gets 409 `stale` |
 | `DELETE /melodies/:id?revision=N` | copyist | Deletes it. The list of melodies and a part show its revision, and any but the latest gets 409 `stale` |
 | `GET /melodies/:id/scoring` | crew | Shows its scoring, or gets 404 if it has none |
 | `PUT`, `DELETE /melodies/:id/scoring` | arranger | Replaces or removes it. A `revision` that isn't the latest gets 409 `stale` |
@@ -234,6 +234,8 @@ the right caller, instrument, style, home note and revision, and sends what it r
   gives everyone else the same 404, whatever is stored.
 - A correction or a scoring is saved only if it names the melody's latest revision. A copyist's
   deletion removes a melody exactly if it names that revision.
+- A `version` names just one melody's id. A correction that's sent to any other id is refused and
+  changes nothing. The server library is trusted never to give out an id twice.
 
 **Where the proofs stop:** they don't rule out an overflow, or a request that runs out of time or
 memory. They trust the server library to sign people in and to store data, and say nothing of data that
@@ -264,6 +266,7 @@ every change has to pass the first four rules on stored data above.
   each bad one gets.
 - That a name is refused at sign-up exactly if it couldn't be added to a crew.
 - Which role may read what, and that each route works for the roles that may use it.
-- That a correction is refused unless its scale and style are as they were fetched.
+- That a correction is refused unless its scale and style are as they were fetched, and that a fetched
+  entry has its own melody's `version`.
 - Simultaneous edits, and surviving crashes and disk faults.
 - The largest session that the limits allow, in test/largest.py.

@@ -101,16 +101,21 @@ fn show(
       phrases: entry.write(found.phrases),
     }
 
-    Correction { version: version_of(found, entry.scale, entry.style), entry: form }
+    Correction { version: version_of(melody, found, entry.scale, entry.style), entry: form }
   })
 }
 
 // This covers the scale and the style that the text is in. If it were read in any others than it
 // was written in, then sending it back would change notes that the copyist never touched.
-fn version_of(melody: Melody, its_scale: Scale, style: Style) -> Text {
+fn version_of(id: Str, melody: Melody, its_scale: Scale, style: Style) -> Text {
+  claim every other: Text { is_version_for(result, other) == (other == id) }
+
   meanings = json.encode(ScaleForm.of(its_scale)) + json.encode(StyleForm.of(style))
-  "{melody.revision}-{codec.hex(sha256.sha256(meanings)[..8])}"
+  "{melody.revision}-{codec.hex(sha256.sha256(meanings)[..8])}:{id}"
 }
+
+// No two melodies have the same id, even in different sessions.
+fn is_version_for(version: Str, id: Str) -> Bool { version.cut(':').1 == some(id) }
 
 fn correct(
   caller: SignedIn<Text>,
@@ -133,10 +138,19 @@ fn save_correction(edit state: State, viewer: Viewer, id: Str, sent: Correction)
       and sent.version.starts_with("{earlier.revision}-")
   }
 
+  // Another melody's version changes nothing.
+  claim if not is_version_for(sent.version, id) { fails and identical(state, old state) }
+  claim state.melodies.differs_only_at((old state).melodies, viewer.key(id))
+
+  // This comes first, since another session's melody may name a style that this one lacks.
   found = viewer.melody(state, id)
+  if not is_version_for(sent.version, id) {
+    fail error.conflict("That version isn't one of this melody's. Fetch it again.", code: "stale")
+  }
+
   style = viewer.defined(state.styles, sent.entry.style, field: "style")
   scale = viewer.defined(state.scales, sent.entry.scale, field: "scale")
-  if sent.version != version_of(found, scale, style) {
+  if sent.version != version_of(id, found, scale, style) {
     fail error.conflict(
       "The melody, scale or style has changed. Fetch it again, in the scale and style that you want.",
       code: "stale",
