@@ -1,7 +1,8 @@
 import unicode
 import server/scenarios
 import ./scenes {
-  dots, enter, furnished_session, ok, sargam, sign_up, sounds_in, violin, with_server,
+  dots, enter, furnished_session, ok, sargam, session_with_flute, sign_up, sounds_in, violin,
+  with_server,
 }
 
 with scenarios
@@ -72,5 +73,40 @@ test "a part reads back after an editor has joined its letters and dots" {
     for sent in [text, unicode.nfc(text)] {
       expect sounds_in(ok(ann.post("/readings", sent, :text))) == "A3 C4 C5 D5"
     }
+  })
+}
+
+// Each note of the first phrase, with ? if it's outside the scale and ! if it's unplayable.
+fn flagged_sounds(reading: scenarios.Reply) -> Text {
+  List
+    .filled_by(reading.int_at("phrases.0.notes.size"), at => {
+      note = "phrases.0.notes.{at}"
+      outside = if reading.json_at("{note}.outside_scale") == "true" { "?" } else { "" }
+      unplayable = if reading.json_at("{note}.unplayable") == "true" { "!" } else { "" }
+      "{reading.text_at("{note}.sounds")}{outside}{unplayable}"
+    })
+    .join(" ")
+}
+
+test "a part that was changed by hand is flagged by its own range and scale" {
+  with_server(() => {
+    ann = sign_up("ann")
+    melody = enter(ann, session_with_flute(ann), "A", ["S R G P"], cycle: "4")
+    text = ann.get("{melody}/parts/flute/letters").body
+    changed = text.replace("1  [1] C4 D4 E4 G4 ||", "1  [1] C4 F3 E4?! G4 ||")
+    expect flagged_sounds(ann.post("/readings", changed, :text)) == "C4 F3?! E4 G4"
+
+    no_range = changed.replace("Range: C4 to C7, sounding\n", "")
+    expect flagged_sounds(ann.post("/readings", no_range, :text)) == "C4 F3? E4! G4"
+  })
+}
+
+test "a transposing instrument's part is flagged by what it sounds" {
+  with_server(() => {
+    ann = sign_up("ann")
+    melody = enter(ann, session_with_flute(ann), "A", ["S R G P"], cycle: "4")
+    text = ann.get("{melody}/parts/clarinet/letters").body
+    changed = text.replace("1  [1] D4 E4 F#4 A4 ||", "1  [1] E3 D3 F4 A4 ||")
+    expect flagged_sounds(ann.post("/readings", changed, :text)) == "D3 C3! Eb4? G4"
   })
 }
