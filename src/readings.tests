@@ -1,5 +1,13 @@
 import unicode
 import server/scenarios
+import ./music/cycle
+import ./music/instrument { Instrument }
+import ./music/key { Key }
+import ./music/legend { Legend }
+import ./music/played { PlayedPhrase }
+import ./music/samples
+import ./music/scale { Swara }
+import ./music/sheet { Sheet }
 import ./scenes {
   dots, enter, furnished_session, ok, sargam, session_with_flute, sign_up, sounds_in, violin,
   with_server,
@@ -109,4 +117,58 @@ test "a transposing instrument's part is flagged by what it sounds" {
     changed = text.replace("1  [1] D4 E4 F#4 A4 ||", "1  [1] E3 D3 F4 A4 ||")
     expect flagged_sounds(ann.post("/readings", changed, :text)) == "D3 C3! Eb4? G4"
   })
+}
+
+// The notes are at and around the range's ends, so that both sides of each are tried.
+type Near = Int where -12 <= it <= 12
+data Scribble { from_top: Bool, by: Near?, has_query: Bool, has_bang: Bool }
+
+fn Scribble.note(self, instrument: Instrument) -> PlayedNote {
+  length = beats.ticks_per_beat
+  by = @by else return PlayedNote { sounding: none, length }
+  end = if @from_top { instrument.highest } else { instrument.lowest }
+  PlayedNote { sounding: end + by, length, is_outside_scale: @has_query, is_unplayable: @has_bang }
+}
+
+test "a reading flags exactly the notes outside its part's range and scale, whatever is printed" (
+  scribbles: [[Scribble; 4]; 2],
+  instrument: Instrument,
+  swaras: List<Swara>,
+  home: pitch.Pitch,
+) {
+  Instrument { lowest, highest, transposition } = instrument
+  (low, high, scale) = (pitch.name(lowest), pitch.name(highest), samples.scale_of(swaras))
+  phrases = List.filled_by(2, at => {
+    PlayedPhrase { mark: :plays(at), notes: scribbles[at].map(drawn => drawn.note(instrument)) }
+  })
+
+  for style in samples.styles() {
+    key = Key { kind: style.kind, scale, home, transposition }
+    text = Sheet { legend: Legend { style, key, cycle: cycle.of("3") }, phrases }.text([], [])
+    for (above, is_understood) in [
+      ("Range: {low} to {high}, sounding\n", true),
+      ("Range:{low}  to {high} ,sounding \r\n", true),
+      ("Range: {low} to {high}\n", true),
+      ("Range: {high} to {low}, sounding\n", lowest == highest),
+      ("Range: {low} to {high}, written\n", false),
+      ("Range: {low} to H7, sounding\n", false),
+      ("Range: {low} and up\n", false),
+      ("Range:\n", false),
+      ("", false),
+    ] {
+      expected = phrases.map(phrase => phrase.notes.map(note => {
+        sounding = note.sounding else return view(note)
+        is_out_of_range = sounding < lowest or sounding > highest
+        NoteView {
+          sounds: pitch.name(sounding),
+          beats: "1",
+          outside_scale: scale.swaras.all(swara => (sounding - home - swara.semitones) % 12 != 0),
+          unplayable: if is_understood { is_out_of_range } else { note.is_unplayable },
+        }
+      }))
+
+      expect (above, reading_of(above + text).phrases.map(phrase => phrase.notes))
+        == (above, expected)
+    }
+  }
 }
