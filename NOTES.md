@@ -29,6 +29,7 @@
 14. A retake has the cycles that I asked for, under the same numbers for every player.
 15. A part that's fetched without `cycles` is whole, and retakes change nothing in it.
 16. A correction changes only the melody that it was fetched from.
+17. A reading flags exactly the notes that are outside its part's own range and scale.
 
 ## Other rules
 
@@ -85,8 +86,9 @@
   if its music isn't the `Length` that they give. One with no such line is read without that check.
 - A part with a `Retake` line reads back from whichever cycle and phrase its music starts with, as the
   notes that are printed. What that line says isn't checked. Any other part has to start at 1.
-- Reading a part back uses no checksum, so one that was corrected by hand is still read. Its flags are
-  repeated as they're printed.
+- Reading a part back uses no checksum, so one that was corrected by hand is still read.
+- A `Range` line is understood if it's two pitches with `to` between them, the lower first, and then
+  `, sounding` or nothing. Any other is ignored, and never gets a part refused.
 - Anyone may sign up, and an arranger may add any account to a crew without asking.
 - An account that already has an email address as its name can log in, but can't be added to a crew.
 - A write that's repeated with its `idempotency-key` gets its first reply. If that showed anything of

@@ -90,6 +90,9 @@ Length: 16 beats
 - `|` ends a section of the cycle, and `||` ends the cycle. A copyist may leave them out.
 - In a part, `[2]` starts a phrase, `?` flags a note outside the scale, and `!` flags one that the
   instrument can't play. A moved phrase is already written where it's to be played.
+- A reading works out `outside_scale` and `unplayable` from the part's own `Scale` and `Range` lines,
+  whichever flags are printed, so it can check a part that was changed by hand. Only if there's no
+  `Range` line that can be understood is `!` repeated as it's printed.
 - A part's `Length` is that of all its music, so that a lost last line is noticed.
 - `[2: tacet]` starts a phrase that the instrument isn't given, which is written as one rest. A reading
   says whether each phrase is `tacet`, and a part that has a pitch in one gets 400.
@@ -211,6 +214,12 @@ the right caller, instrument, style, home note and revision, and sends what it r
 - At every moment it has the whole part's phrase mark, pitch and flags. Each note ends where it does
   in the whole part, unless the retake ends first.
 
+**Proved about readings**, even of a part that was changed by hand:
+- A note is `outside_scale` exactly if it's outside the scale that was read from the part.
+- If the part has a `Range` line like those that are printed, a note is `unplayable` exactly if it's
+  outside that range. With no `Range` line, `!` is repeated as it's printed.
+- Working out the flags changes no pitch, duration or phrase mark, and gets no part refused.
+
 **Proved about a home note's report:**
 - It tries every melody on every instrument, and lists only the phrases that the instrument is given.
 - It agrees with the parts at the old and the new home note. A phrase is listed under the first of
@@ -252,6 +261,7 @@ every change has to pass the first four rules on stored data above.
   note are spelled.
 - That Western names are entered at concert pitch, against the copyist's home note.
 - What a part's `Session`, `Melody`, `Instrument`, `Range` and `Retake` lines say.
+- Which other `Range` lines a reading understands, and that it ignores the rest.
 - The phrase, cycle, beat and note that a notice names, and that no part or retake has a notice too
   many. The same goes for the wording of the places that are listed for a copyist.
 - That a retake's lines are spelled as the whole part's are, and the reply to a bad `cycles`.

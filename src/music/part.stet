@@ -10,6 +10,7 @@ import ./notice
 import ./phrase { Phrase }
 import ./pitch { Pitch }
 import ./played { PlayedNote, PlayedPhrase, arrange_all }
+import ./range { Range }
 import ./retake { Retake }
 import ./scale { Scale }
 import ./share { Share }
@@ -61,11 +62,12 @@ pub fn Part.text(self, about: [Text]) -> Text {
   claim result.ends_with(notice_lines(@arranged(), @instrument).join("\n") + "\n")
 
   arranged = @arranged()
-  range = heading.line(
-    "Range",
-    "{pitch.name(@instrument.lowest)} to {pitch.name(@instrument.highest)}, sounding",
+  ends = Range { lowest: @instrument.lowest, highest: @instrument.highest }
+  arranged.text(
+    about + [heading.line("Range", ends.text())],
+    notice_lines(arranged, @instrument),
+    @retake,
   )
-  arranged.text(about + [range], notice_lines(arranged, @instrument), @retake)
 }
 
 fn Part.arranged(self) -> Sheet {

@@ -118,9 +118,7 @@ pub fn read(text: Str) -> Sheet fails BadSheet | Misread {
   }
 
   lines = text.lines()
-  legend_end = lines.find_where(line => line.trim().is_empty()) else lines.size
-  prove legend_end == heading_size(lines)
-
+  legend_end = top_size(lines)
   found = legend.read(lines[..legend_end]) else fail BadSheet.legend
   opening = start_of(lines[..legend_end], lines[legend_end..])
 
@@ -151,6 +149,13 @@ pub fn read(text: Str) -> Sheet fails BadSheet | Misread {
 
   if not allows_length(lines[..legend_end], ticks) { fail BadSheet.length }
   Sheet { legend: found, phrases, start: opening }
+}
+
+// How many lines there are at the top, before the first blank one.
+pub fn top_size(lines: [Str]) -> Size {
+  claim result == heading_size(lines)
+
+  lines.find_where(line => line.trim().is_empty()) else lines.size
 }
 
 // The numbers come from the music, so a whole part with "Retake" written on it by hand still reads.

@@ -13,7 +13,7 @@ spec fn Sheet.is_headed_by(self, top: [[u8]]) -> Bool {
     and (value_in(top, "Retake") is not none or @start == Start {})
 }
 
-spec fn heading_size(lines: [[u8]]) -> Int {
+pub spec fn heading_size(lines: [[u8]]) -> Int {
   lines.find_where(line => line.trim().is_empty()) else lines.size
 }
 

@@ -1,0 +1,91 @@
+// Reads back a part that may have been changed by hand, so that its printed flags can't be trusted.
+import ./heading
+import ./key { Key }
+import ./played { PlayedNote, PlayedPhrase }
+import ./range { Range }
+import ./sheet { Sheet, try_read }
+
+// Whether `found` is the printed note, flagged by that key's scale and by the range if there is
+// one.
+spec fn is_checked(found: PlayedNote, printed: PlayedNote, key: Key, stated: Range?) -> Bool {
+  sounding = printed.sounding else return found == printed
+  found.sounding == some(sounding)
+    and found.length == printed.length
+    and found.is_outside_scale
+      == (every swara in key.scale.swaras { (sounding - key.home - swara.semitones) % 12 != 0 })
+    and found.is_unplayable == match stated {
+      some(ends) => sounding < ends.lowest or sounding > ends.highest
+      none => printed.is_unplayable
+    }
+}
+
+spec fn is_checked_phrase(
+  found: PlayedPhrase,
+  printed: PlayedPhrase,
+  key: Key,
+  stated: Range?,
+) -> Bool {
+  found.mark == printed.mark
+    and found.notes.size == printed.notes.size
+    and every at in 0..printed.notes.size {
+      is_checked(found.notes[at], printed.notes[at], key, stated)
+    }
+}
+
+pub fn read(text: Str) -> Sheet {
+  // No part is refused for its range or its flags, and nothing but the flags differs from what's
+  // printed.
+  claim succeeds == (try_read(text) is not none)
+  claim if succeeds {
+    try_read(text) is some(printed)
+      and result.legend == printed.legend
+      and result.start == printed.start
+      and result.phrases.size == printed.phrases.size
+      and every at in 0..printed.phrases.size {
+        is_checked_phrase(
+          result.phrases[at],
+          printed.phrases[at],
+          printed.legend.key,
+          range_in(text),
+        )
+      }
+  }
+
+  printed = sheet.read(text)
+  stated = range_in(text)
+  phrases = printed.phrases.map(phrase => PlayedPhrase {
+    mark: phrase.mark,
+    notes: phrase.notes.map(note => checked(note, printed.legend.key, stated)),
+  })
+
+  Sheet { ..printed, phrases }
+}
+
+fn range_in(text: Str) -> Range? {
+  spec top = text.lines()[..sheet.heading_size(text.lines())]
+  claim every shown: Range {
+    if heading.is_heading(top)
+        and heading.value_in(top, "Range") is some(value)
+        and shown.is_shown_by(value) {
+      result == some(shown)
+    }
+  }
+
+  claim if heading.is_heading(top) and heading.value_in(top, "Range") is none { result is none }
+
+  lines = text.lines()
+  fields = try heading.read(lines[..sheet.top_size(lines)])
+  range.parse(try fields.get("Range"))
+}
+
+fn checked(note: PlayedNote, key: Key, stated: Range?) -> PlayedNote {
+  claim is_checked(result, note, key, stated)
+
+  sounding = note.sounding else return note
+  PlayedNote {
+    ..note,
+    is_outside_scale: not key.scale.has(sounding - key.home),
+    is_unplayable: stated.map(ends => not ends.lowest <= sounding <= ends.highest)
+      else note.is_unplayable,
+  }
+}
