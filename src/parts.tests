@@ -226,6 +226,54 @@ test "a retake reads back, even if it starts inside a phrase" {
   })
 }
 
+// The path of the voice's part for a melody of one phrase, in cycles of four beats.
+fn sung_part(arranger: TestClient, phrase: Text) -> Text {
+  melody = enter(arranger, session_with_flute(arranger), "Song", [phrase], cycle: "4")
+  "{melody}/parts/voice/sargam"
+}
+
+test "a retake tells of a note that's held across either end, and reads back as it's printed" {
+  with_server(() => {
+    ann = sign_up("ann")
+    path = sung_part(ann, "S R G P , , D S^ , , , ,")
+    began = "* Phrase 1, cycle 2, beat 1: P began 1 beat before the retake.\n"
+    held = "* Phrase 1, cycle 2, beat 4: S^ is held 4 beats after the retake.\n"
+    text = ann.get("{path}?cycles=2").body
+    expect text.ends_with("\n\n2  [1] P , D S^ ||\n\n{began}{held}")
+    expect ann.get("{path}?cycles=2-3").body.ends_with("\n3  , , , , ||\n\n{began}")
+    for query in ["?cycles=1-3", ""] {
+      expect ann.get("{path}{query}").body.ends_with("\n3  , , , , ||\n")
+    }
+
+    reading = ok(ann.post("/readings", text, :text))
+    expect sounds_in(reading) == "G4 A4 C5"
+    expect List.filled_by(3, at => reading.text_at("phrases.0.notes.{at}.beats")).join(" ")
+      == "2 1 1"
+  })
+}
+
+test "a note that's cut at both ends has both notices after its others, and a rest has none" {
+  with_server(() => {
+    ann = sign_up("ann")
+    path = sung_part(ann, "S R G G/ M/ , , , , ,/ P/ D S^")
+    expect ann.get("{path}?cycles=2").body.ends_with("""
+      2  [1] M? , , , ||
+
+      ? Phrase 1, cycle 2, beat 1: M is outside the scale.
+      * Phrase 1, cycle 2, beat 1: M began 1/2 beat before the retake.
+      * Phrase 1, cycle 2, beat 1: M is held 1/2 beat after the retake.
+
+      """)
+
+    expect ann.get("{path}?cycles=1").body
+      .ends_with("\n* Phrase 1, cycle 1, beat 4 + 1/2: M is held 9/2 beats after the retake.\n")
+
+    resting = sung_part(ann, "S R G z , , D S^")
+    expect ann.get("{resting}?cycles=1").body.ends_with("\n\n1  [1] S R G z ||\n")
+    expect ann.get("{resting}?cycles=2").body.ends_with("\n\n2  [1] z , D S^ ||\n")
+  })
+}
+
 test "bad cycles are refused, and only someone who may fetch the part is told how many there are" {
   with_server(() => {
     Take { cy, uma, melody, .. } = five_cycles()
