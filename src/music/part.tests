@@ -312,8 +312,38 @@ test "a retake that starts in a held note names it, with its phrase's mark and i
     ? Phrase 2, cycle 3, beat 1: M' is outside the scale.
     ! Phrase 2, cycle 4, beat 1: M' is too high to play (it sounds F5).
     ? Phrase 2, cycle 4, beat 1: M' is outside the scale.
+    * Phrase 2, cycle 3, beat 1: M' began 2 beats before the retake.
+    * Phrase 2, cycle 4, beat 1: M' is held 3 beats after the retake.
 
     """)
+}
+
+// The notices that account for each beat that a retake's notes lack, when they're compared one by
+// one with the whole part's.
+fn lost_beats(whole: Sheet, retake: Sheet) -> List<Text> {
+  Legend { style, key, cycle } = whole.legend
+  from = (retake.start.cycle - 1) * cycle.ticks()
+  var printed = retake.phrases.flat_map(phrase => phrase.notes).reversed()
+  var lines = List<Text>(), end = 0
+  for index, phrase in whole.phrases {
+    for note in phrase.notes {
+      end += note.length
+      if end <= from { continue }
+      kept = printed.pop() else return lines
+      sounding = note.sounding else continue
+      before = max(from - (end - note.length), 0)
+      after = note.length - before - kept.length
+      place = samples.counted_place(end - note.length + before, cycle.sections.sum())
+      name = word.write(word.Word { sound: :pitch(sounding), length: 10_080 }, style, key)
+      for (ticks, verb, side) in [(before, "began", "before"), (after, "is held", "after")] {
+        if ticks == 0 { continue }
+        count = "{beats.text(ticks)} beat{if ticks > 10_080 { "s" } else { "" }}"
+        lines.push("* Phrase {index + 1}, {place}: {name} {verb} {count} {side} the retake.")
+      }
+    }
+  }
+
+  lines
 }
 
 // Checks a retake against the text of the whole part, and not by `Retake.cut`.
@@ -324,6 +354,7 @@ fn check_retake(wanted: Part, ends: (u8, u8)) {
   (first, last) = (min(one, other), max(one, other))
   text = Part { ..wanted, retake: Retake { first, last, total: lines.size } }.text([])
   (own_lines, own_notices) = below_heading(text)
+  expect notices.all(line => not line.starts_with("*"))
   expect text.cut_text("\nRetake: ").0 == whole.cut_text("\nLength: ").0
 
   // The first line has the mark of the phrase that's under way, and then differs by one word at
@@ -364,12 +395,12 @@ fn check_retake(wanted: Part, ends: (u8, u8)) {
     due.append(notices.filter(line => line.contains(", cycle {cycle},")))
   }
 
-  expect own_notices == due
+  expect own_notices == due + lost_beats(sheet.read(whole), found)
 
   for lost in own_lines { expect try_read(text.replace("\n{lost}\n", "\n")) is none }
 }
 
-test "a retake has the whole part's lines and notices for its cycles" (
+test "a retake has the whole part's lines and notices for its cycles, and tells of each note that it cuts" (
   steps: List<Step>,
   home: Pitch,
   instrument: Instrument,
