@@ -2,9 +2,7 @@
 
 ## Open questions about the spec
 
-- **Should a retake show that its first phrase, or its first note, began in an earlier cycle?** Here it
-  doesn't. It repeats the phrase's mark and names the held note, as rules 1 and 3 need, so both look as
-  if they began there.
+None.
 
 ## Rules that must always hold
 
@@ -30,6 +28,7 @@
 15. A part that's fetched without `cycles` is whole, and retakes change nothing in it.
 16. A correction changes only the melody that it was fetched from.
 17. A reading flags exactly the notes that are outside its part's own range and scale.
+18. A retake tells me of every note that it cuts.
 
 ## Other rules
 
@@ -49,7 +48,7 @@
   one move aren't printed. Its cycle numbers are padded as the whole part's are.
 - A retake that starts inside a phrase opens with that phrase's mark. A note that's held into it is
   written by name, with its flags, and its notices are for the retake's first beat. A note that's held
-  past its end is cut short.
+  past its end is cut short. Nothing says that a phrase began earlier, unless a note is cut.
 - `cycles` is checked last, so only someone who may fetch the part is told how many cycles it has. Its
   numbers may have leading zeros, and it can't be given twice.
 - The music moves with the home note, so Western parts change and syllables stay the same.

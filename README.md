@@ -131,10 +131,16 @@ Length: 8 beats
 2  [2: moved up 1 octave] D4 E4 F#4 A4 | B4:h | D5:h ||
 ```
 
-- Cycles and phrases keep their numbers and octaves, and the notices are just those cycles'. `Length`
-  is that of the music that's printed.
+- Cycles and phrases keep their numbers and octaves, and the `?` and `!` notices are just those
+  cycles'. `Length` is that of the music that's printed.
 - A retake that starts inside a phrase repeats that phrase's mark. A note that's held into it is
   written by name, with its flags and notices.
+- Each end that cuts a note has a notice, after any others, at the place where the note starts in the
+  retake. Rests and tacet phrases get none.
+
+      * Phrase 1, cycle 2, beat 1: P began 1 beat before the retake.
+      * Phrase 1, cycle 2, beat 4: S^ is held 4 beats after the retake.
+
 - It reads back like any other part. The reading lists just the phrases and notes that are printed.
 - Any other value, or a range that the melody doesn't have, gets 400 `bad_cycles`, which says how many
   cycles there are.
@@ -213,6 +219,8 @@ the right caller, instrument, style, home note and revision, and sends what it r
 - A retake reads back as just those cycles, under the whole part's cycle and phrase numbers.
 - At every moment it has the whole part's phrase mark, pitch and flags. Each note ends where it does
   in the whole part, unless the retake ends first.
+- Each end that cuts a note has a notice, which is made from that note's phrase, place and pitch and
+  the time that it loses there. The notice's wording and order are only tested. A whole part has none.
 
 **Proved about readings**, even of a part that was changed by hand:
 - A note is `outside_scale` exactly if it's outside the scale that was read from the part.

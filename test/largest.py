@@ -103,12 +103,17 @@ try:
     assert "9929 cycles" in call("retake", "GET", f"{melody}/parts/i0/s0?cycles=9930", status=400)["message"]
 
     # Each of these starts in a held note. The second is the melody's short last cycle.
-    for cycles, count, beats in [("2-9929", 2000, "111/28"), ("9929", 1, "4/7")]:
+    for cycles, count, beats, lost in [("2-9929", 2000, "111/28", "1 beat"), ("9929", 1, "4/7", "123/28 beats")]:
         retake = call("retake", "GET", f"{melody}/parts/i0/s0?cycles={cycles}")
         reading = call("read back", "POST", "/readings", retake)
         kept = [note for phrase in reading["phrases"] for note in phrase["notes"]]
         assert kept == [{**notes[-count], "beats": beats}] + notes[2001 - count:]
         assert retake.count(b"\n! ") == retake.count(b"\n? ") == count
+        assert retake.count(b"\n* ") == 1 and retake.endswith(f" began {lost} before the retake.\n".encode())
+
+    retake = call("retake", "GET", f"{melody}/parts/i0/s0?cycles=2-9928")
+    assert retake.count(b"\n* ") == 2 and retake.endswith(b" is held 4/7 beat after the retake.\n")
+    call("read back", "POST", "/readings", retake)
 
     # This word is split before it's refused, and each of its characters becomes three.
     unknown = "\u0390" * 1_990_000

@@ -1,6 +1,7 @@
 // The notices under a part. They explain each flag in words, so that one can't be missed.
 import ./beats { ticks_per_beat }
 import ./instrument { Instrument }
+import ./joining
 import ./legend { Legend }
 import ./pitch
 import ./played { PlayedNote, PlayedPhrase }
@@ -87,13 +88,20 @@ fn in_phrase(
 pub fn Notice.text(self, start: Start, legend: Legend) -> Text {
   claim sheet.can_go_below(result)
 
-  name =
-    word.write(Word { sound: :pitch(@sounding), length: ticks_per_beat }, legend.style, legend.key)
-  place = legend.cycle.place((start.cycle - 1) * legend.cycle.ticks() + @at)
-  subject = "Phrase {start.phrase + @phrase}, {place}: {name}"
+  at = (start.cycle - 1) * legend.cycle.ticks() + @at
+  subject = subject_of(start.phrase + @phrase, at, @sounding, legend)
   match @fault {
     :too_high => "! {subject} is too high to play (it sounds {pitch.name(@sounding)})."
     :too_low => "! {subject} is too low to play (it sounds {pitch.name(@sounding)})."
     :outside_scale => "? {subject} is outside the scale."
   }
+}
+
+// Names a note and its place. `at` is in ticks from the start of the melody.
+pub fn subject_of(phrase_number: Int, at: Size, sounding: Int, legend: Legend) -> Text {
+  claim joining.is_line(result)
+
+  name =
+    word.write(Word { sound: :pitch(sounding), length: ticks_per_beat }, legend.style, legend.key)
+  "Phrase {phrase_number}, {legend.cycle.place(at)}: {name}"
 }

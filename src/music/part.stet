@@ -1,4 +1,5 @@
 // One melody, for one instrument, in one style.
+import ./cut { Cut }
 import ./cycle { Cycle }
 import ./entry
 import ./heading
@@ -59,15 +60,11 @@ pub fn Part.text(self, about: [Text]) -> Text {
     and found.legend.key.transposition == @instrument.transposition
 
   // It ends with every notice, each on a line of its own.
-  claim result.ends_with(notice_lines(@arranged(), @instrument).join("\n") + "\n")
+  claim result.ends_with(@notices(@arranged()).join("\n") + "\n")
 
   arranged = @arranged()
   ends = Range { lowest: @instrument.lowest, highest: @instrument.highest }
-  arranged.text(
-    about + [heading.line("Range", ends.text())],
-    notice_lines(arranged, @instrument),
-    @retake,
-  )
+  arranged.text(about + [heading.line("Range", ends.text())], @notices(arranged), @retake)
 }
 
 fn Part.arranged(self) -> Sheet {
@@ -116,11 +113,28 @@ pub fn printed(
   (Start { cycle: cycles.first, phrase: skipped + 1 }, phrases)
 }
 
-fn notice_lines(arranged: Sheet, instrument: Instrument) -> List<Text> {
-  claim every found in notice.all_in(arranged.phrases, instrument) {
+fn Part.notices(self, arranged: Sheet) -> List<Text> {
+  claim every found in notice.all_in(arranged.phrases, @instrument) {
     result.has(found.text(arranged.start, arranged.legend))
   }
 
-  notice.all_in(arranged.phrases, instrument)
+  claim every found in @cuts() { result.has(found.text(arranged.legend)) }
+  claim result.size == notice.all_in(arranged.phrases, @instrument).size + @cuts().size
+
+  flagged = notice.all_in(arranged.phrases, @instrument)
     .map(found => found.text(arranged.start, arranged.legend))
+  flagged + @cuts().map(found => found.text(arranged.legend))
+}
+
+fn Part.cuts(self) -> List<Cut> {
+  claim if @retake is none { result.is_empty() }
+  claim if @retake is some(asked) {
+    every found: Cut {
+      result.has(found)
+        == found.is_true(@whole(), (asked.first - 1) * @cycle.ticks(), asked.last * @cycle.ticks())
+    }
+  }
+
+  cycles = @retake else return []
+  cut.all_in(@whole(), (cycles.first - 1) * @cycle.ticks(), cycles.last * @cycle.ticks())
 }

@@ -38,7 +38,7 @@ pub spec fn Score.starts_cycle(self, number: Int, legend: Legend) -> Bool {
 
 pub spec fn Score.after_line(self, line: [u8], legend: Legend) -> Score? {
   opaque
-  if line.trim().first() is none | some('!' | '?') { return self }
+  if line.trim().first() is none | some('!' | '?' | '*') { return self }
   (number, music) = line.trim().cut(' ')
   if not @starts_cycle(try parsed_int(number), legend) { return none }
   @after_pieces((music else []).parts('['), legend)
@@ -99,7 +99,7 @@ fn ScoreReader.read_line(edit self, text: Str, line_number: Int) {
   claim identical(@words.legend, old @words.legend)
 
   line = text.trim()
-  if line.is_empty() or line.starts_with("!") or line.starts_with("?") { return }
+  if line.get(0) is none | some('!' | '?' | '*') { return }
 
   // This notices that a line above was lost or repeated, or has lost a word.
   (number, music) = line.cut(' ')

@@ -29,9 +29,9 @@ pub spec fn can_go_above(about: [[u8]]) -> Bool {
   }
 }
 
-// Each notice starts with the flag that it explains.
+// Each notice starts with the flag that it explains, or with * if it's for a note that's cut.
 pub spec fn can_go_below(notice: [u8]) -> Bool {
-  is_line(notice) and notice.first() is some('!' | '?')
+  is_line(notice) and notice.first() is some('!' | '?' | '*')
 }
 
 // `about` goes above the legend, and `notices` below the music. Neither is read back.
@@ -98,7 +98,7 @@ fn Sheet.top_lines(self, about: [Text], retake: Retake?) -> List<Text> {
   top
 }
 
-fn length_text(ticks: Size) -> Text {
+pub fn length_text(ticks: Size) -> Text {
   claim joining.is_tidy(result)
   claim if 1 <= ticks <= beats.max_ticks { gives_length(result, ticks) }
 
@@ -170,7 +170,7 @@ fn start_of(top: [Str], below: [Str]) -> Start {
   }
 
   if not top.any(line => line.cut(':').0 == "Retake") { return Start {} }
-  first = below.first_where(line => line.trim().get(0) is not none | some('!' | '?'))
+  first = below.first_where(line => line.trim().get(0) is not none | some('!' | '?' | '*'))
     else return Start {}
   start.read(first)
 }

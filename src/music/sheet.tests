@@ -93,7 +93,7 @@ test "a damaged retake is refused, by the numbers that it prints" {
 
 test "a notice above the music doesn't hide the numbers that it starts with" {
   for text in [by_hand.replace("Length", "Retake: take 2\nLength"), retake_by_hand] {
-    expect read(text.replace("\n\n", "\n\n? Slower at [3]\n")) == read(text)
+    expect read(text.replace("\n\n", "\n\n{each("?", "!", "*")} Slower at [3]\n")) == read(text)
   }
 }
 
