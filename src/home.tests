@@ -70,3 +70,23 @@ test "when the home note is changed twice at once, one report starts where the o
       | ("C4-E4 E4-D4", "D4")
   })
 }
+
+test "a slip in trying a home note is refused, naming the parameter" {
+  with_server(() => {
+    ann = sign_up("ann")
+    session = furnished_session(ann)
+    for (query, name) in [
+      ("hom=B3", "hom"),
+      ("home=B3&form=C4", "form"),
+      ("home=", "home"),
+      ("from=", "from"),
+      ("from=H4", "from"),
+    ] {
+      refusal = ann.get("{session}/fit?{query}")
+      expect (query, refusal.status()) == (query, 400)
+      expect refusal.text_at("field") == name and refusal.text_at("message").starts_with("{name}:")
+    }
+
+    expect ann.get("{session}/fit").body == `{"from":"C4","to":"C4","melodies":[]}`
+  })
+}
