@@ -1,6 +1,6 @@
 import tasks
 import server/scenarios
-import ./scenes { clarinetist, enter, furnished_session, hire, sign_up, with_server }
+import ./scenes { clarinetist, enter, furnished_session, hire, open_session, sign_up, with_server }
 
 with scenarios
 
@@ -88,5 +88,51 @@ test "a slip in trying a home note is refused, naming the parameter" {
     }
 
     expect ann.get("{session}/fit").body == `{"from":"C4","to":"C4","melodies":[]}`
+  })
+}
+
+// Each is as it's sent, and then as it's meant.
+const names: List<(Text, Text)> = [
+  ("home", "home"),
+  ("%68ome", "home"),
+  ("hom", "hom"),
+  ("Home", "Home"),
+  ("home+", "home "),
+  ("home%5B%5D", "home[]"),
+  ("to", "to"),
+  ("%FF", "\u{fffd}"),
+]
+
+const values: List<(Text, Text?)> = [
+  ("=B3", "B3"),
+  ("=F%234", "F#4"),
+  ("=H4", none),
+  ("=", none),
+  ("", none),
+]
+
+type NameAt = Int where 0 <= it < names.size
+type ValueAt = Int where 0 <= it < values.size
+
+test "a trial either uses all of its query, or is refused for a part that it can't use" (
+  drawn: [(NameAt, ValueAt)?; 3],
+) {
+  sent = drawn.filter_map(pick => pick.map(((name, value)) => (names[name], values[value])))
+  query = sent.map(((name, value)) => "{name.0}{value.0}").join("&")
+  meant = sent.map(((name, value)) => (name.1, value.1))
+  unusable = meant.filter(((name, note)) => {
+    name != "home" or note is none or meant.count(other => other.0 == name) > 1
+  })
+
+  with_server(() => {
+    ann = sign_up("ann")
+    reply = ann.get("{open_session(ann)}/fit?{query}")
+    expect (query, reply.status()) == (query, if unusable.is_empty() { 200 } else { 400 })
+    if unusable.is_empty() {
+      expect reply.text_at("from") == "C4"
+      expect reply.text_at("to") == (meant.first_where(it => it.0 == "home")?.1 else "C4")
+    } else {
+      expect unusable.any(it => it.0 == reply.text_at("field"))
+    }
   })
 }
