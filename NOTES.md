@@ -51,6 +51,8 @@ None.
   past its end is cut short. Nothing says that a phrase began earlier, unless a note is cut.
 - `cycles` is checked last, so only someone who may fetch the part is told how many cycles it has. Its
   numbers may have leading zeros, and it can't be given twice.
+- `GET /fit` checks its query before the caller's place in the crew. Other routes ignore a parameter
+  that they don't know.
 - The music moves with the home note, so Western parts change and syllables stay the same.
 - A scale is one set of notes, going up and coming down. Ornaments aren't written.
 - Every player can fetch a part for every melody.

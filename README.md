@@ -178,7 +178,8 @@ added to a crew, so signing up with it gets 400 `bad_name`.
 
 The arranger may do all that a copyist may. For each melody and instrument, a report lists the
 phrases that are `newly_unplayable`, `still_unplayable` or `newly_moved`, and each that `fits_again`.
-It lists only the phrases that the instrument is given.
+It lists only the phrases that the instrument is given. `GET /fit` gets 400 for an empty value, or a
+parameter that it doesn't know, and the reply's `field` names it.
 
 ## How sure it is
 
@@ -283,6 +284,7 @@ every change has to pass the first four rules on stored data above.
 - That a scoring is saved and shown as it was sent, that a good one is accepted, and the status that
   each bad one gets.
 - That a name is refused at sign-up exactly if it couldn't be added to a crew.
+- That `GET /fit` refuses a query that it can't wholly use.
 - Which role may read what, and that each route works for the roles that may use it.
 - That a correction is refused unless its scale and style are as they were fetched, and that a fetched
   entry has its own melody's `version`.

@@ -1,5 +1,7 @@
 // The routes that try a new home note, and that change to one.
+import error
 import json { Json }
+import url
 import server/http { Request, Response, SignedIn }
 import server/verbs { Verbs }
 import ./access { Viewer }
@@ -93,9 +95,20 @@ spec fn MelodyReport.is_true(
     and identical(@instruments, refit.compare_all(melody.phrases, scored, instruments, from, to))
 }
 
-data Trial is http.Query { home: PitchName? }
+// A slip that was ignored would compare the home note with itself, and look like an all-clear. So
+// an empty value is refused, and so is any name but these.
+data Trial { home: PitchName? }
+Trial is http.Query { null_is_none = false }
+
+fn refuse_unknown_names(request: Request) {
+  query = request.target().cut('?').1 else return
+  if url.parse_query(query).first_where(sent => sent.name != "home") is some(unknown) {
+    fail error.with_field(error.bad_request("it isn't a parameter of this route"), unknown.name)
+  }
+}
 
 fn preview(caller: SignedIn<Text>, request: Request, session: Str, trial: Trial) -> Report {
+  refuse_unknown_names(request)
   database.read(request, state => {
     viewer = access.viewer_for(state, caller, session, :look)
     from = viewer.session(state).home
