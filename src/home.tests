@@ -1,6 +1,9 @@
 import tasks
 import server/scenarios
-import ./scenes { clarinetist, enter, furnished_session, hire, open_session, sign_up, with_server }
+import ./scenes {
+  clarinetist, enter, furnished_session, hire, ok, open_session, session_with_flute, sign_up,
+  with_server,
+}
 
 with scenarios
 
@@ -134,5 +137,53 @@ test "a trial either uses all of its query, or is refused for a part that it can
     } else {
       expect unusable.any(it => it.0 == reply.text_at("field"))
     }
+  })
+}
+
+test "anyone in the crew can ask for a report again" {
+  with_server(() => {
+    ann = sign_up("ann")
+    session = session_with_flute(ann)
+    joe = hire(ann, session, "joe", clarinetist)
+    _ = enter(ann, session, "A", ["S R G P"], cycle: "4")
+    _ = enter(ann, session, "B", ["P D S^ ,"], cycle: "4")
+    changed = ann.put("{session}/home", `{"home":"B3"}`)
+    expect changed.int_at("melodies.size") == 1 and changed.text_at("melodies.0.title") == "A"
+    expect changed.json_at("melodies.0.instruments")
+      == `{"flute":{"newly_unplayable":[],"still_unplayable":[],"newly_moved":[1],"fits_again":[]}}`
+
+    for query in ["from=C4", "from=C4&home=B3"] {
+      expect joe.get("{session}/fit?{query}").body == changed.body
+    }
+
+    expect joe.get("{session}/fit?home=C4").json_at("melodies.0.instruments.flute.fits_again")
+      == "[1]"
+    expect ann.get(session).text_at("home") == "B3"
+    expect sign_up("bo").get("{session}/fit?from=C4").status() == 404
+  })
+}
+
+test "a report that's too large to be repeated can be asked for again" {
+  with_server(() => {
+    ann = sign_up("ann")
+    session = open_session(ann)
+    _ = ok(ann.put("{session}/scales/mohanam", `{"notes":"S R2 G3 P D2"}`))
+    _ = ok(ann.put("{session}/styles/sargam", scenes.sargam))
+    for n in 0..50 {
+      _ = ok(ann.put("{session}/instruments/i{n}", `{"lowest":"C4","highest":"C6"}`))
+    }
+
+    for n in 0..100 {
+      _ = enter(ann, session, "Cue {n}", List.filled(45, "S R G P"), cycle: "4")
+    }
+
+    keyed = ann.with_header("idempotency-key", "lower")
+    first = ok(keyed.put("{session}/home", `{"home":"B3"}`)).body
+    every_phrase = List.filled_by(45, at => "{at + 1}").join(",")
+    expect first.count("\"newly_moved\":[{every_phrase}]") == 50 * 100 and first.size > 1 << 20
+
+    repeat = keyed.put("{session}/home", `{"home":"B3"}`)
+    expect repeat.status() == 409 and repeat.text_at("error") == "already_done"
+    expect ann.get("{session}/fit?from=C4").body == first
   })
 }
