@@ -98,6 +98,7 @@ test "a slip in trying a home note is refused, naming the parameter" {
 const names: List<(Text, Text)> = [
   ("home", "home"),
   ("%68ome", "home"),
+  ("from", "from"),
   ("hom", "hom"),
   ("Home", "Home"),
   ("home+", "home "),
@@ -124,7 +125,7 @@ test "a trial either uses all of its query, or is refused for a part that it can
   query = sent.map(((name, value)) => "{name.0}{value.0}").join("&")
   meant = sent.map(((name, value)) => (name.1, value.1))
   unusable = meant.filter(((name, note)) => {
-    name != "home" or note is none or meant.count(other => other.0 == name) > 1
+    name is not "home" | "from" or note is none or meant.count(other => other.0 == name) > 1
   })
 
   with_server(() => {
@@ -132,7 +133,7 @@ test "a trial either uses all of its query, or is refused for a part that it can
     reply = ann.get("{open_session(ann)}/fit?{query}")
     expect (query, reply.status()) == (query, if unusable.is_empty() { 200 } else { 400 })
     if unusable.is_empty() {
-      expect reply.text_at("from") == "C4"
+      expect reply.text_at("from") == (meant.first_where(it => it.0 == "from")?.1 else "C4")
       expect reply.text_at("to") == (meant.first_where(it => it.0 == "home")?.1 else "C4")
     } else {
       expect unusable.any(it => it.0 == reply.text_at("field"))
@@ -185,5 +186,37 @@ test "a report that's too large to be repeated can be asked for again" {
     repeat = keyed.put("{session}/home", `{"home":"B3"}`)
     expect repeat.status() == 409 and repeat.text_at("error") == "already_done"
     expect ann.get("{session}/fit?from=C4").body == first
+  })
+}
+
+type NearHome = Int where 53 <= it <= 67
+
+test "every report that a change of home note gave can be had again, and asking changes nothing" (
+  homes: [NearHome; 4],
+) {
+  with_server(() => {
+    ann = sign_up("ann")
+    session = session_with_flute(ann)
+    joe = hire(ann, session, "joe", clarinetist)
+    _ = enter(ann, session, "Opening", ["S R G P", "S^ G^", "P. G^"])
+    scored = enter(ann, session, "Solo", ["P. S", "D^"])
+    _ = ok(ann.put("{scored}/scoring", scenes.solo))
+
+    var given = List<scenarios.Reply>()
+    for home in homes {
+      now = pitch.name(home)
+      given.push(ok(ann.put("{session}/home", `{"home":"NOTE"}`.replace("NOTE", now))))
+      for first in given {
+        (from, to) = (first.text_at("from"), first.text_at("to"))
+        (from_part, to_part) = ("from={from.percent_encode()}", "home={to.percent_encode()}")
+        expect joe.get("{session}/fit?{from_part}&{to_part}").body == first.body
+        if from == now { expect joe.get("{session}/fit?{to_part}").body == first.body }
+        if to == now {
+          expect joe.get("{session}/fit?{from_part}").body == first.body
+        }
+      }
+
+      expect ann.get(session).text_at("home") == now
+    }
   })
 }
