@@ -51,6 +51,7 @@ None.
   past its end is cut short. Nothing says that a phrase began earlier, unless a note is cut.
 - `cycles` is checked last, so only someone who may fetch the part is told how many cycles it has. Its
   numbers may have leading zeros, and it can't be given twice.
+- A report that's asked for again is of the melodies, scorings and instruments as they are now.
 - `GET /fit` checks its query before the caller's place in the crew. Other routes ignore a parameter
   that they don't know.
 - The music moves with the home note, so Western parts change and syllables stay the same.
@@ -92,8 +93,9 @@ None.
   `, sounding` or nothing. Any other is ignored, and never gets a part refused.
 - Anyone may sign up, and an arranger may add any account to a crew without asking.
 - An account that already has an email address as its name can log in, but can't be added to a crew.
-- A write that's repeated with its `idempotency-key` gets its first reply. If that showed anything of
-  the session, a caller who has since lost the role for it is refused instead.
+- A write that's repeated with its `idempotency-key` gets its first reply, up to the size that
+  README.md gives. If that showed anything of the session, a caller who has since lost the role for it
+  is refused instead.
 - A session's arranger can't leave or be replaced. Deleting their account deletes their sessions.
 - An arranger has at most 50 sessions. A session has at most 200 people, and 100 each of scales,
   styles, instruments and melodies.

@@ -173,13 +173,17 @@ added to a crew, so signing up with it gets 400 `bad_name`.
 | `PUT`, `DELETE /melodies/:id/scoring` | arranger | Replaces or removes it. A `revision` that isn't the latest gets 409 `stale` |
 | `GET /melodies/:id/part` | crew | The caller's own part. Add `?cycles=2-3` for a retake |
 | `GET /melodies/:id/parts/:instrument/:style` | copyist | Any part. It takes `cycles` too |
-| `GET /fit?home=D4` | crew | Reports what a home note would do. Write # as %23 |
+| `GET /fit?from=C4&home=D4` | crew | Reports what going from one home note to another does, and changes nothing. Each is the session's if it's left out. Write # as %23 |
 | `PUT /home` | arranger | Changes the `home` note, and returns the same report |
 
 The arranger may do all that a copyist may. For each melody and instrument, a report lists the
 phrases that are `newly_unplayable`, `still_unplayable` or `newly_moved`, and each that `fits_again`.
 It lists only the phrases that the instrument is given. `GET /fit` gets 400 for an empty value, or a
 parameter that it doesn't know, and the reply's `field` names it.
+
+A write that's repeated with its `idempotency-key` gets its first reply, if that was at most 1 MiB
+(1,048,576 bytes), or 2,000 bytes while the server's memory was half full. Otherwise it gets 409
+`already_done`, and isn't done again. To see such a report, ask `GET /fit?from=` with the old home note.
 
 ## How sure it is
 
@@ -284,7 +288,7 @@ every change has to pass the first four rules on stored data above.
 - That a scoring is saved and shown as it was sent, that a good one is accepted, and the status that
   each bad one gets.
 - That a name is refused at sign-up exactly if it couldn't be added to a crew.
-- That `GET /fit` refuses a query that it can't wholly use.
+- That `GET /fit` refuses a query that it can't wholly use, and gives the report that `PUT /home` gave.
 - Which role may read what, and that each route works for the roles that may use it.
 - That a correction is refused unless its scale and style are as they were fetched, and that a fetched
   entry has its own melody's `version`.

@@ -25,6 +25,7 @@ fn probes(melody: Str, correction: Str) -> List<Probe> {
     probe(:player, "GET /definitions"),
     probe(:player, "GET /melodies"),
     probe(:player, "GET /fit?home=G5"),
+    probe(:player, "GET /fit?from=G5"),
     probe(:player, "GET /melodies/{id}/part"),
     probe(:player, "GET /melodies/{id}/part?cycles=1"),
     probe(:player, "GET /melodies/{id}/scoring"),

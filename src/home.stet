@@ -97,12 +97,12 @@ spec fn MelodyReport.is_true(
 
 // A slip that was ignored would compare the home note with itself, and look like an all-clear. So
 // an empty value is refused, and so is any name but these.
-data Trial { home: PitchName? }
+data Trial { from: PitchName?, home: PitchName? }
 Trial is http.Query { null_is_none = false }
 
 fn refuse_unknown_names(request: Request) {
   query = request.target().cut('?').1 else return
-  if url.parse_query(query).first_where(sent => sent.name != "home") is some(unknown) {
+  if url.parse_query(query).first_where(sent => sent.name is not "from" | "home") is some(unknown) {
     fail error.with_field(error.bad_request("it isn't a parameter of this route"), unknown.name)
   }
 }
@@ -111,8 +111,9 @@ fn preview(caller: SignedIn<Text>, request: Request, session: Str, trial: Trial)
   refuse_unknown_names(request)
   database.read(request, state => {
     viewer = access.viewer_for(state, caller, session, :look)
-    from = viewer.session(state).home
-    report(state, viewer, from, trial.home.map(name => pitch.named(name)) else from)
+    current = viewer.session(state).home
+    from = trial.from.map(name => pitch.named(name)) else current
+    report(state, viewer, from, trial.home.map(name => pitch.named(name)) else current)
   })
 }
 

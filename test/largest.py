@@ -86,6 +86,7 @@ try:
     fits = [fit for listed in report["melodies"] for fit in listed["instruments"].values()]
     assert len(fits) == 100 * 100 and all(len(fit["still_unplayable"]) == 100 for fit in fits)
     assert call("fit", "GET", f"{session}/fit")["melodies"] == report["melodies"]
+    assert call("fit", "GET", f"{session}/fit?from=C4") == report
     assert len(call("list", "GET", f"{session}/melodies")["melodies"]) == 100
     assert len(call("definitions", "GET", f"{session}/definitions")["styles"]) == 100
     assert call("correct", "PUT", melody, call("show", "GET", f"{melody}?style=s0"))["revision"] == 2
