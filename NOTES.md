@@ -2,7 +2,9 @@
 
 ## Open questions about the spec
 
-None.
+- **Should a scoring be good only for the melody that it was fetched from, as a correction is?** Here it
+  isn't. It names a plain `revision`, so one that's sent to another melody at that revision replaces
+  that melody's scoring, if its phrases fit. That's also how a scoring is copied on purpose.
 
 ## Rules that must always hold
 
@@ -95,7 +97,10 @@ None.
 - An account that already has an email address as its name can log in, but can't be added to a crew.
 - A write that's repeated with its `idempotency-key` gets its first reply, up to the size that
   README.md gives. If that showed anything of the session, a caller who has since lost the role for it
-  is refused instead.
+  is refused instead. Three repeats are different:
+  - Signing up gets 409 `taken`, and the account that the first request made can log in.
+  - Logging in logs in again, and gets a new token.
+  - Opening a session gets its first reply even if that session has since been deleted, and opens none.
 - A session's arranger can't leave or be replaced. Deleting their account deletes their sessions.
 - An arranger has at most 50 sessions. A session has at most 200 people, and 100 each of scales,
   styles, instruments and melodies.

@@ -184,6 +184,7 @@ parameter that it doesn't know, and the reply's `field` names it.
 A write that's repeated with its `idempotency-key` gets its first reply, if that was at most 1 MiB
 (1,048,576 bytes), or 2,000 bytes while the server's memory was half full. Otherwise it gets 409
 `already_done`, and isn't done again. To see such a report, ask `GET /fit?from=` with the old home note.
+NOTES.md says what a repeat of signing up, logging in or opening a session gets.
 
 ## How sure it is
 

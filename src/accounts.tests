@@ -29,6 +29,20 @@ test "an email address is refused at sign-up, and makes no account" {
   })
 }
 
+test "a repeat of signing up is told that the name is taken, and one of logging in gets a new token" {
+  with_server(() => {
+    body = `{"name":"ann","password":"a long password"}`
+    joining = anonymous().with_header("idempotency-key", "join")
+    _ = ok(joining.post("/join", body))
+    repeat = joining.post("/join", body)
+    expect repeat.status() == 409 and repeat.text_at("error") == "taken"
+
+    logging_in = anonymous().with_header("idempotency-key", "login")
+    (first, second) = (ok(logging_in.post("/login", body)), ok(logging_in.post("/login", body)))
+    expect first.text_at("token") != second.text_at("token")
+  })
+}
+
 // With ANY_NAME=yes, this is a server that signs up every name that the library allows.
 fn either_server() -> u8 {
   if Env.get("ANY_NAME") == "yes" {

@@ -16,6 +16,17 @@ test "a session is made once for each idempotency key, and survives a crash" {
   })
 }
 
+test "opening a session again gets the first reply even once it's deleted, and opens none" {
+  with_server(() => {
+    ann = sign_up("ann")
+    keyed = ann.with_header("idempotency-key", "k")
+    session = open_session(keyed)
+    expect ann.delete(session).status() == 204
+    expect open_session(keyed) == session
+    expect ann.get("/sessions").int_at("sessions.size") == 0
+  })
+}
+
 test "a session is hidden from strangers, and gone once it's deleted" {
   with_server(() => {
     (ann, bo) = (sign_up("ann"), sign_up("bo"))
