@@ -1,11 +1,5 @@
 # Notes
 
-## Open questions about the spec
-
-- **Should a scoring be good only for the melody that it was fetched from, as a correction is?** Here it
-  isn't. It names a plain `revision`, so one that's sent to another melody at that revision replaces
-  that melody's scoring, if its phrases fit. That's also how a scoring is copied on purpose.
-
 ## Rules that must always hold
 
 1. The phrases that I'm given read back to exactly the pitches and durations that the copyist entered,
@@ -39,6 +33,7 @@
 - A passage with `octaves` moves by exactly that many. One without moves as a whole, by the fewest that
   make all of it playable, and if none does, each phrase is fitted alone. Passages that touch aren't
   joined.
+- A scoring names only a revision, and no melody, so the arranger can copy it to another melody.
 - A scoring's revision is checked before its instruments and phrase numbers are. Its `unplayed` may be
   sent back, and is ignored.
 - A part doesn't say which scoring it came from. A scoring leaves the melody's revision alone, so parts
