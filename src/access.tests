@@ -90,7 +90,7 @@ test "no reply to an outsider depends on what a session holds, or on whether it 
 
     furnish(ann, hers)
     _ = ok(ann.put("{hers}/crew/pia", `{"role":"copyist"}`))
-    melody = enter(outsiders[1], hers, "Opening", ["S M P''"])
+    melody = enter(outsiders[1], hers, "Opening", ["S M P^^"])
     _ = ok(ann.put("{melody}/scoring", solo))
     _ = ok(ann.delete("{hers}/crew/pia"))
     requests = probes(melody, ann.get("{melody}?style=sargam").body)

@@ -12,7 +12,7 @@ test "a new home note shows which phrases no longer fit, and moves every part" {
     ann = sign_up("ann")
     session = furnished_session(ann)
     joe = hire(ann, session, "joe", clarinetist)
-    melody = enter(ann, session, "Opening", ["S R G P", "S' G'", "P. G'"])
+    melody = enter(ann, session, "Opening", ["S R G P", "S^ G^", "P. G^"])
     _ = enter(ann, session, "Drone", ["S"])
     expect joe.get("{session}/fit").int_at("melodies.size") == 0
 
@@ -26,7 +26,7 @@ test "a new home note shows which phrases no longer fit, and moves every part" {
     expect ann.put("{session}/home", `{"home":"D4"}`).body == tried.body
     expect joe.get("{melody}/part").body
       .contains("1  [1] E4 F#4 G#4 B4 | [2] E5 G#5 | [3] B3 G#5 ||")
-    expect ann.get("{melody}/parts/voice/sargam").body.contains("[3] P. G'! ||")
+    expect ann.get("{melody}/parts/voice/sargam").body.contains("[3] P. G^! ||")
 
     back = ann.put("{session}/home", `{"home":"C4"}`)
     expect back.json_at("melodies.0.instruments.voice.fits_again") == "[2,3]"
@@ -39,7 +39,7 @@ test "a report covers each melody on each instrument, in the order that they wer
     session = furnished_session(ann)
     _ = enter(ann, session, "Low", ["S", "P."])
     _ = enter(ann, session, "Silent", ["z"])
-    _ = enter(ann, session, "High", ["P'"])
+    _ = enter(ann, session, "High", ["P^"])
     report = ann.put("{session}/home", `{"home":"F#3"}`)
     expect report.int_at("melodies.size") == 2
     expect report.json_at("melodies.0.instruments.voice.newly_moved") == "[1,2]"

@@ -26,7 +26,7 @@ fn set_up_customer(name: Str) -> Customer {
   copyist = hire(arranger, session, "{name}-copyist", `{"role":"copyist"}`)
   player = hire(arranger, session, "{name}-player", singer)
   spare = hire(arranger, session, "{name}-spare", `{"role":"copyist"}`)
-  melody = enter(copyist, session, "{name}'s theme", ["S R G P", "P. M S''"])
+  melody = enter(copyist, session, "{name}'s theme", ["S R G P", "P. M S^^"])
   _ = ok(arranger.put("{melody}/scoring", duet))
   _ = ok(copyist.put(melody, ok(copyist.get("{melody}?style=sargam")).body))
   _ = ok(player.post("/readings", ok(player.get("{melody}/part")).body, :text))

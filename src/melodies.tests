@@ -14,7 +14,7 @@ test "a copyist enters a melody, and is told of each note outside the scale" {
     session = furnished_session(ann)
     cy = hire(ann, session, "cy", `{"role":"copyist"}`)
     pia = hire(ann, session, "pia", `{"role":"player"}`)
-    body = entry_body("Opening", ["S R G P |", "D/ N/ S'"])
+    body = entry_body("Opening", ["S R G P |", "D/ N/ S^"])
     expect pia.post("{session}/melodies", body).status() == 403
 
     entered = cy.post("{session}/melodies", body)
@@ -71,7 +71,7 @@ test "a letter with its dot built in is entered as the letter and the dot" {
     melodies = "{session}/melodies"
     _ = ok(ann.put("{session}/styles/dots", dots))
     _ = ok(ann.put("{session}/instruments/violin", violin))
-    pasted = entry_body("A", ["\u{1e0c} S \u{1e60} \u{1e58}"], "dots").replace("4+2+2", "4")
+    pasted = entry_body("A", ["\u{1e0c} S \u{1e60} \u{1e58}"], "dots", cycle: "4")
     entered = ann.post(melodies, pasted)
     expect entered.status() == 201 and entered.int_at("outside_scale.size") == 0
 
@@ -198,7 +198,7 @@ test "a correction that leaves the music's text alone changes no note" (
       for event in Meanwhile.all {
         _ = ok(ann.put("{session}/scales/mohanam", first_form))
         _ = ok(ann.put("{session}/styles/sargam", sargam))
-        melody = enter(ann, session, "Opening", ["S Rb R R# Gb G G# M M# P Db D D# Nb N N# S'/"])
+        melody = enter(ann, session, "Opening", ["S Rb R R# Gb G G# M M# P Db D D# Nb N N# S^/"])
         entered = music_of(ann, session, melody)
 
         var body = ann.get("{melody}?style={style}").body

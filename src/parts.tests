@@ -1,7 +1,7 @@
 import server/scenarios { TestClient, kill, start }
 import ./scenes {
-  clarinetist, enter, entry_body, furnished_session, hire, ok, session_with_flute, sign_up, singer,
-  sounds_in, violin, with_server,
+  Studio, studio_with, clarinetist, enter, furnished_session, hire, ok, session_with_flute, sign_up,
+  singer, sounds_in, violin, with_server,
 }
 
 with scenarios
@@ -11,7 +11,7 @@ test "each player gets the same music in their own form, even after a crash" {
     ann = sign_up("ann")
     session = furnished_session(ann)
     (joe, uma) = (hire(ann, session, "joe", clarinetist), hire(ann, session, "uma", singer))
-    melody = enter(ann, session, "இளைய நிலா", ["S R G , | P M", "G' P' || S' ,"])
+    melody = enter(ann, session, "இளைய நிலா", ["S R G , | P M", "G^ P^ || S^ ,"])
     kill()
     start([])
 
@@ -28,7 +28,7 @@ test "each player gets the same music in their own form, even after a crash" {
       Cycle: 4+2+2
       Notation: syllables
       Names: S R G M P D N
-      Signs: # = sharp   b = flat   z = rest   , = hold   ' = up   . = down
+      Signs: # = sharp   b = flat   z = rest   , = hold   ^ = up   . = down
       Beats: / = 1/2
       Length: 10 beats
 
@@ -80,8 +80,7 @@ fn melody_at_c_sharp(arranger: TestClient, notes: Str) -> Text {
   _ = ok(arranger.put("{session}/scales/raga", `{"notes":"NOTES"}`.replace("NOTES", notes)))
   _ = ok(arranger.put("{session}/instruments/violin", violin))
   _ = ok(arranger.put("{session}/instruments/clarinet", clarinet))
-  body = entry_body("Opening", ["S R G P"]).replace("mohanam", "raga").replace("4+2+2", "4")
-  "{session}/melodies/{ok(arranger.post("{session}/melodies", body)).text_at("id")}"
+  enter(arranger, session, "Opening", ["S R G P"], cycle: "4", scale: "raga")
 }
 
 test "a part that's written in D flat calls its home note D flat" {
@@ -126,15 +125,8 @@ test "a clarinet's part that's written in D sharp calls its written home note D 
   })
 }
 
-// Ann arranges the session, Cy copies for it, and Uma sings in it. The melody has five cycles.
-data Take { ann: TestClient, cy: TestClient, uma: TestClient, melody: Text }
-
-fn five_cycles() -> Take {
-  ann = sign_up("ann")
-  session = session_with_flute(ann)
-  (cy, uma) = (hire(ann, session, "cy", `{"role":"copyist"}`), hire(ann, session, "uma", singer))
-  phrases: List<Text> = ["S R G P", "G P D S^ D P G R", "S M P. ,", "G R S"]
-  Take { ann, cy, uma, melody: enter(cy, session, "Song", phrases, cycle: "4") }
+fn five_cycles() -> Studio {
+  studio_with(["S R G P", "G P D S^ D P G R", "S M P. ,", "G R S"])
 }
 
 // What a retake has after the top lines that it shares with the whole part.
@@ -146,7 +138,7 @@ fn retake_from(client: TestClient, path: Str, cycles: Str) -> Text {
 
 test "a player and a copyist get the same retake" {
   with_server(() => {
-    Take { cy, uma, melody, .. } = five_cycles()
+    Studio { cy, uma, melody, .. } = five_cycles()
     expect retake_from(uma, "{melody}/part", "2-3") == """
       Retake: cycles 2 to 3 of 5
       Length: 8 beats
@@ -164,7 +156,7 @@ test "a player and a copyist get the same retake" {
 
 test "a retake of one cycle is the same however it's asked for" {
   with_server(() => {
-    Take { cy, melody, .. } = five_cycles()
+    Studio { cy, melody, .. } = five_cycles()
     for cycles in ["4", "4-4"] {
       expect retake_from(cy, "{melody}/parts/flute/letters", cycles) == """
         Retake: cycle 4 of 5
@@ -181,7 +173,7 @@ test "a retake of one cycle is the same however it's asked for" {
 
 test "a short last cycle counts, and a retake of every cycle is the whole part with one more line" {
   with_server(() => {
-    Take { cy, melody, .. } = five_cycles()
+    Studio { cy, melody, .. } = five_cycles()
     path = "{melody}/parts/voice/sargam"
     expect retake_from(cy, path, "5") == "Retake: cycle 5 of 5\nLength: 3 beats\n\n5  [4] G R S\n"
 
@@ -194,7 +186,7 @@ test "a short last cycle counts, and a retake of every cycle is the whole part w
 
 test "a retake follows the scoring" {
   with_server(() => {
-    Take { ann, melody, .. } = five_cycles()
+    Studio { ann, melody, .. } = five_cycles()
     passages = `[{"from":1,"to":1,"octaves":1},{"from":3,"to":4,"octaves":0}]`
     _ = ok(ann.put("{melody}/scoring", `{"revision":1,"instruments":{"flute":` + passages + "}}"))
     path = "{melody}/parts/flute/letters"
@@ -217,7 +209,7 @@ test "a retake follows the scoring" {
 
 test "a retake reads back, even if it starts inside a phrase" {
   with_server(() => {
-    Take { uma, melody, .. } = five_cycles()
+    Studio { uma, melody, .. } = five_cycles()
     text = uma.get("{melody}/part?cycles=3-4").body
     expect text.contains("\n\n3  [2] D P G R ||\n4  [3] S M? P. , ||\n")
 
@@ -276,7 +268,7 @@ test "a note that's cut at both ends has both notices after its others, and a re
 
 test "bad cycles are refused, and only someone who may fetch the part is told how many there are" {
   with_server(() => {
-    Take { cy, uma, melody, .. } = five_cycles()
+    Studio { cy, uma, melody, .. } = five_cycles()
     (own, named, bo) = ("{melody}/part", "{melody}/parts/voice/sargam", sign_up("bo"))
     for cycles in [
       "0-2", "3-2", "4-6", "6", "2-", "1,3", "two", "99999999999999999999", "", "%2B2",
@@ -295,7 +287,7 @@ test "bad cycles are refused, and only someone who may fetch the part is told ho
 
 test "a part ignores the rest of its query" {
   with_server(() => {
-    Take { uma, melody, .. } = five_cycles()
+    Studio { uma, melody, .. } = five_cycles()
     for query in ["", "cycle=2", "x=%FF", "%FF", "x=%"] {
       expect (query, uma.get("{melody}/part?{query}").body)
         == (query, uma.get("{melody}/part").body)

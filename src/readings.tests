@@ -19,7 +19,7 @@ test "every part reads back to the same music, even after the session has change
   with_server(() => {
     ann = sign_up("ann")
     session = furnished_session(ann)
-    melody = enter(ann, session, "Opening", ["M/ z(7/3)", "S''"])
+    melody = enter(ann, session, "Opening", ["M/ z(7/3)", "S^^"])
     parts = ["clarinet/letters", "clarinet/sargam", "voice/letters", "voice/sargam"].map(
       path => ann.get("{melody}/parts/{path}").body
     )
@@ -76,7 +76,7 @@ test "a part reads back after an editor has joined its letters and dots" {
     session = furnished_session(ann)
     _ = ok(ann.put("{session}/styles/dots", dots))
     _ = ok(ann.put("{session}/instruments/violin", violin))
-    text = ann.get("{enter(ann, session, "Opening", ["D. S S' R'"])}/parts/violin/dots").body
+    text = ann.get("{enter(ann, session, "Opening", ["D. S S^ R^"])}/parts/violin/dots").body
     expect text.contains("[1] D\u{323} S S\u{307} R\u{307} |")
     for sent in [text, unicode.nfc(text)] {
       expect sounds_in(ok(ann.post("/readings", sent, :text))) == "A3 C4 C5 D5"

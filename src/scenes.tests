@@ -29,10 +29,10 @@ pub fn hire(arranger: TestClient, session: Str, name: Str, seat: Str) -> TestCli
 
 pub const sargam =
   `{"kind":"syllables","names":["S","R","G","M","P","D","N"],"sharp":"#","flat":"b",`
-    + `"rest":"z","hold":",","octaves":{"up":"'","down":"."},"durations":[{"sign":"/","beats":"1/2"}]}`
+    + `"rest":"z","hold":",","octaves":{"up":"^","down":"."},"durations":[{"sign":"/","beats":"1/2"}]}`
 
 // Its octave marks are a combining dot above and below.
-pub const dots = sargam.replace(`"up":"'","down":"."`, `"up":"\u0307","down":"\u0323"`)
+pub const dots = sargam.replace(`"up":"^","down":"."`, `"up":"\u0307","down":"\u0323"`)
 
 pub const letters =
   `{"kind":"western","names":["C","D","E","F","G","A","B"],"sharp":"#","flat":"b",`
@@ -54,20 +54,25 @@ pub fn furnish(arranger: TestClient, session: Str) {
   _ = ok(arranger.put("{session}/instruments/voice", `{"lowest":"G3","highest":"E5"}`))
 }
 
-// The same with a flute too, and with README.md's mark for the upper octave.
+// The same with a flute too.
 pub fn session_with_flute(arranger: TestClient) -> Text {
   session = furnished_session(arranger)
-  _ = ok(arranger.put("{session}/styles/sargam", sargam.replace("'", "^")))
   _ = ok(arranger.put("{session}/instruments/flute", `{"lowest":"C4","highest":"C7"}`))
   session
 }
 
-pub fn entry_body(title: Str, phrases: List<Text>, style: Str = "sargam") -> Text {
+pub fn entry_body(
+  title: Str,
+  phrases: List<Text>,
+  style: Str = "sargam",
+  cycle: Str = "4+2+2",
+  scale: Str = "mohanam",
+) -> Text {
   json.object()
     .put("title", title)
-    .put("scale", "mohanam")
+    .put("scale", scale)
     .put("style", style)
-    .put("cycle", "4+2+2")
+    .put("cycle", cycle)
     .put("phrases", phrases)
     .finish()
 }
@@ -79,9 +84,29 @@ pub fn enter(
   title: Str,
   phrases: List<Text>,
   cycle: Str = "4+2+2",
+  scale: Str = "mohanam",
 ) -> Text {
-  body = entry_body(title, phrases).replace("4+2+2", cycle)
+  body = entry_body(title, phrases, cycle: cycle, scale: scale)
   "{session}/melodies/{ok(copyist.post("{session}/melodies", body)).text_at("id")}"
+}
+
+// Ann arranges the session, Cy copies for it, and Uma sings in it. The rest are paths.
+pub data Studio {
+  ann: TestClient,
+  cy: TestClient,
+  uma: TestClient,
+  session: Text,
+  melody: Text,
+  scoring: Text,
+}
+
+// The session has a flute, and one melody in cycles of four beats, which isn't scored yet.
+pub fn studio_with(phrases: List<Text>) -> Studio {
+  ann = sign_up("ann")
+  session = session_with_flute(ann)
+  (cy, uma) = (hire(ann, session, "cy", `{"role":"copyist"}`), hire(ann, session, "uma", singer))
+  melody = enter(cy, session, "Song", phrases, cycle: "4")
+  Studio { ann, cy, uma, session, melody, scoring: "{melody}/scoring" }
 }
 
 // The pitches of the first phrase in a reply from /readings.

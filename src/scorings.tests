@@ -2,7 +2,7 @@ import json
 import tasks
 import server/scenarios { TestClient, kill, start }
 import ./music/refit { Refit }
-import ./scenes { entry_body, furnished_session, hire, ok, sargam, sign_up, singer, with_server }
+import ./scenes { Studio, enter, ok, sign_up, studio_with, with_server }
 
 with scenarios
 
@@ -18,31 +18,10 @@ fn shown(instruments: Str, unplayed: Str, revision: Int = 1) -> Text {
   body(instruments, revision).trim_suffix("}") + `,"unplayed":` + unplayed + "}"
 }
 
-// Ann arranges the session, Cy copies for it, and Uma sings in it. The rest are paths.
-data Studio {
-  ann: TestClient,
-  cy: TestClient,
-  uma: TestClient,
-  session: Text,
-  melody: Text,
-  scoring: Text,
-}
-
-fn enter_in_four(copyist: TestClient, session: Str, title: Str, phrases: List<Text>) -> Text {
-  entered = ok(copyist.post("{session}/melodies", entry_body(title, phrases).replace("4+2+2", "4")))
-  "{session}/melodies/{entered.text_at("id")}"
-}
-
 fn unscored_studio() -> Studio {
-  ann = sign_up("ann")
-  session = furnished_session(ann)
-  _ = ok(ann.delete("{session}/instruments/clarinet"))
-  _ = ok(ann.put("{session}/styles/sargam", sargam.replace("'", "^")))
-  _ = ok(ann.put("{session}/instruments/flute", `{"lowest":"C4","highest":"C7"}`))
-  _ = ok(ann.put("{session}/instruments/bass", `{"lowest":"E1","highest":"G3"}`))
-  (cy, uma) = (hire(ann, session, "cy", `{"role":"copyist"}`), hire(ann, session, "uma", singer))
-  melody = enter_in_four(cy, session, "Song", ["S R G P", "G P D S^", "D S^ R^ G^", "S M P. ,"])
-  Studio { ann, cy, uma, session, melody, scoring: "{melody}/scoring" }
+  studio = studio_with(["S R G P", "G P D S^", "D S^ R^ G^", "S M P. ,"])
+  _ = ok(studio.ann.put("{studio.session}/instruments/bass", `{"lowest":"E1","highest":"G3"}`))
+  studio
 }
 
 fn scored_studio() -> Studio {
@@ -247,7 +226,7 @@ test "a sung line moves as a whole, and a report lists only who has each phrase"
 test "a tacet phrase may cross a bar line, and a phrase of rests isn't moved" {
   with_server(() => {
     Studio { ann, session, .. } = scored_studio()
-    melody = enter_in_four(ann, session, "Second", ["S R/", "G P D S^", "z/", "P ,"])
+    melody = enter(ann, session, "Second", ["S R/", "G P D S^", "z/", "P ,"], cycle: "4")
     flute = `"flute":[{"from":1,"to":1,"octaves":1},{"from":3,"to":4,"octaves":1}]`
     expect ann.put("{melody}/scoring", body(flute)).body == shown(flute, "[2]")
     expect music(ann, melody, "flute/sargam") == """
