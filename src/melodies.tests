@@ -2,8 +2,8 @@ import tasks
 import server/scenarios
 import ./music/samples
 import ./scenes {
-  dots, enter, entry_body, furnished_session, hire, letters, ok, sargam, session_with_flute,
-  sign_up, violin, with_server,
+  dots, enter, entry_body, furnished_session, hire, letters, notes_in, ok, sargam,
+  session_with_flute, sign_up, violin, with_server,
 }
 
 with scenarios
@@ -229,11 +229,7 @@ const upside_down_sargam = sargam.replace(`"sharp":"#","flat":"b"`, `"sharp":"b"
 fn music_of(arranger: scenarios.TestClient, session: Str, melody: Str) -> Text {
   _ = ok(arranger.put("{session}/home", `{"home":"C4"}`))
   reading = arranger.post("/readings", arranger.get("{melody}/parts/organ/letters").body, :text)
-  List
-    .filled_by(reading.int_at("phrases.0.notes.size"), at => {
-      "{reading.text_at("phrases.0.notes.{at}.sounds")}:{reading.text_at("phrases.0.notes.{at}.beats")}"
-    })
-    .join(" ")
+  notes_in(reading).map(note => "{note.sounds}:{note.beats}").join(" ")
 }
 
 test "a correction that's sent to another melody is refused, and still works on its own" {

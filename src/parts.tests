@@ -1,7 +1,7 @@
 import server/scenarios { TestClient, kill, start }
 import ./scenes {
-  Studio, studio_with, clarinetist, enter, furnished_session, hire, ok, session_with_flute, sign_up,
-  singer, sounds_in, violin, with_server,
+  Studio, studio_with, clarinetist, enter, furnished_session, hire, notes_in, ok,
+  session_with_flute, sign_up, singer, sounds_in, violin, with_server,
 }
 
 with scenarios
@@ -239,8 +239,7 @@ test "a retake tells of a note that's held across either end, and reads back as 
 
     reading = ok(ann.post("/readings", text, :text))
     expect sounds_in(reading) == "G4 A4 C5"
-    expect List.filled_by(3, at => reading.text_at("phrases.0.notes.{at}.beats")).join(" ")
-      == "2 1 1"
+    expect notes_in(reading).map(note => note.beats).join(" ") == "2 1 1"
   })
 }
 

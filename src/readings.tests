@@ -84,28 +84,16 @@ test "a part reads back after an editor has joined its letters and dots" {
   })
 }
 
-// Each note of the first phrase, with ? if it's outside the scale and ! if it's unplayable.
-fn flagged_sounds(reading: scenarios.Reply) -> Text {
-  List
-    .filled_by(reading.int_at("phrases.0.notes.size"), at => {
-      note = "phrases.0.notes.{at}"
-      outside = if reading.json_at("{note}.outside_scale") == "true" { "?" } else { "" }
-      unplayable = if reading.json_at("{note}.unplayable") == "true" { "!" } else { "" }
-      "{reading.text_at("{note}.sounds")}{outside}{unplayable}"
-    })
-    .join(" ")
-}
-
 test "a part that was changed by hand is flagged by its own range and scale" {
   with_server(() => {
     ann = sign_up("ann")
     melody = enter(ann, session_with_flute(ann), "A", ["S R G P"], cycle: "4")
     text = ann.get("{melody}/parts/flute/letters").body
     changed = text.replace("1  [1] C4 D4 E4 G4 ||", "1  [1] C4 F3 E4?! G4 ||")
-    expect flagged_sounds(ann.post("/readings", changed, :text)) == "C4 F3?! E4 G4"
+    expect sounds_in(ann.post("/readings", changed, :text)) == "C4 F3?! E4 G4"
 
     no_range = changed.replace("Range: C4 to C7, sounding\n", "")
-    expect flagged_sounds(ann.post("/readings", no_range, :text)) == "C4 F3? E4! G4"
+    expect sounds_in(ann.post("/readings", no_range, :text)) == "C4 F3? E4! G4"
   })
 }
 
@@ -115,7 +103,7 @@ test "a transposing instrument's part is flagged by what it sounds" {
     melody = enter(ann, session_with_flute(ann), "A", ["S R G P"], cycle: "4")
     text = ann.get("{melody}/parts/clarinet/letters").body
     changed = text.replace("1  [1] D4 E4 F#4 A4 ||", "1  [1] E3 D3 F4 A4 ||")
-    expect flagged_sounds(ann.post("/readings", changed, :text)) == "D3 C3! Eb4? G4"
+    expect sounds_in(ann.post("/readings", changed, :text)) == "D3 C3! Eb4? G4"
   })
 }
 

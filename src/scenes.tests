@@ -1,5 +1,5 @@
 // Steps that the scenario tests share. They run the real server on a simulated network and disk.
-import json
+import json { Json }
 import server/scenarios { Reply, TestClient, anonymous, as_user }
 import ./main
 
@@ -109,10 +109,21 @@ pub fn studio_with(phrases: List<Text>) -> Studio {
   Studio { ann, cy, uma, session, melody, scoring: "{melody}/scoring" }
 }
 
-// The pitches of the first phrase in a reply from /readings.
+pub data ReadNote is Json { sounds: Text, beats: Text, outside_scale: Bool, unplayable: Bool }
+
+// The first phrase in a reply from /readings.
+pub fn notes_in(reading: Reply) -> List<ReadNote> {
+  json.decode<List<ReadNote>>(reading.json_at("phrases.0.notes"))
+}
+
+// Its pitches, each with ? if it's outside the scale and ! if it's unplayable.
 pub fn sounds_in(reading: Reply) -> Text {
-  count = reading.int_at("phrases.0.notes.size")
-  List.filled_by(count, at => reading.text_at("phrases.0.notes.{at}.sounds")).join(" ")
+  notes_in(reading)
+    .map(note => {
+      outside = if note.outside_scale { "?" } else { "" }
+      "{note.sounds}{outside}{if note.unplayable { "!" } else { "" }}"
+    })
+    .join(" ")
 }
 
 pub const violin = `{"lowest":"G3","highest":"C7"}`
