@@ -1,6 +1,6 @@
 import json
 import server/saved_state
-import server/scenarios { Reply, anonymous, as_user, kill, start }
+import server/scenarios { Reply, anonymous, as_user, day, kill, start, wait }
 import ./crew
 import ./main
 import ./sessions
@@ -40,6 +40,30 @@ test "a repeat of signing up is told that the name is taken, and one of logging 
     logging_in = anonymous().with_header("idempotency-key", "login")
     (first, second) = (ok(logging_in.post("/login", body)), ok(logging_in.post("/login", body)))
     expect first.text_at("token") != second.text_at("token")
+  })
+}
+
+test "an old login needs the password to delete the account" {
+  with_server(() => {
+    ann = sign_up("ann")
+    wait(day)
+    expect ann.delete("/me").status() == 403
+    expect ann.call("DELETE", "/me", `{"password":"ann password"}`).status() == 204
+  })
+}
+
+test "deleting an account gives up its seats, and deletes its own sessions" {
+  with_server(() => {
+    ann = sign_up("ann")
+    session = open_session(ann)
+    cy = hire(ann, session, "cy", `{"role":"copyist"}`)
+    pia = hire(ann, session, "pia", `{"role":"player"}`)
+    _ = ok(cy.delete("/me"))
+    expect pia.get("{session}/crew").int_at("crew.size") == 2
+
+    _ = ok(ann.delete("/me"))
+    wait(1m)
+    expect pia.get("/sessions").int_at("sessions.size") == 0
   })
 }
 

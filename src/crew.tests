@@ -1,5 +1,5 @@
-import server/scenarios { wait }
-import ./scenes { hire, ok, open_session, sign_up, with_server }
+import server/scenarios
+import ./scenes { furnished_session, hire, open_session, sign_up, singer, with_server }
 
 with scenarios
 
@@ -31,17 +31,17 @@ test "a session keeps its one arranger" {
   })
 }
 
-test "deleting an account gives up its seats, and deletes its own sessions" {
+test "a player's instrument and style have to exist, and can't be deleted" {
   with_server(() => {
     ann = sign_up("ann")
-    session = open_session(ann)
-    cy = hire(ann, session, "cy", `{"role":"copyist"}`)
-    pia = hire(ann, session, "pia", `{"role":"player"}`)
-    _ = ok(cy.delete("/me"))
-    expect pia.get("{session}/crew").int_at("crew.size") == 2
+    session = furnished_session(ann)
+    _ = hire(ann, session, "uma", singer)
+    for (name, field) in [("voice", "plays.instrument"), ("sargam", "plays.style")] {
+      expect ann.put("{session}/crew/uma", singer.replace(name, "x")).text_at("field") == field
+    }
 
-    _ = ok(ann.delete("/me"))
-    wait(1m)
-    expect pia.get("/sessions").int_at("sessions.size") == 0
+    expect ann.delete("{session}/instruments/voice").status() == 409
+    expect ann.delete("{session}/styles/sargam").status() == 409
+    expect ann.delete("{session}/instruments/clarinet").status() == 204
   })
 }

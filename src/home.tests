@@ -49,18 +49,6 @@ test "a report covers each melody on each instrument, in the order that they wer
   })
 }
 
-test "Western names are read against the home note that the copyist had" {
-  with_server(() => {
-    ann = sign_up("ann")
-    session = furnished_session(ann)
-    melody = enter(ann, session, "Opening", ["S R G"])
-    fetched = ann.get("{melody}?style=letters").body
-    expect ann.put("{session}/home", `{"home":"F3"}`).status() == 200
-    expect ann.put(melody, fetched).status() == 200
-    expect ann.get("{melody}?style=letters").json_at("entry.phrases") == `["F3 G3 A3"]`
-  })
-}
-
 test "when the home note is changed twice at once, one report starts where the other ends" {
   with_server(() => {
     ann = sign_up("ann")

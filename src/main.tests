@@ -1,22 +1,14 @@
-// These tests run the real server on a simulated network, disk and clock.
+// Tests of all the routes together. They run the real server on a simulated network, disk and
+// clock.
 import server/access_test { Customer }
 import server/request_search
-import server/scenarios { TestClient, anonymous, as_user, day, wait }
+import server/scenarios
 import ./scenes { enter, furnished_session, hire, ok, sargam, sign_up, singer, violin, with_server }
-
-test "an old login needs the password to delete the account" with scenarios {
-  with_server(() => {
-    ann = sign_up("ann")
-    wait(day)
-    expect ann.delete("/me").status() == 403
-    expect ann.call("DELETE", "/me", `{"password":"ann password"}`).status() == 204
-  })
-}
 
 const duet = `{"revision":1,"instruments":{"voice":[{"from":1,"to":1},{"from":2,"to":2}],`
   + `"clarinet":[{"from":2,"to":2,"octaves":1}]}}`
 
-// The next tests find each route by themselves, starting from this.
+// The tests find each route by themselves, starting from this.
 fn set_up_customer(name: Str) -> Customer {
   arranger = sign_up(name)
   session = furnished_session(arranger)

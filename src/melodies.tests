@@ -2,8 +2,8 @@ import tasks
 import server/scenarios
 import ./music/samples
 import ./scenes {
-  dots, enter, entry_body, furnished_session, hire, letters, notes_in, ok, sargam,
-  session_with_flute, sign_up, violin, with_server,
+  dots, enter, entry_body, furnished_session, hire, letters, melody_at_c_sharp, notes_in, ok,
+  sargam, session_with_flute, sign_up, violin, with_server,
 }
 
 with scenarios
@@ -113,6 +113,32 @@ test "a melody entered in syllables is corrected in Western names" {
     corrected = ann.put(melody, fetched.body.replace("F4:h?", "E4:h"))
     expect corrected.int_at("revision") == 2 and corrected.int_at("outside_scale.size") == 0
     expect ann.get("{melody}?style=sargam").json_at("entry.phrases") == `["S R G , | P"]`
+  })
+}
+
+test "an entry that's fetched in D flat calls its home note D flat" {
+  with_server(() => {
+    ann = sign_up("ann")
+    melody = melody_at_c_sharp(ann, "S R2 G3 P D2")
+    fetched = ann.get("{melody}?style=letters")
+    expect fetched.text_at("entry.home") == "Db4"
+    expect ann.put(melody, fetched.body).status() == 200
+
+    in_syllables = ann.get("{melody}?style=sargam")
+    expect in_syllables.json_at("entry.phrases") == `["S R G P ||"]`
+    expect in_syllables.text_at("entry.home") == "C#4"
+  })
+}
+
+test "Western names are read against the home note that the copyist had" {
+  with_server(() => {
+    ann = sign_up("ann")
+    session = furnished_session(ann)
+    melody = enter(ann, session, "Opening", ["S R G"])
+    fetched = ann.get("{melody}?style=letters").body
+    expect ann.put("{session}/home", `{"home":"F3"}`).status() == 200
+    expect ann.put(melody, fetched).status() == 200
+    expect ann.get("{melody}?style=letters").json_at("entry.phrases") == `["F3 G3 A3"]`
   })
 }
 

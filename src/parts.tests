@@ -1,7 +1,7 @@
 import server/scenarios { TestClient, kill, start }
 import ./scenes {
-  Studio, studio_with, clarinetist, enter, furnished_session, hire, notes_in, ok,
-  session_with_flute, sign_up, singer, sounds_in, violin, with_server,
+  Studio, clarinetist, enter, furnished_session, hire, melody_at_c_sharp, notes_in, ok,
+  session_with_flute, sign_up, singer, sounds_in, studio_with, with_server,
 }
 
 with scenarios
@@ -57,32 +57,6 @@ test "a player gets only their own part, and needs an instrument for it" {
   })
 }
 
-test "a player's instrument and style have to exist, and can't be deleted" {
-  with_server(() => {
-    ann = sign_up("ann")
-    session = furnished_session(ann)
-    _ = hire(ann, session, "uma", singer)
-    for (name, field) in [("voice", "plays.instrument"), ("sargam", "plays.style")] {
-      expect ann.put("{session}/crew/uma", singer.replace(name, "x")).text_at("field") == field
-    }
-
-    expect ann.delete("{session}/instruments/voice").status() == 409
-    expect ann.delete("{session}/styles/sargam").status() == 409
-    expect ann.delete("{session}/instruments/clarinet").status() == 204
-  })
-}
-
-// Enters S R G P in that scale, at the home note C#4, and returns the melody's path.
-fn melody_at_c_sharp(arranger: TestClient, notes: Str) -> Text {
-  session = furnished_session(arranger)
-  clarinet = `{"lowest":"G3","highest":"C7","transposition":-2}`
-  _ = ok(arranger.put("{session}/home", `{"home":"C#4"}`))
-  _ = ok(arranger.put("{session}/scales/raga", `{"notes":"NOTES"}`.replace("NOTES", notes)))
-  _ = ok(arranger.put("{session}/instruments/violin", violin))
-  _ = ok(arranger.put("{session}/instruments/clarinet", clarinet))
-  enter(arranger, session, "Opening", ["S R G P"], cycle: "4", scale: "raga")
-}
-
 test "a part that's written in D flat calls its home note D flat" {
   with_server(() => {
     ann = sign_up("ann")
@@ -95,20 +69,6 @@ test "a part that's written in D flat calls its home note D flat" {
     }
 
     expect ann.get("{melody}/parts/violin/sargam").body.contains("\nHome: C#4\n")
-  })
-}
-
-test "an entry that's fetched in D flat calls its home note D flat" {
-  with_server(() => {
-    ann = sign_up("ann")
-    melody = melody_at_c_sharp(ann, "S R2 G3 P D2")
-    fetched = ann.get("{melody}?style=letters")
-    expect fetched.text_at("entry.home") == "Db4"
-    expect ann.put(melody, fetched.body).status() == 200
-
-    in_syllables = ann.get("{melody}?style=sargam")
-    expect in_syllables.json_at("entry.phrases") == `["S R G P ||"]`
-    expect in_syllables.text_at("entry.home") == "C#4"
   })
 }
 

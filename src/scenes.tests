@@ -90,6 +90,17 @@ pub fn enter(
   "{session}/melodies/{ok(copyist.post("{session}/melodies", body)).text_at("id")}"
 }
 
+// Enters S R G P in that scale, at the home note C#4, and returns the melody's path.
+pub fn melody_at_c_sharp(arranger: TestClient, notes: Str) -> Text {
+  session = furnished_session(arranger)
+  clarinet = `{"lowest":"G3","highest":"C7","transposition":-2}`
+  _ = ok(arranger.put("{session}/home", `{"home":"C#4"}`))
+  _ = ok(arranger.put("{session}/scales/raga", `{"notes":"NOTES"}`.replace("NOTES", notes)))
+  _ = ok(arranger.put("{session}/instruments/violin", violin))
+  _ = ok(arranger.put("{session}/instruments/clarinet", clarinet))
+  enter(arranger, session, "Opening", ["S R G P"], cycle: "4", scale: "raga")
+}
+
 // Ann arranges the session, Cy copies for it, and Uma sings in it. The rest are paths.
 pub data Studio {
   ann: TestClient,
