@@ -53,3 +53,19 @@ test "a style can't have a name that's another name with its octave dot built in
     expect refusal.status() == 400 and refusal.text_at("error") == "names_overlap"
   })
 }
+
+test "a style is refused for a flaw that it has as it's typed, before one that it has once split" {
+  with_server(() => {
+    ann = sign_up("ann")
+    path = "{furnished_session(ann)}/styles/x"
+    dotted_rest = sargam.replace(`"rest":"z"`, `"rest":"\u1e60"`)
+    once_split = ann.put(path, dotted_rest)
+    expect once_split.status() == 400 and once_split.text_at("error") == "names_overlap"
+    expect once_split.text_at("message")
+      .starts_with("This style can't be used once its letters and marks are split:")
+
+    as_typed = ann.put(path, dotted_rest.replace(`"flat":"b"`, `"flat":"#"`))
+    expect as_typed.status() == 400 and as_typed.text_at("error") == "marks_overlap"
+    expect as_typed.text_at("message").starts_with("This style can't be used:")
+  })
+}

@@ -1,8 +1,8 @@
 import tasks
 import server/scenarios
 import ./scenes {
-  clarinetist, enter, furnished_session, hire, ok, open_session, session_with_flute, sign_up,
-  with_server,
+  Studio, clarinetist, enter, furnished_session, hire, ok, open_session, session_with_flute,
+  sign_up, studio_with, with_server,
 }
 
 with scenarios
@@ -82,6 +82,14 @@ test "a slip in trying a home note is refused, naming the parameter" {
   })
 }
 
+test "an outsider's slip gets the same refusal whether or not the session exists" {
+  with_server(() => {
+    (session, bo) = (open_session(sign_up("ann")), sign_up("bo"))
+    expect bo.get("{session}/fit?hom=B3").status() == 400
+    expect bo.get("/sessions/none/fit?hom=B3").status() == 400
+  })
+}
+
 // Each is as it's sent, and then as it's meant.
 const names: List<(Text, Text)> = [
   ("home", "home"),
@@ -149,6 +157,16 @@ test "anyone in the crew can ask for a report again" {
       == "[1]"
     expect ann.get(session).text_at("home") == "B3"
     expect sign_up("bo").get("{session}/fit?from=C4").status() == 404
+  })
+}
+
+test "a report that's asked for again is of the instruments as they are now" {
+  with_server(() => {
+    Studio { ann, session, .. } = studio_with(["S R G P"])
+    changed = ann.put("{session}/home", `{"home":"B3"}`)
+    expect changed.json_at("melodies.0.instruments.flute.newly_moved") == "[1]"
+    _ = ok(ann.put("{session}/instruments/flute", `{"lowest":"B3","highest":"C7"}`))
+    expect ann.get("{session}/fit?from=C4").int_at("melodies.size") == 0
   })
 }
 

@@ -154,6 +154,21 @@ test "redefining a scale flags notes, and doesn't change them" {
   })
 }
 
+test "a correction can't take another melody's title, but may respell its own" {
+  with_server(() => {
+    ann = sign_up("ann")
+    session = furnished_session(ann)
+    melody = enter(ann, session, "A", ["S R G P"], cycle: "4")
+    _ = enter(ann, session, "B", ["S"], cycle: "4")
+    fetched = ann.get("{melody}?style=sargam").body
+    refusal = ann.put(melody, fetched.replace(`"A"`, `" b "`))
+    expect refusal.status() == 409 and refusal.text_at("error") == "title_taken"
+
+    corrected = ann.put(melody, fetched.replace(`"A"`, `"a"`))
+    expect corrected.status() == 200 and corrected.int_at("revision") == 2
+  })
+}
+
 test "a correction is refused if its signs have changed their meaning" {
   with_server(() => {
     ann = sign_up("ann")

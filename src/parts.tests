@@ -225,6 +225,26 @@ test "a note that's cut at both ends has both notices after its others, and a re
   })
 }
 
+test "a late retake's notices all count from the start of the melody" {
+  with_server(() => {
+    Studio { ann, melody, .. } = studio_with(["S(32)", "S. R. G. M. , , P. D. , , , ,"])
+    text = ann.get("{melody}/parts/clarinet/letters?cycles=10").body
+    expect text.ends_with("""
+      Retake: cycle 10 of 11
+      Length: 4 beats
+
+      10  [2: moved up 1 octave] G4:h? A4 B4 ||
+
+      ? Phrase 2, cycle 10, beat 1: G4 is outside the scale.
+      * Phrase 2, cycle 10, beat 1: G4 began 1 beat before the retake.
+      * Phrase 2, cycle 10, beat 4: B4 is held 4 beats after the retake.
+
+      """)
+
+    expect sounds_in(ann.post("/readings", text, :text)) == "F4? G4 A4"
+  })
+}
+
 test "bad cycles are refused, and only someone who may fetch the part is told how many there are" {
   with_server(() => {
     Studio { cy, uma, melody, .. } = five_cycles()

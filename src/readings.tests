@@ -9,8 +9,8 @@ import ./music/samples
 import ./music/scale { Swara }
 import ./music/sheet { Sheet }
 import ./scenes {
-  dots, enter, furnished_session, ok, sargam, session_with_flute, sign_up, sounds_in, violin,
-  with_server,
+  Studio, dots, enter, furnished_session, ok, sargam, session_with_flute, sign_up, sounds_in,
+  studio_with, violin, with_server,
 }
 
 with scenarios
@@ -104,6 +104,44 @@ test "a transposing instrument's part is flagged by what it sounds" {
     text = ann.get("{melody}/parts/clarinet/letters").body
     changed = text.replace("1  [1] D4 E4 F#4 A4 ||", "1  [1] E3 D3 F4 A4 ||")
     expect sounds_in(ann.post("/readings", changed, :text)) == "D3 C3! Eb4? G4"
+  })
+}
+
+test "a changed Scale line flags Western names, and gives syllables other pitches" {
+  with_server(() => {
+    Studio { ann, melody, .. } = studio_with(["S R G P"])
+    for (style, sounds) in [("letters", "C4 D4 E4? G4"), ("sargam", "C4 D4 Eb4 G4")] {
+      text = ann.get("{melody}/parts/flute/{style}").body.replace("R2 G3", "R2 G2")
+      expect sounds_in(ann.post("/readings", text, :text)) == sounds
+    }
+  })
+}
+
+test "a Range line is read wherever it is among the top lines, but can't be given twice" {
+  with_server(() => {
+    Studio { ann, melody, .. } = studio_with(["S R G P"])
+    (text, line) = (ann.get("{melody}/parts/flute/letters").body, "Range: C4 to C7, sounding\n")
+    moved = text.replace(line, "").replace("4 beats\n", "4 beats\nRange: Db4 to Fb4\n")
+    expect sounds_in(ann.post("/readings", moved, :text)) == "C4! D4 E4 G4!"
+
+    refusal = ann.post("/readings", text.replace(line, line.repeat(2)), :text)
+    expect refusal.status() == 400 and refusal.text_at("error") == "bad_legend"
+  })
+}
+
+test "a part with several faults is refused for its legend, then its music, then its length" {
+  with_server(() => {
+    Studio { ann, melody, .. } = studio_with(["S R G P"])
+    var text = ann.get("{melody}/parts/flute/letters").body
+    for (good, bad, code) in [
+      ("Length: 4 beats", "Length: long", "bad_length"),
+      ("D4", "X4", "unknown_word"),
+      ("Cycle: 4\n", "", "bad_legend"),
+    ] {
+      text = text.replace(good, bad)
+      refusal = ann.post("/readings", text, :text)
+      expect refusal.status() == 400 and refusal.text_at("error") == code
+    }
   })
 }
 

@@ -64,6 +64,19 @@ test "passages are put in order, instruments may share them, and a reply can be 
   })
 }
 
+test "the arranger can copy a scoring to another melody" {
+  with_server(() => {
+    Studio { ann, session, scoring: path, .. } = studio_with(["S R G P"])
+    other = enter(ann, session, "B", ["P D S^ ,", "G R S ,"], cycle: "4")
+    flute = `"flute":[{"from":1,"to":1,"octaves":1}]`
+    _ = ok(ann.put("{other}/scoring", body(`"voice":[{"from":1,"to":2}]`)))
+    _ = ok(ann.put(path, body(flute)))
+    expect ann.put("{other}/scoring", ann.get(path).body).status() == 200
+    expect ann.get("{other}/scoring").body == shown(flute, "[2]")
+    expect ann.get(path).body == shown(flute, "[]")
+  })
+}
+
 test "a scoring that's stale or makes no sense is refused, and changes nothing" {
   with_server(() => {
     Studio { ann, scoring: path, .. } = scored_studio()

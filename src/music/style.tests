@@ -25,6 +25,16 @@ test "signs that would clash once they're split are found" {
   expect Signs { ..sargam(), durations }.flaw_once_split() == :durations_repeat
 }
 
+test "of two flawed duration marks the first is reported, but once they're split an overlap is" {
+  as_typed: List<DurationMark> = [mark("e", "2"), mark("e", "3"), mark("b", "4")]
+  expect Signs { ..sargam(), durations: as_typed }.flaw() == :durations_repeat
+  expect Signs { ..sargam(), durations: as_typed.reversed() }.flaw() == :marks_overlap
+
+  joined: List<DurationMark> = [mark("\u{e9}", "2"), mark("e\u{301}", "3"), mark("\u{1e03}", "4")]
+  expect Signs { ..sargam(), durations: each(joined, joined.reversed()) }.flaw_once_split()
+    == :marks_overlap
+}
+
 test "once split, a sign may pass 16 bytes, and one duration mark may start with another" {
   expect Signs { ..sargam(), rest: "\u{e9}".repeat(8) }.flaw_once_split() is none
   expect Signs { ..sargam(), durations: [mark("e", "2"), mark("\u{e9}", "3")] }.flaw_once_split()
