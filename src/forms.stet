@@ -3,8 +3,8 @@ import error
 import json { Json }
 import ./music/beats { LengthText }
 import ./music/instrument { Instrument, Transposition }
+import ./music/note_reader { Misread }
 import ./music/pitch { PitchName }
-import ./music/reader { Misread }
 import ./music/scale { Scale, ScaleText }
 import ./music/style { DurationMark, Kind, OctaveMarks, Sign, Signs, Style }
 

@@ -5,10 +5,10 @@ import server/http { Request, SignedIn }
 import server/verbs { Verbs }
 import ./forms
 import ./music/beats
+import ./music/checked_sheet
+import ./music/note_reader { Misread }
 import ./music/pitch
 import ./music/played { PlayedNote }
-import ./music/reader { Misread }
-import ./music/reading
 import ./music/sheet { BadSheet }
 
 pub fn add_routes(edit router: http.Router<Text>) {
@@ -31,7 +31,7 @@ fn read_back(_: SignedIn<Text>, request: Request, body: http.Body) -> Reading {
 
 fn reading_of(bytes: [u8]) -> Reading {
   text = bytes.utf8() else fail error.bad_request("A part is UTF-8 text.", code: "not_text")
-  found = reading.read(text) catch e {
+  found = checked_sheet.read(text) catch e {
     fail match e {
       Misread(misread) => forms.misread_error(misread)
       BadSheet(bad) => bad_sheet_error(bad)

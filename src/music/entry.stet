@@ -2,16 +2,16 @@
 import ./beats { ticks_per_beat }
 import ./cycle { Cycle }
 import ./heard { Heard }
+import ./joining
 import ./key { Key }
 import ./legend { Legend }
+import ./note_reader { Misread, NoteReader }
+import ./note_writer { NoteWriter }
 import ./phrase { Note, Phrase, ticks_in }
 import ./pitch { Offset, Pitch }
 import ./played { PlayedNote, is_same_music }
-import ./reader { Misread, Reader }
 import ./scale { Scale }
 import ./style { Style }
-import ./writer { Writer }
-import ./joining
 
 // What the copyist's text is read against. Western names are at concert pitch.
 pub data Entry { style: Style, scale: Scale, home: Pitch, cycle: Cycle }
@@ -76,7 +76,7 @@ pub fn Entry.read(self, texts: [Text]) -> List<Phrase> {
 
   claim if succeeds { is_melody(result) }
 
-  var words = Reader(@legend())
+  var words = NoteReader(@legend())
   for at, text in texts {
     invariant identical(words.legend, @legend()) and @meaning(texts[..at]) == some(words.heard())
 
@@ -136,7 +136,7 @@ pub fn Entry.write(self, phrases: [Phrase]) -> List<Text> {
       and every at in 0..phrases.size { sound_like(phrases[at].notes, typed.phrases[at], @home) }
   }
 
-  var words = Writer(@legend()), texts = List<Text>()
+  var words = NoteWriter(@legend()), texts = List<Text>()
   for at, phrase in phrases {
     invariant identical(words.legend, @legend()) and texts.size == at
     invariant if is_melody(phrases) {
@@ -149,7 +149,7 @@ pub fn Entry.write(self, phrases: [Phrase]) -> List<Text> {
 
     notes = played.at_home(phrase, @home, @scale)
     prove sound_like(phrase.notes, notes, @home)
-      and every note in notes { writer.can_be_written(note) }
+      and every note in notes { note_writer.can_be_written(note) }
     prove notes.sum(note => note.length) == phrase.notes.sum(note => note.length)
     prove ticks_in(phrases[..at + 1]) <= ticks_in(phrases)
     prove phrases[..at + 1].sum(earlier => earlier.notes.size)

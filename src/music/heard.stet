@@ -3,8 +3,8 @@
 import ./beats { Length, max_ticks }
 import ./joining { is_word }
 import ./legend { Legend }
+import ./note_reader { max_notes, max_phrases }
 import ./played { PlayedNote }
-import ./reader { max_notes, max_phrases }
 import ./word
 
 // The music so far, and its length in ticks. A step returns none if its text has to be refused.

@@ -6,12 +6,12 @@ import ./cycle { Bar }
 import ./heard { is_token }
 import ./joining { is_line }
 import ./legend { Legend }
+import ./line_reader { HeardLines }
+import ./note_reader { max_notes, max_phrases }
+import ./note_writer { NoteWriter }
 import ./phrase_mark
 import ./played { PlayedPhrase, ticks_in }
-import ./reader { max_notes, max_phrases }
-import ./score { Score }
 import ./start { Start }
-import ./writer { Writer }
 
 pub spec fn can_be_written(phrases: [PlayedPhrase]) -> Bool {
   1 <= phrases.size <= max_phrases
@@ -24,14 +24,14 @@ pub spec fn can_be_laid_out(phrase: PlayedPhrase) -> Bool {
   -127 <= phrase.mark.octaves() <= 127
     and not phrase.breaks_tacet()
     and not phrase.notes.is_empty()
-    and every note in phrase.notes { writer.can_be_written(note) }
+    and every note in phrase.notes { note_writer.can_be_written(note) }
 }
 
 // Numbers are padded to the width of `total`, which is how many cycles the whole melody has.
 pub fn lines(phrases: [PlayedPhrase], start: Start, total: Int, legend: Legend) -> List<Text> {
   // The lines mean these phrases and their marks, and each starts the cycle that it names.
   claim if can_be_written(phrases) {
-    score.meaning(result, start, legend) is some(meant) and meant.is_of(phrases)
+    line_reader.meaning(result, start, legend) is some(meant) and meant.is_of(phrases)
   }
 
   claim if can_be_written(phrases) {
@@ -40,7 +40,7 @@ pub fn lines(phrases: [PlayedPhrase], start: Start, total: Int, legend: Legend) 
 
   claim if can_be_written(phrases) { result.first() is some(line) and start.is_shown_by(line) }
 
-  var words = Writer(legend), page = Page { start }
+  var words = NoteWriter(legend), page = Page { start }
   for at, phrase in phrases {
     invariant identical(words.legend, legend) and words.at == ticks_in(phrases[..at])
     invariant if can_be_written(phrases) {

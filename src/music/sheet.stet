@@ -8,10 +8,10 @@ import ./heading { is_heading, label_of, value_in }
 import ./joining { is_line }
 import ./layout
 import ./legend { Legend }
+import ./line_reader
+import ./note_reader { Misread }
 import ./played { PlayedPhrase, ticks_in }
-import ./reader { Misread }
 import ./retake { Retake }
-import ./score
 import ./start { Start }
 
 pub data Sheet { legend: Legend, phrases: List<PlayedPhrase>, start: Start = Start {} }
@@ -128,13 +128,13 @@ pub fn read(text: Str) -> Sheet fails BadSheet | Misread {
       found == sheet.legend
         and opening == sheet.start
         and sheet.is_headed_by(lines[..legend_end])
-        and score.meaning(lines[legend_end..], opening, found) is some(meant)
+        and line_reader.meaning(lines[legend_end..], opening, found) is some(meant)
         and meant.is_of(sheet.phrases)
         and meant.heard.is_whole()
     }
   }
 
-  (phrases, ticks) = score.read(
+  (phrases, ticks) = line_reader.read(
     lines[legend_end..],
     legend_end,
     opening,

@@ -1,6 +1,6 @@
 // The numbers that a part's music starts with. Only a retake's can be more than 1.
 import ./beats { max_beats }
-import ./reader { max_phrases }
+import ./note_reader { max_phrases }
 
 pub type CycleNumber = Int where 1 <= it <= max_beats
 pub type PhraseNumber = Int where 1 <= it <= max_phrases

@@ -8,13 +8,13 @@ spec fn Page.is_neat(self) -> Bool {
 }
 
 // What these mean, if each is exactly one cycle long.
-spec fn whole_cycles(cycles: [[u8]], start: Start, legend: Legend) -> Score? {
+spec fn whole_cycles(cycles: [[u8]], start: Start, legend: Legend) -> HeardLines? {
   decreases cycles.size
   claim if result is some(end) {
     end.start == start and end.starts_cycle(start.cycle + cycles.size, legend)
   }
 
-  last = cycles.last() else return Score { start }
+  last = cycles.last() else return HeardLines { start }
   end = try (try whole_cycles(cycles[..cycles.size - 1], start, legend)).after_pieces(
     last.parts('['),
     legend,
@@ -22,16 +22,16 @@ spec fn whole_cycles(cycles: [[u8]], start: Start, legend: Legend) -> Score? {
   if end.starts_cycle(start.cycle + cycles.size, legend) { end } else { none }
 }
 
-spec fn Page.meaning(self, legend: Legend) -> Score? {
+spec fn Page.meaning(self, legend: Legend) -> HeardLines? {
   (try whole_cycles(@cycles, @start, legend)).after_pieces(@current.parts('['), legend)
 }
 
-spec fn Page.is_at(self, so_far: Score, legend: Legend) -> Bool {
+spec fn Page.is_at(self, so_far: HeardLines, legend: Legend) -> Bool {
   so_far.heard.at / legend.cycle.ticks() == @cycles.size
 }
 
 // What the page will mean once it has this mark.
-spec fn Page.begun(self, mark: [u8], legend: Legend) -> Score? {
+spec fn Page.begun(self, mark: [u8], legend: Legend) -> HeardLines? {
   so_far = try @meaning(legend)
   if @is_at(so_far, legend) and phrase_mark.fits_in_brackets(mark) {
     so_far.after_mark(mark)
@@ -40,17 +40,17 @@ spec fn Page.begun(self, mark: [u8], legend: Legend) -> Score? {
   }
 }
 
-proof fn has_room_for_next(earlier: Score, phrases: [PlayedPhrase], at: Int) {
+proof fn has_room_for_next(earlier: HeardLines, phrases: [PlayedPhrase], at: Int) {
   require 0 <= at < phrases.size, can_be_written(phrases), earlier.is_of(phrases[..at])
   claim earlier.heard.with_whole_phrase(phrases[at].notes) is some(end)
-    and Score { ..earlier, heard: end, marks: earlier.marks + [phrases[at].mark] }.is_of(
+    and HeardLines { ..earlier, heard: end, marks: earlier.marks + [phrases[at].mark] }.is_of(
       phrases[..at + 1]
     )
 }
 
 proof fn mark_is_read_last(music: [u8], mark: [u8]) {
   longer = music + " [" + mark + "]"
-  claim every start: Score {
+  claim every start: HeardLines {
     every legend: Legend {
       if phrase_mark.fits_in_brackets(mark)
           and start.after_pieces(music.parts('['), legend) is some(before) {
@@ -67,7 +67,7 @@ proof fn mark_is_read_last(music: [u8], mark: [u8]) {
 
 proof fn token_is_read_last(music: [u8], token: [u8]) {
   require is_token(token)
-  claim every start: Score {
+  claim every start: HeardLines {
     every legend: Legend {
       if start.after_pieces(music.parts('['), legend) is some(before) {
         start.after_pieces((music + " " + token).parts('['), legend)
@@ -79,7 +79,7 @@ proof fn token_is_read_last(music: [u8], token: [u8]) {
   }
 }
 
-proof fn words_are_read_last(start: Score, music: [u8], more: [u8], legend: Legend) {
+proof fn words_are_read_last(start: HeardLines, music: [u8], more: [u8], legend: Legend) {
   require not more.has('[')
   claim if start.after_pieces(music.parts('['), legend) is some(before) {
     start.after_pieces((music + " " + more).parts('['), legend)
@@ -129,7 +129,7 @@ spec fn with_numbers(cycles: [[u8]], first: Int, width: Int) -> [[u8]] {
   range_list(0, cycles.size).map(at => with_number(first + at, width, cycles.get(at) else []))
 }
 
-proof fn line_reads_back(start: Score, number: Int, width: Int, music: [u8], legend: Legend) {
+proof fn line_reads_back(start: HeardLines, number: Int, width: Int, music: [u8], legend: Legend) {
   require number > 0, is_music(music), start.starts_cycle(number, legend)
 
   line = with_number(number, width, music)
@@ -144,7 +144,7 @@ proof fn whole_cycles_read_back(cycles: [[u8]], start: Start, width: Int, legend
   require every music in cycles { is_music(music) }
   decreases cycles.size
   claim if whole_cycles(cycles, start, legend) is some(end) {
-    score.meaning(with_numbers(cycles, start.cycle, width), start, legend) == some(end)
+    line_reader.meaning(with_numbers(cycles, start.cycle, width), start, legend) == some(end)
   }
 
   if cycles.last() is some(last)
@@ -162,7 +162,8 @@ proof fn numbers_read_back(page: Page, legend: Legend) {
   start = page.start
   claim every width: Int {
     if page.meaning(legend) is some(end) {
-      score.meaning(with_numbers(page.all_cycles(), start.cycle, width), start, legend) == some(end)
+      line_reader.meaning(with_numbers(page.all_cycles(), start.cycle, width), start, legend)
+        == some(end)
     }
   } by {
     whole_cycles_read_back(page.cycles, start, width, legend)

@@ -24,7 +24,7 @@ pub spec fn Sheet.is_shown_by(self, text: [u8]) -> Bool {
     and @is_headed_by(lines[..end])
     and lines.get(end + 1) is some(first)
     and @start.is_shown_by(first)
-    and score.meaning(lines[end..], @start, @legend) is some(meant)
+    and line_reader.meaning(lines[end..], @start, @legend) is some(meant)
     and meant.is_of(@phrases)
 }
 
@@ -46,7 +46,8 @@ spec fn is_skipped(line: [u8]) -> Bool { line.is_empty() or can_go_below(line) }
 proof fn only_music_is_read(music: [[u8]], below: [[u8]], first: Start, shown: Legend) {
   require every line in below { is_skipped(line) }
   decreases music.size + below.size
-  claim score.meaning([[]] + music + below, first, shown) == score.meaning(music, first, shown)
+  claim line_reader.meaning([[]] + music + below, first, shown)
+    == line_reader.meaning(music, first, shown)
 
   if not below.is_empty() {
     only_music_is_read(music, below[..below.size - 1], first, shown)
@@ -57,7 +58,7 @@ proof fn only_music_is_read(music: [[u8]], below: [[u8]], first: Start, shown: L
 
 proof fn blocks_read_back(sheet: Sheet, top: [[u8]], music: [[u8]], below: [[u8]]) {
   require sheet.is_headed_by(top), top.first()?.first() is some('A'..='Z')
-  require score.meaning(music, sheet.start, sheet.legend) is some(meant)
+  require line_reader.meaning(music, sheet.start, sheet.legend) is some(meant)
     and meant.is_of(sheet.phrases)
   require music.first() is some(first) and sheet.start.is_shown_by(first)
   require (every line in music { is_line(line) }), every line in below { is_skipped(line) }

@@ -1,4 +1,5 @@
-// Reads back a part that may have been changed by hand, so that its printed flags can't be trusted.
+// Reads a part as sheet.stet does, and then works out its flags afresh. The printed ones can't be
+// trusted, since the part may have been changed by hand.
 import ./heading
 import ./key { Key }
 import ./played { PlayedNote, PlayedPhrase }

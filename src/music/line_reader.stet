@@ -1,26 +1,27 @@
-// Reads the numbered lines of a part, and says what they mean.
+// Reads the numbered lines of a part, which layout.stet writes, and says what they mean. It follows
+// the cycle numbers and the phrase marks, and leaves the words between them to note_reader.stet.
 import ./heard { Heard }
 import ./legend { Legend }
+import ./note_reader { Misread, NoteReader }
 import ./phrase_mark { Mark }
 import ./played { PlayedPhrase }
-import ./reader { Misread, Reader }
 import ./sheet { BadSheet }
 import ./start { Start }
 
 // The music so far, and each phrase's mark. A step returns none for what it can't read.
-pub spec data Score { start: Start, heard: Heard = Heard {}, marks: List<Mark> = [] }
+pub spec data HeardLines { start: Start, heard: Heard = Heard {}, marks: List<Mark> = [] }
 
-pub spec fn Score.after(self, tokens: [[u8]], legend: Legend) -> Score? {
-  Score { ..self, heard: try @heard.after(tokens, legend) }
+pub spec fn HeardLines.after(self, tokens: [[u8]], legend: Legend) -> HeardLines? {
+  HeardLines { ..self, heard: try @heard.after(tokens, legend) }
 }
 
-pub spec fn Score.after_mark(self, mark: [u8]) -> Score? {
+pub spec fn HeardLines.after_mark(self, mark: [u8]) -> HeardLines? {
   meant = try phrase_mark.meaning(mark, @start.phrase + @marks.size)
-  Score { ..self, heard: try @heard.with_phrase(), marks: @marks + [meant] }
+  HeardLines { ..self, heard: try @heard.with_phrase(), marks: @marks + [meant] }
 }
 
 // A line's music is split into pieces at each "[", so all but the first start with a mark.
-pub spec fn Score.after_pieces(self, pieces: [[u8]], legend: Legend) -> Score? {
+pub spec fn HeardLines.after_pieces(self, pieces: [[u8]], legend: Legend) -> HeardLines? {
   decreases pieces.size
   claim if result is some(later) { later.start == @start }
 
@@ -31,12 +32,12 @@ pub spec fn Score.after_pieces(self, pieces: [[u8]], legend: Legend) -> Score? {
   (try earlier.after_mark(mark)).after((try notes).word_list(), legend)
 }
 
-pub spec fn Score.starts_cycle(self, number: Int, legend: Legend) -> Bool {
+pub spec fn HeardLines.starts_cycle(self, number: Int, legend: Legend) -> Bool {
   @heard.at % legend.cycle.ticks() == 0
     and @heard.at / legend.cycle.ticks() + @start.cycle == number
 }
 
-pub spec fn Score.after_line(self, line: [u8], legend: Legend) -> Score? {
+pub spec fn HeardLines.after_line(self, line: [u8], legend: Legend) -> HeardLines? {
   opaque
   if line.trim().first() is none | some('!' | '?' | '*') { return self }
   (number, music) = line.trim().cut(' ')
@@ -44,14 +45,14 @@ pub spec fn Score.after_line(self, line: [u8], legend: Legend) -> Score? {
   @after_pieces((music else []).parts('['), legend)
 }
 
-pub spec fn meaning(lines: [[u8]], start: Start, legend: Legend) -> Score? {
+pub spec fn meaning(lines: [[u8]], start: Start, legend: Legend) -> HeardLines? {
   decreases lines.size
 
-  last = lines.last() else return Score { start }
+  last = lines.last() else return HeardLines { start }
   (try meaning(lines[..lines.size - 1], start, legend)).after_line(last, legend)
 }
 
-pub spec fn Score.is_of(self, phrases: [PlayedPhrase]) -> Bool {
+pub spec fn HeardLines.is_of(self, phrases: [PlayedPhrase]) -> Bool {
   @heard.phrases == phrases.map(phrase => phrase.notes)
     and @marks == phrases.map(phrase => phrase.mark)
     and @heard.at == played.ticks_in(phrases)
@@ -69,10 +70,10 @@ pub fn read(lines: [Str], above: Size, start: Start, legend: Legend) -> (List<Pl
     }
   }
 
-  var music = ScoreReader { start, words: Reader(legend) }
+  var music = LineReader { start, words: NoteReader(legend) }
   for at, line in lines {
     invariant if meaning(lines, start, legend) is not none {
-      meaning(lines[..at], start, legend) == some(music.score())
+      meaning(lines[..at], start, legend) == some(music.heard_lines())
     }
 
     proof a_bad_line_is_final(lines, at + 1, start, legend)
@@ -85,15 +86,15 @@ pub fn read(lines: [Str], above: Size, start: Start, legend: Legend) -> (List<Pl
   (phrases, music.words.at)
 }
 
-type ScoreReader { start: Start, words: Reader, marks: List<Mark> = [] }
+type LineReader { start: Start, words: NoteReader, marks: List<Mark> = [] }
 
-spec fn ScoreReader.score(self) -> Score {
-  Score { start: @start, heard: @words.heard(), marks: @marks }
+spec fn LineReader.heard_lines(self) -> HeardLines {
+  HeardLines { start: @start, heard: @words.heard(), marks: @marks }
 }
 
-fn ScoreReader.read_line(edit self, text: Str, line_number: Int) {
-  claim if (old self).score().after_line(text, @words.legend) is some(meant) {
-    succeeds and @score() == meant
+fn LineReader.read_line(edit self, text: Str, line_number: Int) {
+  claim if (old self).heard_lines().after_line(text, @words.legend) is some(meant) {
+    succeeds and @heard_lines() == meant
   }
 
   claim identical(@words.legend, old @words.legend)
@@ -111,20 +112,20 @@ fn ScoreReader.read_line(edit self, text: Str, line_number: Int) {
   @read_music(music else "", line_number)
 }
 
-fn ScoreReader.read_music(edit self, music: Str, line_number: Int) {
-  claim if (old self).score().after_pieces(music.parts('['), @words.legend) is some(meant) {
-    succeeds and @score() == meant
+fn LineReader.read_music(edit self, music: Str, line_number: Int) {
+  claim if (old self).heard_lines().after_pieces(music.parts('['), @words.legend) is some(meant) {
+    succeeds and @heard_lines() == meant
   }
 
   claim identical(@words.legend, old @words.legend)
 
   spec pieces = music.parts('[')
   for at, piece in music.split('[').list() {
-    invariant if (old self).score().after_pieces(pieces, @words.legend) is not none {
-      (old self).score().after_pieces(pieces[..at], @words.legend) == some(@score())
+    invariant if (old self).heard_lines().after_pieces(pieces, @words.legend) is not none {
+      (old self).heard_lines().after_pieces(pieces[..at], @words.legend) == some(@heard_lines())
     }
 
-    proof a_bad_piece_is_final((old self).score(), pieces, at + 1, @words.legend)
+    proof a_bad_piece_is_final((old self).heard_lines(), pieces, at + 1, @words.legend)
     if at == 0 {
       @words.read(piece)
       continue
@@ -150,7 +151,7 @@ proof fn a_bad_line_is_final(lines: [[u8]], count: Int, start: Start, legend: Le
   }
 }
 
-proof fn a_bad_piece_is_final(start: Score, pieces: [[u8]], count: Int, legend: Legend) {
+proof fn a_bad_piece_is_final(start: HeardLines, pieces: [[u8]], count: Int, legend: Legend) {
   require 0 <= count <= pieces.size
   decreases pieces.size
   claim if start.after_pieces(pieces[..count], legend) is none {

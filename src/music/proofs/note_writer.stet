@@ -1,5 +1,5 @@
 // Why a note's words and bar lines mean that note.
-part of writer
+part of note_writer
 
 spec fn means_note(token: [u8], note: PlayedNote, legend: Legend) -> Bool {
   every start: Heard { start.after_word(token, legend) == start.with_note(note) }

@@ -1,5 +1,5 @@
 // Writes notes as words and bar lines.
-part proofs/writer
+part proofs/note_writer
 
 import ./beats { Length }
 import ./cycle { Bar, Cycle }
@@ -10,9 +10,9 @@ import ./played { PlayedNote }
 import ./style { Style }
 import ./word { Sound, Word }
 
-pub type Writer { pub readonly legend: Legend, pub readonly at: Size = 0 }
+pub type NoteWriter { pub readonly legend: Legend, pub readonly at: Size = 0 }
 
-pub fn Writer.new(legend: Legend) -> Writer { Writer { legend } }
+pub fn NoteWriter.new(legend: Legend) -> NoteWriter { NoteWriter { legend } }
 
 // A rest is written without flags.
 pub spec fn can_be_written(note: PlayedNote) -> Bool {
@@ -20,7 +20,7 @@ pub spec fn can_be_written(note: PlayedNote) -> Bool {
   is_in_reach(sounding)
 }
 
-pub fn Writer.write_phrase(edit self, notes: [PlayedNote]) -> List<Text> {
+pub fn NoteWriter.write_phrase(edit self, notes: [PlayedNote]) -> List<Text> {
   // After any earlier phrases, they mean these notes and nothing else.
   claim every start: Heard {
     if start.at == old @at
@@ -73,7 +73,7 @@ pub fn Writer.write_phrase(edit self, notes: [PlayedNote]) -> List<Text> {
 }
 
 // Returns the note's words, and any bar lines that fall during it or at its end.
-fn Writer.write(edit self, note: PlayedNote) -> List<Text> {
+fn NoteWriter.write(edit self, note: PlayedNote) -> List<Text> {
   // Whatever came before them, they mean this note and nothing else.
   claim every start: Heard {
     if start.at == old @at and can_be_written(note) and start.with_note(note) is some(end) {
@@ -109,7 +109,7 @@ fn Writer.write(edit self, note: PlayedNote) -> List<Text> {
   tokens
 }
 
-fn Writer.first_word(self, note: PlayedNote, length: Length) -> Text {
+fn NoteWriter.first_word(self, note: PlayedNote, length: Length) -> Text {
   claim if can_be_written(note) { means_note(result, PlayedNote { ..note, length }, @legend) }
   claim is_token(result) and not result.bytes.has('|')
 
@@ -120,7 +120,7 @@ fn Writer.first_word(self, note: PlayedNote, length: Length) -> Text {
   text
 }
 
-fn Writer.word(self, sound: Sound, length: Length) -> Text {
+fn NoteWriter.word(self, sound: Sound, length: Length) -> Text {
   word.write(Word { sound, length }, @legend.style, @legend.key)
 }
 

@@ -24,7 +24,7 @@ pub table Problem | reason: Literal {
 // Phrases and words are counted from 1. Word 0 stands for the whole phrase.
 pub data Misread { phrase: Int, word: Int = 0, problem: Problem }
 
-pub type Reader {
+pub type NoteReader {
   pub readonly legend: Legend,
   pub readonly at: Size = 0,  // in ticks
   phrases: List<List<PlayedNote>> = [],
@@ -32,13 +32,13 @@ pub type Reader {
   words_in_phrase: Int = 0,
 }
 
-pub fn Reader.new(legend: Legend) -> Reader { Reader { legend } }
+pub fn NoteReader.new(legend: Legend) -> NoteReader { NoteReader { legend } }
 
-pub spec fn Reader.heard(self) -> Heard {
+pub spec fn NoteReader.heard(self) -> Heard {
   Heard { at: @at, phrases: @phrases, note_count: @note_count }
 }
 
-pub fn Reader.begin_phrase(edit self) {
+pub fn NoteReader.begin_phrase(edit self) {
   claim (old self).heard().with_phrase() == if succeeds { some(@heard()) } else { none }
 
   @phrases.push([])
@@ -46,7 +46,7 @@ pub fn Reader.begin_phrase(edit self) {
   if @phrases.size > max_phrases { fail @misread(:too_long) }
 }
 
-pub fn Reader.read(edit self, text: Str) {
+pub fn NoteReader.read(edit self, text: Str) {
   claim (old self).heard().after(text.word_list(), @legend)
     == if succeeds { some(@heard()) } else { none }
   claim identical(@legend, old @legend)
@@ -66,7 +66,7 @@ pub fn Reader.read(edit self, text: Str) {
   }
 }
 
-pub fn Reader.finish(self) -> List<List<PlayedNote>> {
+pub fn NoteReader.finish(self) -> List<List<PlayedNote>> {
   claim succeeds == @heard().is_whole()
   claim if succeeds { result == @heard().phrases }
 
@@ -80,12 +80,12 @@ pub fn Reader.finish(self) -> List<List<PlayedNote>> {
 
 // Bar lines are optional, but one in the wrong place means that a duration before it is wrong. A
 // single bar may end a cycle too, as it does in Western music.
-fn Reader.check_bar(self, bar: Bar) {
+fn NoteReader.check_bar(self, bar: Bar) {
   expected = @legend.cycle.bar_at(@at) else fail @misread(:misplaced_bar)
   if bar is :cycle_end and expected is not :cycle_end { fail @misread(:misplaced_bar) }
 }
 
-fn Reader.read_word(edit self, token: Str) {
+fn NoteReader.read_word(edit self, token: Str) {
   claim (old self).heard().after_word(token, @legend)
     == if succeeds { some(@heard()) } else { none }
 
@@ -110,18 +110,18 @@ fn Reader.read_word(edit self, token: Str) {
   @at += found.length
 }
 
-fn Reader.add(edit self, note: PlayedNote) {
+fn NoteReader.add(edit self, note: PlayedNote) {
   if @note_count == max_notes { fail @misread(:too_long) }
   @note_count += 1
   @phrases[@phrases.size - 1].push(note)
 }
 
-fn Reader.lengthen(edit self, length: Length) {
+fn NoteReader.lengthen(edit self, length: Length) {
   current = @phrases.size - 1
   last = Size.of(@phrases[current].size - 1) else fail @misread(:nothing_to_hold)
   @phrases[current][last].length += length
 }
 
-fn Reader.misread(self, problem: Problem) -> Misread {
+fn NoteReader.misread(self, problem: Problem) -> Misread {
   Misread { phrase: @phrases.size, word: @words_in_phrase, problem }
 }
