@@ -5,7 +5,7 @@ import server/http
 import server/private_rows { Private, Reader }
 import server/saved_state { Tx }
 import ./music/scale { Scale }
-import ./state { database, Key, Melody, Role, Rows, Seat, Session, State }
+import ./state { database, Melody, Role, RowKey, Rows, Seat, Session, State }
 
 pub type Action = look | transcribe | arrange
 
@@ -83,7 +83,7 @@ pub fn Viewer.permit_removal(self, member_id: Str) {
 
 pub fn Viewer.session_id(self) -> Str { @reader.owner }
 
-pub fn Viewer.key(self, name: Str) -> Key { (@session_id(), name) }
+pub fn Viewer.key(self, name: Str) -> RowKey { (@session_id(), name) }
 
 pub fn Viewer.open<T: Copy>(self, stored: Private<T>) -> T {
   stored.read(@reader) else panic("a row was looked up under another session's id")

@@ -1,6 +1,6 @@
 // What people call things.
 import unicode
-import ./music/joining
+import ./music/text_lemmas
 
 // The name of a scale, a style or an instrument, as it's written in a path.
 pub type Name = Text where is_name(it), "must be 1 to 40 lower-case letters, digits or hyphens"
@@ -13,9 +13,9 @@ fn is_name(text: Str) -> Bool {
 pub type Title = Text where is_title(it), "must be 1 to 100 characters, on one line"
 
 fn is_title(text: Str) -> Bool {
-  claim if result { joining.is_line(text) }
+  claim if result { text_lemmas.is_line(text) }
 
-  proof joining.ascii_bytes_are_chars(text)
+  proof text_lemmas.ascii_bytes_are_chars(text)
   text.char_count() <= 100
     and not unicode.trim(text).is_empty()
     and text.char_list().all(c => not c.is_unsafe_to_print() and c is not '\n' | '\r' | '\t')

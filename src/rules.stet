@@ -40,7 +40,7 @@ pub State is saved_state.Stored {
 }
 
 spec fn saves_only_writable_music(before: State, after: State) -> Bool {
-  every key: Key {
+  every key: RowKey {
     (melody, its_scale) = (after.melodies.row(key), after.scales.row(key))
     (identical(melody, before.melodies.row(key))
         or if opened(melody) is some(saved) { entry.is_melody(saved.phrases) })

@@ -105,7 +105,7 @@ test "a scoring's melody, phrases and instruments exist" {
 }
 
 test "a scoring doesn't outlast its melody, its instruments or its number of phrases" {
-  key: Key = ("s", "scored")
+  key: RowKey = ("s", "scored")
   expect who_may(state => state.instruments.remove(("s", "flute"))) == ""
   expect who_may(state => state.melodies.remove(key)) == ""
   expect "ann cy" == who_may(state => {

@@ -33,21 +33,21 @@ pub data Seat { role: Role, plays: Chair? = none }
 
 pub data SeatIndexes { member: store.Index<Text>, arranger: store.Index<Text> }
 
-pub SeatIndexes is store.Indexes<Key, Private<Seat>> {
-  fn add_keys(edit self, key: Key, stored: Private<Seat>) {
+pub SeatIndexes is store.Indexes<RowKey, Private<Seat>> {
+  fn add_keys(edit self, key: RowKey, stored: Private<Seat>) {
     @member.add(key.1)
     if stored.read_for_index(@arranger).role is :arranger { @arranger.add(key.1) }
   }
 }
 
 // A session's id, and then the row's own id or name.
-pub type Key = (Text, Text)
+pub type RowKey = (Text, Text)
 
-pub type Rows<T: Copy + Owned> = store.Table<Key, Private<T>>
+pub type Rows<T: Copy + Owned> = store.Table<RowKey, Private<T>>
 
 pub type State {
   pub sessions: store.Table<Text, Private<Session>> = store.Table(),
-  pub seats: store.Table<Key, Private<Seat>, store.InMemory, SeatIndexes> = store.Table(),
+  pub seats: store.Table<RowKey, Private<Seat>, store.InMemory, SeatIndexes> = store.Table(),
   pub scales: Rows<Scale> = store.Table(),
   pub styles: Rows<Style> = store.Table(),
   pub instruments: Rows<Instrument> = store.Table(),
@@ -122,7 +122,7 @@ spec fn State.only_lost_sessions_of(self, user: Str, before: State) -> Bool {
     identical(@sessions.row(id), before.sessions.row(id))
       or (@sessions.row(id) is none and before.is_arranged_by(user, id))
   })
-    and (every key: Key {
+    and (every key: RowKey {
       identical(@seats.row(key), before.seats.row(key))
         or (@seats.row(key) is none and (key.1 == user or before.is_arranged_by(user, key.0)))
     })
@@ -139,7 +139,7 @@ spec fn only_lost_rows_of<T: Copy + Owned>(
   user: Str,
   before: State,
 ) -> Bool {
-  every key: Key {
+  every key: RowKey {
     identical(rows.row(key), earlier.row(key))
       or (rows.row(key) is none and before.is_arranged_by(user, key.0))
   }

@@ -1,6 +1,6 @@
 // Rhythmic cycles. Adi tala is 4+2+2, and a waltz is 3.
 import ./beats { ticks_per_beat }
-import ./joining { is_tidy }
+import ./text_lemmas { is_tidy }
 
 pub type SectionBeats = Int where 1 <= it <= 32
 pub data Cycle { sections: List<SectionBeats> } where 1 <= sections.size <= 16
@@ -32,8 +32,8 @@ pub fn parse(text: Str) -> Cycle? {
 pub fn of(text: CycleText) -> Cycle { parse(text) else panic("a CycleText always parses") }
 
 pub fn Cycle.text(self) -> Text {
-  claim result.parts('+') == @numbers() by { joining.parts_split_again(@numbers(), '+') }
-  claim is_tidy(result) by { joining.joined_is_tidy(@numbers(), "+") }
+  claim result.parts('+') == @numbers() by { text_lemmas.parts_split_again(@numbers(), '+') }
+  claim is_tidy(result) by { text_lemmas.joined_is_tidy(@numbers(), "+") }
 
   @sections.map(section => "{section}").join("+")
 }

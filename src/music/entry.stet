@@ -2,7 +2,6 @@
 import ./beats { ticks_per_beat }
 import ./cycle { Cycle }
 import ./heard { Heard }
-import ./joining
 import ./key { Key }
 import ./legend { Legend }
 import ./note_reader { Misread, NoteReader }
@@ -12,6 +11,7 @@ import ./pitch { Offset, Pitch }
 import ./played { PlayedNote, is_same_music }
 import ./scale { Scale }
 import ./style { Style }
+import ./text_lemmas
 
 // What the copyist's text is read against. Western names are at concert pitch.
 pub data Entry { style: Style, scale: Scale, home: Pitch, cycle: Cycle }
@@ -155,7 +155,7 @@ pub fn Entry.write(self, phrases: [Phrase]) -> List<Text> {
     prove phrases[..at + 1].sum(earlier => earlier.notes.size)
       <= phrases.sum(each => each.notes.size)
     tokens = words.write_phrase(notes)
-    proof joining.words_rejoin(tokens)
+    proof text_lemmas.words_rejoin(tokens)
     texts.push(tokens.join(" "))
   }
 

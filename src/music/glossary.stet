@@ -1,6 +1,6 @@
 // A list of signs and what they mean, on one line, as in "# = sharp   b = flat".
-import ./joining { is_tidy, is_word }
 import ./style { Sign }
+import ./text_lemmas { is_tidy, is_word }
 
 pub data Gloss { sign: Sign, meaning: Text }
 
@@ -42,10 +42,10 @@ proof fn three_more_words(text: [u8], sign: [u8], meaning: [u8]) {
   claim added.word_list() == [sign, "=", meaning]
   claim (text + "   " + added).word_list() == text.word_list() + added.word_list()
 
-  joining.words_rejoin([sign, "=", meaning])
+  text_lemmas.words_rejoin([sign, "=", meaning])
   prove added == [sign, "=", meaning].join(" ")
-  joining.words_around_space([], " " + added)
-  joining.words_around_space(text, "  " + added)
+  text_lemmas.words_around_space([], " " + added)
+  text_lemmas.words_around_space(text, "  " + added)
 }
 
 // Returns each meaning's sign, in the order that they're listed.

@@ -1,5 +1,5 @@
 // The lines at the top of a part, each of which is "Label: value".
-import ./joining { is_line, is_tidy }
+import ./text_lemmas { is_line, is_tidy }
 
 pub spec fn label_of(line: [u8]) -> [u8] { line.cut(':').0 }
 

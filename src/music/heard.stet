@@ -1,10 +1,10 @@
 // What a run of words and bar lines means. Only proofs use this: the reader is proved to give
 // exactly this meaning, and the writer to write words that have it.
 import ./beats { Length, max_ticks }
-import ./joining { is_word }
 import ./legend { Legend }
 import ./note_reader { max_notes, max_phrases }
 import ./played { PlayedNote }
+import ./text_lemmas { is_word }
 import ./word
 
 // The music so far, and its length in ticks. A step returns none if its text has to be refused.

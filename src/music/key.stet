@@ -1,9 +1,9 @@
 // Spelling: which name, accidental and octave stand for a sounding pitch.
 import ./instrument { Transposition }
-import ./joining { is_word }
 import ./pitch { Pitch, major_scale, middle_c, middle_octave }
 import ./scale { Degree, Scale }
 import ./style { Kind }
+import ./text_lemmas { is_word }
 
 // `sharps` is negative for flats. Octave 0 starts at the home note, or at the written middle C.
 pub data Spelling { name: Degree, sharps: Int, octave: Int }

@@ -4,7 +4,6 @@ part proofs/layout
 import ./beats { max_ticks }
 import ./cycle { Bar }
 import ./heard { is_token }
-import ./joining { is_line }
 import ./legend { Legend }
 import ./line_reader { HeardLines }
 import ./note_reader { max_notes, max_phrases }
@@ -12,6 +11,7 @@ import ./note_writer { NoteWriter }
 import ./phrase_mark
 import ./played { PlayedPhrase, ticks_in }
 import ./start { Start }
+import ./text_lemmas { is_line }
 
 pub spec fn can_be_written(phrases: [PlayedPhrase]) -> Bool {
   1 <= phrases.size <= max_phrases

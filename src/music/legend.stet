@@ -5,11 +5,11 @@ import ./cycle { Cycle }
 import ./glossary { Gloss, lists }
 import ./heading { is_heading, label_of, value_in }
 import ./instrument { Transposition }
-import ./joining { is_tidy, is_word }
 import ./key { Key, Spelling }
 import ./pitch
 import ./scale
 import ./style { DurationMark, Kind, OctaveMarks, Sign, Signs, Style }
+import ./text_lemmas { is_tidy, is_word }
 
 pub data Legend { style: Style, key: Key, cycle: Cycle }
 
@@ -105,8 +105,8 @@ pub fn Legend.lines(self) -> List<Text> {
 
 fn names_text(style: Style) -> Text {
   spec names = style.names.map(name => name.bytes)
-  claim result.word_list() == names by { joining.words_rejoin(names) }
-  claim is_tidy(result) by { joining.joined_is_tidy(names, " ") }
+  claim result.word_list() == names by { text_lemmas.words_rejoin(names) }
+  claim is_tidy(result) by { text_lemmas.joined_is_tidy(names, " ") }
 
   style.names.join(" ")
 }

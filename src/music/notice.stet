@@ -1,12 +1,12 @@
 // The notices under a part. They explain each flag in words, so that one can't be missed.
 import ./beats { ticks_per_beat }
 import ./instrument { Instrument }
-import ./joining
 import ./legend { Legend }
 import ./pitch
 import ./played { PlayedNote, PlayedPhrase }
 import ./sheet
 import ./start { Start }
+import ./text_lemmas
 import ./word { Word }
 
 pub type Fault = too_high | too_low | outside_scale
@@ -99,7 +99,7 @@ pub fn Notice.text(self, start: Start, legend: Legend) -> Text {
 
 // Names a note and its place. `at` is in ticks from the start of the melody.
 pub fn subject_of(phrase_number: Int, at: Size, sounding: Int, legend: Legend) -> Text {
-  claim joining.is_line(result)
+  claim text_lemmas.is_line(result)
 
   name =
     word.write(Word { sound: :pitch(sounding), length: ticks_per_beat }, legend.style, legend.key)

@@ -1,5 +1,5 @@
 // What's between the brackets that start a phrase, such as "2: moved down 1 octave" or "3: tacet".
-import ./joining { is_line, is_word }
+import ./text_lemmas { is_line, is_word }
 
 // `plays` holds how many octaves the phrase is moved, which is negative for a move down.
 pub type Mark = plays(Int) | tacet

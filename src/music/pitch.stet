@@ -1,5 +1,5 @@
 // Pitches, counted in semitones as MIDI counts them, and their scientific names.
-import ./joining { is_word }
+import ./text_lemmas { is_word }
 
 // Middle C, which is C4, is 60.
 pub type Pitch = Int where 0 <= it <= 127

@@ -1,6 +1,6 @@
 // What a part's "Range" line says, such as "D3 to Bb6, sounding".
-import ./joining
 import ./pitch { Pitch }
+import ./text_lemmas
 
 // It's in sounding pitches, and includes both ends.
 pub data Range { lowest: Pitch, highest: Pitch } where lowest <= highest
@@ -16,7 +16,7 @@ pub spec fn Range.is_shown_by(self, text: [u8]) -> Bool {
 }
 
 pub fn Range.text(self) -> Text {
-  claim @is_shown_by(result) and joining.is_line(result)
+  claim @is_shown_by(result) and text_lemmas.is_line(result)
 
   "{pitch.name(@lowest)} to {pitch.name(@highest)}, sounding"
 }

@@ -1,8 +1,8 @@
 // A run of a melody's cycles that's to be played again, and the music that falls in it.
 import ./cycle { Cycle }
-import ./joining
 import ./layout
 import ./played { PlayedNote, PlayedPhrase, ticks_in }
+import ./text_lemmas
 
 // Cycles count from 1, and both ends are included. `total` is how many the melody has.
 pub data Retake { first: Int, last: Int, total: Int } where 1 <= first <= last <= total
@@ -43,7 +43,7 @@ pub spec fn Retake.starts_within(self, length: Int, cycle: Cycle) -> Bool {
 }
 
 pub fn Retake.text(self) -> Text {
-  claim joining.is_line(result)
+  claim text_lemmas.is_line(result)
 
   if @first == @last {
     "cycle {@first} of {@total}"

@@ -1,6 +1,6 @@
 // Scales, which are made of the sixteen Carnatic note positions.
-import ./joining { is_tidy }
 import ./pitch
+import ./text_lemmas { is_tidy }
 
 // Which of a notation's seven names a note goes by. The first is the home note's, or C.
 pub type Degree = Int where 0 <= it < 7
@@ -68,7 +68,7 @@ pub fn of(text: ScaleText) -> Scale { parse(text) else panic("a ScaleText always
 
 pub fn Scale.text(self) -> Text {
   claim result.word_list() == @labels()
-  claim if @is_valid() { is_tidy(result) } by { joining.joined_is_tidy(@labels(), " ") }
+  claim if @is_valid() { is_tidy(result) } by { text_lemmas.joined_is_tidy(@labels(), " ") }
 
   @swaras.map(swara => swara.label).join(" ")
 }

@@ -5,7 +5,6 @@ part proofs/sheet
 
 import ./beats
 import ./heading { is_heading, label_of, value_in }
-import ./joining { is_line }
 import ./layout
 import ./legend { Legend }
 import ./line_reader
@@ -13,6 +12,7 @@ import ./note_reader { Misread }
 import ./played { PlayedPhrase, ticks_in }
 import ./retake { Retake }
 import ./start { Start }
+import ./text_lemmas { is_line }
 
 pub data Sheet { legend: Legend, phrases: List<PlayedPhrase>, start: Start = Start {} }
 
@@ -99,7 +99,7 @@ fn Sheet.top_lines(self, about: [Text], retake: Retake?) -> List<Text> {
 }
 
 pub fn length_text(ticks: Size) -> Text {
-  claim joining.is_tidy(result)
+  claim text_lemmas.is_tidy(result)
   claim if 1 <= ticks <= beats.max_ticks { gives_length(result, ticks) }
 
   "{beats.text(ticks)} {if ticks > beats.ticks_per_beat { "beats" } else { "beat" }}"

@@ -7,14 +7,14 @@ import json { Json }
 import unicode
 import ./beats { Length, ticks_per_beat }
 import ./diacritics { split }
-import ./joining
+import ./text_lemmas
 
 pub type Sign = Text where is_sign(it), "must be 1 to 16 bytes, without spaces or | ( ) [ ] ? !"
 
 fn is_sign(text: Str) -> Bool {
   claim if result { is_bare(text) and not text.bytes.has('(') }
 
-  proof joining.ascii_bytes_are_chars(text)
+  proof text_lemmas.ascii_bytes_are_chars(text)
   1 <= text.size <= 16 and text.char_list().all(c => {
     unicode.is_printable(c)
       and not unicode.is_default_ignorable(c)

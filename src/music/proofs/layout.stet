@@ -88,12 +88,12 @@ proof fn words_are_read_last(start: HeardLines, music: [u8], more: [u8], legend:
 
   pieces = music.parts('[')
   (earlier, last) = (pieces[..pieces.size - 1], pieces[pieces.size - 1])
-  joining.last_part_grows(music, " " + more, '[')
+  text_lemmas.last_part_grows(music, " " + more, '[')
   if pieces.size == 1 {
     heard.one_after_another(start.heard, last.word_list(), more.word_list(), legend)
   } else if last.cut(']') is (mark, some(notes)) {
     cut_join(mark, ']', notes + " " + more)
-    joining.words_around_space(notes, more)
+    text_lemmas.words_around_space(notes, more)
     if start.after_pieces(earlier, legend) is some(above)
         and above.after_mark(mark) is some(begun) {
       heard.one_after_another(begun.heard, notes.word_list(), more.word_list(), legend)
@@ -136,7 +136,7 @@ proof fn line_reads_back(start: HeardLines, number: Int, width: Int, music: [u8]
   claim start.after_line(line, legend) == start.after_pieces(music.parts('['), legend)
 
   digits = signed_decimal(number)
-  joining.padding_is_trimmed(width - digits.char_count(), digits + " " + music)
+  text_lemmas.padding_is_trimmed(width - digits.char_count(), digits + " " + music)
   cut_join(digits, ' ', music)
 }
 

@@ -66,7 +66,7 @@ proof fn blocks_read_back(sheet: Sheet, top: [[u8]], music: [[u8]], below: [[u8]
   lines = top + [[]] + music + below
   claim sheet.is_shown_by(lines.join("\n") + "\n")
 
-  joining.lines_split_again(lines)
+  text_lemmas.lines_split_again(lines)
   only_music_is_read(music, below, sheet.start, sheet.legend)
   prove every line in top { not line.trim().is_empty() }
   prove lines[top.size].trim().is_empty()
