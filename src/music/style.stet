@@ -102,51 +102,55 @@ pub spec fn Signs.can_end_word(self, duration: [u8]) -> Bool {
 pub fn Signs.flaw(self) -> Flaw? {
   claim if result is none { @is_clear() }
 
-  if @durations.size > max_duration_marks { return :too_many_durations }
-
-  var heads: List<Text> = [@rest, @hold]
-  for name in @names { heads.push(name) }
-  if has_overlap(heads) { return :names_overlap }
-  prove every at in 0..7 { heads[at + 2] == @names[at] }
-
-  var marks: List<Text> = [@sharp, @flat]
-  if @octaves is some(octaves) { marks += [octaves.up, octaves.down] }
-  if has_overlap(marks) { return :marks_overlap }
-
-  for at, duration in @durations {
-    invariant every done in 0..at {
-      (every mark in marks { not @durations[done].sign.starts_with(mark) })
-        and every other in 0..done { @durations[done].differs_from(@durations[other]) }
-    }
-
-    if marks.any(mark => duration.sign.starts_with(mark)) { return :marks_overlap }
-    is_repeat =
-      @durations[..at].any(other => other.sign == duration.sign or other.length == duration.length)
-    if is_repeat or duration.length == ticks_per_beat { return :durations_repeat }
-  }
-
-  if @octaves is not none { return none }
-  if @kind is :syllables { return :syllables_need_octave_marks }
-  is_confusable = marks.any(mark => starts_with_digit(mark) or mark.starts_with("-"))
-    or @durations.any(duration => starts_with_digit(duration.sign))
-  if is_confusable { :mark_looks_like_octave } else { none }
+  @flaw_in(sign => Text(sign))
 }
 
 // The flaw that the signs would have with their built-in marks split off. It's no part of a Style's
 // type, since saved styles and printed parts that have one are still read.
 pub fn Signs.flaw_once_split(self) -> Flaw? {
-  var heads: List<Text> = [split(@rest), split(@hold)]
-  for name in @names { heads.push(split(name)) }
-  if has_overlap(heads) { return :names_overlap }
+  found = try @flaw_in(sign => split(sign))
+  if found is not :durations_repeat { return found }
 
-  var marks: List<Text> = [split(@sharp), split(@flat)]
-  if @octaves is some(octaves) { marks += [split(octaves.up), split(octaves.down)] }
-  durations = @durations.map(mark => split(mark.sign))
-  if has_overlap(marks) or durations.any(sign => marks.any(mark => sign.starts_with(mark))) {
-    return :marks_overlap
+  // Here any duration mark's overlap is reported before a repeat, so each is tried alone.
+  has_overlapping_mark = @durations.any(mark => {
+    Signs { ..self, durations: [mark] }.flaw_in(sign => split(sign)) is some(:marks_overlap)
+  })
+
+  if has_overlapping_mark { :marks_overlap } else { found }
+}
+
+// All the checks, with each sign in the form that `form_of` gives it. Saved styles and printed
+// parts have to pass them as they're typed, so a stricter one could leave those unreadable.
+fn Signs.flaw_in(self, form_of: fn(Str) -> Text) -> Flaw? {
+  if @durations.size > max_duration_marks { return :too_many_durations }
+
+  var heads: List<Text> = [form_of(@rest), form_of(@hold)]
+  for name in @names { heads.push(form_of(name)) }
+  if has_overlap(heads) { return :names_overlap }
+  prove every at in 0..7 { heads[at + 2] == form_of(@names[at]) }
+
+  var marks: List<Text> = [form_of(@sharp), form_of(@flat)]
+  if @octaves is some(octaves) { marks += [form_of(octaves.up), form_of(octaves.down)] }
+  if has_overlap(marks) { return :marks_overlap }
+
+  durations = @durations.map(mark => (form_of(mark.sign), mark.length))
+  for at, (sign, length) in durations {
+    invariant every done in 0..at {
+      (every mark in marks { not durations[done].0.starts_with(mark) }) and every other in 0..done {
+        durations[done].0 != durations[other].0 and durations[done].1 != durations[other].1
+      }
+    }
+
+    if marks.any(mark => sign.starts_with(mark)) { return :marks_overlap }
+    is_repeat = durations[..at].any(other => other.0 == sign or other.1 == length)
+    if is_repeat or length == ticks_per_beat { return :durations_repeat }
   }
 
-  if Set.of(durations).size < durations.size { :durations_repeat } else { none }
+  if @octaves is not none { return none }
+  if @kind is :syllables { return :syllables_need_octave_marks }
+  is_confusable = marks.any(mark => starts_with_digit(mark) or mark.starts_with("-"))
+    or durations.any(duration => starts_with_digit(duration.0))
+  if is_confusable { :mark_looks_like_octave } else { none }
 }
 
 fn has_overlap(signs: [Text]) -> Bool {

@@ -42,6 +42,13 @@ test "once split, a sign may pass 16 bytes, and one duration mark may start with
   expect styles().all(style => style.flaw_once_split() is none)
 }
 
+test "splitting never makes a mark look like an octave number" {
+  for code in 128..0x30000 {
+    c = Char.of(u32(code)) else continue
+    expect split("{c}").get(0) is not some('0'..='9' | '-')
+  }
+}
+
 test "each duration has one mark" {
   second = each(mark("/", "1/3"), mark(":", "2/4"), mark(":", "1"))
   expect Signs { ..sargam(), durations: [mark("/", "1/2"), second] }.flaw() == :durations_repeat
