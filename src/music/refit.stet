@@ -63,25 +63,8 @@ pub fn compare(
         == (not has_flag and if has_shifted { now.octaves() == 0 } else { had_flag })
   }
 
-  // With no scoring, a phrase that fitted as it was entered is listed exactly if it no longer does.
-  claim if share is :everything {
-    every at in 0..phrases.size {
-      if is_playable(phrases[at], from, 0, instrument) {
-        (result.newly_unplayable.has(at + 1) or result.newly_moved.has(at + 1))
-          == not is_playable(phrases[at], to, 0, instrument)
-      }
-    }
-  }
-
-  // With no scoring, a phrase is listed as unplayable exactly if no octave fits it now.
-  claim if share is :everything {
-    every at in 0..phrases.size {
-      (result.newly_unplayable.has(at + 1) or result.still_unplayable.has(at + 1))
-        == (instrument.fit(phrases[at], to) is :unplayable)
-    }
-  }
-
-  // Which list takes a phrase with no scoring, however it fitted before.
+  // With no scoring, that comes down to which octave fits the phrase at each home note, if any
+  // does.
   claim if share is :everything {
     every at in 0..phrases.size {
       (was, now) = (instrument.fit(phrases[at], from), instrument.fit(phrases[at], to))
@@ -89,16 +72,7 @@ pub fn compare(
         and result.still_unplayable.has(at + 1) == (now is :unplayable and was is :unplayable)
         and result.newly_moved.has(at + 1)
           == (now.octaves() != 0 and now.octaves() != was.octaves())
-    }
-  }
-
-  // With no scoring, a phrase fits again exactly if it can now be played as it was entered, and
-  // couldn't before.
-  claim if share is :everything {
-    every at in 0..phrases.size {
-      result.fits_again.has(at + 1)
-        == (is_playable(phrases[at], to, 0, instrument)
-          and not is_playable(phrases[at], from, 0, instrument))
+        and result.fits_again.has(at + 1) == (now is :as_entered and was is not :as_entered)
     }
   }
 
