@@ -11,13 +11,6 @@ pub data Instrument { lowest: Pitch, highest: Pitch, transposition: Transpositio
 
 pub fn Instrument.can_play(self, sounding: Int) -> Bool { @lowest <= sounding <= @highest }
 
-// `moved` holds a number of octaves, which is negative for a move down.
-pub type Fit = as_entered | moved(Int) | unplayable
-
-pub fn Fit.octaves(self) -> Int {
-  if self is :moved(octaves) { octaves } else { 0 }
-}
-
 // Whether every note is in range once the phrase has been moved by so many octaves.
 pub spec fn is_playable(phrase: Phrase, home: Int, octaves: Int, instrument: Instrument) -> Bool {
   every note in phrase.notes {
@@ -52,27 +45,28 @@ pub spec fn is_fitted_alone(
   }
 }
 
-pub fn Instrument.fit(self, phrase: Phrase, home: Pitch) -> Fit {
+// The fewest octaves that make the phrase playable, if any number does. A move down is negative.
+pub fn Instrument.shift_for(self, phrase: Phrase, home: Pitch) -> Int? {
   // A phrase that can be played where it is, is never moved.
-  claim (result is :as_entered) == is_playable(phrase, home, 0, self)
+  claim (result == some(0)) == is_playable(phrase, home, 0, self)
 
   // A move makes all of the phrase playable, and no smaller move would.
-  claim if result is :moved(octaves) {
+  claim if result is some(octaves) {
     is_playable(phrase, home, octaves, self) and every other: Int {
       if is_playable(phrase, home, other, self) { other.abs() >= octaves.abs() }
     }
   }
 
   // Nobody is told that a phrase is unplayable when some octave would do.
-  claim if result is :unplayable {
+  claim if result is none {
     every octaves: Int { not is_playable(phrase, home, octaves, self) }
   }
 
-  @fit_span(phrase.span else return :as_entered, home)
+  @shift_for_span(phrase.span else return 0, home)
 }
 
-// The fewest octaves that make all of these phrases playable at once, if any number does.
-pub fn Instrument.shift_for(self, run: [Phrase], home: Pitch) -> Int? {
+// The same for all of these phrases at once.
+pub fn Instrument.shift_for_all(self, run: [Phrase], home: Pitch) -> Int? {
   claim if result is some(octaves) { are_playable(run, home, octaves, self) }
   claim every other: Int {
     if are_playable(run, home, other, self) {
@@ -80,15 +74,12 @@ pub fn Instrument.shift_for(self, run: [Phrase], home: Pitch) -> Int? {
     }
   }
 
-  fit = @fit_span(span_of(run) else return 0, home)
-  if fit is :unplayable { none } else { fit.octaves() }
+  @shift_for_span(span_of(run) else return 0, home)
 }
 
-fn Instrument.fit_span(self, span: Span, home: Pitch) -> Fit {
+fn Instrument.shift_for_span(self, span: Span, home: Pitch) -> Int? {
   least = (@lowest - (home + span.lowest)).ceil_div(12)
   most = (@highest - (home + span.highest)).floor_div(12)
-  if least > most { return :unplayable }
-  if least > 0 { return :moved(least) }
-  if most < 0 { return :moved(most) }
-  :as_entered
+  if least > most { return none }
+  if least > 0 { least } else { min(most, 0) }
 }

@@ -8,20 +8,20 @@ fn phrase_of(offsets: [Offset]) -> Phrase {
 }
 
 test "both ends of a range can be played" {
-  expect flute.fit(phrase_of([0, 36]), 60) == :as_entered
-  expect flute.fit(phrase_of([-1, 12]), 60) == :moved(1)
-  expect flute.fit(phrase_of([12, 37]), 60) == :moved(-1)
+  expect flute.shift_for(phrase_of([0, 36]), 60) == 0
+  expect flute.shift_for(phrase_of([-1, 12]), 60) == 1
+  expect flute.shift_for(phrase_of([12, 37]), 60) == -1
 }
 
 test "a phrase moves by as few octaves as it can" {
-  expect flute.fit(phrase_of([0, 4]), 36) == :moved(2)
-  expect flute.fit(phrase_of([0, 4]), 120) == :moved(-3)
+  expect flute.shift_for(phrase_of([0, 4]), 36) == 2
+  expect flute.shift_for(phrase_of([0, 4]), 120) == -3
 }
 
 test "a phrase that's narrow enough may still fall between two octaves" {
-  expect one_octave.fit(phrase_of([-2, 2]), 60) == :unplayable
+  expect one_octave.shift_for(phrase_of([-2, 2]), 60) is none
 }
 
 test "a phrase of rests fits anything" {
-  expect one_octave.fit(Phrase([Note { offset: none, length: 1 }]), each(0, 127)) == :as_entered
+  expect one_octave.shift_for(Phrase([Note { offset: none, length: 1 }]), each(0, 127)) == 0
 }

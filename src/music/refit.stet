@@ -67,12 +67,11 @@ pub fn compare(
   // does.
   claim if share is :everything {
     every at in 0..phrases.size {
-      (was, now) = (instrument.fit(phrases[at], from), instrument.fit(phrases[at], to))
-      result.newly_unplayable.has(at + 1) == (now is :unplayable and was is not :unplayable)
-        and result.still_unplayable.has(at + 1) == (now is :unplayable and was is :unplayable)
-        and result.newly_moved.has(at + 1)
-          == (now.octaves() != 0 and now.octaves() != was.octaves())
-        and result.fits_again.has(at + 1) == (now is :as_entered and was is not :as_entered)
+      (was, now) = (instrument.shift_for(phrases[at], from), instrument.shift_for(phrases[at], to))
+      result.newly_unplayable.has(at + 1) == (now is none and was is not none)
+        and result.still_unplayable.has(at + 1) == (now is none and was is none)
+        and result.newly_moved.has(at + 1) == (now is not none and now != some(0) and now != was)
+        and result.fits_again.has(at + 1) == (now == some(0) and was != some(0))
     }
   }
 

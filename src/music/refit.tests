@@ -25,7 +25,7 @@ expect compare([between(24, 24)], :everything, voice, 60, 65) == Refit { newly_m
 
 test "a phrase that didn't fit as it was entered is listed by what becomes of it" {
   wide = [between(7, 28)]
-  expect voice.fit(wide[0], 60) == :moved(-1) and voice.fit(wide[0], 62) == :unplayable
+  expect voice.shift_for(wide[0], 60) == -1 and voice.shift_for(wide[0], 62) is none
   expect compare(wide, :everything, voice, 60, 62) == Refit { newly_unplayable: [1] }
   expect compare(wide, :everything, voice, 62, 60) == Refit { newly_moved: [1] }
   expect compare(wide, :everything, voice, 60, 36) == Refit { newly_moved: [1] }

@@ -76,7 +76,7 @@ pub fn Share.marks(self, phrases: [Phrase], home: Pitch, instrument: Instrument)
   claim every mark in result { mark.octaves().abs() <= 22 }
 
   :only(passages) =
-    self else return phrases.map(phrase => Mark.plays(instrument.fit(phrase, home).octaves()))
+    self else return phrases.map(phrase => Mark.plays(instrument.shift_for(phrase, home) else 0))
 
   var marks = List<Mark>()
   for index, passage in passages {
@@ -119,9 +119,14 @@ fn marks_for(run: [Phrase], chosen: Octaves?, home: Pitch, instrument: Instrumen
       and octaves.abs() <= 22
   }
 
-  together: Int? = if chosen is some(octaves) { octaves } else { instrument.shift_for(run, home) }
+  together: Int? = if chosen is some(octaves) {
+    octaves
+  } else {
+    instrument.shift_for_all(run, home)
+  }
+
   run.map(phrase => {
     if phrase.span is none { return Mark.plays(0) }
-    Mark.plays(together else instrument.fit(phrase, home).octaves())
+    Mark.plays(together else instrument.shift_for(phrase, home) else 0)
   })
 }
