@@ -1,9 +1,9 @@
 // Finds the notes that are outside a melody's scale, for its copyist.
 import ./phrase { Note, Phrase, ticks_in }
+import ./pitch { middle_c }
+import ./placed { Place, PlacedNote }
+import ./played { PlayedPhrase }
 import ./scale { Scale }
-
-// `phrase` counts from 0, and `at` is in ticks from the start of the melody.
-pub data Place { phrase: Size, at: Size }
 
 // Whether one of `notes`, which begin at `start`, begins at `at` and is outside the scale.
 spec fn is_outside_at(notes: [Note], start: Int, at: Int, scale: Scale) -> Bool {
@@ -14,36 +14,51 @@ spec fn is_outside_at(notes: [Note], start: Int, at: Int, scale: Scale) -> Bool 
   }
 }
 
-spec fn Place.is_outside(self, phrases: [Phrase], scale: Scale) -> Bool {
-  @phrase < phrases.size
-    and is_outside_at(phrases[@phrase].notes, ticks_in(phrases[..@phrase]), @at, scale)
+spec fn is_outside(place: Place, phrases: [Phrase], scale: Scale) -> Bool {
+  Place { phrase, at } = place
+  phrase < phrases.size
+    and is_outside_at(phrases[phrase].notes, ticks_in(phrases[..phrase]), at, scale)
 }
 
 pub fn places(phrases: [Phrase], scale: Scale) -> List<Place> {
   // Exactly the places where a note outside the scale begins are listed.
-  claim every place: Place { result.has(place) == place.is_outside(phrases, scale) }
+  claim every place: Place { result.has(place) == is_outside(place, phrases, scale) }
 
-  var found = List<Place>(), start = 0
-  for index, phrase in phrases {
-    invariant start == ticks_in(phrases[..index])
+  // The same notes are outside the scale at every home note.
+  entered = phrases.map(phrase => PlayedPhrase {
+    mark: :plays(0),
+    notes: played.at_home(phrase, middle_c, scale),
+  })
 
-    found.append(in_phrase(phrase.notes, index, start, scale))
-    start += phrase.notes.sum(note => note.length)
-  }
-
-  found
+  proof flags_mark_the_places(entered, phrases, scale)
+  placed.notes_in(entered).filter(it => it.note.is_outside_scale).map(it => it.place)
 }
 
-fn in_phrase(notes: [Note], phrase: Size, start: Size, scale: Scale) -> List<Place> {
+proof fn flags_mark_the_places(entered: [PlayedPhrase], phrases: [Phrase], scale: Scale) {
+  require entered.size == phrases.size
+  require every at in 0..phrases.size {
+    entered[at].notes == played.at_home(phrases[at], middle_c, scale)
+  }
+
+  claim every it: PlacedNote {
+    if it.is_in(entered) and it.note.is_outside_scale { is_outside(it.place, phrases, scale) }
+  }
+
   claim every place: Place {
-    result.has(place) == (place.phrase == phrase and is_outside_at(notes, start, place.at, scale))
+    if is_outside(place, phrases, scale) {
+      any note in entered[place.phrase].notes {
+        note.is_outside_scale and PlacedNote { place, note }.is_in(entered)
+      }
+    }
   }
 
-  var found = List<Place>(), at = start
-  for note in notes {
-    if note.is_outside(scale) { found.push(Place { phrase, at }) }
-    at += note.length
+  prove every at in 0..=phrases.size { played.ticks_in(entered[..at]) == ticks_in(phrases[..at]) }
+  prove every at in 0..phrases.size {
+    every index in 0..phrases[at].notes.size {
+      entered[at].notes[..index].sum(note => note.length)
+          == phrases[at].notes[..index].sum(note => note.length)
+        and entered[at].notes[index].is_outside_scale
+          == (phrases[at].notes[index].offset is some(offset) and not scale.has(offset))
+    }
   }
-
-  found
 }
