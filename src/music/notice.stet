@@ -1,107 +1,110 @@
-// The notices under a part. They explain each flag in words, so that one can't be missed.
+// The notices under a part. They explain each flag in words, so that one can't be missed, and tell
+// of each note that a retake cuts short, since the music only shows what's left of it.
 import ./beats { ticks_per_beat }
 import ./instrument { Instrument }
 import ./legend { Legend }
 import ./pitch
-import ./played { PlayedNote, PlayedPhrase }
+import ./placed { Place, PlacedNote }
+import ./played { PlayedPhrase }
+import ./retake { Stretch }
 import ./sheet
-import ./start { Start }
 import ./text_lemmas
 import ./word { Word }
 
-pub type Fault = too_high | too_low | outside_scale
+// The last two hold how many of the note's ticks the retake leaves out.
+pub type Remark = too_high | too_low | outside_scale | began_before(Size) | held_after(Size)
 
-// `phrase` counts from 0, and `at` is in ticks, both from the start of the music that's printed.
-pub data Notice { phrase: Size, at: Size, sounding: Int, fault: Fault }
+// A note that's held into a retake has the place where the retake starts.
+pub data Notice { place: Place, sounding: Int, remark: Remark }
 
-spec fn has_fault(note: PlayedNote, fault: Fault, instrument: Instrument) -> Bool {
-  note.sounding is some(sounding) and match fault {
-    :too_high => sounding > instrument.highest
-    :too_low => sounding < instrument.lowest
-    :outside_scale => note.is_outside_scale
-  }
+spec fn Notice.is_about(self, it: PlacedNote, printed: Stretch, instrument: Instrument) -> Bool {
+  Stretch { from, to } = printed
+  (start, end) = (it.place.at, it.place.at + it.note.length)
+  start < to
+    and from < end
+    and @place.phrase == it.place.phrase
+    and @place.at == max(start, from)
+    and it.note.sounding == some(@sounding)
+    and match @remark {
+      :too_high => @sounding > instrument.highest
+      :too_low => @sounding < instrument.lowest
+      :outside_scale => it.note.is_outside_scale
+      :began_before(ticks) => start < from and start + ticks == from
+      :held_after(ticks) => to < end and to + ticks == end
+    }
 }
 
-// Whether one of `notes`, which begin at `start`, has the notice's time, pitch and fault.
-spec fn Notice.is_true_of(self, notes: [PlayedNote], start: Int, instrument: Instrument) -> Bool {
-  any index in 0..notes.size {
-    @at == start + notes[..index].sum(note => note.length)
-      and notes[index].sounding == some(@sounding)
-      and has_fault(notes[index], @fault, instrument)
-  }
-}
-
-spec fn Notice.is_true(self, phrases: [PlayedPhrase], instrument: Instrument) -> Bool {
-  @phrase < phrases.size
-    and @is_true_of(phrases[@phrase].notes, played.ticks_in(phrases[..@phrase]), instrument)
-}
-
-pub fn all_in(phrases: [PlayedPhrase], instrument: Instrument) -> List<Notice> {
-  // Every notice that would be true is given, and no other.
-  claim every notice: Notice { result.has(notice) == notice.is_true(phrases, instrument) }
-
-  var found = List<Notice>(), start = 0
-  for index, phrase in phrases {
-    invariant start == played.ticks_in(phrases[..index])
-
-    found.append(in_phrase(phrase.notes, index, start, instrument))
-    start += phrase.notes.sum(note => note.length)
-  }
-
-  found
-}
-
-fn in_phrase(
-  notes: [PlayedNote],
-  phrase: Size,
-  start: Size,
+pub spec fn Notice.is_true(
+  self,
+  whole: [PlayedPhrase],
+  printed: Stretch,
   instrument: Instrument,
-) -> List<Notice> {
+) -> Bool {
+  any it: PlacedNote { it.is_in(whole) and @is_about(it, printed, instrument) }
+}
+
+// The notices for the stretch of the melody that's printed, with those for flags first.
+pub fn all_in(whole: [PlayedPhrase], printed: Stretch, instrument: Instrument) -> List<Notice> {
+  // Every notice that would be true is given, and no other.
   claim every notice: Notice {
-    result.has(notice) == (notice.phrase == phrase and notice.is_true_of(notes, start, instrument))
+    result.has(notice) == notice.is_true(whole, printed, instrument)
   }
 
-  var found = List<Notice>(), at = start
-  for index, note in notes {
-    invariant at == start + notes[..index].sum(earlier => earlier.length)
+  // A whole part has none for a note that's cut short.
+  claim if printed == retake.whole_melody {
+    every notice in result { notice.remark is :too_high | :too_low | :outside_scale }
+  }
 
-    if note.sounding is some(sounding) {
-      if sounding > instrument.highest {
-        found.push(Notice { phrase, at, sounding, fault: :too_high })
-      }
-
-      if sounding < instrument.lowest {
-        found.push(Notice { phrase, at, sounding, fault: :too_low })
-      }
-
-      if note.is_outside_scale {
-        found.push(Notice { phrase, at, sounding, fault: :outside_scale })
-      }
+  Stretch { from, to } = printed
+  var flags = List<Notice>(), cuts = List<Notice>()
+  notes = placed.notes_in(whole)
+  for index, it in notes {
+    invariant every notice: Notice {
+      (flags.has(notice) or cuts.has(notice))
+        == any done in 0..index { notice.is_about(notes[done], printed, instrument) }
     }
 
-    at += note.length
+    sounding = it.note.sounding else continue
+    (start, end) = (it.place.at, it.place.at + it.note.length)
+    if end <= from or to <= start { continue }
+
+    place = Place { ..it.place, at: max(start, from) }
+    if sounding > instrument.highest { flags.push(Notice { place, sounding, remark: :too_high }) }
+    if sounding < instrument.lowest { flags.push(Notice { place, sounding, remark: :too_low }) }
+    if it.note.is_outside_scale {
+      flags.push(Notice { place, sounding, remark: :outside_scale })
+    }
+
+    if start < from {
+      cuts.push(Notice { place, sounding, remark: :began_before(from - start) })
+    }
+
+    if to < end {
+      cuts.push(Notice { place, sounding, remark: :held_after(end - to) })
+    }
   }
 
-  found
+  flags + cuts
 }
 
-pub fn Notice.text(self, start: Start, legend: Legend) -> Text {
+pub fn Notice.text(self, legend: Legend) -> Text {
   claim sheet.can_go_below(result)
 
-  at = (start.cycle - 1) * legend.cycle.ticks() + @at
-  subject = subject_of(start.phrase + @phrase, at, @sounding, legend)
-  match @fault {
+  subject = @subject(legend)
+  match @remark {
     :too_high => "! {subject} is too high to play (it sounds {pitch.name(@sounding)})."
     :too_low => "! {subject} is too low to play (it sounds {pitch.name(@sounding)})."
     :outside_scale => "? {subject} is outside the scale."
+    :began_before(ticks) => "* {subject} began {sheet.length_text(ticks)} before the retake."
+    :held_after(ticks) => "* {subject} is held {sheet.length_text(ticks)} after the retake."
   }
 }
 
-// Names a note and its place. `at` is in ticks from the start of the melody.
-pub fn subject_of(phrase_number: Int, at: Size, sounding: Int, legend: Legend) -> Text {
+// Names the note and its place.
+fn Notice.subject(self, legend: Legend) -> Text {
   claim text_lemmas.is_line(result)
 
   name =
-    word.write(Word { sound: :pitch(sounding), length: ticks_per_beat }, legend.style, legend.key)
-  "Phrase {phrase_number}, {legend.cycle.place(at)}: {name}"
+    word.write(Word { sound: :pitch(@sounding), length: ticks_per_beat }, legend.style, legend.key)
+  "Phrase {@place.phrase + 1}, {legend.cycle.place(@place.at)}: {name}"
 }

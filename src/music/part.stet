@@ -1,5 +1,4 @@
 // One melody, for one instrument, in one style.
-import ./cut { Cut }
 import ./cycle { Cycle }
 import ./entry
 import ./heading
@@ -10,9 +9,9 @@ import ./legend { Legend }
 import ./notice
 import ./phrase { Phrase }
 import ./pitch { Pitch }
-import ./played { PlayedNote, PlayedPhrase, arrange_all }
+import ./played { PlayedPhrase, arrange_all }
 import ./range { Range }
-import ./retake { Retake }
+import ./retake { Retake, Stretch, whole_melody }
 import ./scale { Scale }
 import ./share { Share }
 import ./sheet { Sheet, try_read }
@@ -45,8 +44,8 @@ pub fn Part.text(self, about: [Text]) -> Text {
   // and nor does any run of their cycles.
   claim before sheet.give_up() { not @can_be_written() }
 
-  // The text reads back to the phrases as `arrange_all` left them, or to a retake's cut of them.
-  // Both have claims of their own.
+  // The text reads back to the phrases as `arrange_all` left them, or to a retake's excerpt of
+  // them. Both have claims of their own.
   claim try_read(result) is some(found)
     and (found.start, found.phrases)
       == printed(arrange_all(@phrases, @share, @home, @scale, @instrument), @retake, @cycle)
@@ -60,16 +59,19 @@ pub fn Part.text(self, about: [Text]) -> Text {
     and found.legend.key.transposition == @instrument.transposition
 
   // It ends with every notice, each on a line of its own.
-  claim result.ends_with(@notices(@arranged()).join("\n") + "\n")
+  claim result.ends_with(@notices(@whole()).join("\n") + "\n")
 
-  arranged = @arranged()
+  // The whole melody is arranged first, so that a retake has each phrase in its usual octave.
+  whole = @whole()
+  notices = @notices(whole)
+  (start, phrases) = printed(whole, @retake, @cycle)
+  arranged = Sheet { legend: @legend(), phrases, start }
+  prove if @can_be_written() { arranged.can_be_written() }
   ends = Range { lowest: @instrument.lowest, highest: @instrument.highest }
-  arranged.text(about + [heading.line("Range", ends.text())], @notices(arranged), @retake)
+  arranged.text(about + [heading.line("Range", ends.text())], notices, @retake)
 }
 
-fn Part.arranged(self) -> Sheet {
-  claim if @can_be_written() { result.can_be_written() }
-
+fn Part.legend(self) -> Legend {
   key = Key {
     kind: @style.kind,
     scale: @scale,
@@ -77,9 +79,7 @@ fn Part.arranged(self) -> Sheet {
     transposition: @instrument.transposition,
   }
 
-  // The whole melody is arranged first, so that a retake has each phrase in its usual octave.
-  (start, phrases) = printed(@whole(), @retake, @cycle)
-  Sheet { legend: Legend { style: @style, key, cycle: @cycle }, phrases, start }
+  Legend { style: @style, key, cycle: @cycle }
 }
 
 fn Part.whole(self) -> List<PlayedPhrase> {
@@ -99,7 +99,8 @@ pub fn printed(
   // A retake starts at the cycle that was asked for, and with the number of the phrase that's under
   // way.
   claim if retake is some(asked) and asked.starts_within(played.ticks_in(old whole), cycle) {
-    result.0.cycle == asked.first and asked.is_cut(old whole, cycle, result.0.phrase - 1, result.1)
+    result.0.cycle == asked.first
+      and asked.is_excerpt(old whole, cycle, result.0.phrase - 1, result.1)
   }
 
   claim if retake is some(asked)
@@ -109,32 +110,25 @@ pub fn printed(
   }
 
   cycles = retake else return (Start {}, whole)
-  (skipped, phrases) = cycles.cut(whole, cycle)
+  (skipped, phrases) = cycles.excerpt(whole, cycle)
   (Start { cycle: cycles.first, phrase: skipped + 1 }, phrases)
 }
 
-fn Part.notices(self, arranged: Sheet) -> List<Text> {
-  claim every found in notice.all_in(arranged.phrases, @instrument) {
-    result.has(found.text(arranged.start, arranged.legend))
-  }
+fn Part.notices(self, whole: [PlayedPhrase]) -> List<Text> {
+  spec due = notice.all_in(whole, @stretch(), @instrument)
+  claim result.size == due.size and every found in due { result.has(found.text(@legend())) }
+  claim every line in result { sheet.can_go_below(line) }
 
-  claim every found in @cuts() { result.has(found.text(arranged.legend)) }
-  claim result.size == notice.all_in(arranged.phrases, @instrument).size + @cuts().size
-
-  flagged = notice.all_in(arranged.phrases, @instrument)
-    .map(found => found.text(arranged.start, arranged.legend))
-  flagged + @cuts().map(found => found.text(arranged.legend))
+  shown = @legend()
+  notice.all_in(whole, @stretch(), @instrument).map(found => found.text(shown))
 }
 
-fn Part.cuts(self) -> List<Cut> {
-  claim if @retake is none { result.is_empty() }
-  claim if @retake is some(asked) {
-    every found: Cut {
-      result.has(found)
-        == found.is_true(@whole(), (asked.first - 1) * @cycle.ticks(), asked.last * @cycle.ticks())
-    }
+fn Part.stretch(self) -> Stretch {
+  claim match @retake {
+    some(asked) =>
+      result.from == (asked.first - 1) * @cycle.ticks() and result.to == asked.last * @cycle.ticks()
+    none => result == whole_melody
   }
 
-  cycles = @retake else return []
-  cut.all_in(@whole(), (cycles.first - 1) * @cycle.ticks(), cycles.last * @cycle.ticks())
+  @retake.map(cycles => cycles.stretch(@cycle)) else whole_melody
 }

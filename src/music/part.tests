@@ -1,5 +1,6 @@
 import ./entry { Entry }
 import ./instrument { Transposition }
+import ./played { PlayedNote }
 import ./samples { Step, letters, sargam }
 import ./style
 import ./word
@@ -346,7 +347,7 @@ fn lost_beats(whole: Sheet, retake: Sheet) -> List<Text> {
   lines
 }
 
-// Checks a retake against the text of the whole part, and not by `Retake.cut`.
+// Checks a retake against the text of the whole part, and not by `Retake.excerpt`.
 fn check_retake(wanted: Part, ends: (u8, u8)) {
   whole = wanted.text([])
   (lines, notices) = below_heading(whole)

@@ -52,7 +52,16 @@ pub fn Retake.text(self) -> Text {
   }
 }
 
-pub spec fn Retake.is_cut(
+// The ticks `from..to`, counted from the start of the melody.
+pub data Stretch { from: Int, to: Int }
+
+pub const whole_melody = Stretch { from: 0, to: Int.max_value() }
+
+pub fn Retake.stretch(self, cycle: Cycle) -> Stretch {
+  Stretch { from: (@first - 1) * cycle.ticks(), to: @last * cycle.ticks() }
+}
+
+pub spec fn Retake.is_excerpt(
   self,
   whole: [PlayedPhrase],
   cycle: Cycle,
@@ -63,13 +72,17 @@ pub spec fn Retake.is_cut(
 }
 
 // Returns how many phrases are over before the retake, and what it has of the next ones.
-pub fn Retake.cut(self, phrases: [PlayedPhrase], cycle: Cycle) -> (Size, List<PlayedPhrase>) {
-  claim if @starts_within(ticks_in(phrases), cycle) { @is_cut(phrases, cycle, result.0, result.1) }
+pub fn Retake.excerpt(self, phrases: [PlayedPhrase], cycle: Cycle) -> (Size, List<PlayedPhrase>) {
+  claim if @starts_within(ticks_in(phrases), cycle) {
+    @is_excerpt(phrases, cycle, result.0, result.1)
+  }
+
   claim if @starts_within(ticks_in(phrases), cycle) and layout.can_be_written(phrases) {
     layout.can_be_written(result.1)
   }
 
-  phrases_between(phrases, (@first - 1) * cycle.ticks(), @last * cycle.ticks())
+  Stretch { from, to } = @stretch(cycle)
+  phrases_between(phrases, from, to)
 }
 
 // Below, `from` and `to` are in ticks from the start of the music that's passed.

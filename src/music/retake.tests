@@ -29,8 +29,9 @@ test "a retake keeps the marks, pitches and flags of what it cuts through" {
   ]
 
   for at, wanted in expected {
-    expect Retake { first: at + 1, last: at + 1, total: 6 }.cut(phrases, cycle.of("2")) == wanted
+    expect Retake { first: at + 1, last: at + 1, total: 6 }.excerpt(phrases, cycle.of("2"))
+      == wanted
   }
 
-  expect Retake { first: 1, last: 6, total: 6 }.cut(phrases, cycle.of("2")) == (0, phrases)
+  expect Retake { first: 1, last: 6, total: 6 }.excerpt(phrases, cycle.of("2")) == (0, phrases)
 }
