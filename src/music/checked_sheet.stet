@@ -1,14 +1,15 @@
 // Reads a part as sheet.stet does, and then works out its flags afresh. The printed ones can't be
 // trusted, since the part may have been changed by hand.
 import ./heading
+import ./instrument { Instrument, Transposition }
 import ./key { Key }
 import ./played { PlayedNote, PlayedPhrase }
-import ./range { Range }
+import ./range
 import ./sheet { Sheet, try_read }
 
 // Whether `found` is the printed note, flagged by that key's scale and by the range if there is
 // one.
-spec fn is_checked(found: PlayedNote, printed: PlayedNote, key: Key, stated: Range?) -> Bool {
+spec fn is_checked(found: PlayedNote, printed: PlayedNote, key: Key, stated: Instrument?) -> Bool {
   sounding = printed.sounding else return found == printed
   found.sounding == some(sounding)
     and found.length == printed.length
@@ -24,7 +25,7 @@ spec fn is_checked_phrase(
   found: PlayedPhrase,
   printed: PlayedPhrase,
   key: Key,
-  stated: Range?,
+  stated: Instrument?,
 ) -> Bool {
   found.mark == printed.mark
     and found.notes.size == printed.notes.size
@@ -47,13 +48,13 @@ pub fn read(text: Str) -> Sheet {
           result.phrases[at],
           printed.phrases[at],
           printed.legend.key,
-          range_in(text),
+          range_in(text, printed.legend.key.transposition),
         )
       }
   }
 
   printed = sheet.read(text)
-  stated = range_in(text)
+  stated = range_in(text, printed.legend.key.transposition)
   phrases = printed.phrases.map(phrase => PlayedPhrase {
     mark: phrase.mark,
     notes: phrase.notes.map(note => checked(note, printed.legend.key, stated)),
@@ -62,12 +63,13 @@ pub fn read(text: Str) -> Sheet {
   Sheet { ..printed, phrases }
 }
 
-fn range_in(text: Str) -> Range? {
+fn range_in(text: Str, transposition: Transposition) -> Instrument? {
   spec top = text.lines()[..sheet.heading_size(text.lines())]
-  claim every shown: Range {
+  claim every shown: Instrument {
     if heading.is_heading(top)
         and heading.value_in(top, "Range") is some(value)
-        and shown.is_shown_by(value) {
+        and range.shows(value, shown)
+        and shown.transposition == transposition {
       result == some(shown)
     }
   }
@@ -76,17 +78,17 @@ fn range_in(text: Str) -> Range? {
 
   lines = text.lines()
   fields = try heading.read(lines[..sheet.top_size(lines)])
-  range.parse(try fields.get("Range"))
+  range.read(try fields.get("Range"), transposition)
 }
 
-fn checked(note: PlayedNote, key: Key, stated: Range?) -> PlayedNote {
+fn checked(note: PlayedNote, key: Key, stated: Instrument?) -> PlayedNote {
   claim is_checked(result, note, key, stated)
 
   sounding = note.sounding else return note
   PlayedNote {
     ..note,
     is_outside_scale: not key.scale.has(sounding - key.home),
-    is_unplayable: stated.map(ends => not ends.lowest <= sounding <= ends.highest)
+    is_unplayable: stated.map(instrument => not instrument.can_play(sounding))
       else note.is_unplayable,
   }
 }

@@ -10,7 +10,7 @@ import ./notice
 import ./phrase { Phrase }
 import ./pitch { Pitch }
 import ./played { PlayedPhrase, arrange_all }
-import ./range { Range }
+import ./range
 import ./retake { Retake, Stretch, whole_melody }
 import ./scale { Scale }
 import ./share { Share }
@@ -67,8 +67,7 @@ pub fn Part.text(self, about: [Text]) -> Text {
   (start, phrases) = printed(whole, @retake, @cycle)
   arranged = Sheet { legend: @legend(), phrases, start }
   prove if @can_be_written() { arranged.can_be_written() }
-  ends = Range { lowest: @instrument.lowest, highest: @instrument.highest }
-  arranged.text(about + [heading.line("Range", ends.text())], notices, @retake)
+  arranged.text(about + [heading.line("Range", range.write(@instrument))], notices, @retake)
 }
 
 fn Part.legend(self) -> Legend {
