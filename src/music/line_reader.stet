@@ -59,6 +59,9 @@ pub spec fn HeardLines.is_of(self, phrases: [PlayedPhrase]) -> Bool {
     and @heard.note_count == phrases.sum(phrase => phrase.notes.size)
 }
 
+// Whether the line is blank, or is a notice.
+pub fn is_skipped(line: Str) -> Bool { line.trim().get(0) is none | some('!' | '?' | '*') }
+
 // Returns the phrases and their length in ticks. `above` is how many lines come before these.
 pub fn read(lines: [Str], above: Size, start: Start, legend: Legend) -> (List<PlayedPhrase>, Size)
     fails BadSheet | Misread {
@@ -99,11 +102,10 @@ fn LineReader.read_line(edit self, text: Str, line_number: Int) {
 
   claim identical(@words.legend, old @words.legend)
 
-  line = text.trim()
-  if line.get(0) is none | some('!' | '?' | '*') { return }
+  if is_skipped(text) { return }
 
   // This notices that a line above was lost or repeated, or has lost a word.
-  (number, music) = line.cut(' ')
+  (number, music) = text.trim().cut(' ')
   (cycle, at) = (@words.legend.cycle, @words.at)
   if at % cycle.ticks() != 0 or number.to_int() != some(@start.cycle + at / cycle.ticks()) {
     fail BadSheet.cycle_number(line: line_number)

@@ -170,8 +170,7 @@ fn start_of(top: [Str], below: [Str]) -> Start {
   }
 
   if not top.any(line => line.cut(':').0 == "Retake") { return Start {} }
-  first = below.first_where(line => line.trim().get(0) is not none | some('!' | '?' | '*'))
-    else return Start {}
+  first = below.first_where(line => not line_reader.is_skipped(line)) else return Start {}
   start.read(first)
 }
 

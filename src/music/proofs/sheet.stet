@@ -41,10 +41,10 @@ proof fn other_labels_change_nothing(about: [[u8]], own: [[u8]], extent: [[u8]])
   }
 }
 
-spec fn is_skipped(line: [u8]) -> Bool { line.is_empty() or can_go_below(line) }
+spec fn is_blank_or_notice(line: [u8]) -> Bool { line.is_empty() or can_go_below(line) }
 
 proof fn only_music_is_read(music: [[u8]], below: [[u8]], first: Start, shown: Legend) {
-  require every line in below { is_skipped(line) }
+  require every line in below { is_blank_or_notice(line) }
   decreases music.size + below.size
   claim line_reader.meaning([[]] + music + below, first, shown)
     == line_reader.meaning(music, first, shown)
@@ -61,7 +61,7 @@ proof fn blocks_read_back(sheet: Sheet, top: [[u8]], music: [[u8]], below: [[u8]
   require line_reader.meaning(music, sheet.start, sheet.legend) is some(meant)
     and meant.is_of(sheet.phrases)
   require music.first() is some(first) and sheet.start.is_shown_by(first)
-  require (every line in music { is_line(line) }), every line in below { is_skipped(line) }
+  require (every line in music { is_line(line) }), every line in below { is_blank_or_notice(line) }
 
   lines = top + [[]] + music + below
   claim sheet.is_shown_by(lines.join("\n") + "\n")
