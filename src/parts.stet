@@ -81,6 +81,7 @@ fn part_text(
       and viewer.find(state.instruments, instrument) is some(played)
       and try_read(result) is some(found)
       and viewer.find(state.styles, style) == some(found.legend.style)
+      and found.instrument == some(played)
       and found.legend.key.transposition == played.transposition
       and found.legend.key.home == viewer.session(state).home
       and found.legend.key.scale == scale

@@ -1,10 +1,8 @@
 // Reads a part as sheet.stet does, and then works out its flags afresh. The printed ones can't be
 // trusted, since the part may have been changed by hand.
-import ./heading
-import ./instrument { Instrument, Transposition }
+import ./instrument { Instrument }
 import ./key { Key }
 import ./played { PlayedNote, PlayedPhrase }
-import ./range
 import ./sheet { Sheet, try_read }
 
 // Whether `found` is the printed note, flagged by that key's scale and by the range if there is
@@ -42,43 +40,25 @@ pub fn read(text: Str) -> Sheet {
     try_read(text) is some(printed)
       and result.legend == printed.legend
       and result.start == printed.start
+      and result.instrument == printed.instrument
       and result.phrases.size == printed.phrases.size
       and every at in 0..printed.phrases.size {
         is_checked_phrase(
           result.phrases[at],
           printed.phrases[at],
           printed.legend.key,
-          range_in(text, printed.legend.key.transposition),
+          printed.instrument,
         )
       }
   }
 
   printed = sheet.read(text)
-  stated = range_in(text, printed.legend.key.transposition)
   phrases = printed.phrases.map(phrase => PlayedPhrase {
     mark: phrase.mark,
-    notes: phrase.notes.map(note => checked(note, printed.legend.key, stated)),
+    notes: phrase.notes.map(note => checked(note, printed.legend.key, printed.instrument)),
   })
 
   Sheet { ..printed, phrases }
-}
-
-fn range_in(text: Str, transposition: Transposition) -> Instrument? {
-  spec top = text.lines()[..sheet.heading_size(text.lines())]
-  claim every shown: Instrument {
-    if heading.is_heading(top)
-        and heading.value_in(top, "Range") is some(value)
-        and range.shows(value, shown)
-        and shown.transposition == transposition {
-      result == some(shown)
-    }
-  }
-
-  claim if heading.is_heading(top) and heading.value_in(top, "Range") is none { result is none }
-
-  lines = text.lines()
-  fields = try heading.read(lines[..sheet.top_size(lines)])
-  range.read(try fields.get("Range"), transposition)
 }
 
 fn checked(note: PlayedNote, key: Key, stated: Instrument?) -> PlayedNote {

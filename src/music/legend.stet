@@ -4,7 +4,7 @@ import ./beats
 import ./cycle { Cycle }
 import ./glossary { Gloss, lists }
 import ./heading { is_heading, label_of, value_in }
-import ./instrument { Transposition }
+import ./instrument { Instrument, Transposition }
 import ./key { Key, Spelling }
 import ./pitch
 import ./scale
@@ -15,6 +15,10 @@ pub data Legend { style: Style, key: Key, cycle: Cycle }
 
 // Every legend that's made from an arranger's definitions is like this.
 pub spec fn Legend.is_valid(self) -> Bool { @key.kind == @style.kind and @key.scale.is_valid() }
+
+pub spec fn Legend.is_for(self, instrument: Instrument?) -> Bool {
+  if instrument is some(played) { played.transposition == @key.transposition }
+}
 
 pub spec fn is_own_label(label: [u8]) -> Bool {
   label is "Home" | "Transposition" | "Scale" | "Cycle" | "Notation" | "Names" | "Signs" | "Beats"
@@ -143,15 +147,15 @@ fn duration_glosses(style: Style) -> List<Gloss> {
   style.durations.map(mark => Gloss { sign: mark.sign, meaning: beats.text(mark.length) })
 }
 
-// Lines with other labels, such as the melody's title, are skipped.
-pub fn read(lines: [Str]) -> Legend? {
-  claim every legend: Legend {
-    if legend.is_valid() and is_heading(lines) and legend.is_shown_by(lines) {
-      result == some(legend)
+pub fn read(fields: Map<Text, Text>) -> Legend? {
+  claim every lines: List<List<u8>> {
+    every legend: Legend {
+      if legend.is_valid() and heading.are_fields_of(fields, lines) and legend.is_shown_by(lines) {
+        result == some(legend)
+      }
     }
   }
 
-  fields = try heading.read(lines)
   style = try read_style(
     try fields.get("Notation"),
     try fields.get("Names"),

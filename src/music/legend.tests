@@ -5,6 +5,8 @@ fn legend_of(style: Style) -> Legend {
   Legend { style, key, cycle: cycle.of("4+2+2") }
 }
 
+fn read_text(text: Str) -> Legend? { heading.read(text.lines())?.legend }
+
 fn sample_text() -> Text { legend_of(sargam()).lines().join("\n") }
 
 expect sample_text() == """
@@ -21,7 +23,7 @@ expect sample_text() == """
 test "a legend reads back, even if its signs look like its own punctuation" {
   odd = Signs { ..sargam(), sharp: "=", flat: ":", rest: "hold", durations: [] }
   for style in styles() + [odd] {
-    expect read(legend_of(style).lines().join("\n").lines()) == legend_of(style)
+    expect read_text(legend_of(style).lines().join("\n")) == legend_of(style)
   }
 }
 
@@ -36,5 +38,5 @@ test "a damaged legend isn't read" {
     ("-2", "-49"),
   )
 
-  expect read(sample_text().replace(good, bad).lines()) is none
+  expect read_text(sample_text().replace(good, bad)) is none
 }

@@ -1,6 +1,7 @@
 // The notices under a part. They explain each flag in words, so that one can't be missed, and tell
 // of each note that a retake cuts short, since the music only shows what's left of it.
 import ./beats { ticks_per_beat }
+import ./heading
 import ./instrument { Instrument }
 import ./legend { Legend }
 import ./pitch
@@ -95,8 +96,8 @@ pub fn Notice.text(self, legend: Legend) -> Text {
     :too_high => "! {subject} is too high to play (it sounds {pitch.name(@sounding)})."
     :too_low => "! {subject} is too low to play (it sounds {pitch.name(@sounding)})."
     :outside_scale => "? {subject} is outside the scale."
-    :began_before(ticks) => "* {subject} began {sheet.length_text(ticks)} before the retake."
-    :held_after(ticks) => "* {subject} is held {sheet.length_text(ticks)} after the retake."
+    :began_before(ticks) => "* {subject} began {heading.length_text(ticks)} before the retake."
+    :held_after(ticks) => "* {subject} is held {heading.length_text(ticks)} after the retake."
   }
 }
 

@@ -10,7 +10,6 @@ import ./notice
 import ./phrase { Phrase }
 import ./pitch { Pitch }
 import ./played { PlayedPhrase, arrange_all }
-import ./range
 import ./retake { Retake, Stretch, whole_melody }
 import ./scale { Scale }
 import ./share { Share }
@@ -37,8 +36,7 @@ spec fn Part.can_be_written(self) -> Bool {
 
 // Each line of `about` is "Label: value".
 pub fn Part.text(self, about: [Text]) -> Text {
-  proved require sheet.can_go_above(about)
-    and every line in about { heading.label_of(line) != "Range" }
+  proved require heading.can_go_above(about)
 
   // No melody and scale that were accepted fail to read back, in any style or on any instrument,
   // and nor does any run of their cycles.
@@ -50,13 +48,14 @@ pub fn Part.text(self, about: [Text]) -> Text {
     and (found.start, found.phrases)
       == printed(arrange_all(@phrases, @share, @home, @scale, @instrument), @retake, @cycle)
 
-  // It's written in the player's own style, and for their instrument's transposition.
+  // It's written in the player's own style, and has their instrument's range and transposition.
   claim try_read(result) is some(found)
     and found.legend.style == @style
     and found.legend.cycle == @cycle
     and found.legend.key.home == @home
     and found.legend.key.scale == @scale
     and found.legend.key.transposition == @instrument.transposition
+    and found.instrument == some(@instrument)
 
   // It ends with every notice, each on a line of its own.
   claim result.ends_with(@notices(@whole()).join("\n") + "\n")
@@ -65,9 +64,9 @@ pub fn Part.text(self, about: [Text]) -> Text {
   whole = @whole()
   notices = @notices(whole)
   (start, phrases) = printed(whole, @retake, @cycle)
-  arranged = Sheet { legend: @legend(), phrases, start }
+  arranged = Sheet { legend: @legend(), phrases, start, instrument: @instrument }
   prove if @can_be_written() { arranged.can_be_written() }
-  arranged.text(about + [heading.line("Range", range.write(@instrument))], notices, @retake)
+  arranged.text(about, notices, @retake)
 }
 
 fn Part.legend(self) -> Legend {

@@ -1,44 +1,22 @@
 // Why a whole part reads back: its heading, its music and its notices don't disturb each other.
 part of sheet
 
-spec fn gives_length(stated: [u8], ticks: Int) -> Bool {
-  beats.meaning(stated.cut(' ').0) is some(length) and length == ticks
-}
-
 spec fn Sheet.is_headed_by(self, top: [[u8]]) -> Bool {
-  is_heading(top)
-    and @legend.is_shown_by(top)
-    and value_in(top, "Length") is some(stated)
-    and gives_length(stated, ticks_in(@phrases))
+  heading.describes(top, @legend, ticks_in(@phrases))
     and (value_in(top, "Retake") is not none or @start == Start {})
 }
 
-pub spec fn heading_size(lines: [[u8]]) -> Int {
-  lines.find_where(line => line.trim().is_empty()) else lines.size
-}
+spec fn top_of(text: [u8]) -> [[u8]] { text.line_list()[..heading.line_count(text.line_list())] }
 
 pub spec fn Sheet.is_shown_by(self, text: [u8]) -> Bool {
   lines = text.line_list()
-  end = heading_size(lines)
+  end = heading.line_count(lines)
   text.first() is some('A'..='Z')
     and @is_headed_by(lines[..end])
     and lines.get(end + 1) is some(first)
     and @start.is_shown_by(first)
     and line_reader.meaning(lines[end..], @start, @legend) is some(meant)
     and meant.is_of(@phrases)
-}
-
-proof fn other_labels_change_nothing(about: [[u8]], own: [[u8]], extent: [[u8]]) {
-  require can_go_above(about), is_heading(extent)
-  require every line in extent { label_of(line) is "Retake" | "Length" }
-  require is_heading(own), every line in own { legend.is_own_label(label_of(line)) }
-
-  top = about + own + extent
-  claim is_heading(top) and value_in(top, "Length") == value_in(extent, "Length")
-  claim value_in(top, "Retake") == value_in(extent, "Retake")
-  claim every label: Text {
-    if legend.is_own_label(label) { value_in(top, label) == value_in(own, label) }
-  }
 }
 
 spec fn is_blank_or_notice(line: [u8]) -> Bool { line.is_empty() or can_go_below(line) }
@@ -64,7 +42,7 @@ proof fn blocks_read_back(sheet: Sheet, top: [[u8]], music: [[u8]], below: [[u8]
   require (every line in music { is_line(line) }), every line in below { is_blank_or_notice(line) }
 
   lines = top + [[]] + music + below
-  claim sheet.is_shown_by(lines.join("\n") + "\n")
+  claim sheet.is_shown_by(lines.join("\n") + "\n") and top_of(lines.join("\n") + "\n") == top
 
   text_lemmas.lines_split_again(lines)
   only_music_is_read(music, below, sheet.start, sheet.legend)
