@@ -51,7 +51,7 @@ pub spec fn are_fields_of(fields: Map<Text, Text>, lines: [[u8]]) -> Bool {
 }
 
 // Returns each label's value.
-pub fn fields_of(lines: [Str]) -> Map<Text, Text>? {
+fn fields_of(lines: [Str]) -> Map<Text, Text>? {
   claim if is_heading(lines) { result is some(fields) and are_fields_of(fields, lines) }
 
   var fields = Map<Text, Text>()
