@@ -5,8 +5,8 @@ import ./heading
 import ./instrument { Instrument }
 import ./legend { Legend }
 import ./pitch
-import ./placed { Place, PlacedNote }
-import ./played { PlayedPhrase }
+import ./placed { Place, Placed }
+import ./played { PlayedNote, PlayedPhrase }
 import ./retake { Stretch }
 import ./sheet
 import ./text_lemmas
@@ -18,7 +18,12 @@ pub type Remark = too_high | too_low | outside_scale | began_before(Size) | held
 // A note that's held into a retake has the place where the retake starts.
 pub data Notice { place: Place, sounding: Int, remark: Remark }
 
-spec fn Notice.is_about(self, it: PlacedNote, printed: Stretch, instrument: Instrument) -> Bool {
+spec fn Notice.is_about(
+  self,
+  it: Placed<PlayedNote>,
+  printed: Stretch,
+  instrument: Instrument,
+) -> Bool {
   Stretch { from, to } = printed
   (start, end) = (it.place.at, it.place.at + it.note.length)
   start < to
@@ -35,13 +40,22 @@ spec fn Notice.is_about(self, it: PlacedNote, printed: Stretch, instrument: Inst
     }
 }
 
+spec fn is_played(it: Placed<PlayedNote>, whole: [PlayedPhrase]) -> Bool {
+  Place { phrase, at } = it.place
+  phrase < whole.size and any index in 0..whole[phrase].notes.size {
+    it.note == whole[phrase].notes[index]
+      and at
+        == played.ticks_in(whole[..phrase]) + whole[phrase].notes[..index].sum(note => note.length)
+  }
+}
+
 pub spec fn Notice.is_true(
   self,
   whole: [PlayedPhrase],
   printed: Stretch,
   instrument: Instrument,
 ) -> Bool {
-  any it: PlacedNote { it.is_in(whole) and @is_about(it, printed, instrument) }
+  any it: Placed<PlayedNote> { is_played(it, whole) and @is_about(it, printed, instrument) }
 }
 
 // The notices for the stretch of the melody that's printed, with those for flags first.
@@ -58,7 +72,9 @@ pub fn all_in(whole: [PlayedPhrase], printed: Stretch, instrument: Instrument) -
 
   Stretch { from, to } = printed
   var flags = List<Notice>(), cuts = List<Notice>()
-  notes = placed.notes_in(whole)
+  lists = whole.map(phrase => phrase.notes[..])
+  prove every it: Placed<PlayedNote> { placed.is_in(it, lists) == is_played(it, whole) }
+  notes = placed.notes_where(lists, it => it.place.at < to and from < it.place.at + it.note.length)
   for index, it in notes {
     invariant every notice: Notice {
       (flags.has(notice) or cuts.has(notice))
@@ -67,8 +83,6 @@ pub fn all_in(whole: [PlayedPhrase], printed: Stretch, instrument: Instrument) -
 
     sounding = it.note.sounding else continue
     (start, end) = (it.place.at, it.place.at + it.note.length)
-    if end <= from or to <= start { continue }
-
     place = Place { ..it.place, at: max(start, from) }
     if sounding > instrument.highest { flags.push(Notice { place, sounding, remark: :too_high }) }
     if sounding < instrument.lowest { flags.push(Notice { place, sounding, remark: :too_low }) }
