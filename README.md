@@ -1,21 +1,23 @@
 # Session Part Templates
 
-An HTTP service for a recording session in which some players read syllables and others read Western
-note names. The arranger defines scales, notation styles and instruments, and copyists enter each
-melody once. Each musician then fetches their own part as text, with a line for each rhythmic cycle.
-The arranger may score a melody, to say who plays which phrases. Changing the singer's home note shows
-which phrases no longer fit. For a retake, a part can be printed with just a few of its cycles.
+This is an HTTP service for a recording session in which some players read syllables and others read
+Western note names. The arranger defines scales, notation styles and instruments, and copyists enter
+each melody once. Each musician then fetches their own part as text, in their own notation and for
+their own instrument. When the singer's home note changes, the service shows which phrases no longer
+fit.
 
-## Running it
+## Trying it
+
+Build the server and start it:
 
     stet build
     tmp/main
 
 It listens on `HOST` (127.0.0.1) and `PORT` (8080), and keeps its data in the folder `DATA` (data).
+**Run it on a network that the studio trusts,** since anyone who can reach it may sign up.
 
-**Run it on a network that the studio trusts.** Anyone who can reach it may sign up, open sessions and
-add any account to a crew without asking. One account at its limits holds about 230 MB of the server's
-memory, and more with scorings, so enough strangers could fill it and stop everyone's writes.
+Run the rest in a second terminal, with curl and Python. Ann opens a session, defines what it needs,
+gives Joe the clarinet and enters a melody in syllables. Joe then fetches his part.
 
 ```sh
 url=http://127.0.0.1:8080
@@ -33,15 +35,14 @@ as $ann -X PUT $session/styles/letters --json '{"kind":"western",
   "names":["C","D","E","F","G","A","B"], "sharp":"#", "flat":"b", "rest":"r", "hold":"~",
   "durations":[{"sign":":h","beats":"2"},{"sign":":e","beats":"1/2"}]}'
 as $ann -X PUT $session/instruments/clarinet --json '{"lowest":"D3","highest":"Bb6","transposition":-2}'
-as $ann -X PUT $session/crew/joe --json '{"role":"player","plays":{"instrument":"clarinet","style":"letters"}}'
+as $ann -X PUT $session/crew/joe --json '{"role":"player",
+  "plays":{"instrument":"clarinet","style":"letters"}}' > /dev/null
 
 melody=$session/melodies/$(as $ann $session/melodies --json '{"title":"Opening",
   "scale":"mohanam", "style":"sargam", "cycle":"4+2+2",
   "phrases":["G , G/ R/ S | M P | D S^ ||", "S. R. G. P. | D. , | S , ||"]}' | field id)
 
-as $joe $melody/part                                   # the part below
-as $joe $melody/part | as $joe $url/readings --data-binary @-
-as $ann -X PUT $session/home --json '{"home":"D4"}'    # phrase 2 fits again
+as $joe $melody/part
 ```
 
 ```text
@@ -65,37 +66,54 @@ Length: 16 beats
 ? Phrase 1, cycle 1, beat 5: G4 is outside the scale.
 ```
 
+The top lines say how to read the part, and then each cycle has a numbered line. `[2]` starts the
+second phrase, which was too low for the clarinet, and is already written an octave higher. `?` flags a
+note outside the scale, and `!` would flag one that the instrument can't play. Each flag has a notice
+at the end, and no note is ever corrected for you.
+
+Now the singer wants to go up a tone, so Ann changes the home note:
+
+```sh
+as $ann -X PUT $session/home --json '{"home":"D4"}'
+```
+
+The reply says that the clarinet can now play phrase 2 as it was entered. Your melody's `id` will differ.
+
+```json
+{"from":"C4","to":"D4","melodies":[{"id":"0664914855c8e8151093da4d0c08d16c","title":"Opening",
+  "instruments":{"clarinet":{"newly_unplayable":[],"still_unplayable":[],"newly_moved":[],"fits_again":[2]}}}]}
+```
+
 ## The notation
 
 - A **scale** lists its notes from S, R1 to R3, G1 to G3, M1, M2, P, D1 to D3 and N1 to N3.
 - An **instrument** has a range in sounding pitches, where middle C is C4. Its `transposition` is
   the sounding pitch minus the written one, in semitones.
 - A **style** has seven names, in any script. `syllables` count from the home note and follow the
-  scale, and `western` names count from C. Octave marks repeat. A Western style without them numbers
-  its octaves. A style in which two words could have the same characters is refused, and so is one
-  whose signs would clash once each character is split into its letter and marks. One that was
-  saved with such a clash still works, but its parts can read as other notes once an editor has joined
-  their letters and marks.
+  scale, and `western` names count from C. Octave marks repeat, and a Western style without them
+  numbers its octaves. A style in which two words could have the same characters is refused.
 - A **word** is a name, any sharps or flats, an octave and a duration mark, in that order. It lasts
   one beat if it has no mark, and any duration can be written in beats, as in `S(1/3)`. A rest or a
   hold takes a duration too, and a hold lengthens what's before it.
-- A word that has no meaning as it's typed is tried once more, with each character split by Unicode's
-  canonical decomposition. So `Ṡ` is read as `S` and a combining dot, in an entry or in a part. Parts
-  print signs as they were defined. There are two limits:
-  - Marks that an editor has reordered aren't put back. One that normalizes text moves an underline
-    ahead of a dot above. That word is then refused, unless its marks mean something else in the new
-    order, and then it's read as that.
-  - Signs that only look alike, such as a Latin and a Greek P, are different signs, and a style that
-    has both isn't noticed. Nor does `e` with a combining accent match a sign that's defined as `é`.
-- `|` ends a section of the cycle, and `||` ends the cycle. A copyist may leave them out.
-- In a part, `[2]` starts a phrase, `?` flags a note outside the scale, and `!` flags one that the
-  instrument can't play. A moved phrase is already written where it's to be played.
-- A reading works out `outside_scale` and `unplayable` from the part's own `Scale` and `Range` lines,
-  whichever flags are printed, so it can check a part that was changed by hand. Only if there's no
-  `Range` line that can be understood is `!` repeated as it's printed.
-- A part's `Length` is that of all its music, so that a lost last line is noticed.
-- `[2: tacet]` starts a phrase that the instrument isn't given, which is written as one rest. A reading
-  says whether each phrase is `tacet`, and a part that has a pitch in one gets 400.
+- A **cycle** such as `4+2+2` gives the beats in each of its sections. `|` ends a section, and `||`
+  ends the cycle. A copyist may leave them out.
+- A **phrase** that an instrument can't play moves as a whole, by the fewest octaves that make all of
+  it playable. If no number does, it stays where it is, and the notes that are out of range are flagged.
+
+## Changing the home note
+
+The music moves with the home note, so Western parts change and syllables stay the same. `PUT /home`
+makes the change, and `GET /fit?home=D4` tries it without changing anything. Both return a report. For
+each melody and instrument, it lists each of the instrument's phrases under the first of these that's
+true of it:
+
+- `still_unplayable` means that it has a `!` at both home notes.
+- `newly_unplayable` means that it has a `!` at just the new one.
+- `newly_moved` means that its octave shift has changed, and isn't 0.
+- `fits_again` means that its shift has changed, or that it had a `!`.
+
+To see a report again, ask `GET /fit?from=` with the old home note. That uses the melodies, scorings
+and instruments as they are now.
 
 ## Scoring a melody
 
@@ -105,12 +123,15 @@ Everyone plays all of a melody until the arranger sends it a scoring, with its l
       "flute":[{"from":1,"to":1,"octaves":1},{"from":4,"to":4,"octaves":0}]}}
 
 - Each instrument has **passages**, which are runs of phrases that include both ends. Its own can't
-  overlap, but instruments may share phrases. One that's left out is tacet throughout.
+  overlap, but instruments may share phrases. Any other phrase is one rest in its part, marked as in
+  `[2: tacet]`, and an instrument that's left out is tacet throughout.
 - A passage with `octaves`, from -4 to 4, moves by exactly that many at every home note, and any note
   that's then out of range is flagged.
 - A passage without moves as a whole, by the fewest octaves that make all of it playable. If no number
   does, each phrase is fitted alone. A phrase of only rests is never moved.
 - The reply has the passages in order, and lists the phrases that nobody has as `unplayed`.
+- A scoring names a revision but no melody, so you can copy it to another melody at that revision. It
+  replaces that melody's scoring, so check where you send it.
 - A correction keeps the scoring. One that changes the number of phrases gets 409 `scored`, until the
   arranger removes the scoring. **A scoring follows phrase numbers, so it doesn't notice reordered
   phrases.**
@@ -120,9 +141,10 @@ Everyone plays all of a melody until the arranger sends it a scoring, with its l
 
 ## Printing a retake
 
-Add `?cycles=2-3`, or `?cycles=4` for one cycle, to either route that gives out a part. Cycles count
-from 1, both ends are included, and a short last cycle counts. After its usual top lines, the part
-above is like this with `?cycles=2`:
+A part is whole unless you add `?cycles=2-3`, or `?cycles=4` for one cycle. Cycles count from 1, both
+ends are included, and a short last cycle counts. Any other value, or a range that the melody doesn't
+have, gets 400 `bad_cycles`, which says how many cycles there are. With `?cycles=2`, Joe's part at C4
+ends like this:
 
 ```text
 Retake: cycle 2 of 2
@@ -131,28 +153,41 @@ Length: 8 beats
 2  [2: moved up 1 octave] D4 E4 F#4 A4 | B4:h | D5:h ||
 ```
 
-- Cycles and phrases keep their numbers and octaves, and the `?` and `!` notices are just those
-  cycles'. `Length` is that of the music that's printed.
-- A retake that starts inside a phrase repeats that phrase's mark. A note that's held into it is
-  written by name, with its flags and notices.
-- Each end that cuts a note has a notice, after any others, at the place where the note starts in the
-  retake. Rests and tacet phrases get none.
+Cycles and phrases keep the numbers and octaves that they have in the whole part, and the notices and
+the `Length` are just for the music that's printed. A retake that starts inside a phrase repeats that
+phrase's mark. A note that's held into it is written by name, with its flags and notices. Each end that
+cuts a note has a notice too, after any others, at the place where the note starts in the retake. Rests
+and tacet phrases get none.
 
-      * Phrase 1, cycle 2, beat 1: P began 1 beat before the retake.
-      * Phrase 1, cycle 2, beat 4: S^ is held 4 beats after the retake.
+    * Phrase 1, cycle 2, beat 1: P began 1 beat before the retake.
+    * Phrase 1, cycle 2, beat 4: S^ is held 4 beats after the retake.
 
-- It reads back like any other part. The reading lists just the phrases and notes that are printed.
-- Any other value, or a range that the melody doesn't have, gets 400 `bad_cycles`, which says how many
-  cycles there are.
+## Reading a part back
+
+Send a part's text to `/readings` to get its sounding pitches and durations:
+
+```sh
+as $joe $melody/part | as $joe $url/readings --data-binary @-
+```
+
+Now that the home note is D4, the reply starts like this:
+
+```text
+{"home":"D4","phrases":[{"tacet":false,"octaves_moved":0,"notes":[
+  {"sounds":"F#4","beats":"2","outside_scale":false,"unplayable":false},
+```
+
+A reading goes by the part's own top lines, whatever has changed in the session since, so it can check
+a part that was changed by hand. It works out each note's `outside_scale` and `unplayable` from the
+`Scale` and `Range` lines, whichever flags are printed. Only if there's no `Range` line that can be
+understood is `!` repeated as it's printed. It also says whether each phrase is `tacet`. A part gets
+400 if it has a pitch in a tacet phrase, or if its music isn't the `Length` that it gives.
 
 ## Routes
 
 `POST /join` and `POST /login` take `name` and `password`, and return a bearer `token`, which the
 other routes need. There are also `POST /logout`, `DELETE /me` and a public `GET /healthz`. An error
-has an `error` code and a `message`.
-
-A name that has an `@`, and doesn't start with one, is taken for an email address. It couldn't be
-added to a crew, so signing up with it gets 400 `bad_name`.
+has an `error` code and a `message`. Below, the arranger may do all that a copyist may.
 
 | Route | Who | What it does |
 |-|-|-|
@@ -176,122 +211,100 @@ added to a crew, so signing up with it gets 400 `bad_name`.
 | `GET /fit?from=C4&home=D4` | crew | Reports what going from one home note to another does, and changes nothing. Each is the session's if it's left out. Write # as %23 |
 | `PUT /home` | arranger | Changes the `home` note, and returns the same report |
 
-The arranger may do all that a copyist may. For each melody and instrument, a report lists the
-phrases that are `newly_unplayable`, `still_unplayable` or `newly_moved`, and each that `fits_again`.
-It lists only the phrases that the instrument is given. `GET /fit` gets 400 for an empty value, or a
-parameter that it doesn't know, and the reply's `field` names it.
+`GET /fit` gets 400 for an empty value, or a parameter that it doesn't know, and the reply's `field`
+names it.
 
-A write that's repeated with its `idempotency-key` gets its first reply, if that was at most 1 MiB
-(1,048,576 bytes), or 2,000 bytes while the server's memory was half full. Otherwise it gets 409
-`already_done`, and isn't done again. To see such a report, ask `GET /fit?from=` with the old home note.
-NOTES.md says what a repeat of signing up, logging in or opening a session gets.
+## Limits
 
-## How sure it is
+**Sizes**
+- An arranger has at most 50 sessions. A session has at most 200 people, and 100 each of scales,
+  styles, instruments and melodies.
+- A melody has at most 100 phrases, 2,000 notes and rests, and 10,000 beats. Its notes are within 127
+  semitones of the home note, and its cycle has at most 16 sections of up to 32 beats. A duration is a
+  whole number of 10,080ths of a beat, and any other is refused rather than rounded.
+- A scoring has at most 1,000 passages. A style has at most 24 duration marks, and a sign has at most
+  16 bytes as it's sent. A transposition is at most four octaves, and a home note or the end of a range
+  is from C-1 to G9.
 
-The proofs are about the code that the routes call. It's only tested that each route gives that code
-the right caller, instrument, style, home note and revision, and sends what it returns.
+**Accounts and the server**
+- Anyone who signs up may open sessions, and add any account to a crew without asking. One account at
+  its limits holds about 230 MB of the server's memory, and more with scorings, so enough strangers
+  could fill it and stop everyone's writes.
+- A name that has an `@`, and doesn't start with one, is taken for an email address, and signing up
+  with it gets 400 `bad_name`. An older account that has such a name can log in, but can't be added to
+  a crew or given an instrument, even in a session that it arranges.
+- A write that's repeated with its `idempotency-key` gets its first reply, if that was at most 1 MiB
+  (1,048,576 bytes), or 2,000 bytes while the server's memory was half full. Otherwise it gets 409
+  `already_done`, and isn't done again. NOTES.md lists the repeats that differ.
+- `/healthz` only shows that the server answers. It can say `ok` while writes are failing.
 
-**Proved about entries:**
-- An entry is stored as exactly the pitches and durations that its words mean, in order. What words
-  mean, and which way a transposition goes, is stated apart from the code, in src/music/heard.stet,
-  `word.meaning` and `Key.meant`.
-- Its music is refused only if it has no meaning, has an empty phrase or no phrases, or passes a limit.
-- A word that has a meaning as it's typed keeps it. Any other is read with each character split into
-  its letter and marks, going by the library's Unicode tables.
-- The entry that a copyist fetches means the notes that are stored.
-- The places that are listed for a copyist are exactly those of the notes outside the scale.
+**Readings**
+- Damage that leaves every duration as it was, such as a lost octave mark, can go unnoticed. So can a
+  lost last line, in an old part that has no `Length`.
+- A retake's reading lists just the phrases and notes that are printed, without their phrase or cycle
+  numbers, and what its `Retake` line says isn't checked.
 
-**Proved about parts**, for every melody, scale and style that can be saved:
-- A whole part has exactly the phrases that its instrument is given, or all of them if there's no
-  scoring. Each other phrase is one rest, so a phrase starts on the same beat in every part.
-- A phrase that's given reads back as the stored notes and durations, at the session's home note. All
-  of its notes move by the octaves that are marked, and none is added, dropped or corrected.
-- A part is in the style that was asked for, with the melody's scale and cycle, and the instrument's
-  transposition.
-- With no scoring, a phrase moves only if it can't be played where it is. It then moves by the fewest
-  octaves that make all of it playable, or stays put if no number does.
-- A passage moves by exactly the octaves that the arranger chose. If they chose none, it moves by the
-  fewest that make all of it playable, or if no number does, each phrase is fitted alone. A phrase of
-  only rests never moves.
-- Exactly the notes that are out of range have a `!`, and exactly those outside the scale have a `?`.
-  Each has a notice at the end of the part, but what the notice says is only tested.
-- In Western names, the written home note has the same letter in every octave, and on a white key
-  that's the key's own. The `Home` line is made with the same spelling. That a printed part uses that
-  line and that spelling is only tested, as is the `home` of a fetched entry.
+**Accents and combining marks**
+- A word that has no meaning as it's typed is tried once more, with each character split by Unicode's
+  canonical decomposition. So `Ṡ` is read as `S` and a combining dot, in an entry or in a part. Parts
+  print signs as they were defined.
+- A style is refused if its signs would clash once they're split. One that was saved with such a clash
+  still works, but its parts can read as other notes once an editor has joined their letters and marks.
+- Marks that an editor has reordered aren't put back. One that normalizes text moves an underline
+  ahead of a dot above. That word is then refused, unless its marks mean something else in the new
+  order, and then it's read as that.
+- Signs that only look alike, such as a Latin and a Greek P, are different signs, and a style that has
+  both isn't noticed. Nor does `e` with a combining accent match a sign that's defined as `é`.
 
-**Proved about retakes:**
-- A `cycles` value is accepted exactly if it's one number or a range, and the melody has those cycles.
-  Without one, the part is whole, and is numbered from 1.
-- A retake reads back as just those cycles, under the whole part's cycle and phrase numbers.
-- At every moment it has the whole part's phrase mark, pitch and flags. Each note ends where it does
-  in the whole part, unless the retake ends first.
-- Each end that cuts a note has a notice, which is made from that note's phrase, place and pitch and
-  the time that it loses there. The notice's wording and order are only tested. A whole part has none.
+## What is proved, and what is only tested
 
-**Proved about readings**, even of a part that was changed by hand:
-- A note is `outside_scale` exactly if it's outside the scale that was read from the part.
-- If the part has a `Range` line like those that are printed, a note is `unplayable` exactly if it's
-  outside that range. With no `Range` line, `!` is repeated as it's printed.
-- Working out the flags changes no pitch, duration or phrase mark, and gets no part refused.
+`stet prove` checks the proofs, and `stet test --scripts` runs the tests. These are proved, for every
+melody, scale and style that can be saved:
 
-**Proved about a home note's report:**
-- It tries every melody on every instrument, and lists only the phrases that the instrument is given.
-- It agrees with the parts at the old and the new home note. A phrase is listed under the first of
-  these that's true of it:
-  - `still_unplayable`, if it has a `!` in both parts;
-  - `newly_unplayable`, if it has a `!` in just the new one;
-  - `newly_moved`, if its octave shift has changed and isn't 0;
-  - `fits_again`, if its shift has changed, or it had a `!`.
-- A phrase that's given and isn't listed can still be played in the octave that it had.
+- **An entry** is stored as exactly the pitches and durations that its words mean, and the entry that
+  a copyist fetches means the notes that are stored. Its music is refused only if it has no meaning, has
+  an empty phrase or no phrases, or passes a limit. The copyist is shown exactly the places of the notes
+  outside the scale.
+- **A part** has exactly the phrases that its instrument is given, each on the same beat as in every
+  other part. They read back as the stored notes and durations, moved only by the octaves that are
+  marked, and those follow the rules above. It's in the style that was asked for, and has the
+  instrument's range and transposition. Exactly the notes that are out of range or outside the scale
+  are flagged, and each has a notice.
+- **A retake** is accepted exactly if the melody has its cycles. It has the whole part's numbers, marks,
+  pitches and flags for those cycles, and a notice for each end that cuts a note.
+- **A reading** flags exactly the notes that are outside its part's own scale, and outside its range if
+  its `Range` line is like those that are printed. Working that out changes nothing else.
+- **A report** covers every melody on every instrument, and agrees with the parts at its two home notes.
+  A phrase that's given and isn't listed can still be played in the octave that it had.
+- **A session's data** is read only for its crew, or by the rules that check a change, and is deleted
+  with the session. Only the arranger changes the session, its definitions, its crew and its scorings,
+  though anyone else may leave, and a deleted melody takes its scoring along. Only the arranger and
+  copyists change melodies, and a new home note or definition never rewrites one. The arranger is never
+  replaced, and whatever a melody, a scoring or a player's seat names exists when it's saved.
+- **A correction, a scoring or a deletion of a melody** is saved only if it names the melody's latest
+  revision, and a correction only if its `version` is that melody's own. Each correction makes the next
+  revision, and keeps a scored melody's number of phrases.
 
-**Proved about the stored data**, for every route and for deleting an account:
-- Only the arranger changes a session, its definitions or its crew, though anyone else may leave. The
-  arranger is never replaced. Only the arranger and copyists change melodies.
-- Each change to a melody makes its next revision. Changing the home note or a definition never
-  rewrites a melody.
-- Only the arranger changes a scoring, except that deleting a melody always deletes its scoring. A
-  scored melody keeps its number of phrases.
-- Whatever a melody, a scoring or a player's seat names exists when it's saved: the scale, phrases,
-  instruments or style. What's stored belongs to one session, and is deleted with it.
-- A session's data is read only for its crew, or by the rules that check a change. The access check
-  gives everyone else the same 404, whatever is stored.
-- A correction or a scoring is saved only if it names the melody's latest revision. A copyist's
-  deletion removes a melody exactly if it names that revision.
-- A `version` names just one melody's id. A correction that's sent to any other id is refused and
-  changes nothing. The server library is trusted never to give out an id twice.
+The proofs are about the code that the routes call, and they take what a word means from spec functions
+that are written apart from that code. They trust the libraries for Unicode's tables, signing in,
+storing data and never giving out an id twice. They don't rule out an overflow, or a request that runs
+out of time or memory, and they say nothing of data that was saved in some other way.
 
-**Where the proofs stop:** they don't rule out an overflow, or a request that runs out of time or
-memory. They trust the server library to sign people in and to store data, and say nothing of data that
-was saved in some other way.
+The quotas, and that a definition in use isn't deleted, are checked on every call rather than proved.
+Each part is also read back before it's sent.
 
-**Checked on every call:** the quotas, and that a definition in use isn't deleted, even if only a
-scoring uses it. Two things are checked as well as proved: a part is read back before it's sent, and
-every change has to pass the first four rules on stored data above.
+The rest is only tested:
 
-**Only tested:**
-- That a part is made without an overflow, in generated styles, scales and cycles, and for the
-  highest, lowest, shortest and longest notes.
-- The pitches of the sixteen notes, where single bar lines fall, and how notes other than the home
-  note are spelled.
-- That Western names are entered at concert pitch, against the copyist's home note.
-- What a part's `Session`, `Melody`, `Instrument`, `Range` and `Retake` lines say.
-- Which other `Range` lines a reading understands, and that it ignores the rest.
-- The phrase, cycle, beat and note that a notice names, and that no part or retake has a notice too
-  many. The same goes for the wording of the places that are listed for a copyist.
-- That a retake's lines are spelled as the whole part's are, and the reply to a bad `cycles`.
-- That a style is refused if its signs would clash once split, and that in other styles, joining a
-  word's letters and marks doesn't turn it into another word.
-- That a part is refused if it has lost or repeated a line of music, or has a pitch in a tacet phrase.
-  Damage that leaves every duration as it was, such as a lost octave mark, can go unnoticed.
-- That no reply to an outsider depends on what a session holds, or on whether it exists. That's tried
-  on each of today's routes, and on repeats of earlier writes. It says nothing of how long a reply
-  takes.
-- That a scoring is saved and shown as it was sent, that a good one is accepted, and the status that
-  each bad one gets.
-- That a name is refused at sign-up exactly if it couldn't be added to a crew.
-- That `GET /fit` refuses a query that it can't wholly use, and gives the report that `PUT /home` gave.
-- Which role may read what, and that each route works for the roles that may use it.
-- That a correction is refused unless its scale and style are as they were fetched, and that a fetched
-  entry has its own melody's `version`.
-- Simultaneous edits, and surviving crashes and disk faults.
-- The largest session that the limits allow, in test/largest.py.
+- Each route gives the proved code the right caller, instrument, style, home note and revision, and
+  sends what it returns. Each role may read what it should, and no reply to an outsider depends on what
+  a session holds, though how long a reply takes isn't tested.
+- The sixteen notes have the right pitches, Western names are entered at concert pitch, and single bar
+  lines fall where they should. Notes are spelled as NOTES.md says, and a part's heading spells the
+  home note as its music does.
+- The notices have the right wording and order, and none is repeated. The `Session`, `Melody`,
+  `Instrument` and `Retake` lines say what they should.
+- Bad styles, scorings, names and queries are refused, and so are damaged parts, and corrections whose
+  scale or style has changed. A good scoring is saved as it was sent. Joining a word's letters and marks
+  doesn't turn it into another word, in a style that's accepted today.
+- Saved data survives simultaneous edits, crashes and disk faults. The most extreme notes cause no
+  overflow, and test/largest.py runs the largest session that the limits allow.
