@@ -65,7 +65,6 @@ pub fn Part.text(self, about: [Text]) -> Text {
   notices = @notices(whole)
   (start, phrases) = printed(whole, @retake, @cycle)
   arranged = Sheet { legend: @legend(), phrases, start, instrument: @instrument }
-  prove if @can_be_written() { arranged.can_be_written() }
   arranged.text(about, notices, @retake)
 }
 

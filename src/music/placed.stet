@@ -45,6 +45,8 @@ pub fn notes_where<N: Timed + Equal + Plain>(
   var found = List<Placed<N>>(), at = 0
   for phrase, notes in phrases {
     invariant at == ticks_in(phrases[..phrase])
+
+    // What's found so far is the wanted notes of the earlier phrases.
     invariant every it: Placed<N> {
       found.has(it) == (it.place.phrase < phrase and is_in(it, phrases) and is_wanted(it))
     }

@@ -74,7 +74,6 @@ pub fn write(word: Word, style: Style, key: Key) -> Text {
 
   duration = style.duration_text(word.length)
   prove style.is_clear() and style.can_end_word(duration)
-  proof apart_from_longer(style.hold, duration, style.rest)
   proof if word.sound is :pitch(sounding) and is_in_reach(sounding) {
     spelling_reads_back(key.spell(sounding), duration, style, key)
   }

@@ -18,10 +18,6 @@ spec fn spelled(spelling: Spelling, style: Style) -> [u8] {
     + octave_for(spelling.octave, style)
 }
 
-proof fn apart_from_longer(sign: [u8], rest: [u8], other: [u8]) {
-  claim if are_apart(sign, other) { not (sign + rest).starts_with(other) }
-}
-
 proof fn run_starts_with_sign(sign: [u8], count: Int) {
   require count > 0
   claim sign.repeat(count) == sign + sign.repeat(count - 1)
